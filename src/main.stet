@@ -1,0 +1,55 @@
+// The command line, and all of the program's reading and writing of files.
+import cli
+import io
+import system
+import ./image
+
+const exit_ok: u8 = 0
+const exit_trouble: u8 = 2
+
+// Tells what a shared library needs, provides and has dropped since its last build.
+type Command =
+  | show(files: Files)  // list each file's names, search paths, imports and exports
+
+Command is cli.Cli
+
+type Files = List<cli.File> where it.size > 0
+
+// A file that couldn't be read or written, or that isn't what the command needs.
+type Trouble { message: Text }
+
+fn trouble(file: cli.File, reason: Str) -> Trouble {
+  Trouble { message: "{file.text()}: {reason}" }
+}
+
+fn complain(exit_code: u8, message: Str) -> u8 {
+  io.report(exit_code, "elfreq: {system.unquoted_line(message)}")
+}
+
+fn load(file: cli.File) -> List<u8> {
+  io.read(file.path()) catch e { fail Trouble { message: e.unquoted() } }
+}
+
+fn show_file(file: cli.File) {
+  bytes = load(file)
+  found = image.read(bytes) catch damage { fail trouble(file, damage.message()) }
+  Console.print("file     {file.text()}")
+  Console.print("target   {found.target.describe()}")
+}
+
+// One bad file doesn't hide the others.
+fn show(files: [cli.File]) -> u8 {
+  var exit_code = exit_ok
+  for file in files {
+    show_file(file) catch e { exit_code = complain(exit_trouble, e.message) }
+  }
+
+  exit_code
+}
+
+fn main() -> u8 {
+  command = cli.read<Command>("elfreq") catch e { return cli.report(e) }
+  match command {
+    :show(files) => show(files)
+  }
+}

@@ -1,0 +1,53 @@
+// Reads numbers from a part of an ELF file, in the file's own word size and byte order. Every
+// offset and size comes from the file, so each one is checked here.
+must not panic
+
+pub table WordSize | bytes: Size | bits: Int {
+  bits32           | 4           | 32
+  bits64           | 8           | 64
+}
+
+pub type ByteOrder = little | big
+pub data Layout { word_size: WordSize, order: ByteOrder }
+
+// Chooses between the 32-bit and the 64-bit form of an offset or a size.
+pub inline fn Layout.pick(self, narrow: u8, wide: u8) -> u8 {
+  if @word_size is :bits32 { narrow } else { wide }
+}
+
+pub table Part | title: Str {
+  header       | "the ELF header"
+}
+
+pub type Damage = not_elf | not_linked | out_of_bounds(Part) | invalid(Part)
+
+pub fn Damage.message(self) -> Text {
+  match self {
+    :not_elf => "not an ELF file"
+    :not_linked => "not a program or a shared library"
+    :out_of_bounds(part) => "damaged: {part.title} is cut short or out of bounds"
+    :invalid(part) => "damaged: {part.title} is invalid"
+  }
+}
+
+// `part` is what gets the blame when a read goes out of bounds.
+pub data Region { bytes: [u8], layout: Layout, part: Part }
+
+pub fn Region.u8(self, at: Int) -> u8 { @bytes.get(at) else fail Damage.out_of_bounds(@part) }
+
+pub fn Region.u16(self, at: Int) -> u16 {
+  number = if @layout.order is :little { @bytes.le16(at) } else { @bytes.be16(at) }
+  number else fail Damage.out_of_bounds(@part)
+}
+
+pub fn Region.u32(self, at: Int) -> u32 {
+  number = if @layout.order is :little { @bytes.le32(at) } else { @bytes.be32(at) }
+  number else fail Damage.out_of_bounds(@part)
+}
+
+// Reads an address, an offset or a size, which is as wide as the file's words.
+pub fn Region.word(self, at: Int) -> u64 {
+  if @layout.word_size is :bits32 { return @u32(at) }
+  number = if @layout.order is :little { @bytes.le64(at) } else { @bytes.be64(at) }
+  number else fail Damage.out_of_bounds(@part)
+}

@@ -1,12 +1,11 @@
 // The outer structure of an ELF file.
 must not panic
 
+import ./codes
 import ./machine { Machine }
 import ./region { ByteOrder, Damage, Layout, Region, WordSize }
 
 pub const magic: List<u8> = [0x7f, 'E', 'L', 'F']
-const type_program = 2
-const type_shared = 3
 
 // What a file was built for. A program can only load libraries that have the same target.
 pub data Target { layout: Layout, machine_code: u16 }
@@ -24,7 +23,7 @@ pub fn read(bytes: [u8]) -> Image {
   layout = read_layout(bytes)
   file = Region { bytes, layout, part: :header }
   file_type = file.u16(16)
-  if file_type != type_program and file_type != type_shared { fail Damage.not_linked }
+  if file_type != codes.et_exec and file_type != codes.et_dyn { fail Damage.not_linked }
 
   Image { target: Target { layout, machine_code: file.u16(18) } }
 }

@@ -3,6 +3,7 @@ import cli
 import io
 import system
 import ./image
+import ./samples
 
 const exit_ok: u8 = 0
 const exit_trouble: u8 = 2
@@ -10,8 +11,15 @@ const exit_trouble: u8 = 2
 // Tells what a shared library needs, provides and has dropped since its last build.
 type Command =
   | show(files: Files)  // list each file's names, search paths, imports and exports
+  | samples(folder: cli.File, SampleOptions)  // write tiny files to try the other commands on
 
 Command is cli.Cli
+
+data SampleOptions {
+  target: samples.SampleTarget = :le64,  // the byte order and word size
+}
+
+SampleOptions is cli.Cli { target as "--target" }
 
 type Files = List<cli.File> where it.size > 0
 
@@ -47,9 +55,26 @@ fn show(files: [cli.File]) -> u8 {
   exit_code
 }
 
+// A file that's already there is never replaced, since it may be a real library.
+fn write_samples(folder: Path, target: samples.SampleTarget) -> u8 {
+  {
+    io.make_folders(folder)
+    for (name, bytes) in samples.files(target) {
+      path: Path = "{folder}/{name}"
+      io.save_new(path, bytes)
+      Console.print(path.display())
+    }
+  } catch e {
+    return complain(exit_trouble, e.unquoted())
+  }
+
+  exit_ok
+}
+
 fn main() -> u8 {
   command = cli.read<Command>("elfreq") catch e { return cli.report(e) }
   match command {
     :show(files) => show(files)
+    :samples(folder, options) => write_samples(folder.path(), options.target)
   }
 }

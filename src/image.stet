@@ -1,9 +1,9 @@
-// The outer structure of an ELF file.
+// The outer structure of an ELF file: its header, and the segments that the loader maps.
 must not panic
 
 import ./codes
 import ./machine { Machine }
-import ./region { ByteOrder, Damage, Layout, Region, WordSize }
+import ./region { ByteOrder, Damage, Layout, Part, Region, WordSize }
 
 pub const magic: List<u8> = [0x7f, 'E', 'L', 'F']
 
@@ -17,7 +17,26 @@ pub fn Target.describe(self) -> Text {
   "{@layout.word_size.bits}-bit {@layout.order.name}-endian {machine}"
 }
 
-pub data Image { target: Target }
+pub data Segment { address: u64, contents: Region }
+
+// `dynamic` is none in a statically linked program.
+pub data Image { target: Target, segments: List<Segment>, dynamic: Region? }
+
+// Returns what the loader would find from `address` to the end of its segment.
+pub fn Image.at_address(self, address: u64, part: Part) -> Region {
+  locate(@segments, address, part)
+}
+
+// Where segments overlap, the last one that's mapped wins.
+fn locate(segments: [Segment], address: u64, part: Part) -> Region {
+  for segment in reverse segments {
+    if address >= segment.address and address - segment.address < segment.contents.bytes.size {
+      return segment.contents.rest(address - segment.address, part)
+    }
+  }
+
+  fail Damage.out_of_bounds(part)
+}
 
 pub fn read(bytes: [u8]) -> Image {
   layout = read_layout(bytes)
@@ -25,7 +44,39 @@ pub fn read(bytes: [u8]) -> Image {
   file_type = file.u16(16)
   if file_type != codes.et_exec and file_type != codes.et_dyn { fail Damage.not_linked }
 
-  Image { target: Target { layout, machine_code: file.u16(18) } }
+  var segments = List<Segment>(), dynamic_extent: (u64, u64)? = none
+  for header in segment_headers(file) {
+    kind = header.u32(0)
+    offset = header.word(layout.pick(4, 8))
+    address = header.word(layout.pick(8, 16))
+    size = header.word(layout.pick(16, 32))
+    if kind == codes.pt_load and size > 0 {
+      segments.push(Segment { address, contents: file.slice(offset, size, :segment) })
+    } else if kind == codes.pt_dynamic {
+      if dynamic_extent is not none { fail Damage.invalid(:segment_headers) }
+      dynamic_extent = (address, size)
+    }
+  }
+
+  dynamic: Region? = if dynamic_extent is some((address, size)) {
+    locate(segments, address, :dynamic).slice(0, size, :dynamic)
+  } else {
+    none
+  }
+
+  Image { target: Target { layout, machine_code: file.u16(18) }, segments, dynamic }
+}
+
+fn segment_headers(file: Region) -> List<Region> {
+  layout = file.layout
+  offset = file.word(layout.pick(28, 32))
+  header_size = layout.pick(32, 56)
+  count = file.u16(layout.pick(44, 56))
+  if count == 0 or file.u16(layout.pick(42, 54)) != header_size {
+    fail Damage.invalid(:segment_headers)
+  }
+
+  file.rest(offset, :segment_headers).records(count, header_size)
 }
 
 fn read_layout(bytes: [u8]) -> Layout {

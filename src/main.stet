@@ -2,7 +2,8 @@
 import cli
 import io
 import system
-import ./image
+import ./binary
+import ./report
 import ./samples
 
 const exit_ok: u8 = 0
@@ -38,11 +39,13 @@ fn load(file: cli.File) -> List<u8> {
   io.read(file.path()) catch e { fail Trouble { message: e.unquoted() } }
 }
 
+fn parse(file: cli.File, bytes: [u8]) -> binary.Binary {
+  binary.read(bytes) catch damage { fail trouble(file, damage.message()) }
+}
+
 fn show_file(file: cli.File) {
   bytes = load(file)
-  found = image.read(bytes) catch damage { fail trouble(file, damage.message()) }
-  Console.print("file     {file.text()}")
-  Console.print("target   {found.target.describe()}")
+  report.show(system.raw_name_bytes(file.text()), parse(file, bytes), line => Console.print(line))
 }
 
 // One bad file doesn't hide the others.

@@ -7,10 +7,10 @@ fn with_tool(scene: fn()) {
 
 test "show reports a bad file and goes on to the next" with scenarios {
   with_tool(() => {
-    write_file("a", concat([image.magic, [2, 1, 1], [u8(0); 9], [3, 0, 62, 0], [u8(0); 44]]))
-    expect run_command("show script missing a") == CommandResult {
+    _ = run_command("samples .")
+    expect run_command("show script missing viewer") == CommandResult {
       exit_code: 2,
-      stdout: "file     a\ntarget   64-bit little-endian x86-64\n",
+      stdout: run_command("show viewer").stdout,
       stderr: "elfreq: script: not an ELF file\nelfreq: missing: no such file or folder\n",
     }
   })
@@ -34,5 +34,22 @@ test "samples writes four files, and replaces none" with scenarios {
     expect run_command("samples demo")
       == CommandResult { exit_code: 2, stderr: "elfreq: demo/libdemo-old.so: it already exists\n" }
     expect scenarios.read_file("demo/libdemo-old.so") == "mine"
+  })
+}
+
+test "show lists the same things in each word size and byte order" with scenarios {
+  sample = each(samples.SampleTarget.all)
+  with_tool(() => {
+    _ = run_command("samples . --target {sample.name}")
+    expected = """
+      file     libdemo-new.so
+      target   {sample.target().describe()}
+      soname   libdemo.so.1
+      needs    libc.so.6
+      needs    libm.so.6
+      runpath  /home/builder/demo_plugins
+
+      """
+    expect run_command("show libdemo-new.so") == CommandResult { stdout: expected }
   })
 }

@@ -15,8 +15,12 @@ pub inline fn Layout.pick(self, narrow: u8, wide: u8) -> u8 {
   if @word_size is :bits32 { narrow } else { wide }
 }
 
-pub table Part | title: Str {
-  header       | "the ELF header"
+pub table Part    | title: Str {
+  header          | "the ELF header"
+  segment_headers | "the program header table"
+  segment         | "a loaded segment"
+  dynamic         | "the dynamic section"
+  strings         | "the dynamic string table"
 }
 
 pub type Damage = not_elf | not_linked | out_of_bounds(Part) | invalid(Part)
@@ -30,8 +34,43 @@ pub fn Damage.message(self) -> Text {
   }
 }
 
-// `part` is what gets the blame when a read goes out of bounds.
-pub data Region { bytes: [u8], layout: Layout, part: Part }
+// A string from the file. `at` is its position in the file, and a zero byte follows `bytes` there.
+pub data Name { at: Size, bytes: [u8] }
+
+// `at` is the position of `bytes` in the file. `part` gets the blame when a read is out of bounds.
+pub data Region { bytes: [u8], layout: Layout, part: Part, at: Size = 0 }
+  where at + bytes.size <= 1 << 56
+
+pub fn Region.slice(self, offset: u64, size: u64, part: Part) -> Region {
+  if offset > @bytes.size or size > u64(@bytes.size) - offset { fail Damage.out_of_bounds(part) }
+  start = Int(offset)
+  Region { bytes: @bytes[start..start + Int(size)], layout: @layout, part, at: @at + start }
+}
+
+// Returns all that follows `offset`, for a table whose size isn't stated.
+pub fn Region.rest(self, offset: u64, part: Part) -> Region {
+  if offset > @bytes.size { fail Damage.out_of_bounds(part) }
+  @slice(offset, u64(@bytes.size) - offset, part)
+}
+
+// Splits the start of this region into `count` records.
+pub fn Region.records(self, count: u64, record_size: u8) -> List<Region> {
+  require record_size > 0
+
+  if count > @bytes.size / record_size { fail Damage.out_of_bounds(@part) }
+  var records = List<Region>()
+  for index in 0..count {
+    records.push(@slice(index * record_size, record_size, @part))
+  }
+
+  records
+}
+
+pub fn Region.name(self, offset: u64) -> Name {
+  rest = @rest(offset, @part)
+  size = rest.bytes.find(0) else fail Damage.out_of_bounds(@part)
+  Name { at: rest.at, bytes: rest.bytes[..size] }
+}
 
 pub fn Region.u8(self, at: Int) -> u8 { @bytes.get(at) else fail Damage.out_of_bounds(@part) }
 

@@ -5,6 +5,7 @@ import ./codes
 import ./dynamic
 import ./image { Target }
 import ./region { Name }
+import ./symbols { Symbol }
 
 pub table PathKind | tag: u64 {
   rpath            | codes.dt_rpath
@@ -19,6 +20,7 @@ pub data Binary {
   soname: Name? = none,
   needed: List<Name> = [],
   search_paths: List<SearchPath> = [],
+  symbols: List<Symbol> = [],
 }
 
 pub fn read(bytes: [u8]) -> Binary {
@@ -36,5 +38,6 @@ pub fn read(bytes: [u8]) -> Binary {
     soname: section.names(codes.dt_soname).last(),
     needed: section.names(codes.dt_needed),
     search_paths,
+    symbols: symbols.read(section),
   }
 }

@@ -22,7 +22,7 @@ test "library names and search paths are read, with or without section headers" 
 }
 
 test "a file that's cut short anywhere is refused" {
-  blueprint = Blueprint { soname: "liba.so.1", has_section_headers: false }
+  blueprint = Blueprint { soname: "liba.so.1", has_section_headers: each(true, false) }
   bytes = builder.build(each(SampleTarget.all).target(), blueprint)
   for size in 0..bytes.size { expect read(bytes[..size]) fails _ }
 }

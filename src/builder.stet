@@ -2,12 +2,21 @@
 import ./codes
 import ./image { Target }
 import ./region { Layout }
+import ./symbols { Binding }
+
+pub data PlannedSymbol {
+  name: Text,
+  is_defined: Bool = true,
+  binding: Binding = :global,
+  is_hidden: Bool = false,
+}
 
 pub data Blueprint {
   needed: List<Text> = [],
   soname: Text? = none,
   rpath: Text? = none,
   runpath: Text? = none,
+  symbols: List<PlannedSymbol> = [],  // Local ones have to come first.
   has_section_headers: Bool = true,
 }
 
@@ -47,6 +56,7 @@ data Section {
   name: Text,
   kind: Int,
   link: Text = "",  // the name of the section that this one refers to
+  info: Int = 0,
   entry_size: Int = 0,
   at: Int = 0,
   size: Int = 0,
@@ -89,6 +99,8 @@ pub fn build(target: Target, blueprint: Blueprint) -> List<u8> {
   draft.add_name(codes.dt_soname, blueprint.soname)
   draft.add_name(codes.dt_rpath, blueprint.rpath)
   draft.add_name(codes.dt_runpath, blueprint.runpath)
+  draft.add_symbols(blueprint.symbols)
+  draft.add_hash(blueprint.symbols.size + 1)
 
   dynamic_at = draft.add_dynamic()
   loaded_size = draft.file.bytes.size
@@ -101,6 +113,50 @@ pub fn build(target: Target, blueprint: Blueprint) -> List<u8> {
   headers.segment(codes.pt_dynamic, dynamic_at, loaded_size - dynamic_at)
   draft.file.bytes[..headers_size].copy_from(headers.bytes)
   draft.file.bytes
+}
+
+fn Draft.add_symbols(edit self, planned: [PlannedSymbol]) {
+  entry_size = @file.layout.pick(16, 24)
+  var table = Output { layout: @file.layout, bytes: List.filled(entry_size, u8(0)) }
+  for symbol in planned { table.symbol(symbol, @strings.add(symbol.name)) }
+
+  first_global = 1 + planned.count(symbol => symbol.binding is :local)
+  section = Section {
+    name: ".dynsym",
+    kind: codes.sht_dynsym,
+    link: ".dynstr",
+    info: first_global,
+    entry_size,
+  }
+
+  @add_table(codes.dt_symtab, section, table.bytes)
+  @tags.push((codes.dt_syment, entry_size))
+}
+
+fn Output.symbol(edit self, symbol: PlannedSymbol, name_offset: Int) {
+  binding: u8 = match symbol.binding {
+    :local => codes.stb_local
+    :global => codes.stb_global
+    :weak => codes.stb_weak
+  }
+
+  // The value and the size are zero, and the word size decides where they go.
+  @u32(name_offset)
+  if @layout.word_size is :bits32 { @bytes.grow_by(8, 0) }
+  @bytes.push(binding << 4)
+  @bytes.push(if symbol.is_hidden { codes.stv_hidden } else { codes.stv_default })
+  @u16(if symbol.is_defined { codes.shn_abs } else { codes.shn_undef })
+  if @layout.word_size is :bits64 { @bytes.grow_by(16, 0) }
+}
+
+// There's one bucket, whose chain runs from the last symbol down to the first.
+fn Draft.add_hash(edit self, symbol_count: Int) {
+  var table = Output { layout: @file.layout }
+  for field in [1, symbol_count, symbol_count - 1, 0] { table.u32(field) }
+  for index in 1..symbol_count { table.u32(index - 1) }
+
+  section = Section { name: ".hash", kind: codes.sht_hash, link: ".dynsym", entry_size: 4 }
+  @add_table(codes.dt_hash, section, table.bytes)
 }
 
 // Ends the loaded part of the file with the strings and the dynamic section, whose offset it
@@ -141,7 +197,7 @@ fn Draft.add_section_headers(edit self) -> Int {
     @file.u32(
       if @sections.find_where(other => other.name == section.link) is some(i) { i + 1 } else { 0 }
     )
-    @file.u32(0)
+    @file.u32(section.info)
     @file.word(8)  // the alignment
     @file.word(section.entry_size)
   }

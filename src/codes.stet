@@ -10,13 +10,31 @@ pub const pt_dynamic = 2
 
 // Section types
 pub const sht_strtab = 3
+pub const sht_hash = 5
 pub const sht_dynamic = 6
+pub const sht_dynsym = 11
+
+// Special section indexes
+pub const shn_undef = 0
+pub const shn_abs = 0xfff1
+
+// Symbol bindings and visibilities
+pub const stb_local = 0
+pub const stb_global = 1
+pub const stb_weak = 2
+pub const stv_default = 0
+pub const stv_internal = 1
+pub const stv_hidden = 2
 
 // Tags in the dynamic section
 pub const dt_null = 0
 pub const dt_needed = 1
+pub const dt_hash = 4
 pub const dt_strtab = 5
+pub const dt_symtab = 6
 pub const dt_strsz = 10
+pub const dt_syment = 11
 pub const dt_soname = 14
 pub const dt_rpath = 15
 pub const dt_runpath = 29
+pub const dt_mips_symtabno = 0x70000011

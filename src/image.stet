@@ -4,6 +4,7 @@ must not panic
 import ./codes
 import ./machine { Machine }
 import ./region { ByteOrder, Damage, Layout, Part, Region, WordSize }
+import ./sections { Section }
 
 pub const magic: List<u8> = [0x7f, 'E', 'L', 'F']
 
@@ -20,7 +21,12 @@ pub fn Target.describe(self) -> Text {
 pub data Segment { address: u64, contents: Region }
 
 // `dynamic` is none in a statically linked program.
-pub data Image { target: Target, segments: List<Segment>, dynamic: Region? }
+pub data Image {
+  target: Target,
+  segments: List<Segment>,
+  dynamic: Region?,
+  sections: List<Section>,
+}
 
 // Returns what the loader would find from `address` to the end of its segment.
 pub fn Image.at_address(self, address: u64, part: Part) -> Region {
@@ -64,7 +70,8 @@ pub fn read(bytes: [u8]) -> Image {
     none
   }
 
-  Image { target: Target { layout, machine_code: file.u16(18) }, segments, dynamic }
+  target = Target { layout, machine_code: file.u16(18) }
+  Image { target, segments, dynamic, sections: sections.read(file) }
 }
 
 fn segment_headers(file: Region) -> List<Region> {

@@ -48,6 +48,11 @@ test "show lists the same things in each word size and byte order" with scenario
       needs    libc.so.6
       needs    libm.so.6
       runpath  /home/builder/demo_plugins
+      imports  demo_draw
+      imports  malloc
+      exports  demo_open
+      exports  demo_plugins
+      exports  demo_render
 
       """
     expect run_command("show libdemo-new.so") == CommandResult { stdout: expected }

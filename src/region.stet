@@ -18,12 +18,15 @@ pub inline fn Layout.pick(self, narrow: u8, wide: u8) -> u8 {
 pub table Part    | title: Str {
   header          | "the ELF header"
   segment_headers | "the program header table"
+  section_headers | "the section header table"
   segment         | "a loaded segment"
   dynamic         | "the dynamic section"
   strings         | "the dynamic string table"
+  symbols         | "the dynamic symbol table"
+  hash            | "the symbol hash table"
 }
 
-pub type Damage = not_elf | not_linked | out_of_bounds(Part) | invalid(Part)
+pub type Damage = not_elf | not_linked | out_of_bounds(Part) | invalid(Part) | unknown_symbol_count
 
 pub fn Damage.message(self) -> Text {
   match self {
@@ -31,6 +34,7 @@ pub fn Damage.message(self) -> Text {
     :not_linked => "not a program or a shared library"
     :out_of_bounds(part) => "damaged: {part.title} is cut short or out of bounds"
     :invalid(part) => "damaged: {part.title} is invalid"
+    :unknown_symbol_count => "damaged: nothing says how many dynamic symbols there are"
   }
 }
 

@@ -1,5 +1,6 @@
 // Words the results. Each line begins with a label, so that scripts can pick lines out.
 import ./binary { Binary }
+import ./symbols { Symbol }
 
 // Names come from files that anyone may have made, so they mustn't be able to forge a line or
 // control the terminal. Bytes that aren't safe to print are written as \xNN.
@@ -23,6 +24,15 @@ pub fn escape(bytes: [u8]) -> Text {
 
 fn line(label: Str, value: Str) -> Text { "{label.pad_end(8)} {value}" }
 
+fn describe(symbol: Symbol) -> Text {
+  var text = escape(symbol.name.bytes)
+  if symbol.binding is :weak { text.add(" (weak)") }
+  text
+}
+
+// The order of a symbol table changes from build to build, so symbols are listed by name.
+fn describe_all(table: [Symbol]) -> List<Text> { table.map(symbol => describe(symbol)).sorted() }
+
 pub fn show(file_name: [u8], binary: Binary, print: fn(Str)) {
   print(line("file", escape(file_name)))
   print(line("target", binary.target.describe()))
@@ -30,4 +40,11 @@ pub fn show(file_name: [u8], binary: Binary, print: fn(Str)) {
   if binary.soname is some(soname) { print(line("soname", escape(soname.bytes))) }
   for name in binary.needed { print(line("needs", escape(name.bytes))) }
   for path in binary.search_paths { print(line(path.kind.name, escape(path.name.bytes))) }
+  for text in describe_all(binary.symbols.filter(symbol => symbol.is_import())) {
+    print(line("imports", text))
+  }
+
+  for text in describe_all(binary.symbols.filter(symbol => symbol.is_export())) {
+    print(line("exports", text))
+  }
 }

@@ -12,4 +12,6 @@ for target in le32 le64 be32 be64; do
   grep -qF 'Shared library: [libm.so.6]' listing
   grep -qF 'Library runpath: [/home/builder/demo_plugins]' listing
   grep -qF 'Library rpath: [/home/builder/demo/.libs]' listing
+  grep -q 'GLOBAL DEFAULT  ABS demo_render' listing
+  grep -q 'GLOBAL DEFAULT  UND demo_draw' listing
 done

@@ -1,0 +1,52 @@
+import ./dynamic { Entry }
+import ./image { Image, Segment }
+import ./machine { Machine }
+import ./region { Region }
+import ./samples { SampleTarget }
+import ./sections { Section }
+
+// Returns a big-endian file that has `table` at address 0.
+fn file_with(tag: u64, table: [u8], sample: SampleTarget = :be64) -> Dynamic {
+  target = sample.target()
+  contents = Region { bytes: table, layout: target.layout, part: :segment }
+  image = Image {
+    target,
+    segments: [Segment { address: 0, contents }],
+    dynamic: none,
+    sections: [],
+  }
+
+  Dynamic { image, entries: [Entry { tag, value: 0 }], strings: contents }
+}
+
+fn words(numbers: [u32]) -> List<u8> { numbers.flat_map(number => copy number.be_bytes()[..]) }
+
+test "the hash table gives the count" {
+  table = words([0, 1, 0, 7])
+  var file = file_with(codes.dt_hash, table)
+  expect find(file) == 1
+  file.image.target.machine_code = each(Machine.s390, Machine.alpha).code
+  expect find(file) == 7
+}
+
+test "the larger of two counts wins" {
+  table = words([1, 5])
+  var file = file_with(codes.dt_hash, table)
+  stated = each(u64(3), u64(9))
+  file.image.sections.push(Section {
+    kind: codes.sht_dynsym,
+    offset: 0,
+    size: stated * 24,
+    link: 0,
+  })
+
+  expect find(file) == max(stated, 5)
+}
+
+test "MIPS's tag counts only on MIPS, and a file with no count is refused" {
+  var file = file_with(codes.dt_mips_symtabno, [])
+  file.entries[0].value = 4
+  expect find(file) fails :unknown_symbol_count
+  file.image.target.machine_code = Machine.mips.code
+  expect find(file) == 4
+}

@@ -1,0 +1,50 @@
+// The dynamic symbol table, and which of its symbols are imports and exports.
+must not panic
+
+import ./codes
+import ./dynamic { Dynamic }
+import ./region { Damage, Name, Region }
+import ./symbol_count
+
+pub type Binding = local | global | weak
+
+// `section` is the index of the section that defines the symbol, or 0 if it's undefined.
+pub data Symbol { name: Name, section: u16, binding: Binding, is_hidden: Bool }
+
+// Returns true if other files can get this symbol from this one. An undefined symbol may have an
+// address, that of a program's stub for it, so only its section tells.
+pub fn Symbol.is_export(self) -> Bool {
+  @section != codes.shn_undef and @is_linkable() and not @is_hidden
+}
+
+// Returns true if this file has to get this symbol from another.
+pub fn Symbol.is_import(self) -> Bool { @section == codes.shn_undef and @is_linkable() }
+
+fn Symbol.is_linkable(self) -> Bool { @binding is not :local and not @name.bytes.is_empty() }
+
+// Returns the whole table, with its null symbol and its local ones.
+pub fn read(dynamic: Dynamic) -> List<Symbol> {
+  table = dynamic.table(codes.dt_symtab, :symbols) else fail Damage.invalid(:dynamic)
+  record_size = table.layout.pick(16, 24)
+  if dynamic.value(codes.dt_syment) is some(stated) and stated != record_size {
+    fail Damage.invalid(:symbols)
+  }
+
+  table.records(symbol_count.find(dynamic), record_size)
+    .map(record => read_symbol(record, dynamic.strings))
+}
+
+fn read_symbol(record: Region, strings: Region) -> Symbol {
+  layout = record.layout
+  visibility = record.u8(layout.pick(13, 5)) & 3
+  Symbol {
+    name: strings.name(record.u32(0)),
+    section: record.u16(layout.pick(14, 6)),
+    binding: match record.u8(layout.pick(12, 4)) >> 4 {
+      codes.stb_local => :local
+      codes.stb_weak => :weak
+      else => :global  // This includes GNU's unique symbols.
+    },
+    is_hidden: visibility == codes.stv_internal or visibility == codes.stv_hidden,
+  }
+}

@@ -29,12 +29,20 @@ pub const stv_hidden = 2
 // Tags in the dynamic section
 pub const dt_null = 0
 pub const dt_needed = 1
+pub const dt_pltrelsz = 2
 pub const dt_hash = 4
 pub const dt_strtab = 5
 pub const dt_symtab = 6
+pub const dt_rela = 7
+pub const dt_relasz = 8
 pub const dt_strsz = 10
 pub const dt_syment = 11
 pub const dt_soname = 14
 pub const dt_rpath = 15
+pub const dt_rel = 17
+pub const dt_relsz = 18
+pub const dt_pltrel = 20
+pub const dt_jmprel = 23
 pub const dt_runpath = 29
+pub const dt_gnu_hash = 0x6ffffef5
 pub const dt_mips_symtabno = 0x70000011

@@ -24,6 +24,7 @@ pub table Part    | title: Str {
   strings         | "the dynamic string table"
   symbols         | "the dynamic symbol table"
   hash            | "the symbol hash table"
+  relocations     | "a relocation table"
 }
 
 pub type Damage = not_elf | not_linked | out_of_bounds(Part) | invalid(Part) | unknown_symbol_count

@@ -5,10 +5,20 @@ must not panic
 import ./codes
 import ./dynamic { Dynamic }
 import ./region { Damage }
+import ./relocations { Relocation }
 
-pub fn find(dynamic: Dynamic) -> u64 {
-  counts = [by_section_header(dynamic), by_hash(dynamic), by_mips_tag(dynamic)]
-  counts.filter_map(count => count).max() else fail Damage.unknown_symbol_count
+pub fn find(dynamic: Dynamic, relocations: [Relocation]) -> u64 {
+  counts = [
+    by_section_header(dynamic),
+    by_hash(dynamic),
+    by_gnu_hash(dynamic),
+    by_mips_tag(dynamic),
+  ]
+  var largest = counts.filter_map(count => count).max() else fail Damage.unknown_symbol_count
+
+  // In a program that exports nothing, GNU ld writes a hash table that doesn't count the imports.
+  for relocation in relocations { largest = max(largest, u64(relocation.symbol) + 1) }
+  largest
 }
 
 fn by_section_header(dynamic: Dynamic) -> u64? {
@@ -25,6 +35,31 @@ fn by_hash(dynamic: Dynamic) -> u64? {
   } else {
     hash.u32(4)
   }
+}
+
+// The GNU hash table leaves out the symbols before `first_hashed`. The table's last symbol ends the
+// chain that starts latest.
+fn by_gnu_hash(dynamic: Dynamic) -> u64? {
+  hash = try dynamic.table(codes.dt_gnu_hash, :hash)
+  bucket_count = Int(hash.u32(0))
+  first_hashed = Int(hash.u32(4))
+  buckets_at = 16 + Int(hash.u32(8)) * hash.layout.word_size.bytes  // They follow a Bloom filter.
+  chains_at = buckets_at + 4 * bucket_count
+
+  var latest_start: u32 = 0
+  for bucket in 0..bucket_count {
+    latest_start = max(latest_start, hash.u32(buckets_at + 4 * bucket))
+  }
+
+  if latest_start == 0 { return u64(first_hashed) }
+  if latest_start < first_hashed { fail Damage.invalid(:hash) }
+
+  for index in Int(latest_start)..(1 << 32) {
+    ends_chain = (hash.u32(chains_at + 4 * (index - first_hashed)) & 1) == 1
+    if ends_chain { return u64(index + 1) }
+  }
+
+  fail Damage.invalid(:hash)
 }
 
 fn by_mips_tag(dynamic: Dynamic) -> u64? {

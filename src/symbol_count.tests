@@ -24,9 +24,9 @@ fn words(numbers: [u32]) -> List<u8> { numbers.flat_map(number => copy number.be
 test "the hash table gives the count" {
   table = words([0, 1, 0, 7])
   var file = file_with(codes.dt_hash, table)
-  expect find(file) == 1
+  expect find(file, []) == 1
   file.image.target.machine_code = each(Machine.s390, Machine.alpha).code
-  expect find(file) == 7
+  expect find(file, []) == 7
 }
 
 test "the larger of two counts wins" {
@@ -40,13 +40,33 @@ test "the larger of two counts wins" {
     link: 0,
   })
 
-  expect find(file) == max(stated, 5)
+  expect find(file, []) == max(stated, 5)
 }
 
 test "MIPS's tag counts only on MIPS, and a file with no count is refused" {
   var file = file_with(codes.dt_mips_symtabno, [])
   file.entries[0].value = 4
-  expect find(file) fails :unknown_symbol_count
+  expect find(file, []) fails :unknown_symbol_count
   file.image.target.machine_code = Machine.mips.code
-  expect find(file) == 4
+  expect find(file, []) == 4
+}
+
+test "the GNU hash table is followed to the end of its last chain" {
+  // There are three buckets, and the chains are symbols 4 to 5 and 6 to 8.
+  header = words([3, 4, 1, 0])
+  sample = each(SampleTarget.be32, SampleTarget.be64)
+  table =
+    concat([header, List.filled(sample.word_size.bytes, u8(0xff)), words([6, 0, 4, 2, 3, 2, 2, 3])])
+  expect find(file_with(codes.dt_gnu_hash, table, sample), []) == 9
+  expect find(
+    file_with(codes.dt_gnu_hash, table[..table.size - 4], sample),
+    [],
+  ) fails :out_of_bounds(:hash)
+}
+
+test "relocations count the imports that an empty GNU hash table leaves out" {
+  table = words([1, 1, 1, 0, 0, 0, 0])
+  file = file_with(codes.dt_gnu_hash, table)
+  expect find(file, []) == 1
+  expect find(file, [Relocation { symbol: 6, is_copy: false }]) == 7
 }

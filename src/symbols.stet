@@ -4,21 +4,25 @@ must not panic
 import ./codes
 import ./dynamic { Dynamic }
 import ./region { Damage, Name, Region }
+import ./relocations
 import ./symbol_count
 
 pub type Binding = local | global | weak
 
-// `section` is the index of the section that defines the symbol, or 0 if it's undefined.
-pub data Symbol { name: Name, section: u16, binding: Binding, is_hidden: Bool }
+// `section` is the index of the section that defines the symbol, or 0 if it's undefined. A
+// program's copy of a library's variable looks defined, but is filled from the library at startup.
+pub data Symbol { name: Name, section: u16, binding: Binding, is_hidden: Bool, is_copied: Bool }
 
 // Returns true if other files can get this symbol from this one. An undefined symbol may have an
 // address, that of a program's stub for it, so only its section tells.
 pub fn Symbol.is_export(self) -> Bool {
-  @section != codes.shn_undef and @is_linkable() and not @is_hidden
+  @is_linkable() and not @comes_from_elsewhere() and not @is_hidden
 }
 
 // Returns true if this file has to get this symbol from another.
-pub fn Symbol.is_import(self) -> Bool { @section == codes.shn_undef and @is_linkable() }
+pub fn Symbol.is_import(self) -> Bool { @is_linkable() and @comes_from_elsewhere() }
+
+fn Symbol.comes_from_elsewhere(self) -> Bool { @section == codes.shn_undef or @is_copied }
 
 fn Symbol.is_linkable(self) -> Bool { @binding is not :local and not @name.bytes.is_empty() }
 
@@ -30,11 +34,17 @@ pub fn read(dynamic: Dynamic) -> List<Symbol> {
     fail Damage.invalid(:symbols)
   }
 
-  table.records(symbol_count.find(dynamic), record_size)
-    .map(record => read_symbol(record, dynamic.strings))
+  lookups = relocations.read(dynamic)
+  copied = Set.of(lookups.filter(lookup => lookup.is_copy).map(lookup => Int(lookup.symbol)))
+  var found = List<Symbol>()
+  for index, record in table.records(symbol_count.find(dynamic, lookups), record_size) {
+    found.push(read_symbol(record, dynamic.strings, is_copied: copied.has(index)))
+  }
+
+  found
 }
 
-fn read_symbol(record: Region, strings: Region) -> Symbol {
+fn read_symbol(record: Region, strings: Region, is_copied: Bool) -> Symbol {
   layout = record.layout
   visibility = record.u8(layout.pick(13, 5)) & 3
   Symbol {
@@ -46,5 +56,6 @@ fn read_symbol(record: Region, strings: Region) -> Symbol {
       else => :global  // This includes GNU's unique symbols.
     },
     is_hidden: visibility == codes.stv_internal or visibility == codes.stv_hidden,
+    is_copied,
   }
 }

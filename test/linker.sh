@@ -1,0 +1,54 @@
+#!/bin/sh
+# Tries the program on files from a real linker, in both word sizes, with each kind of hash table,
+# and with and without section headers.
+set -eu
+command -v gcc > /dev/null && [ "$(uname -sm)" = "Linux x86_64" ] ||
+  { echo "this needs gcc on x86-64 Linux" > "$SKIP_FILE"; exit 0; }
+
+cat > old.c <<'END'
+int counter = 1;
+int kept(void) { return 1; }
+int dropped(void) { return 2; }
+END
+echo 'int dropped(void); int main(void) { return dropped(); }' > caller.c
+echo 'extern int counter; int main(void) { return counter; }' > reader.c
+
+link() { gcc -m$bits -nostdlib -Wl,--hash-style=$hash "$@"; }
+link_library() { link -shared -fPIC -Wl,-soname,libx.so.1 "$@"; }
+link_program() { link -fno-pic -no-pie -Wl,-e,main "$@"; }
+
+# Zeroes e_shoff.
+drop_section_headers() {
+  for file in "$@"; do
+    head -c $((bits / 8)) /dev/zero | dd of="$file" bs=1 seek=$((24 + bits / 4)) conv=notrunc status=none
+  done
+}
+
+# Compares the output of a command, from its third line on, with standard input.
+expect_lines() {
+  "$PROGRAM" "$@" | tail -n +3 > actual
+  diff - actual || { echo "in $*, with $bits bits, $hash hash and sections $sections"; exit 1; }
+}
+
+check_show() {
+  expect_lines show old.so <<'END'
+soname   libx.so.1
+exports  counter
+exports  dropped
+exports  kept
+END
+  printf 'needs    libx.so.1\nimports  dropped\n' | expect_lines show caller
+  printf 'needs    libx.so.1\nimports  counter\n' | expect_lines show reader
+}
+
+for bits in 32 64; do
+  for hash in gnu sysv; do
+    link_library old.c -o old.so
+    link_program caller.c old.so -o caller
+    link_program reader.c old.so -o reader
+    for sections in kept dropped; do
+      if [ $sections = dropped ]; then drop_section_headers old.so caller reader; fi
+      check_show
+    done
+  done
+done

@@ -6,6 +6,7 @@ import ./dynamic
 import ./image { Target }
 import ./region { Name }
 import ./symbols { Symbol }
+import ./versions
 
 pub table PathKind | tag: u64 {
   rpath            | codes.dt_rpath
@@ -38,6 +39,6 @@ pub fn read(bytes: [u8]) -> Binary {
     soname: section.names(codes.dt_soname).last(),
     needed: section.names(codes.dt_needed),
     search_paths,
-    symbols: symbols.read(section),
+    symbols: symbols.read(section, versions.read(section)),
   }
 }

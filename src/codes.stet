@@ -26,6 +26,11 @@ pub const stv_default = 0
 pub const stv_internal = 1
 pub const stv_hidden = 2
 
+// The parts of a symbol's version field, and the highest index that means "no version"
+pub const versym_index = 0x7fff
+pub const versym_hidden = 0x8000
+pub const ver_ndx_global = 1
+
 // Tags in the dynamic section
 pub const dt_null = 0
 pub const dt_needed = 1
@@ -45,4 +50,7 @@ pub const dt_pltrel = 20
 pub const dt_jmprel = 23
 pub const dt_runpath = 29
 pub const dt_gnu_hash = 0x6ffffef5
+pub const dt_versym = 0x6ffffff0
+pub const dt_verdef = 0x6ffffffc
+pub const dt_verneed = 0x6ffffffe
 pub const dt_mips_symtabno = 0x70000011

@@ -25,6 +25,7 @@ pub table Part    | title: Str {
   symbols         | "the dynamic symbol table"
   hash            | "the symbol hash table"
   relocations     | "a relocation table"
+  versions        | "a symbol version table"
 }
 
 pub type Damage = not_elf | not_linked | out_of_bounds(Part) | invalid(Part) | unknown_symbol_count

@@ -26,6 +26,11 @@ fn line(label: Str, value: Str) -> Text { "{label.pad_end(8)} {value}" }
 
 fn describe(symbol: Symbol) -> Text {
   var text = escape(symbol.name.bytes)
+  if symbol.version is some(version) {
+    text.add(if version.role is :preferred { "@@" } else { "@" })
+    text.add(escape(version.name.bytes))
+  }
+
   if symbol.binding is :weak { text.add(" (weak)") }
   text
 }

@@ -6,12 +6,20 @@ import ./dynamic { Dynamic }
 import ./region { Damage, Name, Region }
 import ./relocations
 import ./symbol_count
+import ./versions { Version, Versions }
 
 pub type Binding = local | global | weak
 
 // `section` is the index of the section that defines the symbol, or 0 if it's undefined. A
 // program's copy of a library's variable looks defined, but is filled from the library at startup.
-pub data Symbol { name: Name, section: u16, binding: Binding, is_hidden: Bool, is_copied: Bool }
+pub data Symbol {
+  name: Name,
+  version: Version?,
+  section: u16,
+  binding: Binding,
+  is_hidden: Bool,
+  is_copied: Bool,
+}
 
 // Returns true if other files can get this symbol from this one. An undefined symbol may have an
 // address, that of a program's stub for it, so only its section tells.
@@ -22,12 +30,15 @@ pub fn Symbol.is_export(self) -> Bool {
 // Returns true if this file has to get this symbol from another.
 pub fn Symbol.is_import(self) -> Bool { @is_linkable() and @comes_from_elsewhere() }
 
-fn Symbol.comes_from_elsewhere(self) -> Bool { @section == codes.shn_undef or @is_copied }
+// An alias of a copied variable has no relocation of its own, but its version gives it away.
+fn Symbol.comes_from_elsewhere(self) -> Bool {
+  @section == codes.shn_undef or @is_copied or @version?.role == :needed
+}
 
 fn Symbol.is_linkable(self) -> Bool { @binding is not :local and not @name.bytes.is_empty() }
 
 // Returns the whole table, with its null symbol and its local ones.
-pub fn read(dynamic: Dynamic) -> List<Symbol> {
+pub fn read(dynamic: Dynamic, known_versions: Versions) -> List<Symbol> {
   table = dynamic.table(codes.dt_symtab, :symbols) else fail Damage.invalid(:dynamic)
   record_size = table.layout.pick(16, 24)
   if dynamic.value(codes.dt_syment) is some(stated) and stated != record_size {
@@ -38,17 +49,19 @@ pub fn read(dynamic: Dynamic) -> List<Symbol> {
   copied = Set.of(lookups.filter(lookup => lookup.is_copy).map(lookup => Int(lookup.symbol)))
   var found = List<Symbol>()
   for index, record in table.records(symbol_count.find(dynamic, lookups), record_size) {
-    found.push(read_symbol(record, dynamic.strings, is_copied: copied.has(index)))
+    version = known_versions.of_symbol(index)
+    found.push(read_symbol(record, dynamic.strings, version, is_copied: copied.has(index)))
   }
 
   found
 }
 
-fn read_symbol(record: Region, strings: Region, is_copied: Bool) -> Symbol {
+fn read_symbol(record: Region, strings: Region, version: Version?, is_copied: Bool) -> Symbol {
   layout = record.layout
   visibility = record.u8(layout.pick(13, 5)) & 3
   Symbol {
     name: strings.name(record.u32(0)),
+    version,
     section: record.u16(layout.pick(14, 6)),
     binding: match record.u8(layout.pick(12, 4)) >> 4 {
       codes.stb_local => :local

@@ -10,6 +10,13 @@ int counter = 1;
 int kept(void) { return 1; }
 int dropped(void) { return 2; }
 END
+cat > versioned.c <<'END'
+int counter = 1;
+int first(void) { return 1; }
+int second(void) { return 2; }
+__asm__(".symver first,dropped@V1; .symver second,dropped@@V2");
+END
+echo 'V1 { global: counter; dropped; local: *; }; V2 { global: dropped; } V1;' > versions
 echo 'int dropped(void); int main(void) { return dropped(); }' > caller.c
 echo 'extern int counter; int main(void) { return counter; }' > reader.c
 
@@ -39,6 +46,15 @@ exports  kept
 END
   printf 'needs    libx.so.1\nimports  dropped\n' | expect_lines show caller
   printf 'needs    libx.so.1\nimports  counter\n' | expect_lines show reader
+  expect_lines show versioned.so <<'END'
+soname   libx.so.1
+exports  V1@@V1
+exports  V2@@V2
+exports  counter@@V1
+exports  dropped@@V2
+exports  dropped@V1
+END
+  printf 'needs    libx.so.1\nimports  dropped@V2\n' | expect_lines show versioned-caller
 }
 
 for bits in 32 64; do
@@ -46,8 +62,10 @@ for bits in 32 64; do
     link_library old.c -o old.so
     link_program caller.c old.so -o caller
     link_program reader.c old.so -o reader
+    link_library versioned.c -Wl,--version-script=versions -o versioned.so
+    link_program caller.c versioned.so -o versioned-caller
     for sections in kept dropped; do
-      if [ $sections = dropped ]; then drop_section_headers old.so caller reader; fi
+      if [ $sections = dropped ]; then drop_section_headers *.so *caller reader; fi
       check_show
     done
   done

@@ -1,0 +1,96 @@
+// GNU symbol versions: those that a file defines, those that it needs, and each symbol's.
+must not panic
+
+import ./codes
+import ./dynamic { Dynamic }
+import ./region { Damage, Name, Region }
+
+// A new link gets a symbol's `preferred` version, which is written name@@version. A `retired` one
+// is only kept for programs that were linked earlier. A `needed` one belongs to another file.
+pub type Role = preferred | retired | needed
+pub data Version { name: Name, role: Role }
+
+pub type Versions {
+  strings: Region,
+  symbol_indexes: Region?,
+  by_index: Map<u16, Version> = Map(),
+  pub readonly names: List<Name> = [],  // every string that the version tables refer to
+}
+
+pub fn read(dynamic: Dynamic) -> Versions {
+  var versions = Versions {
+    strings: dynamic.strings,
+    symbol_indexes: dynamic.table(codes.dt_versym, :versions),
+  }
+
+  if dynamic.table(codes.dt_verdef, :versions) is some(table) {
+    for definition in chain(table, next_at: 16) { versions.add_definition(definition) }
+  }
+
+  if dynamic.table(codes.dt_verneed, :versions) is some(table) {
+    for library in chain(table, next_at: 12) { versions.add_needs(library) }
+  }
+
+  versions
+}
+
+// Returns the records of a linked list. Each has the distance to the next at `next_at`, or 0 if
+// it's the last.
+fn chain(first: Region, next_at: Size) -> List<Region> {
+  var records = List<Region>(), record = first
+  loop {
+    distance = record.u32(next_at)
+    records.push(record)
+    if distance == 0 { return records }
+    record = record.rest(distance, :versions)
+  }
+}
+
+// A definition's first name is its own, and the others are those of its parents.
+fn Versions.add_definition(edit self, definition: Region) {
+  for position, record in chain(definition.rest(definition.u32(12), :versions), next_at: 4) {
+    name = @add_name(record, 0)
+    if position == 0 {
+      @add_version(definition.u16(4), Version { name, role: :preferred })
+    }
+  }
+}
+
+fn Versions.add_needs(edit self, library: Region) {
+  _ = @add_name(library, 4)
+  for record in chain(library.rest(library.u32(8), :versions), next_at: 12) {
+    name = @add_name(record, 8)
+    @add_version(record.u16(6), Version { name, role: :needed })
+  }
+}
+
+fn Versions.add_name(edit self, record: Region, at: Size) -> Name {
+  from self
+
+  // Each name takes four bytes to refer to, so there can only be more than this if lists run into
+  // each other. That would take quadratic time and memory.
+  if @names.size > (record.at + record.bytes.size) / 4 { fail Damage.invalid(:versions) }
+
+  name = @strings.name(record.u32(at))
+  @names.push(name)
+  name
+}
+
+fn Versions.add_version(edit self, field: u16, version: Version) {
+  from version
+
+  index = field & codes.versym_index
+  if index <= codes.ver_ndx_global { return }
+  if @by_index.has(index) { fail Damage.invalid(:versions) }
+  @by_index[index] = version
+}
+
+pub fn Versions.of_symbol(self, symbol_index: Size) -> Version? {
+  field = (try @symbol_indexes).u16(2 * symbol_index)
+  index = field & codes.versym_index
+  if index <= codes.ver_ndx_global { return none }
+
+  version = @by_index.get(index) else fail Damage.invalid(:versions)
+  is_retired = version.role is :preferred and (field & codes.versym_hidden) != 0
+  Version { name: version.name, role: if is_retired { :retired } else { version.role } }
+}

@@ -1,0 +1,63 @@
+import ./dynamic { Entry }
+import ./image { Image, Segment }
+import ./samples { SampleTarget }
+
+fn halves(numbers: [u16]) -> List<u8> { numbers.flat_map(number => copy number.be_bytes()[..]) }
+
+const strings = "\0libx\0V1\0V2\0libc\0C1\0"
+
+// Returns big-endian tables. The symbols' indexes are at 0, the definitions at 12 and the needs
+// at 76.
+fn tables(needed_index: u16 = 4) -> List<u8> {
+  symbol_indexes = halves([0, 1, 2, 0x8003, 4, 9])
+  v1 = halves([1, 0, 2, 1, 0, 0, 0, 20, 0, 28, 0, 6, 0, 0])
+  v2_after_v1 = halves([1, 0, 3, 2, 0, 0, 0, 20, 0, 0, 0, 9, 0, 8, 0, 6, 0, 0])
+  c1_from_libc = halves([1, 1, 0, 12, 0, 16, 0, 0, 0, 0, 0, needed_index, 0, 17, 0, 0])
+  concat([symbol_indexes, v1, v2_after_v1, c1_from_libc])
+}
+
+fn read_tables(bytes: [u8], tags: [(u64, u64)] = all_tags) -> Versions {
+  target = SampleTarget.be32.target()
+  contents = Region { bytes, layout: target.layout, part: :segment }
+  read(Dynamic {
+    image: Image {
+      target,
+      segments: [Segment { address: 0, contents }],
+      dynamic: none,
+      sections: [],
+    },
+    entries: tags.map(((tag, value)) => Entry { tag, value }),
+    strings: Region { bytes: strings, layout: target.layout, part: :strings },
+  })
+}
+
+const all_tags: List<(u64, u64)> = [
+  (codes.dt_versym, 0),
+  (codes.dt_verdef, 12),
+  (codes.dt_verneed, 76),
+]
+
+fn Versions.text(self, symbol_index: Size) -> Text {
+  version = @of_symbol(symbol_index) else return "none"
+  "{version.name.bytes.utf8_lossy()} {version.role.name}"
+}
+
+test "each symbol gets its version, and every name is collected" {
+  bytes = tables()
+  versions = read_tables(bytes)
+  expect List.filled_by(5, index => versions.text(index))
+    == ["none", "none", "V1 preferred", "V2 retired", "C1 needed"]
+  expect versions.names.map(name => name.bytes.utf8_lossy()) == ["V1", "V2", "V1", "libc", "C1"]
+}
+
+test "an index that's unknown or used twice is damage" {
+  expect read_tables(tables()).text(5) fails :invalid(:versions)
+  expect read_tables(tables(needed_index: 3)) fails :invalid(:versions)
+}
+
+test "lists that run into each other are damage" {
+  // Each record is both a library and a version that's needed from every library before it.
+  record = halves([0, 0, 0, 0, 0, 0, 0, 16])
+  bytes = concat([List.filled(1000, record).flat_map(one => one), halves([0; 8])])
+  expect read_tables(bytes, [(codes.dt_verneed, 0)]) fails :invalid(:versions)
+}

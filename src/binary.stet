@@ -24,6 +24,10 @@ pub data Binary {
   symbols: List<Symbol> = [],
 }
 
+pub fn Binary.paths(self, kind: PathKind) -> List<Name> {
+  @search_paths.filter(path => path.kind == kind).map(path => path.name)
+}
+
 pub fn read(bytes: [u8]) -> Binary {
   file = image.read(bytes)
   section = dynamic.read(file) else return Binary { target: file.target, is_dynamic: false }

@@ -3,15 +3,18 @@ import cli
 import io
 import system
 import ./binary
+import ./comparison { Comparison }
 import ./report
 import ./samples
 
 const exit_ok: u8 = 0
+const exit_breaking: u8 = 1
 const exit_trouble: u8 = 2
 
 // Tells what a shared library needs, provides and has dropped since its last build.
 type Command =
   | show(files: Files)  // list each file's names, search paths, imports and exports
+  | compare(old_build: cli.File, new_build: cli.File)  // list what a new build has dropped
   | samples(folder: cli.File, SampleOptions)  // write tiny files to try the other commands on
 
 Command is cli.Cli
@@ -58,6 +61,24 @@ fn show(files: [cli.File]) -> u8 {
   exit_code
 }
 
+// A static program has no exports, so comparing it would wrongly show that nothing was removed.
+fn parse_library(file: cli.File, bytes: [u8]) -> binary.Binary {
+  library = parse(file, bytes)
+  if not library.is_dynamic { fail trouble(file, "it has no dynamic section") }
+  library
+}
+
+fn compare(old_file: cli.File, new_file: cli.File) -> u8 {
+  old_bytes = load(old_file)
+  new_bytes = load(new_file)
+  before = parse_library(old_file, old_bytes)
+  after = parse_library(new_file, new_bytes)
+  changes = Comparison.new(before, after)
+  report.changes(changes, line => Console.print(line))
+  Console.print(report.summary(changes))
+  if changes.is_breaking() { exit_breaking } else { exit_ok }
+}
+
 // A file that's already there is never replaced, since it may be a real library.
 fn write_samples(folder: Path, target: samples.SampleTarget) -> u8 {
   {
@@ -74,10 +95,15 @@ fn write_samples(folder: Path, target: samples.SampleTarget) -> u8 {
   exit_ok
 }
 
-fn main() -> u8 {
-  command = cli.read<Command>("elfreq") catch e { return cli.report(e) }
+fn run(command: Command) -> u8 {
   match command {
     :show(files) => show(files)
+    :compare(old_build, new_build) => compare(old_build, new_build)
     :samples(folder, options) => write_samples(folder.path(), options.target)
   }
+}
+
+fn main() -> u8 {
+  command = cli.read<Command>("elfreq") catch e { return cli.report(e) }
+  run(command) catch e { complain(exit_trouble, e.message) }
 }

@@ -58,3 +58,47 @@ test "show lists the same things in each word size and byte order" with scenario
     expect run_command("show libdemo-new.so") == CommandResult { stdout: expected }
   })
 }
+
+test "compare exits with 1 if the new build may break a program" with scenarios {
+  with_tool(() => {
+    _ = run_command("samples .")
+    expected = """
+      needs    +libm.so.6
+      runpath  +/home/builder/demo_plugins
+      removed  demo_draw
+      added    demo_render
+      summary  1 export removed, 1 added
+
+      """
+    expect run_command("compare libdemo-old.so libdemo-new.so")
+      == CommandResult { exit_code: 1, stdout: expected }
+    expect run_command("compare libdemo-old.so libdemo-old.so")
+      == CommandResult { stdout: "summary  0 exports removed, 0 added\n" }
+  })
+}
+
+test "compare shows a change of target or soname" with scenarios {
+  with_tool(() => {
+    _ = run_command("samples a")
+    _ = run_command("samples b --target be32")
+    output = run_command("compare a/libdemo-old.so b/viewer").stdout
+    expect output.lines()[..3] == [
+      "target   64-bit little-endian x86-64 -> 32-bit big-endian PowerPC",
+      "soname   libdemo.so.1 -> (none)",
+      "needs    -libc.so.6",
+    ]
+  })
+}
+
+test "compare gives no verdict on a file that isn't a dynamic one" with scenarios {
+  with_tool(() => {
+    _ = run_command("samples .")
+    var bytes = scenarios.read_file_bytes("viewer") else panic("no sample")
+    bytes[120] = 0  // This was PT_DYNAMIC.
+    write_file("static", bytes)
+    expect run_command("compare static viewer")
+      == CommandResult { exit_code: 2, stderr: "elfreq: static: it has no dynamic section\n" }
+    expect run_command("compare viewer script")
+      == CommandResult { exit_code: 2, stderr: "elfreq: script: not an ELF file\n" }
+  })
+}

@@ -1,5 +1,7 @@
 // Words the results. Each line begins with a label, so that scripts can pick lines out.
-import ./binary { Binary }
+import ./binary { Binary, PathKind }
+import ./comparison { Comparison }
+import ./region { Name }
 import ./symbols { Symbol }
 
 // Names come from files that anyone may have made, so they mustn't be able to forge a line or
@@ -24,7 +26,7 @@ pub fn escape(bytes: [u8]) -> Text {
 
 fn line(label: Str, value: Str) -> Text { "{label.pad_end(8)} {value}" }
 
-fn describe(symbol: Symbol) -> Text {
+pub fn describe(symbol: Symbol) -> Text {
   var text = escape(symbol.name.bytes)
   if symbol.version is some(version) {
     text.add(if version.role is :preferred { "@@" } else { "@" })
@@ -36,7 +38,9 @@ fn describe(symbol: Symbol) -> Text {
 }
 
 // The order of a symbol table changes from build to build, so symbols are listed by name.
-fn describe_all(table: [Symbol]) -> List<Text> { table.map(symbol => describe(symbol)).sorted() }
+fn list_symbols(label: Str, table: [Symbol], print: fn(Str)) {
+  for text in table.map(symbol => describe(symbol)).sorted() { print(line(label, text)) }
+}
 
 pub fn show(file_name: [u8], binary: Binary, print: fn(Str)) {
   print(line("file", escape(file_name)))
@@ -45,11 +49,45 @@ pub fn show(file_name: [u8], binary: Binary, print: fn(Str)) {
   if binary.soname is some(soname) { print(line("soname", escape(soname.bytes))) }
   for name in binary.needed { print(line("needs", escape(name.bytes))) }
   for path in binary.search_paths { print(line(path.kind.name, escape(path.name.bytes))) }
-  for text in describe_all(binary.symbols.filter(symbol => symbol.is_import())) {
-    print(line("imports", text))
+  list_symbols("imports", binary.symbols.filter(symbol => symbol.is_import()), print)
+  list_symbols("exports", binary.symbols.filter(symbol => symbol.is_export()), print)
+}
+
+pub fn changes(comparison: Comparison, print: fn(Str)) {
+  before = comparison.before
+  after = comparison.after
+  if comparison.changes_target() {
+    print(line("target", "{before.target.describe()} -> {after.target.describe()}"))
   }
 
-  for text in describe_all(binary.symbols.filter(symbol => symbol.is_export())) {
-    print(line("exports", text))
+  if comparison.changes_soname() {
+    print(line("soname", "{soname_text(before)} -> {soname_text(after)}"))
   }
+
+  list_differences("needs", before.needed, after.needed, print)
+  for kind in PathKind.all {
+    list_differences(kind.name, before.paths(kind), after.paths(kind), print)
+  }
+
+  list_symbols("removed", comparison.removed, print)
+  list_symbols("retired", comparison.retired, print)
+  list_symbols("added", comparison.added, print)
+}
+
+fn soname_text(binary: Binary) -> Text {
+  if binary.soname is some(name) { escape(name.bytes) } else { "(none)" }
+}
+
+fn list_differences(label: Str, before: [Name], after: [Name], print: fn(Str)) {
+  old_names = Set.of(before.map(name => escape(name.bytes)))
+  new_names = Set.of(after.map(name => escape(name.bytes)))
+  for name in old_names.difference(new_names) { print(line(label, "-{name}")) }
+  for name in new_names.difference(old_names) { print(line(label, "+{name}")) }
+}
+
+pub fn summary(comparison: Comparison) -> Text {
+  line(
+    "summary",
+    "{comparison.removed.size.with_noun("export", "exports")} removed, {comparison.added.size} added",
+  )
 }

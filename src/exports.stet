@@ -1,0 +1,48 @@
+// Which requests a library's exports answer, and what a new build has dropped.
+import ./symbols { Symbol }
+
+// What a program asks the loader for: a name, and the version that it was linked against, if any.
+pub data Request { name: [u8], version: [u8]? }
+
+// Returns the request that names exactly this symbol.
+pub fn request_for(symbol: Symbol) -> Request {
+  Request { name: symbol.name.bytes, version: symbol.version?.name.bytes }
+}
+
+pub fn without_version(symbol: Symbol) -> Request {
+  Request { name: symbol.name.bytes, version: none }
+}
+
+// An index of the requests that a library answers.
+pub type Offers { requests: Set<Request> }
+
+// An export answers a request for its own version. Its preferred version also answers a request
+// that has none.
+pub fn Offers.new(table: [Symbol]) -> Offers {
+  var requests = Set<Request>()
+  for symbol in table {
+    if not symbol.is_export() { continue }
+    requests.add(request_for(symbol))
+    if symbol.version?.role == :preferred { requests.add(without_version(symbol)) }
+  }
+
+  Offers { requests }
+}
+
+pub fn Offers.has(self, request: Request) -> Bool { @requests.has(request) }
+
+// Returns the exports of one build that the other doesn't offer.
+pub fn missing(table: [Symbol], other: Offers) -> List<Symbol> {
+  table.filter(symbol => symbol.is_export() and not other.has(request_for(symbol)))
+}
+
+// Returns the exports that are still there for the programs that ask for their version, but that a
+// new link, or a program that asks for no version, won't find.
+pub fn retired(before: [Symbol], after: Offers) -> List<Symbol> {
+  before.filter(
+    symbol => symbol.is_export()
+      and symbol.version?.role == :preferred
+      and after.has(request_for(symbol))
+      and not after.has(without_version(symbol))
+  )
+}

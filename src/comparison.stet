@@ -1,6 +1,6 @@
-// Compares two builds of a library.
+// Compares two builds of a library, and finds what a program would lose by the new one.
 import ./binary { Binary }
-import ./exports { Offers }
+import ./exports { Offers, Request, request_for, without_version }
 import ./symbols { Symbol }
 
 pub type Comparison {
@@ -9,16 +9,24 @@ pub type Comparison {
   pub readonly removed: List<Symbol>,
   pub readonly retired: List<Symbol>,
   pub readonly added: List<Symbol>,
+  offers: Offers,         // the new build's
+  lost_names: Set<[u8]>,  // of the removed and the retired exports
+  removed_requests: Set<Request>,
 }
 
 pub fn Comparison.new(before: Binary, after: Binary) -> Comparison {
   offers = Offers.new(after.symbols)
+  removed = exports.missing(before.symbols, offers)
+  retired = exports.retired(before.symbols, offers)
   Comparison {
     before,
     after,
-    removed: exports.missing(before.symbols, offers),
-    retired: exports.retired(before.symbols, offers),
+    removed,
+    retired,
     added: exports.missing(after.symbols, Offers.new(before.symbols)),
+    offers,
+    lost_names: Set.of((removed + retired).map(symbol => symbol.name.bytes)),
+    removed_requests: Set.of(removed.map(symbol => request_for(symbol))),
   }
 }
 
@@ -28,4 +36,34 @@ pub fn Comparison.changes_target(self) -> Bool { @before.target != @after.target
 // Returns true if some program that works with the old build may not work with the new one.
 pub fn Comparison.is_breaking(self) -> Bool {
   not @removed.is_empty() or @changes_soname() or @changes_target()
+}
+
+// Returns the symbols that the program may have got from the old build, and can't get from the new.
+// It needn't list the library as needed, since a plugin can get it through its host.
+pub fn Comparison.lost_by(self, program: Binary) -> List<Symbol> {
+  is_linked = @before.soname is none or @is_needed_by(program)
+
+  // On an unknown machine, a copy of a library's variable can't be told from an export.
+  may_hide_copies = program.target.machine() is none
+  program.symbols.filter(
+    symbol => (symbol.is_import() or (may_hide_copies and symbol.is_export()))
+      and @loses(symbol, is_linked)
+  )
+}
+
+fn Comparison.loses(self, wanted: Symbol, is_linked: Bool) -> Bool {
+  if @offers.has(request_for(wanted)) { return false }
+
+  // The loader may give a request that has no version even a retired one.
+  if wanted.version is none { return @lost_names.has(wanted.name.bytes) }
+
+  // It may also give a request for a version an export that has none. But in a program that doesn't
+  // link to this library, that version is another library's.
+  @removed_requests.has(request_for(wanted))
+    or (is_linked and @removed_requests.has(without_version(wanted)))
+}
+
+// Returns true if the program lists the old build's soname as needed.
+pub fn Comparison.is_needed_by(self, program: Binary) -> Bool {
+  @before.soname is some(soname) and program.needed.any(name => name.bytes == soname.bytes)
 }

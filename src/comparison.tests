@@ -45,3 +45,27 @@ test "a removal, a new soname or a new target is breaking" {
   expect Comparison.new(file("a"), Binary { ..file("a"), target: SampleTarget.be64.target() })
     .is_breaking()
 }
+
+fn lost(before: Str, after: Str, program: Str, needed: Str = "libx.so.1") -> Text {
+  words(Comparison.new(file(before), file(after)).lost_by(file(program, soname: none, needed)))
+}
+
+test "a program loses the removed symbols that it imports, even without linking to the library" {
+  needed = each("libx.so.1", "")
+  expect lost("a b c", "b", "?a ?b c ?d", needed) == "a"
+  expect lost("a@V1 a@@V2", "a@@V2", "?a@V1 ?a@V2 ?a", needed) == "a@V1"
+  expect lost("a@@V1", "a@V1", "?a@V1 ?a", needed) == "a"
+  expect lost("a@V1", "", "?a", needed) == "a"
+}
+
+test "another library's version of a name isn't lost" {
+  expect lost("a@@V1", "", "?a@LIBC") == ""
+  expect lost("a", "", "?a@LIBC", needed: "libc.so.6") == ""
+  expect lost("a", "", "?a@V1") == "a@V1"
+}
+
+test "on an unknown machine, a defined symbol may be a copy" {
+  var program = file("counter other")
+  program.target.machine_code = 9999
+  expect words(Comparison.new(file("counter"), file("")).lost_by(program)) == "counter"
+}

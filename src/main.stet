@@ -14,7 +14,8 @@ const exit_trouble: u8 = 2
 // Tells what a shared library needs, provides and has dropped since its last build.
 type Command =
   | show(files: Files)  // list each file's names, search paths, imports and exports
-  | compare(old_build: cli.File, new_build: cli.File)  // list what a new build has dropped
+  // list what a new build has dropped, and who uses it
+  | compare(old_build: cli.File, new_build: cli.File, programs: List<cli.File>)
   | samples(folder: cli.File, SampleOptions)  // write tiny files to try the other commands on
 
 Command is cli.Cli
@@ -68,15 +69,36 @@ fn parse_library(file: cli.File, bytes: [u8]) -> binary.Binary {
   library
 }
 
-fn compare(old_file: cli.File, new_file: cli.File) -> u8 {
+// Returns true if the program is affected.
+fn check_program(changes: Comparison, file: cli.File) -> Bool {
+  bytes = load(file)
+  lines = report.effects(changes, system.raw_name_bytes(file.text()), parse(file, bytes))
+  for line in lines { Console.print(line) }
+  not lines.is_empty()
+}
+
+fn compare(old_file: cli.File, new_file: cli.File, programs: [cli.File]) -> u8 {
   old_bytes = load(old_file)
   new_bytes = load(new_file)
   before = parse_library(old_file, old_bytes)
   after = parse_library(new_file, new_bytes)
   changes = Comparison.new(before, after)
   report.changes(changes, line => Console.print(line))
-  Console.print(report.summary(changes))
-  if changes.is_breaking() { exit_breaking } else { exit_ok }
+
+  var tally = report.Tally {}
+  for program in programs {
+    is_affected = check_program(changes, program) catch e {
+      _ = complain(exit_trouble, e.message)
+      tally.unreadable += 1
+      continue
+    }
+
+    if is_affected { tally.affected += 1 } else { tally.unaffected += 1 }
+  }
+
+  Console.print(report.summary(changes, tally))
+  if tally.unreadable > 0 { return exit_trouble }
+  if changes.is_breaking() or tally.affected > 0 { exit_breaking } else { exit_ok }
 }
 
 // A file that's already there is never replaced, since it may be a real library.
@@ -98,7 +120,7 @@ fn write_samples(folder: Path, target: samples.SampleTarget) -> u8 {
 fn run(command: Command) -> u8 {
   match command {
     :show(files) => show(files)
-    :compare(old_build, new_build) => compare(old_build, new_build)
+    :compare(old_build, new_build, programs) => compare(old_build, new_build, programs)
     :samples(folder, options) => write_samples(folder.path(), options.target)
   }
 }

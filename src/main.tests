@@ -102,3 +102,18 @@ test "compare gives no verdict on a file that isn't a dynamic one" with scenario
       == CommandResult { exit_code: 2, stderr: "elfreq: script: not an ELF file\n" }
   })
 }
+
+test "compare names the programs that use a removed symbol, and goes on past a bad one"
+    with scenarios {
+  sample = each(samples.SampleTarget.all)
+  with_tool(() => {
+    _ = run_command("samples . --target {sample.name}")
+    verdict = "affects  viewer: uses demo_draw\nsummary  1 export removed, 1 added, 1 of 2 programs affected"
+    good = run_command("compare libdemo-old.so libdemo-new.so converter viewer")
+    expect good.exit_code == 1 and good.stdout.ends_with("demo_render\n{verdict}\n")
+
+    mixed = run_command("compare libdemo-old.so libdemo-new.so script converter viewer")
+    expect mixed.exit_code == 2 and mixed.stdout.ends_with("{verdict}, 1 file not checked\n")
+    expect mixed.stderr == "elfreq: script: not an ELF file\n"
+  })
+}

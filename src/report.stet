@@ -85,9 +85,39 @@ fn list_differences(label: Str, before: [Name], after: [Name], print: fn(Str)) {
   for name in new_names.difference(old_names) { print(line(label, "+{name}")) }
 }
 
-pub fn summary(comparison: Comparison) -> Text {
-  line(
-    "summary",
-    "{comparison.removed.size.with_noun("export", "exports")} removed, {comparison.added.size} added",
-  )
+// Returns a line for each way in which the new build fails the program.
+pub fn effects(comparison: Comparison, file_name: [u8], program: Binary) -> List<Text> {
+  is_needed = comparison.is_needed_by(program)
+  caveat = if program.target != comparison.before.target {
+    ", but is built for another target"
+  } else if not is_needed and comparison.before.soname is not none {
+    ", but doesn't list {soname_text(comparison.before)} as needed"
+  } else {
+    ""
+  }
+
+  var reasons =
+    comparison.lost_by(program).map(symbol => "uses {describe(symbol)}{caveat}").sorted()
+  if is_needed and (comparison.changes_soname() or comparison.changes_target()) {
+    reasons.insert(0, "needs the old {soname_text(comparison.before)}{caveat}")
+  }
+
+  reasons.map(reason => line("affects", "{escape(file_name)}: {reason}"))
+}
+
+// How many of the supplied programs had each outcome.
+pub data Tally { affected: Int = 0, unaffected: Int = 0, unreadable: Int = 0 }
+
+pub fn summary(comparison: Comparison, tally: Tally) -> Text {
+  var text = "{comparison.removed.size.with_noun("export", "exports")} removed, {comparison.added.size} added"
+  checked = tally.affected + tally.unaffected
+  if checked > 0 {
+    text.add(", {tally.affected} of {checked.with_noun("program", "programs")} affected")
+  }
+
+  if tally.unreadable > 0 {
+    text.add(", {tally.unreadable.with_noun("file", "files")} not checked")
+  }
+
+  line("summary", text)
 }

@@ -10,6 +10,7 @@ int counter = 1;
 int kept(void) { return 1; }
 int dropped(void) { return 2; }
 END
+echo 'int dropped(void); int kept(void) { return dropped(); }' > new.c
 cat > versioned.c <<'END'
 int counter = 1;
 int first(void) { return 1; }
@@ -57,9 +58,23 @@ END
   printf 'needs    libx.so.1\nimports  dropped@V2\n' | expect_lines show versioned-caller
 }
 
+check_compare() {
+  code=0
+  "$PROGRAM" compare old.so new.so caller reader > actual || code=$?
+  [ $code = 1 ]
+  diff - actual <<'END'
+removed  counter
+removed  dropped
+affects  caller: uses dropped
+affects  reader: uses counter
+summary  2 exports removed, 0 added, 2 of 2 programs affected
+END
+}
+
 for bits in 32 64; do
   for hash in gnu sysv; do
     link_library old.c -o old.so
+    link_library new.c -o new.so
     link_program caller.c old.so -o caller
     link_program reader.c old.so -o reader
     link_library versioned.c -Wl,--version-script=versions -o versioned.so
@@ -67,6 +82,7 @@ for bits in 32 64; do
     for sections in kept dropped; do
       if [ $sections = dropped ]; then drop_section_headers *.so *caller reader; fi
       check_show
+      check_compare
     done
   done
 done

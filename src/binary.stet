@@ -4,7 +4,8 @@ must not panic
 import ./codes
 import ./dynamic
 import ./image { Target }
-import ./region { Name }
+import ./region { Name, Region }
+import ./sections
 import ./symbols { Symbol }
 import ./versions
 
@@ -22,7 +23,20 @@ pub data Binary {
   needed: List<Name> = [],
   search_paths: List<SearchPath> = [],
   symbols: List<Symbol> = [],
+  other_names: List<Name> = [],    // the rest of what the dynamic tables keep in the string table
+  has_unread_names: Bool = false,  // Sections keep names there too, which no usual linker does.
 }
+
+// Tags whose values are strings. Only a file's last soname counts, so the others are found here.
+const other_name_tags: List<u64> = [
+  codes.dt_soname,
+  codes.dt_config,
+  codes.dt_depaudit,
+  codes.dt_audit,
+  codes.dt_auxiliary,
+  codes.dt_used,
+  codes.dt_filter,
+]
 
 pub fn Binary.paths(self, kind: PathKind) -> List<Name> {
   @search_paths.filter(path => path.kind == kind).map(path => path.name)
@@ -37,12 +51,21 @@ pub fn read(bytes: [u8]) -> Binary {
     for name in section.names(kind.tag) { search_paths.push(SearchPath { kind, name }) }
   }
 
+  known_versions = versions.read(section)
+  var other_names = known_versions.names + other_name_tags.flat_map(tag => section.names(tag))
+  if file.target.machine() is some(:mips) {
+    other_names.append(section.names(codes.dt_mips_iversion))
+  }
+
+  whole = Region { bytes, layout: file.target.layout, part: :header }
   Binary {
     target: file.target,
     is_dynamic: true,
     soname: section.names(codes.dt_soname).last(),
     needed: section.names(codes.dt_needed),
     search_paths,
-    symbols: symbols.read(section, versions.read(section)),
+    symbols: symbols.read(section, known_versions),
+    other_names,
+    has_unread_names: sections.keep_names_in(section.strings, file.sections, whole),
   }
 }

@@ -13,10 +13,13 @@ pub const sht_strtab = 3
 pub const sht_hash = 5
 pub const sht_dynamic = 6
 pub const sht_dynsym = 11
+pub const sht_gnu_verdef = 0x6ffffffd
+pub const sht_gnu_verneed = 0x6ffffffe
 
 // Special section indexes
 pub const shn_undef = 0
 pub const shn_abs = 0xfff1
+pub const shn_xindex = 0xffff
 
 // Symbol bindings and visibilities
 pub const stb_local = 0
@@ -50,7 +53,14 @@ pub const dt_pltrel = 20
 pub const dt_jmprel = 23
 pub const dt_runpath = 29
 pub const dt_gnu_hash = 0x6ffffef5
+pub const dt_config = 0x6ffffefa
+pub const dt_depaudit = 0x6ffffefb
+pub const dt_audit = 0x6ffffefc
 pub const dt_versym = 0x6ffffff0
 pub const dt_verdef = 0x6ffffffc
 pub const dt_verneed = 0x6ffffffe
+pub const dt_mips_iversion = 0x70000004
 pub const dt_mips_symtabno = 0x70000011
+pub const dt_auxiliary = 0x7ffffffd
+pub const dt_used = 0x7ffffffe
+pub const dt_filter = 0x7fffffff

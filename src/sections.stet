@@ -2,6 +2,7 @@
 // dynamic section says.
 must not panic
 
+import ./codes
 import ./region { Damage, Region }
 
 // `link` is the index of the section that this one refers to, such as its string table.
@@ -31,4 +32,28 @@ fn read_section(header: Region) -> Section {
     size: header.word(layout.pick(20, 32)),
     link: header.u32(layout.pick(24, 40)),
   }
+}
+
+// The sections that the dynamic section also leads to, and whose names are read that way.
+const dynamic_kinds: List<u32> = [
+  codes.sht_dynamic,
+  codes.sht_dynsym,
+  codes.sht_gnu_verdef,
+  codes.sht_gnu_verneed,
+]
+
+// Returns true if the sections' own names, or those of some other section, are kept in `strings`.
+pub fn keep_names_in(strings: Region, all_sections: [Section], file: Region) -> Bool {
+  first = all_sections.first() else return false
+  stated = file.u16(file.layout.pick(50, 62))
+  var links =
+    all_sections.filter(section => not dynamic_kinds.has(section.kind)).map(section => section.link)
+  links.push(if stated == codes.shn_xindex { first.link } else { stated })
+  links.any(
+    link => link != 0 and all_sections.get(link) is some(linked) and linked.overlaps(strings)
+  )
+}
+
+fn Section.overlaps(self, other: Region) -> Bool {
+  @offset < other.at + other.bytes.size and other.at < i128(@offset) + @size
 }

@@ -1,0 +1,70 @@
+import ./builder { Blueprint, PlannedSymbol }
+import ./codes
+import ./samples { SampleTarget }
+
+fn build(blueprint: Blueprint) -> List<u8> { builder.build(SampleTarget.le64.target(), blueprint) }
+
+// Returns the search paths after the edit.
+fn shortened(file: [u8], new_path: Str, only: PathKind? = none) -> Text {
+  edited = plan(file, binary.read(file), only, new_path).applied_to(file)
+  binary.read(edited).search_paths
+    .map(path => "{path.kind.name}={path.name.bytes.utf8_lossy()}")
+    .join(" ")
+}
+
+test "two kinds of path in one string change together" {
+  file = build(Blueprint { rpath: "/build", runpath: "/build" })
+  expect shortened(file, "/a") == "rpath=/a runpath=/a"
+  expect shortened(file, "/a", each(PathKind.all)) fails patch.Refusal.alters(_)
+}
+
+test "one of two different paths has to be chosen" {
+  file = build(Blueprint { rpath: "/build", runpath: "/other" })
+  expect shortened(file, "/a") fails Refusal.several_paths
+  expect shortened(file, "/a", :rpath) == "rpath=/a runpath=/other"
+  expect shortened(file, "/a", :runpath) == "rpath=/build runpath=/a"
+  expect shortened(build(Blueprint { rpath: "/build" }), "/a", :runpath) fails Refusal.no_path
+}
+
+test "library names and every kind of symbol are protected" {
+  blueprint = each(
+    Blueprint { needed: ["x/build"] },
+    Blueprint { soname: "/build" },
+    Blueprint { symbols: [PlannedSymbol { name: "build" }] },
+    Blueprint { symbols: [PlannedSymbol { name: "build", is_defined: false }] },
+    Blueprint { symbols: [PlannedSymbol { name: "build", binding: :local }] },
+  )
+
+  expect shortened(
+    build(Blueprint { ..blueprint, runpath: "/build" }),
+    "/a",
+  ) fails patch.Refusal.alters(_)
+}
+
+test "the names of filters and audit libraries are protected" {
+  var file = build(Blueprint { needed: ["/build"], runpath: "/build" })
+  first_tag_at = Int(file.le64(120 + 8) else panic("no dynamic segment"))
+  file.store_le64(
+    first_tag_at,
+    each(codes.dt_filter, codes.dt_auxiliary, codes.dt_audit, codes.dt_soname),
+  )
+  expect shortened(file, "/a") fails patch.Refusal.alters(_)
+}
+
+test "a string table that sections also use is left alone" {
+  var file = build(Blueprint { runpath: "/build" })
+  headers_at = Int(file.le64(40) else panic("no section headers"))
+  dynstr_index: u8 = 3
+  section_names_index_at = 62
+  hash_link_at = headers_at + 2 * 64 + 40
+  file[each(section_names_index_at, hash_link_at)] = dynstr_index
+  expect shortened(file, "/a") fails Refusal.unread_names
+}
+
+test "a path whose bytes are also a header's is left alone" {
+  var file = build(Blueprint { runpath: "/build", has_section_headers: false })
+  dynamic_at = Int(file.le64(120 + 8) else panic("no dynamic segment"))
+  strtab_address_at = dynamic_at + 4 * 16 + 8
+  file.store_le64(strtab_address_at, 0x10000 + 17)  // The path is now the header's e_machine.
+  expect shortened(file, "a") fails Refusal.overlaps_tables
+}

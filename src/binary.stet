@@ -1,6 +1,7 @@
 // What a program or a shared library says about its linking.
 must not panic
 
+import cli
 import ./codes
 import ./dynamic
 import ./image { Target }
@@ -13,6 +14,8 @@ pub table PathKind | tag: u64 {
   rpath            | codes.dt_rpath
   runpath          | codes.dt_runpath
 }
+
+pub PathKind is cli.Cli
 
 pub data SearchPath { kind: PathKind, name: Name }
 

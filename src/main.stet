@@ -4,11 +4,14 @@ import io
 import system
 import ./binary
 import ./comparison { Comparison }
+import ./patch
 import ./report
 import ./samples
+import ./shorten
 
 const exit_ok: u8 = 0
 const exit_breaking: u8 = 1
+const exit_refused: u8 = 1
 const exit_trouble: u8 = 2
 
 // Tells what a shared library needs, provides and has dropped since its last build.
@@ -16,9 +19,17 @@ type Command =
   | show(files: Files)  // list each file's names, search paths, imports and exports
   // list what a new build has dropped, and who uses it
   | compare(old_build: cli.File, new_build: cli.File, programs: List<cli.File>)
+  // replace the search path with one that's no longer
+  | shorten(file: cli.File, new_path: Text, ShortenOptions)
   | samples(folder: cli.File, SampleOptions)  // write tiny files to try the other commands on
 
 Command is cli.Cli
+
+data ShortenOptions {
+  only: binary.PathKind?,  // change just this kind of search path
+}
+
+ShortenOptions is cli.Cli { only as "--only" }
 
 data SampleOptions {
   target: samples.SampleTarget = :le64,  // the byte order and word size
@@ -101,6 +112,37 @@ fn compare(old_file: cli.File, new_file: cli.File, programs: [cli.File]) -> u8 {
   if changes.is_breaking() or tally.affected > 0 { exit_breaking } else { exit_ok }
 }
 
+// The file is written in place, so it keeps its hard links and its owner. The lock keeps another
+// run from changing it between the read and the write.
+fn rewrite_path(file: cli.File, only: binary.PathKind?, new_path: [u8]) {
+  handle = io.open_to_write(file.path(), create: false)
+  if handle.stat().kind is not :file { fail handle.error(:not_file) }
+  handle.lock()
+  bytes = handle.read_all()
+  change = shorten.plan(bytes, parse(file, bytes), only, new_path)
+  {
+    handle.write_at(change.at, change.bytes)
+    handle.sync()
+  } catch e {
+    fail Trouble { message: "{e.unquoted()}, so its path may be partly written" }
+  }
+}
+
+fn shorten_file(file: cli.File, only: binary.PathKind?, new_path: Str) -> u8 {
+  rewrite_path(file, only, system.raw_name_bytes(new_path)) catch e {
+    reason = match e {
+      shorten.Refusal(refusal) => report.path_refusal(refusal)
+      patch.Refusal(refusal) => report.patch_refusal(refusal)
+      io.Error(failure) => fail Trouble { message: failure.unquoted() }
+      Trouble(other) => fail other
+    }
+
+    return complain(exit_refused, "{file.text()}: not changed: {reason}")
+  }
+
+  exit_ok
+}
+
 // A file that's already there is never replaced, since it may be a real library.
 fn write_samples(folder: Path, target: samples.SampleTarget) -> u8 {
   {
@@ -121,6 +163,7 @@ fn run(command: Command) -> u8 {
   match command {
     :show(files) => show(files)
     :compare(old_build, new_build, programs) => compare(old_build, new_build, programs)
+    :shorten(file, new_path, options) => shorten_file(file, options.only, new_path)
     :samples(folder, options) => write_samples(folder.path(), options.target)
   }
 }

@@ -117,3 +117,76 @@ test "compare names the programs that use a removed symbol, and goes on past a b
     expect mixed.stderr == "elfreq: script: not an ELF file\n"
   })
 }
+
+fn contents(name: Str) -> List<u8> { scenarios.read_file_bytes(name) else panic("no such file") }
+
+test "shorten changes just the path's bytes" with scenarios {
+  sample = each(samples.SampleTarget.all)
+  with_tool(() => {
+    _ = run_command("samples . --target {sample.name}")
+    expected = contents("libdemo-new.so").replace("/home/builder/", "/usr/lib\0\0\0\0\0\0")
+    expect run_command("shorten libdemo-new.so /usr/lib") == CommandResult {}
+    expect contents("libdemo-new.so") == expected
+  })
+}
+
+test "a refused edit exits with 1, and writes nothing" with scenarios {
+  (arguments, reason) = each(
+    ("/usr/lib64/demo", "that would alter the name demo_plugins, which shares the path's bytes"),
+    ("/a/path/that/is/longer/than/before", "there's only room for a path of 26 bytes"),
+    ("/usr --only rpath", "it has no such search path"),
+  )
+
+  with_tool(() => {
+    _ = run_command("samples .")
+    before = contents("libdemo-new.so")
+    expect run_command("shorten libdemo-new.so {arguments}")
+      == CommandResult { exit_code: 1, stderr: "elfreq: libdemo-new.so: not changed: {reason}\n" }
+    expect contents("libdemo-new.so") == before
+  })
+}
+
+test "shorten makes no file, and leaves other kinds alone" with scenarios {
+  with_tool(() => {
+    expect run_command("shorten missing /a")
+      == CommandResult { exit_code: 2, stderr: "elfreq: missing: no such file or folder\n" }
+    expect scenarios.read_file("missing") is none
+    expect run_command("shorten script /a")
+      == CommandResult { exit_code: 2, stderr: "elfreq: script: not an ELF file\n" }
+  })
+}
+
+table Concurrent | arguments: Str {
+  longer         | "shorten viewer /usr/lib/demo"
+  shorter        | "shorten viewer /opt"
+  reader         | "show viewer"
+}
+
+test "two commands at once act as if one ran after the other" with scenarios {
+  first = each(Concurrent.all)
+  second = each(Concurrent.all)
+  with_tool(() => {
+    _ = run_command("samples .")
+    scenarios.check_concurrent(first.arguments, second.arguments)
+  })
+}
+
+// A write in place can be torn, so this can't ask for all or nothing (see NOTES.md).
+test "whatever fails, only the path's bytes change, and a second run finishes the edit"
+    with scenarios {
+  with_tool(() => {
+    _ = run_command("samples .")
+    before = contents("viewer")
+    after = before.replace("/home/builder/demo/.libs", "/usr/lib" + "\0".repeat(16))
+    first_run = simulate(() => run_command("shorten viewer /usr/lib"))
+
+    left = contents("viewer")
+    if first_run.exit_code == 0 { expect left == after }
+    expect left.size == before.size
+    for at, byte in left { expect byte == before[at] or byte == after[at] }
+
+    expect run_command("shorten viewer /usr/lib") == CommandResult {}
+    scenarios.power_loss()
+    expect run_command("show viewer").stdout.contains("rpath    /usr/lib\n")
+  })
+}

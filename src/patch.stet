@@ -12,20 +12,22 @@ pub fn plan(path: Name, new_path: [u8], others: [Name]) -> Patch {
   if new_path.size > path.bytes.size { fail Refusal.too_long(path.bytes.size) }
   if new_path.has(0) { fail Refusal.has_zero_byte }
 
-  var bytes = copy new_path
-  bytes.grow_to(erasable_size(path, new_path.size, others), 0)
+  var bytes = copy path.bytes
+  bytes[..new_path.size].copy_from(new_path)
+  bytes[new_path.size..erasable_size(path, new_path.size, others)].fill(0)
 
-  // A shared ending that happens to stay the same isn't written, and so isn't a reason to refuse.
-  while not bytes.is_empty() and bytes[bytes.size - 1] == path.bytes[bytes.size - 1] {
-    bytes.truncate(bytes.size - 1)
+  // A shared ending that happens to stay the same isn't a reason to refuse.
+  changed = changed_size(path.bytes, bytes)
+  for name in others {
+    if changed > 0 and name.at < path.at + changed and path.at <= name.at + name.bytes.size {
+      fail Refusal.alters(name.bytes)
+    }
   }
 
-  patch = Patch { at: path.at, bytes }
-  if others.first_where(name => patch.touches(name)) is some(name) {
-    fail Refusal.alters(name.bytes)
-  }
-
-  patch
+  // The patch has the whole path and its terminator, even where they're unchanged. After a failed
+  // sync, bytes that look right may not be on the disk, so a second run has to write them again.
+  bytes.push(0)
+  Patch { at: path.at, bytes }
 }
 
 // The rest of the old path is zeroed, so that it can't be found in the file, up to the first name
@@ -39,9 +41,13 @@ fn erasable_size(path: Name, new_size: Size, others: [Name]) -> Size {
   size
 }
 
-// A name's terminator counts as part of it.
-fn Patch.touches(self, name: Name) -> Bool {
-  not @bytes.is_empty() and name.at < @at + @bytes.size and @at <= name.at + name.bytes.size
+// Returns how many bytes there are up to the last that differs.
+fn changed_size(before: [u8], after: [u8]) -> Size {
+  require before.size == after.size
+
+  var size = before.size
+  while size > 0 and before[size - 1] == after[size - 1] { size -= 1 }
+  size
 }
 
 pub fn Patch.applied_to(self, file: [u8]) -> List<u8> {

@@ -1,7 +1,9 @@
 // Words the results. Each line begins with a label, so that scripts can pick lines out.
 import ./binary { Binary, PathKind }
 import ./comparison { Comparison }
+import ./patch
 import ./region { Name }
+import ./shorten
 import ./symbols { Symbol }
 
 // Names come from files that anyone may have made, so they mustn't be able to forge a line or
@@ -120,4 +122,19 @@ pub fn summary(comparison: Comparison, tally: Tally) -> Text {
   }
 
   line("summary", text)
+}
+
+pub table path_refusal(refusal: shorten.Refusal) -> Str {
+  :no_path         => "it has no such search path"
+  :several_paths   => "it has several search paths, and --only has to pick out one"
+  :unread_names    => "its sections keep their own names in the dynamic string table"
+  :overlaps_tables => "the path's bytes are also part of a header or a table"
+}
+
+pub fn patch_refusal(refusal: patch.Refusal) -> Text {
+  match refusal {
+    :too_long(room) => "there's only room for a path of {room.with_noun("byte", "bytes")}"
+    :has_zero_byte => "a path can't hold a zero byte"
+    :alters(name) => "that would alter the name {escape(name)}, which shares the path's bytes"
+  }
 }

@@ -71,6 +71,34 @@ summary  2 exports removed, 0 added, 2 of 2 programs affected
 END
 }
 
+# The linker stores the version's name, V2, as the end of the search path.
+check_shared_version_name() {
+  link_library versioned.c -Wl,--version-script=versions,-rpath,/build/V2 -o shared.so
+  cp shared.so untouched.so
+  if "$PROGRAM" shorten shared.so /usr/lib 2> error; then exit 1; fi
+  grep -q 'would alter the name V2' error
+  cmp shared.so untouched.so
+}
+
+# The program only finds its library after the edit, which a hard link to it sees too.
+check_edited_program_runs() {
+  mkdir lib
+  gcc -shared -fPIC -Wl,-soname,libx.so.1 old.c -o lib/libx.so.1
+  gcc caller.c lib/libx.so.1 -Wl,-rpath,/home/builder/leftover -o program
+  ln program alias
+  cp program original
+  if ./program 2> error; then exit 1; fi
+  grep -q 'libx.so.1' error
+
+  "$PROGRAM" shorten program '$ORIGIN/lib'
+  code=0
+  ./alias || code=$?
+  [ $code = 2 ]  # This is what dropped() returns.
+  [ "$(wc -c < program)" = "$(wc -c < original)" ]
+  [ "$(cmp -l program original | wc -l)" = 22 ]  # Every byte of the old path differs.
+  if grep -q leftover program; then exit 1; fi
+}
+
 for bits in 32 64; do
   for hash in gnu sysv; do
     link_library old.c -o old.so
@@ -84,5 +112,7 @@ for bits in 32 64; do
       check_show
       check_compare
     done
+    check_shared_version_name
   done
 done
+check_edited_program_runs

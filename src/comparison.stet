@@ -1,6 +1,6 @@
 // Compares two builds of a library, and finds what a program would lose by the new one.
 import ./binary { Binary }
-import ./exports { Offers, Request, request_for, without_version }
+import ./exports { Offers, Request, provides, request_for, without_version }
 import ./symbols { Symbol }
 
 pub type Comparison {
@@ -13,8 +13,36 @@ pub type Comparison {
   lost_names: Set<[u8]>,  // of the removed and the retired exports
   removed_requests: Set<Request>,
 }
+  claim every request: Request { @offers.has(request) == provides(@after.symbols, request) }
+  claim every symbol in @before.symbols {
+    if symbol.is_export() and not @offers.has(request_for(symbol)) {
+      @removed_requests.has(request_for(symbol)) and @lost_names.has(symbol.name.bytes)
+    }
+  }
+  claim every symbol in @before.symbols {
+    if symbol.is_export()
+        and symbol.version?.role == :preferred
+        and not @offers.has(without_version(symbol)) {
+      @lost_names.has(symbol.name.bytes)
+    }
+  }
 
 pub fn Comparison.new(before: Binary, after: Binary) -> Comparison {
+  // An export is listed as removed exactly when the new build doesn't provide it.
+  claim every symbol: Symbol {
+    result.removed.has(symbol)
+      == (before.symbols.has(symbol)
+        and symbol.is_export()
+        and not provides(after.symbols, request_for(symbol)))
+  }
+
+  // No export goes unreported unless the new build really defines that name.
+  claim every symbol in before.symbols {
+    if symbol.is_export() and not result.removed.has(symbol) {
+      any kept in after.symbols { kept.name.bytes == symbol.name.bytes and kept.section != 0 }
+    }
+  }
+
   offers = Offers.new(after.symbols)
   removed = exports.missing(before.symbols, offers)
   retired = exports.retired(before.symbols, offers)
@@ -41,6 +69,20 @@ pub fn Comparison.is_breaking(self) -> Bool {
 // Returns the symbols that the program may have got from the old build, and can't get from the new.
 // It needn't list the library as needed, since a plugin can get it through its host.
 pub fn Comparison.lost_by(self, program: Binary) -> List<Symbol> {
+  // An import that only the old build provides is listed, and one that the new build provides
+  // isn't.
+  claim every wanted in program.symbols {
+    if wanted.is_import()
+        and provides(@before.symbols, request_for(wanted))
+        and not provides(@after.symbols, request_for(wanted)) {
+      result.has(wanted)
+    }
+  }
+
+  claim every wanted in result {
+    program.symbols.has(wanted) and not provides(@after.symbols, request_for(wanted))
+  }
+
   is_linked = @before.soname is none or @is_needed_by(program)
 
   // On an unknown machine, a copy of a library's variable can't be told from an export.

@@ -13,14 +13,31 @@ pub fn without_version(symbol: Symbol) -> Request {
   Request { name: symbol.name.bytes, version: none }
 }
 
+// The rule that `Offers` is an index of.
+pub spec fn answers(symbol: Symbol, request: Request) -> Bool {
+  symbol.is_export() and symbol.name.bytes == request.name and match symbol.version {
+    none => request.version is none
+    some(version) => request.version == version.name.bytes
+      or (request.version is none and version.role is :preferred)
+  }
+}
+
+pub spec fn provides(table: [Symbol], request: Request) -> Bool {
+  any symbol in table { answers(symbol, request) }
+}
+
 // An index of the requests that a library answers.
 pub type Offers { requests: Set<Request> }
 
 // An export answers a request for its own version. Its preferred version also answers a request
 // that has none.
 pub fn Offers.new(table: [Symbol]) -> Offers {
+  claim every request: Request { result.has(request) == provides(table, request) }
+
   var requests = Set<Request>()
-  for symbol in table {
+  for at, symbol in table {
+    invariant every request: Request { requests.has(request) == provides(table[..at], request) }
+
     if not symbol.is_export() { continue }
     requests.add(request_for(symbol))
     if symbol.version?.role == :preferred { requests.add(without_version(symbol)) }

@@ -24,6 +24,17 @@ pub data Symbol {
 // Returns true if other files can get this symbol from this one. An undefined symbol may have an
 // address, that of a program's stub for it, so only its section tells.
 pub fn Symbol.is_export(self) -> Bool {
+  // An undefined symbol never counts as provided, and an ordinary definition always does.
+  claim if @section == 0 { not result }
+  claim if @section != 0
+      and @binding is not :local
+      and not @is_hidden
+      and not @is_copied
+      and @name.bytes.size > 0
+      and @version?.role != :needed {
+    result
+  }
+
   @is_linkable() and not @comes_from_elsewhere() and not @is_hidden
 }
 

@@ -9,6 +9,9 @@ import ./report
 import ./samples
 import ./shorten
 
+// Only `shorten` and `samples` write, and `samples` only makes new files.
+claim never uses files except [files.read, rewrite_path, io.make_folders, io.save_new]
+
 const exit_ok: u8 = 0
 const exit_breaking: u8 = 1
 const exit_refused: u8 = 1
@@ -115,6 +118,24 @@ fn compare(old_file: cli.File, new_file: cli.File, programs: [cli.File]) -> u8 {
 // The file is written in place, so it keeps its hard links and its owner. The lock keeps another
 // run from changing it between the read and the write.
 fn rewrite_path(file: cli.File, only: binary.PathKind?, new_path: [u8]) {
+  // All that's written is a patch that was accepted for the bytes that were read.
+  claim before io.File.write_at(_, at, written) {
+    any shorten.plan(planned_for, _, _, _) returned accepted {
+      at == accepted.at
+        and written == accepted.bytes
+        and any io.File.read_all(_, _) returned stored { stored == planned_for }
+    }
+  }
+
+  claim never uses files except [
+    files.read,
+    io.open_to_write,
+    io.File.lock,
+    io.File.write_at,
+    io.File.sync,
+  ]
+  claim if succeeds { io.File.write_at returned _ and io.File.sync returned _ }
+
   handle = io.open_to_write(file.path(), create: false)
   if handle.stat().kind is not :file { fail handle.error(:not_file) }
   handle.lock()

@@ -3,7 +3,7 @@ fn name_at(table: [u8], at: Size) -> Name { Name { at, bytes: table[at..].cut(0)
 // The table is written with | for each zero byte.
 fn shortened(text: Str, path_at: Size, new_path: Str, others_at: [Size] = []) -> Text {
   table = text.replace("|", "\0")
-  patch = plan(name_at(table, path_at), new_path, others_at.map(at => name_at(table, at)))
+  patch = plan(table, name_at(table, path_at), new_path, others_at.map(at => name_at(table, at)))
   patch.applied_to(table).utf8_lossy().replace("\0", "|")
 }
 
@@ -52,11 +52,11 @@ test "an edit is refused just when writing the new path would alter a name" (
   // This is the least that any edit has to write.
   least = concat([table[..path.at], new_path, [u8(0)], table[path.at + new_path.size + 1..]])
   if others.any(name => name_at(least, name.at) != name) {
-    expect plan(path, new_path, others) fails :alters(_)
+    expect plan(table, path, new_path, others) fails :alters(_)
     return
   }
 
-  edited = plan(path, new_path, others).applied_to(table)
+  edited = plan(table, path, new_path, others).applied_to(table)
   expect name_at(edited, path.at).bytes == new_path
   expect others.all(name => name_at(edited, name.at) == name)
   expect edited[..path.at] == table[..path.at]

@@ -1,6 +1,6 @@
 // Chooses the search path to shorten, and the names that have to survive.
 import ./binary { Binary, PathKind, SearchPath }
-import ./patch { Patch }
+import ./patch { Patch, keeps }
 import ./region { Name }
 
 pub type Refusal = no_path | several_paths | unread_names | overlaps_tables
@@ -8,12 +8,43 @@ pub type Refusal = no_path | several_paths | unread_names | overlaps_tables
 // `only` limits the edit to one kind of path. Without it, a file that has both kinds has to keep
 // them in one string, as linkers do.
 pub fn plan(file: [u8], before: Binary, only: PathKind?, new_path: [u8]) -> Patch {
+  // The patch covers one search path and its terminator, and puts the new path there.
+  claim if succeeds {
+    before.search_paths.any(
+      path => result.at == path.name.at and result.bytes.size == path.name.bytes.size + 1
+    )
+  }
+
+  claim if succeeds {
+    result.bytes[..new_path.size] == new_path and result.bytes[new_path.size] == 0
+  }
+
+  // It alters no other name.
+  claim if succeeds {
+    every symbol in before.symbols { keeps(result, file, symbol.name) }
+  }
+
+  claim if succeeds {
+    every name in before.needed { keeps(result, file, name) }
+  }
+
+  claim if succeeds {
+    every name in before.other_names { keeps(result, file, name) }
+  }
+
+  claim if succeeds and before.soname is some(name) { keeps(result, file, name) }
+  claim if succeeds and only is some(kind) {
+    every path in before.search_paths {
+      if path.kind != kind { keeps(result, file, path.name) }
+    }
+  }
+
   chosen = before.search_paths.filter(path => is_chosen(path, only))
   path = chosen.first()?.name else fail Refusal.no_path
   if chosen.any(other => other.name.at != path.at) { fail Refusal.several_paths }
   if before.has_unread_names { fail Refusal.unread_names }
 
-  change = patch.plan(path, new_path, protected_names(before, only))
+  change = patch.plan(file, path, new_path, protected_names(before, only))
   if not reads_back(change.applied_to(file), before, only, new_path) {
     fail Refusal.overlaps_tables
   }
@@ -26,11 +57,7 @@ fn is_chosen(path: SearchPath, only: PathKind?) -> Bool { only is none or only =
 fn protected_names(file: Binary, only: PathKind?) -> List<Name> {
   var names = file.needed + file.other_names + file.symbols.map(symbol => symbol.name)
   if file.soname is some(soname) { names.push(soname) }
-  for path in file.search_paths {
-    if not is_chosen(path, only) { names.push(path.name) }
-  }
-
-  names
+  names + file.search_paths.filter(path => not is_chosen(path, only)).map(path => path.name)
 }
 
 // In a crafted file, the path's bytes can also be part of a header or a table, and so decide what

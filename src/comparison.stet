@@ -109,3 +109,15 @@ fn Comparison.loses(self, wanted: Symbol, is_linked: Bool) -> Bool {
 pub fn Comparison.is_needed_by(self, program: Binary) -> Bool {
   @before.soname is some(soname) and program.needed.any(name => name.bytes == soname.bytes)
 }
+
+// `loses_library` means that the new build can't stand in for the library that the program names.
+pub data Impact { lost: List<Symbol>, loses_library: Bool }
+
+pub fn Impact.is_affected(self) -> Bool { @loses_library or not @lost.is_empty() }
+
+pub fn Comparison.impact_on(self, program: Binary) -> Impact {
+  Impact {
+    lost: @lost_by(program),
+    loses_library: @is_needed_by(program) and (@changes_soname() or @changes_target()),
+  }
+}

@@ -4,6 +4,7 @@ import io
 import system
 import ./binary
 import ./comparison { Comparison }
+import ./image
 import ./patch
 import ./report
 import ./samples
@@ -53,8 +54,15 @@ fn complain(exit_code: u8, message: Str) -> u8 {
   io.report(exit_code, "elfreq: {system.unquoted_line(message)}")
 }
 
+// Another kind of file may be huge or endless, so only its first bytes are read.
 fn load(file: cli.File) -> List<u8> {
-  io.read(file.path()) catch e { fail Trouble { message: e.unquoted() } }
+  {
+    var input = io.reader(file.path())
+    _ = input.fill(image.magic.size)
+    if input.buffered().starts_with(image.magic) { input.read_all() } else { copy input.buffered() }
+  } catch e {
+    fail Trouble { message: e.unquoted() }
+  }
 }
 
 fn parse(file: cli.File, bytes: [u8]) -> binary.Binary {
@@ -86,9 +94,16 @@ fn parse_library(file: cli.File, bytes: [u8]) -> binary.Binary {
 // Returns true if the program is affected.
 fn check_program(changes: Comparison, file: cli.File) -> Bool {
   bytes = load(file)
-  lines = report.effects(changes, system.raw_name_bytes(file.text()), parse(file, bytes))
-  for line in lines { Console.print(line) }
-  not lines.is_empty()
+  program = parse(file, bytes)
+  impact = changes.impact_on(program)
+  report.impact(
+    changes,
+    system.raw_name_bytes(file.text()),
+    program,
+    impact,
+    line => Console.print(line),
+  )
+  impact.is_affected()
 }
 
 fn compare(old_file: cli.File, new_file: cli.File, programs: [cli.File]) -> u8 {

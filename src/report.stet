@@ -1,6 +1,6 @@
 // Words the results. Each line begins with a label, so that scripts can pick lines out.
 import ./binary { Binary, PathKind }
-import ./comparison { Comparison }
+import ./comparison { Comparison, Impact }
 import ./patch
 import ./region { Name }
 import ./shorten
@@ -39,9 +39,14 @@ pub fn describe(symbol: Symbol) -> Text {
   text
 }
 
-// The order of a symbol table changes from build to build, so symbols are listed by name.
+// The order of a symbol table changes from build to build, so symbols are listed by name. Names can
+// overlap, and so add up to far more than the file, which is why each line is made as it's printed.
+fn in_order(table: [Symbol]) -> List<Symbol> {
+  table.sorted_by(symbol => (symbol.name.bytes, symbol.version?.name.bytes else []))
+}
+
 fn list_symbols(label: Str, table: [Symbol], print: fn(Str)) {
-  for text in table.map(symbol => describe(symbol)).sorted() { print(line(label, text)) }
+  for symbol in in_order(table) { print(line(label, describe(symbol))) }
 }
 
 pub fn show(file_name: [u8], binary: Binary, print: fn(Str)) {
@@ -81,40 +86,49 @@ fn soname_text(binary: Binary) -> Text {
 }
 
 fn list_differences(label: Str, before: [Name], after: [Name], print: fn(Str)) {
-  old_names = Set.of(before.map(name => escape(name.bytes)))
-  new_names = Set.of(after.map(name => escape(name.bytes)))
-  for name in old_names.difference(new_names) { print(line(label, "-{name}")) }
-  for name in new_names.difference(old_names) { print(line(label, "+{name}")) }
+  old_names = Set.of(before.map(name => name.bytes))
+  new_names = Set.of(after.map(name => name.bytes))
+  for name in old_names.difference(new_names) { print(line(label, "-{escape(name)}")) }
+  for name in new_names.difference(old_names) { print(line(label, "+{escape(name)}")) }
 }
 
-// Returns a line for each way in which the new build fails the program.
-pub fn effects(comparison: Comparison, file_name: [u8], program: Binary) -> List<Text> {
-  is_needed = comparison.is_needed_by(program)
+// Prints a line for each way in which the new build fails the program.
+pub fn impact(
+  comparison: Comparison,
+  file_name: [u8],
+  program: Binary,
+  found: Impact,
+  print: fn(Str),
+) {
+  name = escape(file_name)
+  soname = soname_text(comparison.before)
   caveat = if program.target != comparison.before.target {
     ", but is built for another target"
-  } else if not is_needed and comparison.before.soname is not none {
-    ", but doesn't list {soname_text(comparison.before)} as needed"
+  } else if comparison.before.soname is not none and not comparison.is_needed_by(program) {
+    ", but doesn't list {soname} as needed"
   } else {
     ""
   }
 
-  var reasons =
-    comparison.lost_by(program).map(symbol => "uses {describe(symbol)}{caveat}").sorted()
-  if is_needed and (comparison.changes_soname() or comparison.changes_target()) {
-    reasons.insert(0, "needs the old {soname_text(comparison.before)}{caveat}")
+  if found.loses_library {
+    print(line("affects", "{name}: needs the old {soname}{caveat}"))
   }
 
-  reasons.map(reason => line("affects", "{escape(file_name)}: {reason}"))
+  for symbol in in_order(found.lost) {
+    print(line("affects", "{name}: uses {describe(symbol)}{caveat}"))
+  }
 }
 
 // How many of the supplied programs had each outcome.
 pub data Tally { affected: Int = 0, unaffected: Int = 0, unreadable: Int = 0 }
 
 pub fn summary(comparison: Comparison, tally: Tally) -> Text {
-  var text = "{comparison.removed.size.with_noun("export", "exports")} removed, {comparison.added.size} added"
+  var text = "{comparison.removed.size.with_noun("export", "exports")} removed, {comparison.added.size.with_commas()} added"
   checked = tally.affected + tally.unaffected
   if checked > 0 {
-    text.add(", {tally.affected} of {checked.with_noun("program", "programs")} affected")
+    text.add(
+      ", {tally.affected.with_commas()} of {checked.with_noun("program", "programs")} affected"
+    )
   }
 
   if tally.unreadable > 0 {

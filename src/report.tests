@@ -9,15 +9,23 @@ test "different names never print alike" (first: List<u8>, second: List<u8>) {
   expect (escape(first) == escape(second)) == (first == second)
 }
 
+fn impact_lines(comparison: Comparison, program: Binary) -> List<Text> {
+  var lines = List<Text>()
+  found = comparison.impact_on(program)
+  impact(comparison, "p", program, found, text => lines.push(text))
+  expect found.is_affected() == (lines.size > 0)
+  lines
+}
+
 test "a program's lines say why it's affected, and why it might not be" {
   before = file("a b")
   after = file("b", soname: "libx.so.2")
   renamed = Comparison.new(before, after)
-  expect effects(renamed, "p", file("?b", needed: "libx.so.1"))
+  expect impact_lines(renamed, file("?b", needed: "libx.so.1"))
     == ["affects  p: needs the old libx.so.1"]
-  expect effects(renamed, "p", file("?a"))
+  expect impact_lines(renamed, file("?a"))
     == ["affects  p: uses a, but doesn't list libx.so.1 as needed"]
-  expect effects(renamed, "p", Binary { ..file("?a"), target: SampleTarget.be32.target() })
+  expect impact_lines(renamed, Binary { ..file("?a"), target: SampleTarget.be32.target() })
     == ["affects  p: uses a, but is built for another target"]
-  expect effects(renamed, "p", file("?b")).is_empty()
+  expect impact_lines(renamed, file("?b")).is_empty()
 }

@@ -52,8 +52,8 @@ soname   libx.so.1
 exports  V1@@V1
 exports  V2@@V2
 exports  counter@@V1
-exports  dropped@@V2
 exports  dropped@V1
+exports  dropped@@V2
 END
   printf 'needs    libx.so.1\nimports  dropped@V2\n' | expect_lines show versioned-caller
 }

@@ -4,3 +4,12 @@ set -eu
 
 "$PROGRAM" --help | grep -q usage
 "$PROGRAM" show "$PROGRAM" | grep -q '^target .*-endian'
+
+# A pipe can be read, an endless device is refused at once, and neither can be edited.
+"$PROGRAM" samples . > /dev/null
+cat viewer | "$PROGRAM" show /dev/stdin | grep -q '^imports  demo_draw$'
+"$PROGRAM" show /dev/zero 2>&1 | grep -q 'not an ELF file'
+mkfifo pipe
+code=0
+"$PROGRAM" shorten pipe /usr/lib 2> /dev/null || code=$?
+[ $code = 2 ]

@@ -1,0 +1,23 @@
+#!/bin/sh
+# Runs each command on a library with 200,000 exports, which is several times as many as LLVM has.
+set -eu
+command -v gcc > /dev/null && [ "$(uname -s)" = Linux ] ||
+  { echo "this needs gcc on Linux" > "$SKIP_FILE"; exit 0; }
+
+link() { gcc -shared -nostdlib -x assembler - -Wl,-z,noexecstack "$@"; }
+define() { awk 'BEGIN { print ".data" } { print ".globl s" $1 "\ns" $1 ": .byte 0" }'; }
+
+seq 1 200000 | define | link -o old.so -Wl,-rpath,/home/builder/leftover
+seq 100001 300000 | define | link -o new.so
+seq 2 2 200000 | awk 'BEGIN { print ".data" } { print ".dc.a s" $1 }' | link -o plugin.so
+
+[ "$("$PROGRAM" show old.so | grep -c '^exports')" = 200000 ]
+
+code=0
+"$PROGRAM" compare old.so new.so plugin.so > report || code=$?
+[ $code = 1 ]
+[ "$(grep -c '^removed' report)" = 100000 ]
+[ "$(grep -c '^affects' report)" = 50000 ]
+
+"$PROGRAM" shorten old.so /usr/lib
+[ "$("$PROGRAM" show old.so | grep -c 'path  */usr/lib$')" = 1 ]

@@ -8,7 +8,7 @@ import ./region { Damage, Name, Part, Region }
 pub data Entry { tag: u64, value: u64 }
 pub data Dynamic { image: Image, entries: List<Entry>, strings: Region }
 
-// Returns none for a statically linked program.
+// Returns none if the file has no dynamic section.
 pub fn read(image: Image) -> Dynamic? {
   entries = read_entries(try image.dynamic)
   address = last_value(entries, codes.dt_strtab) else fail Damage.invalid(:dynamic)

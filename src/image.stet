@@ -20,7 +20,7 @@ pub fn Target.describe(self) -> Text {
 
 pub data Segment { address: u64, contents: Region }
 
-// `dynamic` is none in a statically linked program.
+// `dynamic` is none in a statically linked program, and in a separate file of debugging symbols.
 pub data Image {
   target: Target,
   segments: List<Segment>,
@@ -58,7 +58,7 @@ pub fn read(bytes: [u8]) -> Image {
     size = header.word(layout.pick(16, 32))
     if kind == codes.pt_load and size > 0 {
       segments.push(Segment { address, contents: file.slice(offset, size, :segment) })
-    } else if kind == codes.pt_dynamic {
+    } else if kind == codes.pt_dynamic and size > 0 {
       if dynamic_extent is not none { fail Damage.invalid(:segment_headers) }
       dynamic_extent = (address, size)
     }

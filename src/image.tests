@@ -32,3 +32,7 @@ test "bad segment headers are damage" {
 }
 
 test "a static program has no dynamic section" { expect read(with_byte(120, 0)).dynamic is none }
+
+test "an empty dynamic segment, as in a file of debugging symbols, counts as none" {
+  expect read(with_byte(120 + 32, 0)).dynamic is none
+}

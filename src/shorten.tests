@@ -68,3 +68,20 @@ test "a path whose bytes are also a header's is left alone" {
   file.store_le64(strtab_address_at, 0x10000 + 17)  // The path is now the header's e_machine.
   expect shortened(file, "a") fails Refusal.overlaps_tables
 }
+
+test "in a damaged file, an edit is refused or changes nothing but the path" (
+  sample: SampleTarget,
+  damage: List<(u16, u8)>,
+) {
+  var file = copy samples.files(sample)[1].1
+  for (position, byte) in damage.first_items(4) { file[Int(position) % file.size] = byte }
+
+  before = binary.read(file) catch _ { return }
+  change = plan(file, before, none, "/usr/lib") catch _ { return }
+  edited = change.applied_to(file)
+  after = binary.read(edited)
+  expect after.search_paths.all(path => path.name.bytes == "/usr/lib".bytes)
+  expect after.symbols == before.symbols
+    and after.needed == before.needed
+    and after.soname == before.soname
+}

@@ -36,10 +36,14 @@ pub fn Comparison.new(before: Binary, after: Binary) -> Comparison {
         and not provides(after.symbols, request_for(symbol)))
   }
 
-  // No export goes unreported unless the new build really defines that name.
+  // No export goes unreported unless the new build really defines that name, in that version.
   claim every symbol in before.symbols {
     if symbol.is_export() and not result.removed.has(symbol) {
-      any kept in after.symbols { kept.name.bytes == symbol.name.bytes and kept.section != 0 }
+      any kept in after.symbols {
+        kept.name.bytes == symbol.name.bytes
+          and kept.section != 0
+          and (symbol.version is none or kept.version?.name.bytes == symbol.version?.name.bytes)
+      }
     }
   }
 

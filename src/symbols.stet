@@ -39,7 +39,14 @@ pub fn Symbol.is_export(self) -> Bool {
 }
 
 // Returns true if this file has to get this symbol from another.
-pub fn Symbol.is_import(self) -> Bool { @is_linkable() and @comes_from_elsewhere() }
+pub fn Symbol.is_import(self) -> Bool {
+  // Nothing that's undefined or copied is overlooked.
+  claim if (@section == 0 or @is_copied) and @binding is not :local and @name.bytes.size > 0 {
+    result
+  }
+
+  @is_linkable() and @comes_from_elsewhere()
+}
 
 // An alias of a copied variable has no relocation of its own, but its version gives it away.
 fn Symbol.comes_from_elsewhere(self) -> Bool {

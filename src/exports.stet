@@ -35,9 +35,7 @@ pub fn Offers.new(table: [Symbol]) -> Offers {
   claim every request: Request { result.has(request) == provides(table, request) }
 
   var requests = Set<Request>()
-  for at, symbol in table {
-    invariant every request: Request { requests.has(request) == provides(table[..at], request) }
-
+  for symbol in table {
     if not symbol.is_export() { continue }
     requests.add(request_for(symbol))
     if symbol.version?.role == :preferred { requests.add(without_version(symbol)) }

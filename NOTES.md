@@ -14,3 +14,34 @@
 4. A path edit never alters another name. If it would, it's refused, and nothing is written.
 5. A successful edit leaves the file's length, and every byte outside the path, unchanged.
 6. A damaged file is reported as damaged. It never crashes the command.
+
+## Other rules
+Reading
+- Only the dynamic symbol table counts, since that's all that the loader sees.
+- An export is defined, named, not local and not hidden. Markers such as `V1@@V1` and `_end` count.
+- A program's copy of a library's variable is an import, and not an export.
+- Object files, archives and core files are refused. A static program, or a separate file of
+  debugging symbols, has no imports, and is refused as OLD or NEW.
+- Symbols are listed by name. A backslash, or a byte that isn't safe to print, is written as `\xNN`.
+- `show` and `compare` go on past a file in their list that can't be read, and then exit with 2.
+- Each ELF file is read whole into memory.
+
+Comparing
+- An export that had no version is kept by `f` or `f@@V`, but not by `f@V` alone.
+- If `f@@V` becomes `f@V` and no other version takes its place, it's listed as `retired`. That
+  affects only the programs that import `f` with no version.
+- A program that uses a removed symbol is named even if the use is weak, if it doesn't list the
+  library as needed, or if it's built for another target. Its line says so.
+- If the soname or the target changes, every program that needs the old soname is affected.
+- On a machine that src/machine.stet doesn't list, copies can't be recognized, so a program is also
+  named if it defines a removed symbol.
+
+Editing
+- NEW-PATH replaces the whole colon-separated list. It may be empty, or as long as the old one.
+- The rest of the old path is zeroed, up to any other name that's stored as its ending.
+- An RPATH and a RUNPATH that are one string change together. If they're two, `--only` picks one.
+- An edit is refused if sections keep their own names in the dynamic string table.
+- If the write fails partway, the message says so, and running the command again sets the path.
+
+Samples
+- `samples` never replaces a file. It stops at the first name that's taken.

@@ -23,7 +23,7 @@ type Command =
   | show(files: Files)  // list each file's names, search paths, imports and exports
   // list what a new build has dropped, and who uses it
   | compare(old_build: cli.File, new_build: cli.File, programs: List<cli.File>)
-  // replace the search path with one that's no longer
+  // overwrite the search path with one that fits in its place
   | shorten(file: cli.File, new_path: Text, ShortenOptions)
   | samples(folder: cli.File, SampleOptions)  // write tiny files to try the other commands on
 

@@ -13,7 +13,7 @@
 3. Every supplied program that uses a removed symbol is named.
 4. A path edit never alters another name. If it would, it's refused, and nothing is written.
 5. A successful edit leaves the file's length, and every byte outside the path, unchanged.
-6. A damaged file is reported as damaged. It never crashes the command.
+6. A file whose tables don't make sense is reported as damaged. It never crashes the command.
 
 ## Other rules
 Reading

@@ -35,15 +35,20 @@ pub fn Symbol.is_export(self) -> Bool {
     result
   }
 
+  // Nor does a definition that the loader won't hand out, or that's only a copy.
+  claim if @binding is :local or @is_hidden or @is_copied { not result }
+
   @is_linkable() and not @comes_from_elsewhere() and not @is_hidden
 }
 
 // Returns true if this file has to get this symbol from another.
 pub fn Symbol.is_import(self) -> Bool {
-  // Nothing that's undefined or copied is overlooked.
+  // Nothing that's undefined or copied is overlooked, and a file doesn't import what it exports.
   claim if (@section == 0 or @is_copied) and @binding is not :local and @name.bytes.size > 0 {
     result
   }
+
+  claim if @is_export() { not result }
 
   @is_linkable() and @comes_from_elsewhere()
 }
@@ -74,7 +79,30 @@ pub fn read(dynamic: Dynamic, known_versions: Versions) -> List<Symbol> {
   found
 }
 
+// Where the ELF specification puts a symbol's st_info byte. Its st_other byte comes next, and then
+// the two bytes of st_shndx. The claims spell out such numbers, so that a wrong one in the code or
+// in codes.stet is caught.
+spec fn info_at(record: Region) -> Int {
+  if record.layout.word_size is :bits32 { 12 } else { 4 }
+}
+
 fn read_symbol(record: Region, strings: Region, version: Version?, is_copied: Bool) -> Symbol {
+  // Only STB_LOCAL is local, so a GNU unique symbol can be an export.
+  claim if succeeds {
+    (result.binding is :local) == (record.bytes[info_at(record)] / 16 == 0)
+  }
+
+  // Only STV_INTERNAL and STV_HIDDEN are hidden, so a protected symbol can be one too.
+  claim if succeeds {
+    result.is_hidden == (record.bytes[info_at(record) + 1] % 4 is 1 | 2)
+  }
+
+  // A symbol is undefined just when its section is SHN_UNDEF.
+  claim if succeeds {
+    (result.section == 0)
+      == (record.bytes[info_at(record) + 2] == 0 and record.bytes[info_at(record) + 3] == 0)
+  }
+
   layout = record.layout
   visibility = record.u8(layout.pick(13, 5)) & 3
   Symbol {

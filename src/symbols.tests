@@ -22,3 +22,28 @@ test "only a defined, visible symbol is an export" {
   expect names(table, symbol => symbol.is_export()) == ["global", "weak"]
   expect names(table, symbol => symbol.is_import()) == ["undefined", "optional"]
 }
+
+// The null symbol comes first, and the symbol table follows the two segment headers.
+table first_info_at(sample: SampleTarget) -> Int {
+  :le32 or :be32 => 120 + 16 + 12
+  :le64 or :be64 => 176 + 24 + 4
+}
+
+test "global, weak and GNU unique symbols are exports, if they're default or protected" {
+  sample = each(SampleTarget.all)
+  var bytes = builder.build(sample.target(), Blueprint { symbols: [PlannedSymbol { name: "f" }] })
+  bindings: List<(u8, Binding)> = [(0, :local), (1, :global), (2, :weak), (10, :global)]
+  visibilities: List<(u8, Bool)> = [(0, true), (1, false), (2, false), (3, true)]
+  for (code, binding) in bindings {
+    for (visibility, is_visible) in visibilities {
+      // Neither the symbol's type nor a machine's own bits in st_other make a difference.
+      for kind in u8(0)..16 {
+        bytes[first_info_at(sample)] = (code << 4) | kind
+        bytes[first_info_at(sample) + 1] = (kind << 4) | ((kind & 3) << 2) | visibility
+        symbol = binary.read(bytes).symbols[1]
+        expect symbol.binding == binding
+        expect symbol.is_export() == (binding is not :local and is_visible)
+      }
+    }
+  }
+}

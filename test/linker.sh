@@ -20,6 +20,21 @@ END
 echo 'V1 { global: counter; dropped; local: *; }; V2 { global: dropped; } V1;' > versions
 echo 'int dropped(void); int main(void) { return dropped(); }' > caller.c
 echo 'extern int counter; int main(void) { return counter; }' > reader.c
+cat > kinds.s <<'END'
+.data
+.globl unique, protected, hidden, internal, thread_local, indirect
+.type unique, @gnu_unique_object
+.protected protected
+.hidden hidden
+.internal internal
+.weak weak
+unique: protected: hidden: internal: weak: local: .byte 0
+.section .tdata, "awT"
+thread_local: .byte 0
+.text
+.type indirect, @gnu_indirect_function
+indirect: ret
+END
 
 link() { gcc -m$bits -nostdlib -Wl,--hash-style=$hash "$@"; }
 link_library() { link -shared -fPIC -Wl,-soname,libx.so.1 "$@"; }
@@ -71,6 +86,22 @@ summary  2 exports removed, 0 added, 2 of 2 programs affected
 END
 }
 
+check_every_kind_of_export() {
+  link_library kinds.s -Wl,-z,noexecstack -o kinds.so
+  link_library -x c /dev/null -o empty.so
+  code=0
+  "$PROGRAM" compare kinds.so empty.so > actual || code=$?
+  [ $code = 1 ]
+  diff - actual <<'END'
+removed  indirect
+removed  protected
+removed  thread_local
+removed  unique
+removed  weak (weak)
+summary  5 exports removed, 0 added
+END
+}
+
 # The linker stores the version's name, V2, as the end of the search path.
 check_shared_version_name() {
   link_library versioned.c -Wl,--version-script=versions,-rpath,/build/V2 -o shared.so
@@ -112,6 +143,7 @@ for bits in 32 64; do
       check_show
       check_compare
     done
+    check_every_kind_of_export
     check_shared_version_name
   done
 done

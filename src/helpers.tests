@@ -1,5 +1,6 @@
 // Builds symbols and files from a short notation, for the other tests.
 import ./binary { Binary }
+import ./image
 import ./region { Name }
 import ./samples { SampleTarget }
 import ./symbols { Symbol }
@@ -43,5 +44,18 @@ pub fn file(table: Str, soname: Str? = "libx.so.1", needed: Str = "") -> Binary 
     soname: soname.map(text => name(text)),
     needed: needed.words().map(word => name(word)),
     symbols: table.words().map(word => symbol(word)),
+  }
+}
+
+// Replaces an entry of a file's dynamic section with this tag and value.
+pub fn set_entry(edit bytes: List<u8>, index: Size, entry: (u64, u64)) {
+  section = image.read(bytes).dynamic else panic("no dynamic section")
+  word = section.layout.word_size.bytes
+  is_little = section.layout.order is :little
+  start = section.at + 2 * word * index
+  for position, number in [entry.0, entry.1] {
+    at = start + position * word
+    bytes[at..at + word].copy_from(number.le_bytes()[..word])
+    if not is_little { bytes[at..at + word].reverse() }
   }
 }

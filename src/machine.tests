@@ -1,0 +1,81 @@
+import ./binary
+import ./builder { Blueprint, PlannedSymbol }
+import ./comparison { Comparison }
+import ./helpers { file }
+import ./image { Target }
+import ./region { Layout, WordSize }
+
+// Each machine's EM_* and R_*_COPY, as glibc's elf.h has them, with a word size that it comes in.
+const from_elf_h: List<(Text, u16, WordSize, u32)> = [
+  ("SPARC", 2, :bits32, 19),
+  ("i386", 3, :bits32, 5),
+  ("m68k", 4, :bits32, 19),
+  ("MIPS", 8, :bits32, 126),
+  ("MIPS", 8, :bits64, 126),
+  ("PA-RISC", 15, :bits32, 128),
+  ("SPARC32+", 18, :bits32, 19),
+  ("PowerPC", 20, :bits32, 19),
+  ("PowerPC64", 21, :bits64, 19),
+  ("S/390", 22, :bits32, 9),
+  ("S/390", 22, :bits64, 9),
+  ("ARM", 40, :bits32, 20),
+  ("SuperH", 42, :bits32, 162),
+  ("SPARC64", 43, :bits64, 19),
+  ("IA-64", 50, :bits64, 0x84),
+  ("x86-64", 62, :bits32, 5),
+  ("x86-64", 62, :bits64, 5),
+  ("AArch64", 183, :bits64, 1024),
+  ("RISC-V", 243, :bits32, 4),
+  ("RISC-V", 243, :bits64, 4),
+  ("LoongArch", 258, :bits64, 4),
+  ("Alpha", 0x9026, :bits64, 24),
+]
+
+test "the table has just the machines that were checked against elf.h" {
+  expect Set.of(Machine.all.map(machine => (machine.title, machine.code)))
+    == Set.of(from_elf_h.map(row => (row.0[..], row.1)))
+}
+
+// The tags for the address and the size of a table of relocations.
+table RelocationTable | address_tag: u64 | size_tag: u64 {
+  rel                 | 17               | 18
+  rela                | 7                | 8
+  jmprel              | 23               | 2
+}
+
+// Returns a big-endian program that defines `counter`, and has one relocation for it. The builder
+// writes none, so the relocation takes the place of the soname, and its tags those of three others.
+fn program_with(code: u16, word_size: WordSize, place: RelocationTable, kind: u32) -> List<u8> {
+  layout = Layout { word_size, order: :big }
+  placeholder = "#".repeat(24)
+  blueprint = Blueprint {
+    needed: ["a", "b"],
+    soname: placeholder,
+    symbols: [PlannedSymbol { name: "counter" }],
+  }
+
+  // S/390 and Alpha would misread the builder's hash table, so its tag is replaced too.
+  var bytes = builder.build(Target { layout, machine_code: code }, blueprint)
+  helpers.set_entry(edit bytes, 5, (21, 0))  // DT_DEBUG
+
+  word = word_size.bytes
+  at = bytes.find_bytes(placeholder) else panic("no placeholder")
+  info = (u64(1) << layout.pick(8, 32)) | kind
+  bytes[at + word..at + 2 * word].copy_from(info.be_bytes()[8 - word..])
+  helpers.set_entry(edit bytes, 0, (place.address_tag, u64(0x10000 + at)))
+  helpers.set_entry(edit bytes, 1, (place.size_tag, u64(word * if place is :rel { 2 } else { 3 })))
+  helpers.set_entry(edit bytes, 2, (20, 7))  // DT_PLTREL is DT_RELA.
+  bytes
+}
+
+fn loses_counter(program: [u8]) -> Bool {
+  Comparison.new(file("counter"), file("")).impact_on(binary.read(program)).is_affected()
+}
+
+test "on every machine, a program that copies a removed variable is affected" {
+  place = each(RelocationTable.all)
+  for (_, code, word_size, copy_kind) in from_elf_h {
+    expect loses_counter(program_with(code, word_size, place, copy_kind))
+    expect not loses_counter(program_with(code, word_size, place, copy_kind + 1))
+  }
+}

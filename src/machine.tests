@@ -54,10 +54,7 @@ fn program_with(code: u16, word_size: WordSize, place: RelocationTable, kind: u3
     symbols: [PlannedSymbol { name: "counter" }],
   }
 
-  // S/390 and Alpha would misread the builder's hash table, so its tag is replaced too.
   var bytes = builder.build(Target { layout, machine_code: code }, blueprint)
-  helpers.set_entry(edit bytes, 5, (21, 0))  // DT_DEBUG
-
   word = word_size.bytes
   at = bytes.find_bytes(placeholder) else panic("no placeholder")
   info = (u64(1) << layout.pick(8, 32)) | kind

@@ -27,10 +27,11 @@ fn by_section_header(dynamic: Dynamic) -> u64? {
   section.size / dynamic.image.target.layout.pick(16, 24)
 }
 
-// The System V hash table has a chain for each symbol. Two machines widen its entries to a word.
+// The System V hash table has a chain for each symbol. Two machines widen its entries to a word,
+// but LLVM's linker doesn't. Then the first word holds two counts, and is too large to be one.
 fn by_hash(dynamic: Dynamic) -> u64? {
   hash = try dynamic.table(codes.dt_hash, :hash)
-  if dynamic.image.target.machine() is some(:s390 | :alpha) {
+  if dynamic.image.target.machine() is some(:s390 | :alpha) and hash.word(0) < 1 << 32 {
     hash.word(hash.layout.word_size.bytes)
   } else {
     hash.u32(4)

@@ -29,6 +29,20 @@ test "the hash table gives the count" {
   expect find(file, []) == 7
 }
 
+test "on S/390 and Alpha, a hash table may have entries of either width" {
+  (machine, sample, fields) = each(
+    (Machine.s390, SampleTarget.be64, words([0, 3, 0, 7])),
+    (Machine.s390, SampleTarget.be64, words([3, 7, 1, 2])),  // LLVM's linker writes this.
+    (Machine.s390, SampleTarget.be32, words([3, 7, 1, 2])),
+    (Machine.alpha, SampleTarget.le64, words([3 << 24, 0, 7 << 24, 0])),
+    (Machine.alpha, SampleTarget.le64, words([3 << 24, 7 << 24, 1 << 24, 2 << 24])),
+  )
+
+  var file = file_with(codes.dt_hash, fields, sample)
+  file.image.target.machine_code = machine.code
+  expect find(file, []) == 7
+}
+
 test "the larger of two counts wins" {
   table = words([1, 5])
   var file = file_with(codes.dt_hash, table)

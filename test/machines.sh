@@ -63,6 +63,7 @@ check powerpc64-linux-gnu .quad "64-bit big-endian PowerPC64"
 check powerpc64le-linux-gnu .quad "64-bit little-endian PowerPC64"
 check riscv32-linux-gnu .long "32-bit little-endian RISC-V"
 check riscv64-linux-gnu .quad "64-bit little-endian RISC-V"
+check s390x-linux-gnu .quad "64-bit big-endian S/390"
 check sparcv9-linux-gnu .quad "64-bit big-endian SPARC64"
 check x86_64-linux-gnux32 .long "32-bit little-endian x86-64"
 

@@ -1,5 +1,7 @@
-// The processors that distributions build for. `code` is the header's e_machine, and
-// `copy_relocation` is the number of the machine's R_*_COPY.
+// The processors that distributions build for.
+import ./region { WordSize }
+
+// `code` is the header's e_machine, and `copy_relocation` is the number of the machine's R_*_COPY.
 pub table Machine | code: u16 | title: Str  | copy_relocation: u32 {
   sparc           | 2         | "SPARC"     | 19
   i386            | 3         | "i386"      | 5
@@ -27,4 +29,9 @@ pub fn Machine.from_code(code: u16) -> Machine? {
   }
 
   none
+}
+
+// A 32-bit file has only a byte for the number, so AArch64 has R_AARCH64_P32_COPY for those.
+pub fn Machine.is_copy(self, relocation: u32, word_size: WordSize) -> Bool {
+  relocation == if self is :aarch64 and word_size is :bits32 { 180 } else { @copy_relocation }
 }

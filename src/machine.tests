@@ -24,6 +24,7 @@ const from_elf_h: List<(Text, u16, WordSize, u32)> = [
   ("IA-64", 50, :bits64, 0x84),
   ("x86-64", 62, :bits32, 5),
   ("x86-64", 62, :bits64, 5),
+  ("AArch64", 183, :bits32, 180),
   ("AArch64", 183, :bits64, 1024),
   ("RISC-V", 243, :bits32, 4),
   ("RISC-V", 243, :bits64, 4),

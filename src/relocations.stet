@@ -33,7 +33,8 @@ fn read_table(
   for record in table.records(size / record_size, record_size) {
     (symbol, kind) = symbol_and_kind(record, is_mips: machine is some(:mips))
     if symbol != 0 {
-      found.push(Relocation { symbol, is_copy: machine?.copy_relocation == kind })
+      is_copy = machine is some(known) and known.is_copy(kind, table.layout.word_size)
+      found.push(Relocation { symbol, is_copy })
     }
   }
 

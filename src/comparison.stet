@@ -26,6 +26,12 @@ pub type Comparison {
       @lost_names.has(symbol.name.bytes)
     }
   }
+  claim every request in @removed_requests { provides(@before.symbols, request) }
+  claim every name in @lost_names { has_export_named(@before.symbols, name) }
+
+spec fn has_export_named(table: [Symbol], name: [u8]) -> Bool {
+  any symbol in table { symbol.is_export() and symbol.name.bytes == name }
+}
 
 pub fn Comparison.new(before: Binary, after: Binary) -> Comparison {
   // An export is listed as removed exactly when the new build doesn't provide it.
@@ -87,6 +93,35 @@ pub fn Comparison.lost_by(self, program: Binary) -> List<Symbol> {
     program.symbols.has(wanted) and not provides(@after.symbols, request_for(wanted))
   }
 
+  // Nor is one that the old build never had, such as malloc, or only had in other versions.
+  claim every wanted in result { has_export_named(@before.symbols, wanted.name.bytes) }
+  claim every wanted in result {
+    wanted.version is none
+      or provides(@before.symbols, request_for(wanted))
+      or provides(@before.symbols, without_version(wanted))
+  }
+
+  // Whatever may be a use of a removed export is listed: an import of that name, in that version or
+  // in none, and on an unknown machine a definition too, since it may be a copy.
+  claim every wanted in program.symbols {
+    if (wanted.is_import() or (wanted.is_export() and program.target.machine() is none))
+        and not provides(@after.symbols, request_for(wanted)) {
+      every gone in @before.symbols {
+        if gone.is_export()
+            and not provides(@after.symbols, request_for(gone))
+            and gone.name.bytes == wanted.name.bytes
+            and (wanted.version is none or wanted.version?.name.bytes == gone.version?.name.bytes) {
+          result.has(wanted)
+        }
+      }
+    }
+  }
+
+  // On a known machine, a program's own definitions aren't.
+  claim if program.target.machine() is not none {
+    every wanted in result { wanted.is_import() }
+  }
+
   is_linked = @before.soname is none or @is_needed_by(program)
 
   // On an unknown machine, a copy of a library's variable can't be told from an export.
@@ -120,6 +155,12 @@ pub data Impact { lost: List<Symbol>, loses_library: Bool }
 pub fn Impact.is_affected(self) -> Bool { @loses_library or not @lost.is_empty() }
 
 pub fn Comparison.impact_on(self, program: Binary) -> Impact {
+  // A program that needs the old soname loses the library if the soname or the target changes.
+  claim result.loses_library
+    == (@before.soname is some(soname)
+      and (any name in program.needed { name.bytes == soname.bytes })
+      and (@after.soname?.bytes != soname.bytes or @after.target != @before.target))
+
   Impact {
     lost: @lost_by(program),
     loses_library: @is_needed_by(program) and (@changes_soname() or @changes_target()),

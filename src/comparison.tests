@@ -69,3 +69,65 @@ test "on an unknown machine, a defined symbol may be a copy" {
   program.target.machine_code = 9999
   expect words(Comparison.new(file("counter"), file("")).lost_by(program)) == "counter"
 }
+
+test "an import that the old build never had isn't lost" {
+  needed = each("libx.so.1", "")
+  expect lost("a", "", "?malloc ?free@LIBC ?a", needed) == "a"
+  expect lost("?malloc a", "a", "?malloc ?a", needed) == ""
+}
+
+test "a library with no soname may be the one that any program links to" {
+  before = file("a", soname: none)
+  after = file("", soname: none)
+  expect words(Comparison.new(before, after).lost_by(file("?a@V1"))) == "a@V1"
+}
+
+// What a build may have of one name: each way to export it, and a mere mention.
+const forms: List<Text> = ["a", "a@V1", "a@@V1", "a@V2", "a@@V2", "?a"]
+
+fn subset(bits: Int) -> List<Text> {
+  var chosen = List<Text>()
+  for index, form in forms {
+    if ((bits >> index) & 1) == 1 { chosen.push(form) }
+  }
+
+  chosen
+}
+
+// The rules in NOTES.md, on the notation alone. Returns true if the build has what a program asks
+// for, which is a, a@V1 or a@V2.
+fn serves(build: [Text], wanted: Str) -> Bool {
+  if wanted == "a" { return build.any(form => form == "a" or form.contains("@@")) }
+  build.any(form => form.replace("@@", "@") == wanted)
+}
+
+fn dropped(from: [Text], to: [Text]) -> List<Text> {
+  from.filter(form => form != "?a" and not serves(to, form.replace("@@", "@")))
+}
+
+test "every pair of small builds is compared as the notes say" {
+  for pair in 0..64 * 64 {
+    before = subset(pair / 64)
+    after = subset(pair % 64)
+    gone = dropped(before, after)
+    put_away =
+      before.filter(form => form.contains("@@") and not gone.has(form) and not serves(after, "a"))
+
+    old_table = before.join(" ")
+    new_table = after.join(" ")
+    expect removed(old_table, new_table) == gone.join(" ")
+    expect retired(old_table, new_table) == put_away.join(" ")
+    expect added(old_table, new_table) == dropped(after, before).join(" ")
+
+    for needed in ["libx.so.1", "libc.so.6"] {
+      var expected = List<Text>()
+      if not serves(after, "a") and gone.size + put_away.size > 0 { expected.push("a") }
+      for wanted in ["a@V1", "a@V2"] {
+        had = serves(before, wanted) or (needed == "libx.so.1" and gone.has("a"))
+        if had and not serves(after, wanted) { expected.push(wanted) }
+      }
+
+      expect lost(old_table, new_table, "?a ?a@V1 ?a@V2 ?b ?b@V1 a", needed) == expected.join(" ")
+    }
+  }
+}

@@ -4,6 +4,7 @@ import io
 import system
 import ./binary
 import ./comparison { Comparison }
+import ./exports { provides, request_for }
 import ./image
 import ./patch
 import ./report
@@ -65,13 +66,20 @@ fn load(file: cli.File) -> List<u8> {
   }
 }
 
+// Returns true if the file has been loaded, and this is what the reader makes of its bytes.
+spec fn was_read(file: cli.File, found: binary.Binary) -> Bool {
+  any load(loaded) returned bytes {
+    loaded == file and binary.read(bytes) returns parsed and parsed == found
+  }
+}
+
 fn parse(file: cli.File, bytes: [u8]) -> binary.Binary {
   binary.read(bytes) catch damage { fail trouble(file, damage.message()) }
 }
 
 fn show_file(file: cli.File) {
   bytes = load(file)
-  report.show(system.raw_name_bytes(file.text()), parse(file, bytes), line => Console.print(line))
+  report.show(system.raw_name_bytes(file.text()), parse(file, bytes))
 }
 
 // One bad file doesn't hide the others.
@@ -96,23 +104,36 @@ fn check_program(changes: Comparison, file: cli.File) -> Bool {
   bytes = load(file)
   program = parse(file, bytes)
   impact = changes.impact_on(program)
-  report.impact(
-    changes,
-    system.raw_name_bytes(file.text()),
-    program,
-    impact,
-    line => Console.print(line),
-  )
+  report.impact(changes, system.raw_name_bytes(file.text()), program, impact)
   impact.is_affected()
 }
 
 fn compare(old_file: cli.File, new_file: cli.File, programs: [cli.File]) -> u8 {
+  // Each export of the old file that the new one doesn't provide is printed, and then the exit code
+  // isn't 0.
+  claim if succeeds {
+    any Comparison.new(before, after) returned _ {
+      was_read(old_file, before) and was_read(new_file, after) and every symbol in before.symbols {
+        if symbol.is_export() and not provides(after.symbols, request_for(symbol)) {
+          report.is_listed("removed", symbol) and result != 0
+        }
+      }
+    }
+  }
+
+  // Nor is it 0 if the soname or the target changes.
+  claim if succeeds and result == 0 {
+    every Comparison.new(before, after) returned _ {
+      before.soname?.bytes == after.soname?.bytes and before.target == after.target
+    }
+  }
+
   old_bytes = load(old_file)
   new_bytes = load(new_file)
   before = parse_library(old_file, old_bytes)
   after = parse_library(new_file, new_bytes)
   changes = Comparison.new(before, after)
-  report.changes(changes, line => Console.print(line))
+  report.changes(changes)
 
   var tally = report.Tally {}
   for program in programs {

@@ -26,9 +26,15 @@ pub fn escape(bytes: [u8]) -> Text {
   text
 }
 
-fn line(label: Str, value: Str) -> Text { "{label.pad_end(8)} {value}" }
+fn line(label: Str, value: Str) -> Text {
+  claim result.starts_with(label) and result.ends_with(value)
+
+  "{label.pad_end(8)} {value}"
+}
 
 pub fn describe(symbol: Symbol) -> Text {
+  claim result.starts_with(escape(symbol.name.bytes))
+
   var text = escape(symbol.name.bytes)
   if symbol.version is some(version) {
     text.add(if version.role is :preferred { "@@" } else { "@" })
@@ -42,64 +48,83 @@ pub fn describe(symbol: Symbol) -> Text {
 // The order of a symbol table changes from build to build, so symbols are listed by name. Names can
 // overlap, and so add up to far more than the file, which is why each line is made as it's printed.
 fn in_order(table: [Symbol]) -> List<Symbol> {
+  claim every symbol in table { result.has(symbol) }
+
   table.sorted_by(symbol => (symbol.name.bytes, symbol.version?.name.bytes else []))
 }
 
-fn list_symbols(label: Str, table: [Symbol], print: fn(Str)) {
-  for symbol in in_order(table) { print(line(label, describe(symbol))) }
+// Returns true if the symbol has had a line with this label.
+pub spec fn is_listed(label: Str, symbol: Symbol) -> Bool {
+  Console.print(line(label, describe(symbol))) called
 }
 
-pub fn show(file_name: [u8], binary: Binary, print: fn(Str)) {
-  print(line("file", escape(file_name)))
-  print(line("target", binary.target.describe()))
-  if not binary.is_dynamic { print(line("note", "no dynamic section")) }
-  if binary.soname is some(soname) { print(line("soname", escape(soname.bytes))) }
-  for name in binary.needed { print(line("needs", escape(name.bytes))) }
-  for path in binary.search_paths { print(line(path.kind.name, escape(path.name.bytes))) }
-  list_symbols("imports", binary.symbols.filter(symbol => symbol.is_import()), print)
-  list_symbols("exports", binary.symbols.filter(symbol => symbol.is_export()), print)
+fn list_symbols(label: Str, table: [Symbol]) {
+  claim every symbol in table { is_listed(label, symbol) }
+
+  sorted = in_order(table)
+  for at, symbol in sorted {
+    invariant every done in sorted[..at] { is_listed(label, done) }
+
+    Console.print(line(label, describe(symbol)))
+  }
 }
 
-pub fn changes(comparison: Comparison, print: fn(Str)) {
+pub fn show(file_name: [u8], binary: Binary) {
+  // Every export is listed as one, and no undefined symbol is.
+  claim every symbol in binary.symbols {
+    if symbol.is_export() { is_listed("exports", symbol) }
+  }
+
+  claim before list_symbols(label, table) {
+    label == "imports" or every symbol in table { symbol.section != 0 }
+  }
+
+  Console.print(line("file", escape(file_name)))
+  Console.print(line("target", binary.target.describe()))
+  if not binary.is_dynamic { Console.print(line("note", "no dynamic section")) }
+  if binary.soname is some(soname) { Console.print(line("soname", escape(soname.bytes))) }
+  for name in binary.needed { Console.print(line("needs", escape(name.bytes))) }
+  for path in binary.search_paths { Console.print(line(path.kind.name, escape(path.name.bytes))) }
+  list_symbols("imports", binary.symbols.filter(symbol => symbol.is_import()))
+  list_symbols("exports", binary.symbols.filter(symbol => symbol.is_export()))
+}
+
+pub fn changes(comparison: Comparison) {
+  claim every symbol in comparison.removed { is_listed("removed", symbol) }
+
   before = comparison.before
   after = comparison.after
   if comparison.changes_target() {
-    print(line("target", "{before.target.describe()} -> {after.target.describe()}"))
+    Console.print(line("target", "{before.target.describe()} -> {after.target.describe()}"))
   }
 
   if comparison.changes_soname() {
-    print(line("soname", "{soname_text(before)} -> {soname_text(after)}"))
+    Console.print(line("soname", "{soname_text(before)} -> {soname_text(after)}"))
   }
 
-  list_differences("needs", before.needed, after.needed, print)
+  list_differences("needs", before.needed, after.needed)
   for kind in PathKind.all {
-    list_differences(kind.name, before.paths(kind), after.paths(kind), print)
+    list_differences(kind.name, before.paths(kind), after.paths(kind))
   }
 
-  list_symbols("removed", comparison.removed, print)
-  list_symbols("retired", comparison.retired, print)
-  list_symbols("added", comparison.added, print)
+  list_symbols("removed", comparison.removed)
+  list_symbols("retired", comparison.retired)
+  list_symbols("added", comparison.added)
 }
 
 fn soname_text(binary: Binary) -> Text {
   if binary.soname is some(name) { escape(name.bytes) } else { "(none)" }
 }
 
-fn list_differences(label: Str, before: [Name], after: [Name], print: fn(Str)) {
+fn list_differences(label: Str, before: [Name], after: [Name]) {
   old_names = Set.of(before.map(name => name.bytes))
   new_names = Set.of(after.map(name => name.bytes))
-  for name in old_names.difference(new_names) { print(line(label, "-{escape(name)}")) }
-  for name in new_names.difference(old_names) { print(line(label, "+{escape(name)}")) }
+  for name in old_names.difference(new_names) { Console.print(line(label, "-{escape(name)}")) }
+  for name in new_names.difference(old_names) { Console.print(line(label, "+{escape(name)}")) }
 }
 
 // Prints a line for each way in which the new build fails the program.
-pub fn impact(
-  comparison: Comparison,
-  file_name: [u8],
-  program: Binary,
-  found: Impact,
-  print: fn(Str),
-) {
+pub fn impact(comparison: Comparison, file_name: [u8], program: Binary, found: Impact) {
   name = escape(file_name)
   soname = soname_text(comparison.before)
   caveat = if program.target != comparison.before.target {
@@ -111,11 +136,11 @@ pub fn impact(
   }
 
   if found.loses_library {
-    print(line("affects", "{name}: needs the old {soname}{caveat}"))
+    Console.print(line("affects", "{name}: needs the old {soname}{caveat}"))
   }
 
   for symbol in in_order(found.lost) {
-    print(line("affects", "{name}: uses {describe(symbol)}{caveat}"))
+    Console.print(line("affects", "{name}: uses {describe(symbol)}{caveat}"))
   }
 }
 

@@ -9,10 +9,15 @@ test "different names never print alike" (first: List<u8>, second: List<u8>) {
   expect (escape(first) == escape(second)) == (first == second)
 }
 
+fn printed_by(work: fn()) -> List<Text> {
+  earlier = Console.print.calls.size
+  work()
+  Console.print.calls[earlier..].map(call => copy call.args.t)
+}
+
 fn impact_lines(comparison: Comparison, program: Binary) -> List<Text> {
-  var lines = List<Text>()
   found = comparison.impact_on(program)
-  impact(comparison, "p", program, found, text => lines.push(text))
+  lines = printed_by(() => impact(comparison, "p", program, found))
   expect found.is_affected() == (lines.size > 0)
   lines
 }

@@ -101,6 +101,19 @@ fn parse_library(file: cli.File, bytes: [u8]) -> binary.Binary {
 
 // Returns true if the program is affected.
 fn check_program(changes: Comparison, file: cli.File) -> Bool {
+  // The file is named with each symbol that it loses. It's affected just if there's one, or if it
+  // loses the whole library.
+  claim if succeeds {
+    any Comparison.impact_on(_, program) returned _ {
+      was_read(file, program)
+        and result
+          == (not changes.lost_by(program).is_empty() or changes.impact_on(program).loses_library)
+        and every symbol in changes.lost_by(program) {
+          report.is_named(system.raw_name_bytes(file.text()), symbol)
+        }
+    }
+  }
+
   bytes = load(file)
   program = parse(file, bytes)
   impact = changes.impact_on(program)
@@ -128,6 +141,30 @@ fn compare(old_file: cli.File, new_file: cli.File, programs: [cli.File]) -> u8 {
     }
   }
 
+  // Every supplied program is checked against those two builds. The exit code is only 0 if none is
+  // affected, and is 2 if one couldn't be read.
+  claim if succeeds {
+    every program in programs { check_program(_, program) called }
+  }
+
+  claim before check_program(changes, _) {
+    was_read(old_file, changes.before) and was_read(new_file, changes.after)
+  }
+
+  claim if succeeds and result == 0 { check_program never returned true }
+  claim if succeeds { (result == 2) == (check_program failed _) }
+
+  // It's only 1 for one of those reasons.
+  claim if succeeds and result != 0 and result != 2 {
+    result == 1
+      and (check_program returned true
+        or any Comparison.new(before, after) returned changes {
+          not changes.removed.is_empty()
+            or before.soname?.bytes != after.soname?.bytes
+            or before.target != after.target
+        })
+  }
+
   old_bytes = load(old_file)
   new_bytes = load(new_file)
   before = parse_library(old_file, old_bytes)
@@ -136,7 +173,11 @@ fn compare(old_file: cli.File, new_file: cli.File, programs: [cli.File]) -> u8 {
   report.changes(changes)
 
   var tally = report.Tally {}
-  for program in programs {
+  for at, program in programs {
+    invariant every done in programs[..at] { check_program(_, done) called }
+    invariant tally.affected >= 0 and (tally.affected > 0) == (check_program returned true)
+    invariant tally.unreadable >= 0 and (tally.unreadable > 0) == (check_program failed _)
+
     is_affected = check_program(changes, program) catch e {
       _ = complain(exit_trouble, e.message)
       tally.unreadable += 1
@@ -226,6 +267,14 @@ fn run(command: Command) -> u8 {
 }
 
 fn main() -> u8 {
+  // The files on the command line are the ones that are compared, and the verdict is the exit code.
+  claim after cli.read<Command>(_, _, _, _, _) returned :compare(old_build, new_build, programs) {
+    compare(old_build, new_build, programs) called
+  }
+
+  claim every compare(_, _, _) returned exit_code { result == exit_code }
+  claim if compare failed _ { result == 2 }
+
   command = cli.read<Command>("elfreq") catch e { return cli.report(e) }
   run(command) catch e { complain(exit_trouble, e.message) }
 }

@@ -123,9 +123,19 @@ fn list_differences(label: Str, before: [Name], after: [Name]) {
   for name in new_names.difference(old_names) { Console.print(line(label, "+{escape(name)}")) }
 }
 
+// Returns true if a line has said that this file uses the symbol.
+pub spec fn is_named(file_name: [u8], symbol: Symbol) -> Bool {
+  any Console.print(text) returned _ { text.starts_with(use_line(file_name, symbol)) }
+}
+
+fn use_line(file_name: [u8], symbol: Symbol) -> Text {
+  line("affects", "{escape(file_name)}: uses {describe(symbol)}")
+}
+
 // Prints a line for each way in which the new build fails the program.
 pub fn impact(comparison: Comparison, file_name: [u8], program: Binary, found: Impact) {
-  name = escape(file_name)
+  claim every symbol in found.lost { is_named(file_name, symbol) }
+
   soname = soname_text(comparison.before)
   caveat = if program.target != comparison.before.target {
     ", but is built for another target"
@@ -136,11 +146,14 @@ pub fn impact(comparison: Comparison, file_name: [u8], program: Binary, found: I
   }
 
   if found.loses_library {
-    Console.print(line("affects", "{name}: needs the old {soname}{caveat}"))
+    Console.print(line("affects", "{escape(file_name)}: needs the old {soname}{caveat}"))
   }
 
-  for symbol in in_order(found.lost) {
-    Console.print(line("affects", "{name}: uses {describe(symbol)}{caveat}"))
+  sorted = in_order(found.lost)
+  for at, symbol in sorted {
+    invariant every done in sorted[..at] { is_named(file_name, done) }
+
+    Console.print(use_line(file_name, symbol) + caveat)
   }
 }
 

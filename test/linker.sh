@@ -18,6 +18,9 @@ int second(void) { return 2; }
 __asm__(".symver first,dropped@V1; .symver second,dropped@@V2");
 END
 echo 'V1 { global: counter; dropped; local: *; }; V2 { global: dropped; } V1;' > versions
+echo 'int dropped(void) { return 1; }' > current.c
+echo 'int first(void) { return 1; } __asm__(".symver first,dropped@V1");' > retired.c
+echo 'V1 { global: dropped; local: *; };' > one-version
 echo 'int dropped(void); int main(void) { return dropped(); }' > caller.c
 echo 'extern int counter; int main(void) { return counter; }' > reader.c
 cat > kinds.s <<'END'
@@ -86,6 +89,22 @@ summary  2 exports removed, 0 added, 2 of 2 programs affected
 END
 }
 
+# Nothing is removed, so only a program that asks for no version makes the comparison fail.
+check_retired_symbol() {
+  link_library current.c -Wl,--version-script=one-version -o current.so
+  link_library retired.c -Wl,--version-script=one-version -o retired.so
+  link_program caller.c current.so -o current-caller
+  "$PROGRAM" compare current.so retired.so current-caller > actual
+  code=0
+  "$PROGRAM" compare current.so retired.so current-caller caller > actual || code=$?
+  [ $code = 1 ]
+  diff - actual <<'END'
+retired  dropped@@V1
+affects  caller: uses dropped
+summary  0 exports removed, 0 added, 1 of 2 programs affected
+END
+}
+
 check_every_kind_of_export() {
   link_library kinds.s -Wl,-z,noexecstack -o kinds.so
   link_library -x c /dev/null -o empty.so
@@ -143,6 +162,7 @@ for bits in 32 64; do
       check_show
       check_compare
     done
+    check_retired_symbol
     check_every_kind_of_export
     check_shared_version_name
   done

@@ -84,6 +84,8 @@ fn show_file(file: cli.File) {
 
 // One bad file doesn't hide the others.
 fn show(files: [cli.File]) -> u8 {
+  claim never uses files except [files.read]
+
   var exit_code = exit_ok
   for file in files {
     show_file(file) catch e { exit_code = complain(exit_trouble, e.message) }
@@ -122,6 +124,8 @@ fn check_program(changes: Comparison, file: cli.File) -> Bool {
 }
 
 fn compare(old_file: cli.File, new_file: cli.File, programs: [cli.File]) -> u8 {
+  claim never uses files except [files.read]
+
   // Each export of the old file that the new one doesn't provide is printed, and then the exit code
   // isn't 0.
   claim if succeeds {
@@ -195,14 +199,30 @@ fn compare(old_file: cli.File, new_file: cli.File, programs: [cli.File]) -> u8 {
 // The file is written in place, so it keeps its hard links and its owner. The lock keeps another
 // run from changing it between the read and the write.
 fn rewrite_path(file: cli.File, only: binary.PathKind?, new_path: [u8]) {
-  // All that's written is a patch that was accepted for the bytes that were read.
+  // All that's written is a patch that was accepted for the bytes that were read, for the names
+  // that they hold, and for the path that was asked for.
   claim before io.File.write_at(_, at, written) {
-    any shorten.plan(planned_for, _, _, _) returned accepted {
+    any shorten.plan(planned_for, names, kind, path) returned accepted {
       at == accepted.at
         and written == accepted.bytes
+        and kind == only
+        and path == new_path
+        and binary.read(planned_for) returns parsed
+        and parsed == names
         and any io.File.read_all(_, _) returned stored { stored == planned_for }
     }
   }
+
+  // There's just one write, and it lies inside the file, which so keeps its length.
+  claim io.File.write_at.calls.size <= 1
+  claim before io.File.write_at(_, at, written) {
+    every io.File.read_all(_, _) returned stored { 0 <= at and at + written.size <= stored.size }
+  }
+
+  // Only the named file is opened. It's locked before it's read, and synced after it's written.
+  claim before io.open_to_write(path, create, _) { path == file.path() and not create }
+  claim before io.File.read_all(_, _) { io.File.lock returned _ }
+  claim before io.File.sync(_) { io.File.write_at returned _ }
 
   claim never uses files except [
     files.read,
@@ -227,6 +247,13 @@ fn rewrite_path(file: cli.File, only: binary.PathKind?, new_path: [u8]) {
 }
 
 fn shorten_file(file: cli.File, only: binary.PathKind?, new_path: Str) -> u8 {
+  // A refusal writes nothing, and the exit code is only 0 once the edit is on the disk.
+  claim never uses files except [rewrite_path]
+  claim if succeeds and result != 0 { io.File.write_at never called }
+  claim if succeeds and result == 0 {
+    rewrite_path(file, only, system.raw_name_bytes(new_path)) returned _
+  }
+
   rewrite_path(file, only, system.raw_name_bytes(new_path)) catch e {
     reason = match e {
       shorten.Refusal(refusal) => report.path_refusal(refusal)

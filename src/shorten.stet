@@ -11,9 +11,13 @@ pub fn plan(file: [u8], before: Binary, only: PathKind?, new_path: [u8]) -> Patc
   // The patch covers one search path and its terminator, and puts the new path there.
   claim if succeeds {
     before.search_paths.any(
-      path => result.at == path.name.at and result.bytes.size == path.name.bytes.size + 1
+      path => (only is none or only == path.kind)
+        and result.at == path.name.at
+        and result.bytes.size == path.name.bytes.size + 1
     )
   }
+
+  claim if succeeds { result.at + result.bytes.size <= file.size }
 
   claim if succeeds {
     result.bytes[..new_path.size] == new_path and result.bytes[new_path.size] == 0
@@ -37,6 +41,16 @@ pub fn plan(file: [u8], before: Binary, only: PathKind?, new_path: [u8]) -> Patc
     every path in before.search_paths {
       if path.kind != kind { keeps(result, file, path.name) }
     }
+  }
+
+  // Read again, the edited file has the same symbols, versions and library names. This holds
+  // because `reads_back` checks it.
+  claim if succeeds {
+    binary.read(result.applied_to(file)) returns after
+      and after.symbols == before.symbols
+      and after.needed == before.needed
+      and after.soname == before.soname
+      and after.other_names == before.other_names
   }
 
   chosen = before.search_paths.filter(path => is_chosen(path, only))

@@ -5,7 +5,7 @@ import cli
 import ./codes
 import ./dynamic
 import ./image { Target }
-import ./region { Name, Region }
+import ./region { Name, Region, is_stored }
 import ./sections
 import ./symbols { Symbol }
 import ./versions
@@ -45,13 +45,37 @@ pub fn Binary.paths(self, kind: PathKind) -> List<Name> {
   @search_paths.filter(path => path.kind == kind).map(path => path.name)
 }
 
+// Returns true if each name is in the file, at the position that's given for it.
+pub spec fn has_names_of(file: [u8], binary: Binary) -> Bool {
+  (every path in binary.search_paths { is_stored(path.name, file, 0) })
+    and (every symbol in binary.symbols { is_stored(symbol.name, file, 0) })
+    and (every name in binary.needed { is_stored(name, file, 0) })
+    and (every name in binary.other_names { is_stored(name, file, 0) })
+    and if binary.soname is some(name) { is_stored(name, file, 0) }
+}
+
 pub fn read(bytes: [u8]) -> Binary {
+  claim terminates
+
+  // An edit goes by these positions, both to find the path and to keep clear of the other names.
+  claim if succeeds { has_names_of(bytes, result) }
+
   file = image.read(bytes)
   section = dynamic.read(file) else return Binary { target: file.target, is_dynamic: false }
 
+  prove every name: Name {
+    if region.holds(section.strings, name) { is_stored(name, bytes, 0) }
+  }
+
   var search_paths = List<SearchPath>()
   for kind in PathKind.all {
-    for name in section.names(kind.tag) { search_paths.push(SearchPath { kind, name }) }
+    invariant every path in search_paths { region.holds(section.strings, path.name) }
+
+    for name in section.names(kind.tag) {
+      invariant every path in search_paths { region.holds(section.strings, path.name) }
+
+      search_paths.push(SearchPath { kind, name })
+    }
   }
 
   known_versions = versions.read(section)
@@ -60,6 +84,7 @@ pub fn read(bytes: [u8]) -> Binary {
     other_names.append(section.names(codes.dt_mips_iversion))
   }
 
+  prove every name in other_names { region.holds(section.strings, name) }
   whole = Region { bytes, layout: file.target.layout, part: :header }
   Binary {
     target: file.target,

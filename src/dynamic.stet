@@ -10,6 +10,14 @@ pub data Dynamic { image: Image, entries: List<Entry>, strings: Region }
 
 // Returns none if the file has no dynamic section.
 pub fn read(image: Image) -> Dynamic? {
+  claim every file: List<u8> {
+    if succeeds
+        and result is some(found)
+        and every segment in image.segments { region.lies_in(segment.contents, file) } {
+      region.lies_in(found.strings, file)
+    }
+  }
+
   entries = read_entries(try image.dynamic)
   address = last_value(entries, codes.dt_strtab) else fail Damage.invalid(:dynamic)
   size = last_value(entries, codes.dt_strsz) else fail Damage.invalid(:dynamic)
@@ -42,6 +50,10 @@ pub fn Dynamic.table(self, tag: u64, part: Part) -> Region? {
 
 // Returns the string of each entry that has this tag.
 pub fn Dynamic.names(self, tag: u64) -> List<Name> {
+  claim if succeeds {
+    every name in result { region.holds(@strings, name) }
+  }
+
   var names = List<Name>()
   for entry in @entries {
     if entry.tag == tag { names.push(@strings.name(entry.value)) }

@@ -45,6 +45,10 @@ fn locate(segments: [Segment], address: u64, part: Part) -> Region {
 }
 
 pub fn read(bytes: [u8]) -> Image {
+  claim if succeeds {
+    every segment in result.segments { region.lies_in(segment.contents, bytes) }
+  }
+
   layout = read_layout(bytes)
   file = Region { bytes, layout, part: :header }
   file_type = file.u16(16)

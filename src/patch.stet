@@ -29,7 +29,9 @@ pub fn plan(file: [u8], path: Name, new_path: [u8], others: [Name]) -> Patch {
   }
 
   claim if succeeds {
-    result.bytes[..new_path.size] == new_path and result.bytes[new_path.size] == 0
+    new_path.size <= path.bytes.size
+      and result.bytes[..new_path.size] == new_path
+      and result.bytes[new_path.size] == 0
   }
 
   // A path that fits is accepted if no other name shares its bytes.

@@ -47,6 +47,26 @@ pub data Name { at: Size, bytes: [u8] }
 pub data Region { bytes: [u8], layout: Layout, part: Part, at: Size = 0 }
   where at + bytes.size <= 1 << 56
 
+// Returns true if the name and its terminator are where it says, in bytes that begin at `start`.
+pub spec fn is_stored(name: Name, bytes: [u8], start: Int) -> Bool {
+  at = name.at - start
+  0 <= at
+    and at + name.bytes.size < bytes.size
+    and bytes[at..at + name.bytes.size] == name.bytes
+    and bytes[at + name.bytes.size] == 0
+}
+
+// Returns true if the name is stored in this region.
+pub spec fn holds(strings: Region, name: Name) -> Bool {
+  is_stored(name, strings.bytes, strings.at)
+}
+
+// Returns true if the region's bytes are where it says in the file.
+pub spec fn lies_in(region: Region, file: [u8]) -> Bool {
+  region.at + region.bytes.size <= file.size
+    and file[region.at..region.at + region.bytes.size] == region.bytes
+}
+
 pub fn Region.slice(self, offset: u64, size: u64, part: Part) -> Region {
   if offset > @bytes.size or size > u64(@bytes.size) - offset { fail Damage.out_of_bounds(part) }
   start = Int(offset)
@@ -73,6 +93,10 @@ pub fn Region.records(self, count: u64, record_size: u8) -> List<Region> {
 }
 
 pub fn Region.name(self, offset: u64) -> Name {
+  claim if succeeds {
+    holds(self, result) and result.at == @at + offset and not result.bytes.has(0)
+  }
+
   rest = @rest(offset, @part)
   size = rest.bytes.find(0) else fail Damage.out_of_bounds(@part)
   Name { at: rest.at, bytes: rest.bytes[..size] }

@@ -62,6 +62,10 @@ fn Symbol.is_linkable(self) -> Bool { @binding is not :local and not @name.bytes
 
 // Returns the whole table, with its null symbol and its local ones.
 pub fn read(dynamic: Dynamic, known_versions: Versions) -> List<Symbol> {
+  claim if succeeds {
+    every symbol in result { region.holds(dynamic.strings, symbol.name) }
+  }
+
   table = dynamic.table(codes.dt_symtab, :symbols) else fail Damage.invalid(:dynamic)
   record_size = table.layout.pick(16, 24)
   if dynamic.value(codes.dt_syment) is some(stated) and stated != record_size {

@@ -16,8 +16,13 @@ pub type Versions {
   by_index: Map<u16, Version> = Map(),
   pub readonly names: List<Name> = [],  // every string that the version tables refer to
 }
+  claim every name in @names { region.holds(@strings, name) }
 
 pub fn read(dynamic: Dynamic) -> Versions {
+  claim if succeeds {
+    every name in result.names { region.holds(dynamic.strings, name) }
+  }
+
   var versions = Versions {
     strings: dynamic.strings,
     symbol_indexes: dynamic.table(codes.dt_versym, :versions),

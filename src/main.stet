@@ -84,6 +84,7 @@ fn show_file(file: cli.File) {
 
 // One bad file doesn't hide the others.
 fn show(files: [cli.File]) -> u8 {
+  claim never panics
   claim never uses files except [files.read]
 
   var exit_code = exit_ok
@@ -124,6 +125,7 @@ fn check_program(changes: Comparison, file: cli.File) -> Bool {
 }
 
 fn compare(old_file: cli.File, new_file: cli.File, programs: [cli.File]) -> u8 {
+  claim never panics
   claim never uses files except [files.read]
 
   // Each export of the old file that the new one doesn't provide is printed, and then the exit code
@@ -247,8 +249,10 @@ fn rewrite_path(file: cli.File, only: binary.PathKind?, new_path: [u8]) {
 }
 
 fn shorten_file(file: cli.File, only: binary.PathKind?, new_path: Str) -> u8 {
-  // A refusal writes nothing, and the exit code is only 0 once the edit is on the disk.
+  claim never panics
   claim never uses files except [rewrite_path]
+
+  // A refusal writes nothing, and the exit code is only 0 once the edit is on the disk.
   claim if succeeds and result != 0 { io.File.write_at never called }
   claim if succeeds and result == 0 {
     rewrite_path(file, only, system.raw_name_bytes(new_path)) returned _

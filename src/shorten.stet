@@ -8,6 +8,8 @@ pub type Refusal = no_path | several_paths | unread_names | overlaps_tables
 // `only` limits the edit to one kind of path. Without it, a file that has both kinds has to keep
 // them in one string, as linkers do.
 pub fn plan(file: [u8], before: Binary, only: PathKind?, new_path: [u8]) -> Patch {
+  proved require binary.has_names_of(file, before)
+
   // The patch covers one search path and its terminator, and puts the new path there.
   claim if succeeds {
     before.search_paths.any(

@@ -1,4 +1,5 @@
 import ./builder { Blueprint }
+import ./helpers
 import ./samples { SampleTarget }
 
 test "library names and search paths are read, with or without section headers" {
@@ -32,4 +33,36 @@ test "a name that runs off the end of the string table is damage" {
   at = bytes.find_bytes("liba.so.1") else panic("no soname")
   bytes[at + 9] = 'x'
   expect read(bytes) fails :out_of_bounds(:strings)
+}
+
+// The tests below use the specification's numbers, so that they also check codes.stet. This
+// library's dynamic section has these entries, in this order.
+type Slot = needed | symtab | syment | hash | strtab | strsz | null
+
+fn with_entry(sample: SampleTarget, slot: Slot, entry: (u64, u64)) -> List<u8> {
+  var bytes = builder.build(sample.target(), Blueprint { needed: ["a"] })
+  helpers.set_entry(edit bytes, Int(slot), entry)
+  bytes
+}
+
+const dt_debug = 21  // The reader ignores this tag.
+
+test "a dynamic section that lacks an entry, or has an impossible one, is damage" {
+  sample = each(SampleTarget.all)
+  expect read(with_entry(sample, each(:symtab, :strtab, :strsz), (dt_debug, 0))) fails :invalid(
+    :dynamic
+  )
+  expect read(with_entry(sample, :null, (dt_debug, 0))) fails :out_of_bounds(:dynamic)
+  expect read(with_entry(sample, :syment, (11, 20))) fails :invalid(:symbols)
+  expect read(with_entry(sample, :strsz, (10, 9999))) fails :out_of_bounds(:strings)
+  expect read(with_entry(sample, :needed, (1, 9999))) fails :out_of_bounds(:strings)
+  expect read(with_entry(sample, :symtab, (6, 0))) fails :out_of_bounds(:symbols)
+}
+
+// To take it as empty would hide the program's copies of variables.
+test "a table of relocations that lacks an address or a size is damage" {
+  (address_tag, size_tag) = each((u64(17), u64(18)), (7, 8), (23, 2))
+  expect read(with_entry(:le64, :needed, (address_tag, 0x10000))) fails :invalid(:dynamic)
+  expect read(with_entry(:le64, :needed, (size_tag, 24))) fails :invalid(:dynamic)
+  expect read(with_entry(:le64, :needed, (size_tag, 0))) succeeds
 }

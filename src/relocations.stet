@@ -23,7 +23,11 @@ fn read_table(
   size_tag: u64,
   has_addends: Bool,
 ) -> List<Relocation> {
-  size = dynamic.value(size_tag) else return []
+  size = dynamic.value(size_tag) else {
+    if dynamic.value(address_tag) is not none { fail Damage.invalid(:dynamic) }
+    return []
+  }
+
   if size == 0 { return [] }
 
   table = dynamic.table(address_tag, :relocations) else fail Damage.invalid(:dynamic)

@@ -66,3 +66,11 @@ test "a table of relocations that lacks an address or a size is damage" {
   expect read(with_entry(:le64, :needed, (size_tag, 24))) fails :invalid(:dynamic)
   expect read(with_entry(:le64, :needed, (size_tag, 0))) succeeds
 }
+
+test "where a tag is repeated, the last one counts, as it does for the loader" {
+  expect read(with_entry(:le64, :needed, (6, 0))) succeeds  // a DT_SYMTAB that leads nowhere
+
+  var bytes = builder.build(SampleTarget.le64.target(), Blueprint { needed: ["a"], soname: "b" })
+  helpers.set_entry(edit bytes, 0, (14, 1))  // The needed name becomes an earlier soname.
+  expect read(bytes).soname?.bytes == "b".bytes
+}

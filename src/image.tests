@@ -36,3 +36,23 @@ test "a static program has no dynamic section" { expect read(with_byte(120, 0)).
 test "an empty dynamic segment, as in a file of debugging symbols, counts as none" {
   expect read(with_byte(120 + 32, 0)).dynamic is none
 }
+
+test "where segments overlap, the last one wins" {
+  layout = SampleTarget.le64.target().layout
+  segments = [
+    Segment { address: 10, contents: Region { bytes: "abcd", layout, part: :segment } },
+    Segment { address: 11, contents: Region { bytes: "XY", layout, part: :segment } },
+  ]
+
+  expect [u64(10), 11, 12, 13].map(address => locate(segments, address, :strings).bytes[0])
+    == "aXYd".bytes
+  expect locate(segments, each(9, 14), :strings) fails :out_of_bounds(:strings)
+}
+
+test "section headers have to be the right size, and the first may hold their count" {
+  expect read(with_byte(58, 63)) fails :invalid(:section_headers)  // e_shentsize
+
+  var bytes = with_byte(60, 0)                                          // e_shnum
+  bytes[Int(bytes.le64(40) else panic("no section headers")) + 32] = 6  // the first sh_size
+  expect read(bytes).sections.size == 6
+}

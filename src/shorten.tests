@@ -1,5 +1,5 @@
 import ./builder { Blueprint, PlannedSymbol }
-import ./codes
+import ./helpers
 import ./samples { SampleTarget }
 
 fn build(blueprint: Blueprint) -> List<u8> { builder.build(SampleTarget.le64.target(), blueprint) }
@@ -41,13 +41,28 @@ test "library names and every kind of symbol are protected" {
   ) fails patch.Refusal.alters(_)
 }
 
-test "the names of filters and audit libraries are protected" {
+// The numbers are the specification's, so that they also check codes.stet.
+table NameTag | code: u64 {
+  soname      | 14
+  config      | 0x6ffffefa
+  depaudit    | 0x6ffffefb
+  audit       | 0x6ffffefc
+  auxiliary   | 0x7ffffffd
+  used        | 0x7ffffffe
+  filter      | 0x7fffffff
+}
+
+test "the names of filters, audit libraries and overridden sonames are protected" {
+  var file = build(Blueprint { needed: ["/build"], soname: "libx.so", runpath: "/build" })
+  helpers.set_entry(edit file, 0, (each(NameTag.all).code, 1))
+  expect shortened(file, "/a") fails patch.Refusal.alters(_)
+}
+
+test "DT_MIPS_IVERSION is a name only on MIPS" {
   var file = build(Blueprint { needed: ["/build"], runpath: "/build" })
-  first_tag_at = Int(file.le64(120 + 8) else panic("no dynamic segment"))
-  file.store_le64(
-    first_tag_at,
-    each(codes.dt_filter, codes.dt_auxiliary, codes.dt_audit, codes.dt_soname),
-  )
+  helpers.set_entry(edit file, 0, (0x70000004, 1))
+  expect shortened(file, "/a") == "runpath=/a"
+  file[18] = 8  // e_machine
   expect shortened(file, "/a") fails patch.Refusal.alters(_)
 }
 
@@ -61,11 +76,25 @@ test "a string table that sections also use is left alone" {
   expect shortened(file, "/a") fails Refusal.unread_names
 }
 
+test "the index of the sections' names is also found when it's kept in the first section" {
+  var file = build(Blueprint { runpath: "/build" })
+  first_link_at = Int(file.le64(40) else panic("no section headers")) + 40
+  file[62..64].fill(0xff)  // e_shstrndx is SHN_XINDEX.
+  file[first_link_at] = 5  // .shstrtab
+  expect shortened(file, "/a") == "runpath=/a"
+  file[first_link_at] = 3  // .dynstr
+  expect shortened(file, "/a") fails Refusal.unread_names
+}
+
 test "a path whose bytes are also a header's is left alone" {
   var file = build(Blueprint { runpath: "/build", has_section_headers: false })
   dynamic_at = Int(file.le64(120 + 8) else panic("no dynamic segment"))
   strtab_address_at = dynamic_at + 4 * 16 + 8
   file.store_le64(strtab_address_at, 0x10000 + 17)  // The path is now the header's e_machine.
+  expect shortened(file, "a") fails Refusal.overlaps_tables
+
+  // It's e_type, so the edited file can't be read.
+  file.store_le64(strtab_address_at, 0x10000 + 15)
   expect shortened(file, "a") fails Refusal.overlaps_tables
 }
 

@@ -58,7 +58,7 @@ test "the larger of two counts wins" {
 }
 
 test "MIPS's tag counts only on MIPS, and a file with no count is refused" {
-  var file = file_with(codes.dt_mips_symtabno, [])
+  var file = file_with(0x70000011, [])  // DT_MIPS_SYMTABNO
   file.entries[0].value = 4
   expect find(file, []) fails :unknown_symbol_count
   file.image.target.machine_code = Machine.mips.code
@@ -83,4 +83,9 @@ test "relocations count the imports that an empty GNU hash table leaves out" {
   file = file_with(codes.dt_gnu_hash, table)
   expect find(file, []) == 1
   expect find(file, [Relocation { symbol: 6, is_copy: false }]) == 7
+}
+
+test "a GNU hash chain that starts before the hashed symbols is damage" {
+  table = words([1, 4, 0, 0, 3, 1, 1])
+  expect find(file_with(codes.dt_gnu_hash, table), []) fails :invalid(:hash)
 }

@@ -1,5 +1,6 @@
 import ./binary
 import ./builder { Blueprint, PlannedSymbol }
+import ./helpers
 import ./samples { SampleTarget }
 
 fn names(table: [Symbol], wanted: fn(Symbol) -> Bool) -> List<Text> {
@@ -46,4 +47,9 @@ test "global, weak and GNU unique symbols are exports, if they're default or pro
       }
     }
   }
+}
+
+test "a definition with another file's version is an alias of a copied variable" {
+  alias = Symbol { ..helpers.symbol("?environ@LIBC"), section: 7 }
+  expect alias.is_import() and not alias.is_export()
 }

@@ -1,5 +1,6 @@
 // These tests run the real main on a simulated machine.
 import server/scenarios { CommandResult, run_command, write_file }
+import ./builder
 
 fn with_tool(scene: fn()) {
   scenarios.run(main, autostart: false, files: [("script", "#!/bin/sh\n")], scene)
@@ -90,6 +91,26 @@ test "compare shows a change of target or soname" with scenarios {
   })
 }
 
+test "a new soname fails the comparison, though no export is removed" with scenarios {
+  target = samples.SampleTarget.le64.target()
+  with_tool(() => {
+    _ = run_command("samples .")
+    write_file("one", builder.build(target, builder.Blueprint { soname: "libdemo.so.1" }))
+    write_file("two", builder.build(target, builder.Blueprint { soname: "libdemo.so.2" }))
+    expect run_command("compare one two").exit_code == 1
+
+    expected = """
+      soname   libdemo.so.1 -> libdemo.so.2
+      affects  converter: needs the old libdemo.so.1
+      summary  0 exports removed, 0 added, 1 of 2 programs affected
+
+      """
+    expect run_command("compare one two converter libdemo-old.so")
+      == CommandResult { exit_code: 1, stdout: expected }
+    expect run_command("compare one one converter").exit_code == 0
+  })
+}
+
 test "compare gives no verdict on a file that isn't a dynamic one" with scenarios {
   with_tool(() => {
     _ = run_command("samples .")
@@ -143,6 +164,37 @@ test "a refused edit exits with 1, and writes nothing" with scenarios {
     expect run_command("shorten libdemo-new.so {arguments}")
       == CommandResult { exit_code: 1, stderr: "elfreq: libdemo-new.so: not changed: {reason}\n" }
     expect contents("libdemo-new.so") == before
+  })
+}
+
+test "a file with two paths needs --only, and then keeps the other" with scenarios {
+  blueprint = builder.Blueprint { rpath: "/build/a", runpath: "/build/b" }
+  before = builder.build(samples.SampleTarget.le64.target(), blueprint)
+  (kind, chosen) = each(("rpath", "/build/a"), ("runpath", "/build/b"))
+  with_tool(() => {
+    write_file("both", before)
+    expect run_command("shorten both /opt") == CommandResult {
+      exit_code: 1,
+      stderr: "elfreq: both: not changed: it has several search paths, and --only has to pick out one\n",
+    }
+
+    expect run_command("shorten both /opt --only {kind}") == CommandResult {}
+    expect contents("both") == before.replace(chosen, "/opt\0\0\0\0")
+  })
+}
+
+test "every command reports a damaged file, and leaves it alone" with scenarios {
+  arguments = each("show cut", "compare cut viewer", "compare viewer cut", "shorten cut /a")
+  with_tool(() => {
+    _ = run_command("samples .")
+    cut = copy contents("viewer")[..300]
+    write_file("cut", cut)
+    expect run_command(arguments) == CommandResult {
+      exit_code: 2,
+      stderr: "elfreq: cut: damaged: a loaded segment is cut short or out of bounds\n",
+    }
+
+    expect contents("cut") == cut
   })
 }
 

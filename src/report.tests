@@ -1,3 +1,4 @@
+import ./binary { SearchPath }
 import ./helpers { file }
 import ./samples { SampleTarget }
 
@@ -33,4 +34,62 @@ test "a program's lines say why it's affected, and why it might not be" {
   expect impact_lines(renamed, Binary { ..file("?a"), target: SampleTarget.be32.target() })
     == ["affects  p: uses a, but is built for another target"]
   expect impact_lines(renamed, file("?b")).is_empty()
+}
+
+test "symbols are listed by name and then by version, and a weak one says so" {
+  var library = file("b a@@V2 ?z a@V1 ?y@V3", soname: none)
+  library.symbols[2].binding = :weak
+  expect printed_by(() => show("lib\n", library)) == [
+    `file     lib\x0a`,
+    "target   64-bit little-endian x86-64",
+    "imports  y@V3",
+    "imports  z (weak)",
+    "exports  a@V1",
+    "exports  a@@V2",
+    "exports  b",
+  ]
+}
+
+test "a static program says that it has no dynamic section" {
+  static = Binary { target: SampleTarget.le32.target(), is_dynamic: false }
+  expect printed_by(() => show("p", static))
+    == ["file     p", "target   32-bit little-endian i386", "note     no dynamic section"]
+}
+
+test "each kind of change has its own label" {
+  before = with_path(file("a b@@V1 c", needed: "libc.so.6 libz.so"), :rpath, "/a")
+  after = with_path(file("b@V1 c d", needed: "libm.so libc.so.6"), :runpath, "/a")
+  expect printed_by(() => changes(Comparison.new(before, after))) == [
+    "needs    -libz.so",
+    "needs    +libm.so",
+    "rpath    -/a",
+    "runpath  +/a",
+    "removed  a",
+    "retired  b@@V1",
+    "added    d",
+  ]
+}
+
+fn with_path(library: Binary, kind: PathKind, path: Str) -> Binary {
+  Binary { ..library, search_paths: [SearchPath { kind, name: helpers.name(path) }] }
+}
+
+test "no name from a file can forge a line" {
+  // The notation splits symbols and needed names at spaces, so theirs have an escape character.
+  before = with_path(file("a\u{1b}@@V\u{1b}", "x\n", needed: "n\u{1b}"), :rpath, "/a\n")
+  after = file("", "y\n")
+  program = file("?a\u{1b}@V\u{1b}")
+  comparison = Comparison.new(before, after)
+  lines = printed_by(() => {
+    show("f\n", before)
+    changes(comparison)
+    impact(comparison, "p\n", program, Impact {
+      ..comparison.impact_on(program),
+      loses_library: true,
+    })
+  })
+
+  expect lines.size == 12
+  expect lines.all(text => text.bytes.all(byte => byte >= ' '))
+  expect not patch_refusal(:alters([0x1b])).has(0x1b)
 }

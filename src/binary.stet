@@ -60,6 +60,13 @@ pub fn read(bytes: [u8]) -> Binary {
   // An edit goes by these positions, both to find the path and to keep clear of the other names.
   claim if succeeds { has_names_of(bytes, result) }
 
+  // The names of the symbols' versions are among those that it keeps clear of.
+  claim if succeeds {
+    every symbol in result.symbols {
+      if symbol.version is some(version) { result.other_names.has(version.name) }
+    }
+  }
+
   file = image.read(bytes)
   section = dynamic.read(file) else return Binary { target: file.target, is_dynamic: false }
 

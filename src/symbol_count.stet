@@ -8,6 +8,10 @@ import ./region { Damage }
 import ./relocations { Relocation }
 
 pub fn find(dynamic: Dynamic, relocations: [Relocation]) -> u64 {
+  claim if succeeds {
+    every relocation in relocations { relocation.symbol < result }
+  }
+
   counts = [
     by_section_header(dynamic),
     by_hash(dynamic),

@@ -66,6 +66,21 @@ pub fn read(dynamic: Dynamic, known_versions: Versions) -> List<Symbol> {
     every symbol in result { region.holds(dynamic.strings, symbol.name) }
   }
 
+  claim if succeeds {
+    every symbol in result {
+      if symbol.version is some(version) { known_versions.names.has(version.name) }
+    }
+  }
+
+  // No symbol that was counted is left out, and each that has a copy relocation is marked.
+  claim if succeeds {
+    relocations.read(dynamic) returns lookups
+      and result.size == symbol_count.find(dynamic, lookups)
+      and every lookup in lookups {
+        if lookup.is_copy { result[lookup.symbol].is_copied }
+      }
+  }
+
   table = dynamic.table(codes.dt_symtab, :symbols) else fail Damage.invalid(:dynamic)
   record_size = table.layout.pick(16, 24)
   if dynamic.value(codes.dt_syment) is some(stated) and stated != record_size {

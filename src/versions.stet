@@ -17,6 +17,7 @@ pub type Versions {
   pub readonly names: List<Name> = [],  // every string that the version tables refer to
 }
   claim every name in @names { region.holds(@strings, name) }
+  claim every _, version in @by_index { @names.has(version.name) }
 
 pub fn read(dynamic: Dynamic) -> Versions {
   claim if succeeds {
@@ -83,6 +84,7 @@ fn Versions.add_name(edit self, record: Region, at: Size) -> Name {
 
 fn Versions.add_version(edit self, field: u16, version: Version) {
   from version
+  proved require @names.has(version.name)
 
   index = field & codes.versym_index
   if index <= codes.ver_ndx_global { return }
@@ -91,6 +93,8 @@ fn Versions.add_version(edit self, field: u16, version: Version) {
 }
 
 pub fn Versions.of_symbol(self, symbol_index: Size) -> Version? {
+  claim if succeeds and result is some(version) { @names.has(version.name) }
+
   field = (try @symbol_indexes).u16(2 * symbol_index)
   index = field & codes.versym_index
   if index <= codes.ver_ndx_global { return none }

@@ -128,6 +128,11 @@ check_shared_version_name() {
   if "$PROGRAM" shorten shared.so /usr/lib 2> error; then exit 1; fi
   grep -q 'would alter the name V2' error
   cmp shared.so untouched.so
+
+  # A program has no symbol of that name, so only its version table refers to it.
+  link_program caller.c shared.so -Wl,-rpath,/build/V2 -o shared-caller
+  if "$PROGRAM" shorten shared-caller /usr/lib 2> error; then exit 1; fi
+  grep -q 'would alter the name V2' error
 }
 
 # The program only finds its library after the edit, which a hard link to it sees too.

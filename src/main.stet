@@ -306,6 +306,15 @@ fn main() -> u8 {
   claim every compare(_, _, _) returned exit_code { result == exit_code }
   claim if compare failed _ { result == 2 }
 
+  // Likewise, an edit is only made as the command line asks, and its outcome is the exit code.
+  claim before rewrite_path(file, only, new_path) {
+    any cli.read<Command>(_, _, _, _, _) returned :shorten(named, asked_for, options) {
+      file == named and only == options.only and new_path == system.raw_name_bytes(asked_for)
+    }
+  }
+
+  claim if rewrite_path failed _ { result != 0 }
+
   command = cli.read<Command>("elfreq") catch e { return cli.report(e) }
   run(command) catch e { complain(exit_trouble, e.message) }
 }

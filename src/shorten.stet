@@ -45,14 +45,14 @@ pub fn plan(file: [u8], before: Binary, only: PathKind?, new_path: [u8]) -> Patc
     }
   }
 
-  // Read again, the edited file has the same symbols, versions and library names. This holds
-  // because `reads_back` checks it.
+  // Read again, the edited file only differs in its search paths, and each one that was asked for
+  // is the new one. This holds because `reads_back` checks it.
   claim if succeeds {
     binary.read(result.applied_to(file)) returns after
-      and after.symbols == before.symbols
-      and after.needed == before.needed
-      and after.soname == before.soname
-      and after.other_names == before.other_names
+      and after == Binary { ..before, search_paths: after.search_paths }
+      and every path in after.search_paths {
+        if only is none or only == path.kind { path.name.bytes == new_path }
+      }
   }
 
   chosen = before.search_paths.filter(path => is_chosen(path, only))

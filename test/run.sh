@@ -13,3 +13,11 @@ mkfifo pipe
 code=0
 "$PROGRAM" shorten pipe /usr/lib 2> /dev/null || code=$?
 [ $code = 2 ]
+
+# A file's name and a new path needn't be UTF-8.
+odd=$(printf 'caf\351')
+mv viewer "$odd"
+"$PROGRAM" shorten "$odd" "/$odd"
+"$PROGRAM" show "$odd" > listing
+grep -qxF 'file     caf\xe9' listing
+grep -qxF 'rpath    /caf\xe9' listing

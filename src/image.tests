@@ -20,11 +20,13 @@ test "other files are refused" {
   expect read(magic) fails :out_of_bounds(:header)
   expect read(with_byte(4, 3)) fails :invalid(:header)
   expect read(with_byte(5, 0)) fails :invalid(:header)
+  expect read(with_byte(6, 2)) fails :invalid(:header)
   expect read(with_byte(16, 1)) fails :not_linked
 }
 
 test "bad segment headers are damage" {
   expect read(with_byte(54, 55)) fails :invalid(:segment_headers)        // e_phentsize
+  expect read(with_byte(56, 0)) fails :invalid(:segment_headers)         // e_phnum
   expect read(with_byte(57, 1)) fails :out_of_bounds(:segment_headers)   // e_phnum
   expect read(with_byte(64, 2)) fails :invalid(:segment_headers)         // a second PT_DYNAMIC
   expect read(with_byte(64 + 39, 0xff)) fails :out_of_bounds(:segment)   // p_filesz

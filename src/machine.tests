@@ -37,18 +37,21 @@ test "the table has just the machines that were checked against elf.h" {
     == Set.of(from_elf_h.map(row => (row.0[..], row.1)))
 }
 
-// The tags for the address and the size of a table of relocations.
-table RelocationTable | address_tag: u64 | size_tag: u64 {
-  rel                 | 17               | 18
-  rela                | 7                | 8
-  jmprel              | 23               | 2
+// The tags for a table's address and size, what DT_PLTREL says, and the words in each record.
+table RelocationTable | address_tag: u64 | size_tag: u64 | pltrel: u64 | words: Size {
+  rel                 | 17               | 18            | 7           | 2
+  rela                | 7                | 8             | 17          | 3
+  stubs_rel           | 23               | 2             | 17          | 2
+  stubs_rela          | 23               | 2             | 7           | 3
 }
 
-// Returns a big-endian program that defines `counter`, and has one relocation for it. The builder
-// writes none, so the relocation takes the place of the soname, and its tags those of three others.
+// Returns a big-endian program that defines `counter`, and whose second relocation is for it. The
+// builder writes none, so they take the place of the soname, and their tags those of three others.
 fn program_with(code: u16, word_size: WordSize, place: RelocationTable, kind: u32) -> List<u8> {
   layout = Layout { word_size, order: :big }
-  placeholder = "#".repeat(24)
+  word = word_size.bytes
+  record_size = place.words * word
+  placeholder = "#".repeat(2 * record_size)
   blueprint = Blueprint {
     needed: ["a", "b"],
     soname: placeholder,
@@ -56,13 +59,15 @@ fn program_with(code: u16, word_size: WordSize, place: RelocationTable, kind: u3
   }
 
   var bytes = builder.build(Target { layout, machine_code: code }, blueprint)
-  word = word_size.bytes
   at = bytes.find_bytes(placeholder) else panic("no placeholder")
+  bytes[at..at + placeholder.size].fill(0)
+
   info = (u64(1) << layout.pick(8, 32)) | kind
-  bytes[at + word..at + 2 * word].copy_from(info.be_bytes()[8 - word..])
+  info_at = at + record_size + word
+  bytes[info_at..info_at + word].copy_from(info.be_bytes()[8 - word..])
   helpers.set_entry(edit bytes, 0, (place.address_tag, u64(0x10000 + at)))
-  helpers.set_entry(edit bytes, 1, (place.size_tag, u64(word * if place is :rel { 2 } else { 3 })))
-  helpers.set_entry(edit bytes, 2, (20, 7))  // DT_PLTREL is DT_RELA.
+  helpers.set_entry(edit bytes, 1, (place.size_tag, u64(placeholder.size)))
+  helpers.set_entry(edit bytes, 2, (20, place.pltrel))
   bytes
 }
 

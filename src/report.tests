@@ -34,6 +34,9 @@ test "a program's lines say why it's affected, and why it might not be" {
   expect impact_lines(renamed, Binary { ..file("?a"), target: SampleTarget.be32.target() })
     == ["affects  p: uses a, but is built for another target"]
   expect impact_lines(renamed, file("?b")).is_empty()
+
+  nameless = file("a", soname: none)
+  expect impact_lines(Comparison.new(nameless, after), file("?a")) == ["affects  p: uses a"]
 }
 
 test "symbols are listed by name and then by version, and a weak one says so" {

@@ -45,12 +45,13 @@ test "on S/390 and Alpha, a hash table may have entries of either width" {
 
 test "the larger of two counts wins" {
   table = words([1, 5])
-  var file = file_with(codes.dt_hash, table)
+  (sample, symbol_size) = each((SampleTarget.be32, u64(16)), (SampleTarget.be64, u64(24)))
+  var file = file_with(codes.dt_hash, table, sample)
   stated = each(u64(3), u64(9))
   file.image.sections.push(Section {
     kind: codes.sht_dynsym,
     offset: 0,
-    size: stated * 24,
+    size: stated * symbol_size,
     link: 0,
   })
 

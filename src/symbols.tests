@@ -12,6 +12,8 @@ const every_kind: List<PlannedSymbol> = [
   PlannedSymbol { name: "global" },
   PlannedSymbol { name: "weak", binding: :weak },
   PlannedSymbol { name: "hidden", is_hidden: true },
+  PlannedSymbol { name: "" },
+  PlannedSymbol { name: "", is_defined: false },
   PlannedSymbol { name: "undefined", is_defined: false },
   PlannedSymbol { name: "optional", is_defined: false, binding: :weak },
 ]

@@ -61,3 +61,22 @@ test "lists that run into each other are damage" {
   bytes = concat([List.filled(1000, record).flat_map(one => one), halves([0; 8])])
   expect read_tables(bytes, [(codes.dt_verneed, 0)]) fails :invalid(:versions)
 }
+
+test "a version's index has 15 bits, and only a definition can be retired" {
+  index = each(u16(2), 0x40, 0x7fff)
+  is_marked = each(false, true)
+
+  // Unlike a usual linker's, these tables have a gap between each record and its names.
+  symbol_indexes = halves([index, index | 0x8000])
+  stated = if is_marked { index | 0x8000 } else { index }
+  definition = halves([1, 0, stated, 1, 0, 0, 0, 24, 0, 0, 9, 9, 0, 6, 0, 0])
+  need = halves([1, 1, 0, 12, 0, 20, 0, 0, 9, 9, 0, 0, 0, stated, 0, 17, 0, 0])
+
+  defining = symbol_indexes + definition
+  defined = read_tables(defining, [(codes.dt_versym, 0), (codes.dt_verdef, 4)])
+  expect [defined.text(0), defined.text(1)] == ["V1 preferred", "V1 retired"]
+
+  needing = symbol_indexes + need
+  needed = read_tables(needing, [(codes.dt_versym, 0), (codes.dt_verneed, 4)])
+  expect [needed.text(0), needed.text(1)] == ["C1 needed", "C1 needed"]
+}

@@ -78,11 +78,7 @@ pub fn read(bytes: [u8]) -> Binary {
   for kind in PathKind.all {
     invariant every path in search_paths { region.holds(section.strings, path.name) }
 
-    for name in section.names(kind.tag) {
-      invariant every path in search_paths { region.holds(section.strings, path.name) }
-
-      search_paths.push(SearchPath { kind, name })
-    }
+    for name in section.names(kind.tag) { search_paths.push(SearchPath { kind, name }) }
   }
 
   known_versions = versions.read(section)

@@ -61,12 +61,7 @@ pub spec fn is_listed(label: Str, symbol: Symbol) -> Bool {
 fn list_symbols(label: Str, table: [Symbol]) {
   claim every symbol in table { is_listed(label, symbol) }
 
-  sorted = in_order(table)
-  for at, symbol in sorted {
-    invariant every done in sorted[..at] { is_listed(label, done) }
-
-    Console.print(line(label, describe(symbol)))
-  }
+  for symbol in in_order(table) { Console.print(line(label, describe(symbol))) }
 }
 
 pub fn show(file_name: [u8], binary: Binary) {

@@ -78,6 +78,10 @@ fn parse(file: cli.File, bytes: [u8]) -> binary.Binary {
 }
 
 fn show_file(file: cli.File) {
+  claim if succeeds {
+    any report.show(_, found) returned _ { was_read(file, found) }
+  }
+
   bytes = load(file)
   report.show(system.raw_name_bytes(file.text()), parse(file, bytes))
 }
@@ -86,6 +90,7 @@ fn show_file(file: cli.File) {
 fn show(files: [cli.File]) -> u8 {
   claim never panics
   claim never uses files except [files.read]
+  claim every file in files { show_file(file) called }
 
   var exit_code = exit_ok
   for file in files {
@@ -313,7 +318,13 @@ fn main() -> u8 {
     }
   }
 
+  claim after cli.read<Command>(_, _, _, _, _) returned :shorten(_, _, _) { shorten_file called }
+  claim rewrite_path.calls.size <= 1
+  claim every shorten_file(_, _, _) returned exit_code { result == exit_code }
   claim if rewrite_path failed _ { result != 0 }
+
+  // And each file that's named is shown.
+  claim after cli.read<Command>(_, _, _, _, _) returned :show(files) { show(files) called }
 
   command = cli.read<Command>("elfreq") catch e { return cli.report(e) }
   run(command) catch e { complain(exit_trouble, e.message) }

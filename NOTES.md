@@ -6,6 +6,10 @@
   one small write can leave the path half written.
 - **Is a symbol that lost its version "removed"?** Taken as yes: `f@V1` is only kept by another
   `f@V1`, since programs ask for it by that version.
+- **Does a program that asks for no version "use" a removed version, if another takes its place?**
+  Taken as no, since it still loads. If OLD has `f@V1` and `f@@V2`, and NEW only `f@@V2`, then
+  `f@V1` is reported and the exit code is 1, but a program that imports plain `f` isn't named. Yet
+  glibc gave it `f@V1`, and now gives it `f@@V2`, which may behave differently.
 
 ## Rules that must always hold
 1. A removed export is always reported.
@@ -18,10 +22,12 @@
 ## Other rules
 Reading
 - Only the dynamic symbol table counts, since that's all that the loader sees.
-- An export is defined, named, not local and not hidden. Markers such as `V1@@V1` and `_end` count.
+- An export is defined, named, not local and not hidden or internal. Weak, GNU unique and protected
+  symbols count, and so do markers such as `V1@@V1` and `_end`.
 - A program's copy of a library's variable is an import, and not an export.
 - Object files, archives and core files are refused. A static program, or a separate file of
   debugging symbols, has no imports, and is refused as OLD or NEW.
+- A table of relocations that has no stated size is damage.
 - Symbols are listed by name. A backslash, or a byte that isn't safe to print, is written as `\xNN`.
 - `show` and `compare` go on past a file in their list that can't be read, and then exit with 2.
 - Each ELF file is read whole into memory.

@@ -4,7 +4,8 @@ set -eu
 
 # Rust's toolchain comes with a copy of the linker.
 lld=$(command -v ld.lld ||
-  ls "$(rustc --print sysroot 2> /dev/null)"/lib/rustlib/*/bin/gcc-ld/ld.lld 2> /dev/null | head -n 1)
+  ls "$(rustc --print sysroot 2> /dev/null)"/lib/rustlib/*/bin/gcc-ld/ld.lld 2> /dev/null |
+  head -n 1)
 command -v llvm-mc > /dev/null && [ -n "$lld" ] ||
   { echo "this needs llvm-mc and ld.lld" > "$SKIP_FILE"; exit 0; }
 

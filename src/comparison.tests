@@ -64,6 +64,12 @@ test "another library's version of a name isn't lost" {
   expect lost("a", "", "?a@V1") == "a@V1"
 }
 
+test "an import of one version is lost if the plain export that served it gains another" {
+  expect lost("a", "a@@V2", "?a@V1 ?a@V2 ?a") == "a@V1"
+  expect lost("a a@V2", "a@@V2", "?a@V1") == "a@V1"
+  expect lost("a", "a a@V2", "?a@V1") == ""
+}
+
 test "on an unknown machine, a defined symbol may be a copy" {
   var program = file("counter other")
   program.target.machine_code = 9999

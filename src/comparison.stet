@@ -1,6 +1,6 @@
 // Compares two builds of a library, and finds what a program would lose by the new one.
 import ./binary { Binary }
-import ./exports { Offers, Request, provides, request_for, without_version }
+import ./exports { Offers, Request, has_plain, provides, request_for, without_version }
 import ./symbols { Symbol }
 
 pub type Comparison {
@@ -31,6 +31,10 @@ pub type Comparison {
 
 spec fn has_export_named(table: [Symbol], name: [u8]) -> Bool {
   any symbol in table { symbol.is_export() and symbol.name.bytes == name }
+}
+
+spec fn can_bind(table: [Symbol], wanted: Symbol) -> Bool {
+  provides(table, request_for(wanted)) or has_plain(table, wanted.name.bytes)
 }
 
 pub fn Comparison.new(before: Binary, after: Binary) -> Comparison {
@@ -93,7 +97,18 @@ pub fn Comparison.lost_by(self, program: Binary) -> List<Symbol> {
     program.symbols.has(wanted) and not provides(@after.symbols, request_for(wanted))
   }
 
-  // Nor is one that the old build never had, such as malloc, or only had in other versions.
+  // If a program that may link to the library could bind an import with the old build, then it can
+  // with the new one, or the import is listed. A plain export can be bound whatever the version.
+  claim if @before.soname is none or @is_needed_by(program) {
+    every wanted in program.symbols {
+      if wanted.is_import() and can_bind(@before.symbols, wanted) {
+        can_bind(@after.symbols, wanted) or result.has(wanted)
+      }
+    }
+  }
+
+  // No import is listed that the old build never had, such as malloc, or only had in other
+  // versions.
   claim every wanted in result { has_export_named(@before.symbols, wanted.name.bytes) }
   claim every wanted in result {
     wanted.version is none

@@ -26,6 +26,13 @@ pub spec fn provides(table: [Symbol], request: Request) -> Bool {
   any symbol in table { answers(symbol, request) }
 }
 
+// Returns true if the library exports this name with no version.
+pub spec fn has_plain(table: [Symbol], name: [u8]) -> Bool {
+  any symbol in table {
+    symbol.is_export() and symbol.name.bytes == name and symbol.version is none
+  }
+}
+
 // An index of the requests that a library answers.
 pub type Offers { requests: Set<Request> }
 

@@ -34,6 +34,8 @@ Reading
 
 Comparing
 - An export that had no version is kept by `f` or `f@@V`, but not by `f@V` alone.
+- The loader lets a plain `f` serve a program that imports `f@V`. So if that program needs the
+  library, it's affected when NEW has neither `f@V` nor a plain `f`.
 - If `f@@V` becomes `f@V` and no other version takes its place, it's listed as `retired`. That
   affects only the programs that import `f` with no version.
 - A program that uses a removed symbol is named even if the use is weak, if it doesn't list the

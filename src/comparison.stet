@@ -12,7 +12,11 @@ pub type Comparison {
   offers: Offers,         // the new build's
   lost_names: Set<[u8]>,  // of the removed and the retired exports
   removed_requests: Set<Request>,
+  plain_before: Set<[u8]>,  // the names that each build exports with no version
+  plain_after: Set<[u8]>,
 }
+  claim every name: [u8] { @plain_before.has(name) == has_plain(@before.symbols, name) }
+  claim every name: [u8] { @plain_after.has(name) == has_plain(@after.symbols, name) }
   claim every request: Request { @offers.has(request) == provides(@after.symbols, request) }
   claim every symbol in @before.symbols {
     if symbol.is_export() and not @offers.has(request_for(symbol)) {
@@ -69,6 +73,8 @@ pub fn Comparison.new(before: Binary, after: Binary) -> Comparison {
     offers,
     lost_names: Set.of((removed + retired).map(symbol => symbol.name.bytes)),
     removed_requests: Set.of(removed.map(symbol => request_for(symbol))),
+    plain_before: exports.plain_names(before.symbols),
+    plain_after: exports.plain_names(after.symbols),
   }
 }
 
@@ -156,7 +162,9 @@ fn Comparison.loses(self, wanted: Symbol, is_linked: Bool) -> Bool {
   // It may also give a request for a version an export that has none. But in a program that doesn't
   // link to this library, that version is another library's.
   @removed_requests.has(request_for(wanted))
-    or (is_linked and @removed_requests.has(without_version(wanted)))
+    or (is_linked
+      and @plain_before.has(wanted.name.bytes)
+      and not @plain_after.has(wanted.name.bytes))
 }
 
 // Returns true if the program lists the old build's soname as needed.

@@ -129,7 +129,8 @@ test "every pair of small builds is compared as the notes say" {
       var expected = List<Text>()
       if not serves(after, "a") and gone.size + put_away.size > 0 { expected.push("a") }
       for wanted in ["a@V1", "a@V2"] {
-        had = serves(before, wanted) or (needed == "libx.so.1" and gone.has("a"))
+        loses_fallback = needed == "libx.so.1" and before.has("a") and not after.has("a")
+        had = serves(before, wanted) or loses_fallback
         if had and not serves(after, wanted) { expected.push(wanted) }
       }
 

@@ -33,6 +33,17 @@ pub spec fn has_plain(table: [Symbol], name: [u8]) -> Bool {
   }
 }
 
+pub fn plain_names(table: [Symbol]) -> Set<[u8]> {
+  claim every name: [u8] { result.has(name) == has_plain(table, name) }
+
+  var names = Set<[u8]>()
+  for symbol in table {
+    if symbol.is_export() and symbol.version is none { names.add(symbol.name.bytes) }
+  }
+
+  names
+}
+
 // An index of the requests that a library answers.
 pub type Offers { requests: Set<Request> }
 

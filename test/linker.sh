@@ -105,6 +105,23 @@ summary  0 exports removed, 0 added, 1 of 2 programs affected
 END
 }
 
+# Both builds export a plain `dropped`, but the loader won't start the program without V1.
+check_dropped_version() {
+  echo 'V1 { };' > only-v1
+  echo 'V2 { };' > only-v2
+  link_library current.c -Wl,--version-script=only-v1 -o with-v1.so
+  link_library current.c -Wl,--version-script=only-v2 -o with-v2.so
+  code=0
+  "$PROGRAM" compare with-v1.so with-v2.so current-caller caller > actual || code=$?
+  [ $code = 1 ]
+  diff - actual <<'END'
+removed  V1@@V1
+added    V2@@V2
+affects  current-caller: needs the version V1
+summary  1 export removed, 1 added, 1 of 2 programs affected
+END
+}
+
 check_every_kind_of_export() {
   link_library kinds.s -Wl,-z,noexecstack -o kinds.so
   link_library -x c /dev/null -o empty.so
@@ -168,6 +185,7 @@ for bits in 32 64; do
       check_compare
     done
     check_retired_symbol
+    check_dropped_version
     check_every_kind_of_export
     check_shared_version_name
   done

@@ -40,6 +40,9 @@ Comparing
   affects only the programs that import `f` with no version.
 - A program that uses a removed symbol is named even if the use is weak, if it doesn't list the
   library as needed, or if it's built for another target. Its line says so.
+- A program is affected if it needs a version from the library that OLD defines and NEW doesn't,
+  even if it imports nothing in that version. If OLD has no versions and NEW has some, then NEW has
+  to define each one that the program needs from it.
 - If the soname or the target changes, every program that needs the old soname is affected.
 - On a machine that src/machine.stet doesn't list, copies can't be recognized, so a program is also
   named if it defines a removed symbol.

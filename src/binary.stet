@@ -26,6 +26,8 @@ pub data Binary {
   needed: List<Name> = [],
   search_paths: List<SearchPath> = [],
   symbols: List<Symbol> = [],
+  defined_versions: List<Name> = [],
+  needed_versions: List<versions.Need> = [],
   other_names: List<Name> = [],    // the rest of what the dynamic tables keep in the string table
   has_unread_names: Bool = false,  // Sections keep names there too, which no usual linker does.
 }
@@ -96,6 +98,8 @@ pub fn read(bytes: [u8]) -> Binary {
     needed: section.names(codes.dt_needed),
     search_paths,
     symbols: symbols.read(section, known_versions),
+    defined_versions: known_versions.defined,
+    needed_versions: known_versions.needs,
     other_names,
     has_unread_names: sections.keep_names_in(section.strings, file.sections, whole),
   }

@@ -2,6 +2,7 @@
 import ./binary { Binary }
 import ./exports { Offers, Request, has_plain, provides, request_for, without_version }
 import ./symbols { Symbol }
+import ./versions { Need }
 
 pub type Comparison {
   pub readonly before: read Binary,
@@ -14,7 +15,11 @@ pub type Comparison {
   removed_requests: Set<Request>,
   plain_before: Set<[u8]>,  // the names that each build exports with no version
   plain_after: Set<[u8]>,
+  versions_before: Set<[u8]>,  // the versions that each build defines
+  versions_after: Set<[u8]>,
 }
+  claim every version: [u8] { @versions_before.has(version) == defines(@before, version) }
+  claim every version: [u8] { @versions_after.has(version) == defines(@after, version) }
   claim every name: [u8] { @plain_before.has(name) == has_plain(@before.symbols, name) }
   claim every name: [u8] { @plain_after.has(name) == has_plain(@after.symbols, name) }
   claim every request: Request { @offers.has(request) == provides(@after.symbols, request) }
@@ -39,6 +44,10 @@ spec fn has_export_named(table: [Symbol], name: [u8]) -> Bool {
 
 spec fn can_bind(table: [Symbol], wanted: Symbol) -> Bool {
   provides(table, request_for(wanted)) or has_plain(table, wanted.name.bytes)
+}
+
+spec fn defines(library: Binary, version: [u8]) -> Bool {
+  any name in library.defined_versions { name.bytes == version }
 }
 
 pub fn Comparison.new(before: Binary, after: Binary) -> Comparison {
@@ -75,6 +84,8 @@ pub fn Comparison.new(before: Binary, after: Binary) -> Comparison {
     removed_requests: Set.of(removed.map(symbol => request_for(symbol))),
     plain_before: exports.plain_names(before.symbols),
     plain_after: exports.plain_names(after.symbols),
+    versions_before: Set.of(before.defined_versions.map(name => name.bytes)),
+    versions_after: Set.of(after.defined_versions.map(name => name.bytes)),
   }
 }
 
@@ -167,15 +178,46 @@ fn Comparison.loses(self, wanted: Symbol, is_linked: Bool) -> Bool {
       and not @plain_after.has(wanted.name.bytes))
 }
 
+// Returns the versions that the program needs from the library, and that the new build fails it on.
+pub fn Comparison.versions_lost_by(self, program: Binary) -> List<Need> {
+  // A version that only the old build defines is listed, and one that the new build defines isn't.
+  claim every need in program.needed_versions {
+    if (@before.soname is none or @before.soname?.bytes == need.library.bytes)
+        and defines(@before, need.version.bytes)
+        and not defines(@after, need.version.bytes) {
+      result.has(need)
+    }
+  }
+
+  claim every need in result {
+    program.needed_versions.has(need) and not defines(@after, need.version.bytes)
+  }
+
+  program.needed_versions.filter(need => @loses_version(need))
+}
+
+fn Comparison.loses_version(self, need: Need) -> Bool {
+  if @versions_after.has(need.version.bytes) { return false }
+
+  was_defined = @versions_before.has(need.version.bytes)
+  soname = @before.soname else return was_defined
+
+  // The loader only warns of a missing version while a library has none at all.
+  gains_versions = @before.defined_versions.is_empty() and not @after.defined_versions.is_empty()
+  need.library.bytes == soname.bytes and (was_defined or gains_versions)
+}
+
 // Returns true if the program lists the old build's soname as needed.
 pub fn Comparison.is_needed_by(self, program: Binary) -> Bool {
   @before.soname is some(soname) and program.needed.any(name => name.bytes == soname.bytes)
 }
 
 // `loses_library` means that the new build can't stand in for the library that the program names.
-pub data Impact { lost: List<Symbol>, loses_library: Bool }
+pub data Impact { lost: List<Symbol>, lost_versions: List<Need>, loses_library: Bool }
 
-pub fn Impact.is_affected(self) -> Bool { @loses_library or not @lost.is_empty() }
+pub fn Impact.is_affected(self) -> Bool {
+  @loses_library or not @lost.is_empty() or not @lost_versions.is_empty()
+}
 
 pub fn Comparison.impact_on(self, program: Binary) -> Impact {
   // A program that needs the old soname loses the library if the soname or the target changes.
@@ -186,6 +228,7 @@ pub fn Comparison.impact_on(self, program: Binary) -> Impact {
 
   Impact {
     lost: @lost_by(program),
+    lost_versions: @versions_lost_by(program),
     loses_library: @is_needed_by(program) and (@changes_soname() or @changes_target()),
   }
 }

@@ -1,4 +1,4 @@
-import ./helpers { file }
+import ./helpers { file, name }
 import ./report
 import ./samples { SampleTarget }
 
@@ -86,6 +86,34 @@ test "a library with no soname may be the one that any program links to" {
   before = file("a", soname: none)
   after = file("", soname: none)
   expect words(Comparison.new(before, after).lost_by(file("?a@V1"))) == "a@V1"
+}
+
+// The program needs V1 from libx.so.1, and C1 from libc.so.6.
+fn lost_versions(before: Str, after: Str, soname: Str? = "libx.so.1") -> Text {
+  old_build = Binary { ..file("", soname), defined_versions: before.words().map(name) }
+  new_build = Binary { ..file("", soname), defined_versions: after.words().map(name) }
+  needed_versions = [
+    Need { library: name("libx.so.1"), version: name("V1") },
+    Need { library: name("libc.so.6"), version: name("C1") },
+  ]
+
+  Comparison.new(old_build, new_build)
+    .versions_lost_by(Binary { ..file(""), needed_versions })
+    .map(need => need.version.bytes.utf8_lossy())
+    .join(" ")
+}
+
+test "a program loses a version that it needs from this library, though no symbol has it" {
+  expect lost_versions("V1 V2 C1", each("V2", "")) == "V1"
+  expect lost_versions("V1 V2", "V1") == ""
+  expect lost_versions("V2", each("V2", "")) == ""
+  expect lost_versions("V1", "", soname: none) == "V1"
+}
+
+test "a library that gains its first versions has to have those that are needed from it" {
+  expect lost_versions("", "V2") == "V1"
+  expect lost_versions("", each("", "V1")) == ""
+  expect lost_versions("", "V2", soname: none) == ""
 }
 
 // What a build may have of one name: each way to export it, and a mere mention.

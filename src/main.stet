@@ -109,13 +109,18 @@ fn parse_library(file: cli.File, bytes: [u8]) -> binary.Binary {
 
 // Returns true if the program is affected.
 fn check_program(changes: Comparison, file: cli.File) -> Bool {
-  // The file is named with each symbol that it loses. It's affected just if there's one, or if it
-  // loses the whole library.
+  // The file is named with each symbol and version that it loses. It's affected just if there's
+  // one, or if it loses the whole library.
   claim if succeeds {
     any Comparison.impact_on(_, program) returned _ {
       was_read(file, program)
         and result
-          == (not changes.lost_by(program).is_empty() or changes.impact_on(program).loses_library)
+          == (not changes.lost_by(program).is_empty()
+            or not changes.versions_lost_by(program).is_empty()
+            or changes.impact_on(program).loses_library)
+        and (every need in changes.versions_lost_by(program) {
+          report.is_named_for(system.raw_name_bytes(file.text()), need)
+        })
         and every symbol in changes.lost_by(program) {
           report.is_named(system.raw_name_bytes(file.text()), symbol)
         }

@@ -88,11 +88,12 @@ test "no name from a file can forge a line" {
     changes(comparison)
     impact(comparison, "p\n", program, Impact {
       ..comparison.impact_on(program),
+      lost_versions: [Need { library: helpers.name("x"), version: helpers.name("V\n") }],
       loses_library: true,
     })
   })
 
-  expect lines.size == 12
+  expect lines.size == 13
   expect lines.all(text => text.bytes.all(byte => byte >= ' '))
   expect not patch_refusal(:alters([0x1b])).has(0x1b)
 }

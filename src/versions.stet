@@ -10,10 +10,15 @@ import ./region { Damage, Name, Region }
 pub type Role = preferred | retired | needed
 pub data Version { name: Name, role: Role }
 
+// The loader won't start a file if this library lacks this version, even if no symbol has it.
+pub data Need { library: Name, version: Name }
+
 pub type Versions {
   strings: Region,
   symbol_indexes: Region?,
   by_index: Map<u16, Version> = Map(),
+  pub readonly defined: List<Name> = [],
+  pub readonly needs: List<Need> = [],
   pub readonly names: List<Name> = [],  // every string that the version tables refer to
 }
   claim every name in @names { region.holds(@strings, name) }
@@ -57,15 +62,17 @@ fn Versions.add_definition(edit self, definition: Region) {
   for position, record in chain(definition.rest(definition.u32(12), :versions), next_at: 4) {
     name = @add_name(record, 0)
     if position == 0 {
+      @defined.push(name)
       @add_version(definition.u16(4), Version { name, role: :preferred })
     }
   }
 }
 
 fn Versions.add_needs(edit self, library: Region) {
-  _ = @add_name(library, 4)
+  soname = @add_name(library, 4)
   for record in chain(library.rest(library.u32(8), :versions), next_at: 12) {
     name = @add_name(record, 8)
+    @needs.push(Need { library: soname, version: name })
     @add_version(record.u16(6), Version { name, role: :needed })
   }
 }

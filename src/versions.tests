@@ -48,6 +48,8 @@ test "each symbol gets its version, and every name is collected" {
   expect List.filled_by(5, index => versions.text(index))
     == ["none", "none", "V1 preferred", "V2 retired", "C1 needed"]
   expect versions.names.map(name => name.bytes.utf8_lossy()) == ["V1", "V2", "V1", "libc", "C1"]
+  expect versions.defined.map(name => name.bytes.utf8_lossy()) == ["V1", "V2"]
+  expect versions.needs == [Need { library: versions.names[3], version: versions.names[4] }]
 }
 
 test "an index that's unknown or used twice is damage" {

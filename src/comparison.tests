@@ -53,7 +53,8 @@ fn lost(before: Str, after: Str, program: Str, needed: Str = "libx.so.1") -> Tex
 test "a program loses the removed symbols that it imports, even without linking to the library" {
   needed = each("libx.so.1", "")
   expect lost("a b c", "b", "?a ?b c ?d", needed) == "a"
-  expect lost("a@V1 a@@V2", "a@@V2", "?a@V1 ?a@V2 ?a", needed) == "a@V1"
+  expect lost("a@V1 a@@V2", "a@@V2", "?a@V1 ?a@V2 ?a", needed) == "a@V1 a"
+  expect lost("a@@V1", "a@@V2", "?a", needed) == "a"
   expect lost("a@@V1", "a@V1", "?a@V1 ?a", needed) == "a"
   expect lost("a@V1", "", "?a", needed) == "a"
 }

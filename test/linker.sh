@@ -105,6 +105,20 @@ summary  0 exports removed, 0 added, 1 of 2 programs affected
 END
 }
 
+# glibc gives `caller` the retired dropped@V1, but only while V1 is the library's first version.
+check_first_version() {
+  echo 'V0 { }; V1 { global: dropped; local: *; };' > earlier-version
+  link_library retired.c -Wl,--version-script=earlier-version -o later.so
+  code=0
+  "$PROGRAM" compare retired.so later.so current-caller caller > actual || code=$?
+  [ $code = 1 ]
+  diff - actual <<'END'
+added    V0@@V0
+affects  caller: uses dropped
+summary  0 exports removed, 1 added, 1 of 2 programs affected
+END
+}
+
 # Both builds export a plain `dropped`, but the loader won't start the program without V1.
 check_dropped_version() {
   echo 'V1 { };' > only-v1
@@ -185,6 +199,7 @@ for bits in 32 64; do
       check_compare
     done
     check_retired_symbol
+    check_first_version
     check_dropped_version
     check_every_kind_of_export
     check_shared_version_name

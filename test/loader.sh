@@ -26,7 +26,11 @@ build() {
   folder=$(echo builds/has $versions with "$@" | tr ' ' -)
   mkdir -p "$folder"
   echo 'int puts(const char *); int uses_libc(void) { return puts(""); }' > library.c
-  for export in "$@"; do define "$export" >> library.c; done
+  for export in "$@"; do
+    define "$export" >> library.c
+    touch "$folder/exports-$(echo "$export" | tr -s @)"
+  done
+
   for version in $versions; do echo "$version { local: own*; };"; done > script
   gcc -shared -fPIC library.c -Wl,-soname,libx.so ${versions:+-Wl,--version-script=script} \
     -o "$folder/libx.so"
@@ -42,16 +46,21 @@ done
 
 # Each program is named for what it imports.
 echo 'int f(void); int main(void) { return f(); }' > program.c
+gcc program.c builds/has-with-f/libx.so -o f
 gcc program.c builds/has-V1-with-f@@V1/libx.so -o f@V1
 gcc program.c builds/has-V2-with-f@@V2/libx.so -o f@V2
-programs="f@V1 f@V2"
+programs="f f@V1 f@V2"
 
-# A build's folder gets a file for each program that runs with it, which holds the exit code.
+# A build's folder gets a file for each program that runs with it, which says what it got.
 for folder in builds/*; do
   for program in $programs; do
     code=0
     LD_LIBRARY_PATH=$folder "./$program" 2> /dev/null || code=$?
-    case $code in 10 | 11 | 12) echo $code > "$folder/$program" ;; esac
+    case $code in
+      10) echo f > "$folder/$program" ;;
+      11) echo f@V1 > "$folder/$program" ;;
+      12) echo f@V2 > "$folder/$program" ;;
+    esac
   done
 done
 
@@ -69,6 +78,12 @@ for old in builds/*; do
       if [ ! -f "$new/$program" ]; then
         broken=$((broken + 1))
         $is_named || complain "stops running, and isn't named"
+      elif [ ! -f "$new/exports-$program" ]; then
+        # It runs on a stand-in. That's harmless if a plain f has only gained a version.
+        read -r got < "$old/$program"
+        if [ $got != f ] && [ ! -f "$new/exports-$got" ]; then
+          $is_named || complain "used $got, which is removed, and isn't named"
+        fi
       fi
     done
   done

@@ -6,10 +6,6 @@
   one small write can leave the path half written.
 - **Is a symbol that lost its version "removed"?** Taken as yes: `f@V1` is only kept by another
   `f@V1`, since programs ask for it by that version.
-- **Does a program that asks for no version "use" a removed version, if another takes its place?**
-  Taken as no, since it still loads. If OLD has `f@V1` and `f@@V2`, and NEW only `f@@V2`, then
-  `f@V1` is reported and the exit code is 1, but a program that imports plain `f` isn't named. Yet
-  glibc gave it `f@V1`, and now gives it `f@@V2`, which may behave differently.
 
 ## Rules that must always hold
 1. A removed export is always reported.
@@ -38,6 +34,9 @@ Comparing
   library, it's affected when NEW has neither `f@V` nor a plain `f`.
 - If `f@@V` becomes `f@V` and no other version takes its place, it's listed as `retired`. That
   affects only the programs that import `f` with no version.
+- A program that imports `f` with no version may get the library's first version of it, even a
+  retired one, or the preferred one. It's affected if either is removed, even if another takes its
+  place, or if the first becomes a later, retired one. It's never affected if NEW has a plain `f`.
 - A program that uses a removed symbol is named even if the use is weak, if it doesn't list the
   library as needed, or if it's built for another target. Its line says so.
 - A program is affected if it needs a version from the library that OLD defines and NEW doesn't,

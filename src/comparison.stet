@@ -1,6 +1,6 @@
 // Compares two builds of a library, and finds what a program would lose by the new one.
 import ./binary { Binary }
-import ./exports { Offers, Request, has_plain, provides, request_for, without_version }
+import ./exports { Offers, Request, has_plain, is_default, provides, request_for, without_version }
 import ./symbols { Symbol }
 import ./versions { Need }
 
@@ -13,6 +13,7 @@ pub type Comparison {
   offers: Offers,         // the new build's
   lost_names: Set<[u8]>,  // of the removed and the retired exports
   removed_requests: Set<Request>,
+  displaced_names: Set<[u8]>,
   plain_before: Set<[u8]>,  // the names that each build exports with no version
   plain_after: Set<[u8]>,
   versions_before: Set<[u8]>,  // the versions that each build defines
@@ -35,8 +36,22 @@ pub type Comparison {
       @lost_names.has(symbol.name.bytes)
     }
   }
+  claim every symbol in @before.symbols {
+    if is_default(symbol) and not @offers.has(request_for(symbol)) {
+      @displaced_names.has(symbol.name.bytes)
+    }
+  }
+  claim every name in @displaced_names { loses_a_default(@before.symbols, @after.symbols, name) }
   claim every request in @removed_requests { provides(@before.symbols, request) }
   claim every name in @lost_names { has_export_named(@before.symbols, name) }
+
+spec fn loses_a_default(before: [Symbol], after: [Symbol], name: [u8]) -> Bool {
+  any gone in before {
+    is_default(gone)
+      and gone.name.bytes == name
+      and not exports.has_default(after, request_for(gone))
+  }
+}
 
 spec fn has_export_named(table: [Symbol], name: [u8]) -> Bool {
   any symbol in table { symbol.is_export() and symbol.name.bytes == name }
@@ -73,6 +88,7 @@ pub fn Comparison.new(before: Binary, after: Binary) -> Comparison {
   offers = Offers.new(after.symbols)
   removed = exports.missing(before.symbols, offers)
   retired = exports.retired(before.symbols, offers)
+  displaced = exports.displaced(before.symbols, after.symbols, offers)
   Comparison {
     before,
     after,
@@ -80,13 +96,23 @@ pub fn Comparison.new(before: Binary, after: Binary) -> Comparison {
     retired,
     added: exports.missing(after.symbols, Offers.new(before.symbols)),
     offers,
-    lost_names: Set.of((removed + retired).map(symbol => symbol.name.bytes)),
+    lost_names: names_of(removed + retired),
     removed_requests: Set.of(removed.map(symbol => request_for(symbol))),
+    displaced_names: names_of(displaced),
     plain_before: exports.plain_names(before.symbols),
     plain_after: exports.plain_names(after.symbols),
     versions_before: Set.of(before.defined_versions.map(name => name.bytes)),
     versions_after: Set.of(after.defined_versions.map(name => name.bytes)),
   }
+}
+
+fn names_of(table: [Symbol]) -> Set<[u8]> {
+  claim every symbol in table { result.has(symbol.name.bytes) }
+  claim every name in result {
+    any symbol in table { symbol.name.bytes == name }
+  }
+
+  Set.of(table.map(symbol => symbol.name.bytes))
 }
 
 pub fn Comparison.changes_soname(self) -> Bool { @before.soname?.bytes != @after.soname?.bytes }
@@ -100,8 +126,7 @@ pub fn Comparison.is_breaking(self) -> Bool {
 // Returns the symbols that the program may have got from the old build, and can't get from the new.
 // It needn't list the library as needed, since a plugin can get it through its host.
 pub fn Comparison.lost_by(self, program: Binary) -> List<Symbol> {
-  // An import that only the old build provides is listed, and one that the new build provides
-  // isn't.
+  // An import that only the old build provides is listed.
   claim every wanted in program.symbols {
     if wanted.is_import()
         and provides(@before.symbols, request_for(wanted))
@@ -110,8 +135,29 @@ pub fn Comparison.lost_by(self, program: Binary) -> List<Symbol> {
     }
   }
 
+  // So is one with no version that may have got a removed export, unless there's now a plain one.
+  claim every wanted in program.symbols {
+    if wanted.is_import()
+        and wanted.version is none
+        and not has_plain(@after.symbols, wanted.name.bytes) {
+      every gone in @before.symbols {
+        if is_default(gone)
+            and gone.name.bytes == wanted.name.bytes
+            and not provides(@after.symbols, request_for(gone)) {
+          result.has(wanted)
+        }
+      }
+    }
+  }
+
+  // One that the new build provides isn't, unless it has no version and may now get another export.
   claim every wanted in result {
-    program.symbols.has(wanted) and not provides(@after.symbols, request_for(wanted))
+    program.symbols.has(wanted)
+      and if provides(@after.symbols, request_for(wanted)) {
+        wanted.version is none
+          and not has_plain(@after.symbols, wanted.name.bytes)
+          and loses_a_default(@before.symbols, @after.symbols, wanted.name.bytes)
+      }
   }
 
   // If a program that may link to the library could bind an import with the old build, then it can
@@ -165,17 +211,22 @@ pub fn Comparison.lost_by(self, program: Binary) -> List<Symbol> {
 }
 
 fn Comparison.loses(self, wanted: Symbol, is_linked: Bool) -> Bool {
-  if @offers.has(request_for(wanted)) { return false }
+  name = wanted.name.bytes
+  is_offered = @offers.has(request_for(wanted))
 
-  // The loader may give a request that has no version even a retired one.
-  if wanted.version is none { return @lost_names.has(wanted.name.bytes) }
+  // A program that asks for no version still loads if another version takes the place of the one
+  // that it got, but it runs different code.
+  if wanted.version is none {
+    if @plain_after.has(name) { return false }
+    return @displaced_names.has(name) or (not is_offered and @lost_names.has(name))
+  }
 
-  // It may also give a request for a version an export that has none. But in a program that doesn't
-  // link to this library, that version is another library's.
+  if is_offered { return false }
+
+  // The loader may give a request for a version an export that has none. But in a program that
+  // doesn't link to this library, that version is another library's.
   @removed_requests.has(request_for(wanted))
-    or (is_linked
-      and @plain_before.has(wanted.name.bytes)
-      and not @plain_after.has(wanted.name.bytes))
+    or (is_linked and @plain_before.has(name) and not @plain_after.has(name))
 }
 
 // Returns the versions that the program needs from the library, and that the new build fails it on.

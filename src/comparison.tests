@@ -59,6 +59,13 @@ test "a program loses the removed symbols that it imports, even without linking 
   expect lost("a@V1", "", "?a", needed) == "a"
 }
 
+test "a program that asks for no version is unharmed by an upgrade, or by a version it never got" {
+  expect lost("a@@V1", "a@V1 a@@V2", "?a") == ""
+  expect lost("a@@V2", "a@V2 a@@V3", "?a") == ""
+  expect lost("a@V2 a@@V3", "a@@V3", "?a") == ""
+  expect lost("a@@V1", "a", "?a") == ""
+}
+
 test "another library's version of a name isn't lost" {
   expect lost("a@@V1", "", "?a@LIBC") == ""
   expect lost("a", "", "?a@LIBC", needed: "libc.so.6") == ""
@@ -156,7 +163,9 @@ test "every pair of small builds is compared as the notes say" {
 
     for needed in ["libx.so.1", "libc.so.6"] {
       var expected = List<Text>()
-      if not serves(after, "a") and gone.size + put_away.size > 0 { expected.push("a") }
+      finds_none = not serves(after, "a") and gone.size + put_away.size > 0
+      gets_another = not after.has("a") and gone.any(form => form != "a@V2")
+      if finds_none or gets_another { expected.push("a") }
       for wanted in ["a@V1", "a@V2"] {
         loses_fallback = needed == "libx.so.1" and before.has("a") and not after.has("a")
         had = serves(before, wanted) or loses_fallback

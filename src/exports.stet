@@ -72,10 +72,52 @@ pub fn missing(table: [Symbol], other: Offers) -> List<Symbol> {
 // Returns the exports that are still there for the programs that ask for their version, but that a
 // new link, or a program that asks for no version, won't find.
 pub fn retired(before: [Symbol], after: Offers) -> List<Symbol> {
+  claim every symbol in before {
+    if symbol.is_export()
+        and symbol.version?.role == :preferred
+        and not after.has(without_version(symbol)) {
+      result.has(symbol) or not after.has(request_for(symbol))
+    }
+  }
+
   before.filter(
     symbol => symbol.is_export()
       and symbol.version?.role == :preferred
       and after.has(request_for(symbol))
       and not after.has(without_version(symbol))
+  )
+}
+
+// Returns true if the loader may give this export to a program that asks for no version. glibc
+// takes the library's first version even if it's retired, since that's closest to the unversioned
+// one.
+pub fn is_default(symbol: Symbol) -> Bool {
+  symbol.is_export() and match symbol.version {
+    none => true
+    some(version) => version.role is :preferred or version.is_first
+  }
+}
+
+pub spec fn has_default(table: [Symbol], request: Request) -> Bool {
+  any symbol in table { is_default(symbol) and request_for(symbol) == request }
+}
+
+// Returns the exports that a program that asks for no version may have got, and won't get any more.
+// A preferred version that gives way to a newer one is an ordinary upgrade, and isn't among them.
+pub fn displaced(before: [Symbol], after: [Symbol], offers: Offers) -> List<Symbol> {
+  proved require every request: Request { offers.has(request) == provides(after, request) }
+  claim every symbol in before {
+    if is_default(symbol) and not offers.has(request_for(symbol)) { result.has(symbol) }
+  }
+
+  claim every symbol in result {
+    before.has(symbol) and is_default(symbol) and not has_default(after, request_for(symbol))
+  }
+
+  defaults = Set.of(after.filter(is_default).map(request_for))
+  before.filter(
+    symbol => is_default(symbol)
+      and not defaults.has(request_for(symbol))
+      and (symbol.version?.is_first == true or not offers.has(request_for(symbol)))
   )
 }

@@ -8,7 +8,7 @@ import ./versions { Role, Version }
 
 pub fn name(text: Str) -> Name { Name { at: 0, bytes: text.bytes } }
 
-// Reads f, f@V or f@@V. A ? in front makes the symbol undefined.
+// Reads f, f@V or f@@V. A ? in front makes the symbol undefined. V1 is the first version.
 pub fn symbol(text: Str) -> Symbol {
   is_undefined = text.starts_with("?")
   (bare, suffix) = text.trim_prefix("?").cut('@')
@@ -22,7 +22,8 @@ pub fn symbol(text: Str) -> Symbol {
       :retired
     }
 
-    version = Version { name: name(rest.trim_prefix("@")), role }
+    title = rest.trim_prefix("@")
+    version = Version { name: name(title), role, is_first: title == "V1" and not is_undefined }
   }
 
   section: u16 = if is_undefined { 0 } else { 1 }

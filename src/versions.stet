@@ -8,7 +8,9 @@ import ./region { Damage, Name, Region }
 // A new link gets a symbol's `preferred` version, which is written name@@version. A `retired` one
 // is only kept for programs that were linked earlier. A `needed` one belongs to another file.
 pub type Role = preferred | retired | needed
-pub data Version { name: Name, role: Role }
+
+// `is_first` marks the first version that a library defines.
+pub data Version { name: Name, role: Role, is_first: Bool = false }
 
 // The loader won't start a file if this library lacks this version, even if no symbol has it.
 pub data Need { library: Name, version: Name }
@@ -108,5 +110,9 @@ pub fn Versions.of_symbol(self, symbol_index: Size) -> Version? {
 
   version = @by_index.get(index) else fail Damage.invalid(:versions)
   is_retired = version.role is :preferred and (field & codes.versym_hidden) != 0
-  Version { name: version.name, role: if is_retired { :retired } else { version.role } }
+  Version {
+    name: version.name,
+    role: if is_retired { :retired } else { version.role },
+    is_first: version.role is :preferred and index == codes.ver_ndx_global + 1,
+  }
 }

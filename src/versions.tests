@@ -48,6 +48,7 @@ test "each symbol gets its version, and every name is collected" {
   expect List.filled_by(5, index => versions.text(index))
     == ["none", "none", "V1 preferred", "V2 retired", "C1 needed"]
   expect versions.names.map(name => name.bytes.utf8_lossy()) == ["V1", "V2", "V1", "libc", "C1"]
+  expect [2, 3, 4].map(index => versions.of_symbol(index)?.is_first == true) == [true, false, false]
   expect versions.defined.map(name => name.bytes.utf8_lossy()) == ["V1", "V2"]
   expect versions.needs == [Need { library: versions.names[3], version: versions.names[4] }]
 }
@@ -81,4 +82,5 @@ test "a version's index has 15 bits, and only a definition can be retired" {
   needing = symbol_indexes + need
   needed = read_tables(needing, [(codes.dt_versym, 0), (codes.dt_verneed, 4)])
   expect [needed.text(0), needed.text(1)] == ["C1 needed", "C1 needed"]
+  expect needed.of_symbol(0)?.is_first == false
 }

@@ -166,6 +166,17 @@ check_shared_version_name() {
   grep -q 'would alter the name V2' error
 }
 
+# No relocation refers to `kept`, and in a program that exports nothing, no GNU hash table counts it.
+check_unused_import() {
+  echo 'int main(void) { return 0; }' > idle.c
+  link_program idle.c -Wl,--no-as-needed old.so -Wl,-u,kept,-rpath,/build/kept -o unused
+  drop_section_headers unused
+  cp unused untouched
+  if "$PROGRAM" shorten unused /usr/lib 2> error; then echo "kept was overwritten"; exit 1; fi
+  grep -q 'would alter the name kept' error
+  cmp unused untouched
+}
+
 # The program only finds its library after the edit, which a hard link to it sees too.
 check_edited_program_runs() {
   mkdir lib
@@ -188,6 +199,7 @@ check_edited_program_runs() {
 for bits in 32 64; do
   for hash in gnu sysv; do
     link_library old.c -o old.so
+    check_unused_import
     link_library new.c -o new.so
     link_program caller.c old.so -o caller
     link_program reader.c old.so -o reader

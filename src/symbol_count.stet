@@ -21,6 +21,7 @@ pub fn find(dynamic: Dynamic, relocations: [Relocation]) -> u64 {
   var largest = counts.filter_map(count => count).max() else fail Damage.unknown_symbol_count
 
   // In a program that exports nothing, GNU ld writes a hash table that doesn't count the imports.
+  if largest == 1 { largest = by_next_table(dynamic) else 1 }
   for relocation in relocations { largest = max(largest, u64(relocation.symbol) + 1) }
   largest
 }
@@ -73,4 +74,32 @@ fn by_mips_tag(dynamic: Dynamic) -> u64? {
   } else {
     none
   }
+}
+
+// The tables that linkers put after the symbols.
+const neighbor_tags: List<u64> = [
+  codes.dt_strtab,
+  codes.dt_hash,
+  codes.dt_gnu_hash,
+  codes.dt_versym,
+  codes.dt_verdef,
+  codes.dt_verneed,
+]
+
+// Counts up to the last import before the next table. That may be short of it, since a tool such as
+// patchelf leaves filler where it has moved a table away.
+fn by_next_table(dynamic: Dynamic) -> u64? {
+  start = try dynamic.value(codes.dt_symtab)
+  end = try neighbor_tags.filter_map(tag => dynamic.value(tag)).filter(at => at > start).min()
+  table = dynamic.image.at_address(start, :symbols)
+  record_size = table.layout.pick(16, 24)
+  room = min(end - start, u64(table.bytes.size))
+
+  var last: u64? = none
+  for index, record in table.records(room / record_size, record_size) {
+    is_import = record.u32(0) != 0 and record.u16(table.layout.pick(14, 6)) == codes.shn_undef
+    if is_import { last = u64(index) }
+  }
+
+  (try last) + 1
 }

@@ -86,6 +86,16 @@ test "relocations count the imports that an empty GNU hash table leaves out" {
   expect find(file, [Relocation { symbol: 6, is_copy: false }]) == 7
 }
 
+test "so does the room up to the next table, apart from filler" {
+  empty_hash = words([1, 1, 1, 0, 0, 0])
+  (null, imported, filler) = (words([0; 4]), words([1, 0, 0, 0x1000_0000]), "X".repeat(16))
+  table = concat([empty_hash, null, imported, imported, filler, null, imported])
+  var file = file_with(codes.dt_gnu_hash, table, :be32)
+  file.entries.push(Entry { tag: codes.dt_symtab, value: 24 })
+  file.entries.push(Entry { tag: each(codes.dt_strtab, codes.dt_versym), value: 24 + 5 * 16 })
+  expect find(file, []) == 3
+}
+
 test "a GNU hash chain that starts before the hashed symbols is damage" {
   table = words([1, 4, 0, 0, 3, 1, 1])
   expect find(file_with(codes.dt_gnu_hash, table), []) fails :invalid(:hash)

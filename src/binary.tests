@@ -1,4 +1,4 @@
-import ./builder { Blueprint }
+import ./builder { Blueprint, PlannedSymbol }
 import ./helpers
 import ./samples { SampleTarget }
 
@@ -33,6 +33,16 @@ test "a name that runs off the end of the string table is damage" {
   at = bytes.find_bytes("liba.so.1") else panic("no soname")
   bytes[at + 9] = 'x'
   expect read(bytes) fails :out_of_bounds(:strings)
+}
+
+test "a hash table that leads to more symbols than it counts is damage" {
+  symbols = [PlannedSymbol { name: "f" }, PlannedSymbol { name: "g" }]
+  var bytes =
+    builder.build(SampleTarget.le64.target(), Blueprint { symbols, has_section_headers: false })
+  count_at = 176 + 3 * 24 + 4  // The hash table follows the headers and the three symbols.
+  expect bytes[count_at] == 3
+  bytes[count_at] = 2
+  expect read(bytes) fails :invalid(:hash)
 }
 
 // The tests below use the specification's numbers, so that they also check codes.stet. This

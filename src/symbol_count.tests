@@ -43,6 +43,31 @@ test "on S/390 and Alpha, a hash table may have entries of either width" {
   expect find(file, []) == 7
 }
 
+type Index = u32 where it < 8
+
+test "each symbol that a hash table leads the loader to is counted, or the table is damaged" (
+  stated: Index,
+  buckets: [Index; 2],
+  chains: [Index; 8],
+) {
+  var reached = Set<u32>()
+  for start in buckets {
+    var index = start
+    while index != 0 and not reached.has(index) {
+      reached.add(index)
+      index = chains[index]
+    }
+  }
+
+  table = words([2, stated, buckets[0], buckets[1]]) + words(chains.map(index => u32(index)))
+  count = find(file_with(codes.dt_hash, table), []) catch _ {
+    expect buckets.any(index => index >= stated) or chains.any(index => index >= stated)
+    return
+  }
+
+  expect reached.all(index => index < count)
+}
+
 test "the larger of two counts wins" {
   table = words([1, 5])
   (sample, symbol_size) = each((SampleTarget.be32, u64(16)), (SampleTarget.be64, u64(24)))

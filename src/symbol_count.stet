@@ -4,7 +4,7 @@ must not panic
 
 import ./codes
 import ./dynamic { Dynamic }
-import ./region { Damage }
+import ./region { Damage, Region }
 import ./relocations { Relocation }
 
 pub fn find(dynamic: Dynamic, relocations: [Relocation]) -> u64 {
@@ -36,11 +36,23 @@ fn by_section_header(dynamic: Dynamic) -> u64? {
 // but LLVM's linker doesn't. Then the first word holds two counts, and is too large to be one.
 fn by_hash(dynamic: Dynamic) -> u64? {
   hash = try dynamic.table(codes.dt_hash, :hash)
-  if dynamic.image.target.machine() is some(:s390 | :alpha) and hash.word(0) < 1 << 32 {
-    hash.word(hash.layout.word_size.bytes)
-  } else {
-    hash.u32(4)
+  is_wide = dynamic.image.target.machine() is some(:s390 | :alpha) and hash.word(0) < 1 << 32
+  entry_size = if is_wide { hash.layout.pick(4, 8) } else { 4 }
+  bucket_count = first_entry(hash, is_wide)
+  chain_count = first_entry(hash.rest(entry_size, :hash), is_wide)
+
+  // The loader ignores the count, so a link that leads past it would hide a working export.
+  link_count = bucket_count.checked_add(chain_count) else fail Damage.out_of_bounds(:hash)
+  for link in hash.rest(2 * entry_size, :hash).records(link_count, entry_size) {
+    index = first_entry(link, is_wide)
+    if index != 0 and index >= chain_count { fail Damage.invalid(:hash) }
   }
+
+  chain_count
+}
+
+fn first_entry(hash: Region, is_wide: Bool) -> u64 {
+  if is_wide { hash.word(0) } else { hash.u32(0) }
 }
 
 // The GNU hash table leaves out the symbols before `first_hashed`. The table's last symbol ends the

@@ -21,8 +21,11 @@ fn file_with(tag: u64, table: [u8], sample: SampleTarget = :be64) -> Dynamic {
 
 fn words(numbers: [u32]) -> List<u8> { numbers.flat_map(number => copy number.be_bytes()[..]) }
 
+// Returns a System V hash table that begins with these numbers, and whose other links are empty.
+fn hash_table(numbers: [u32]) -> List<u8> { words(numbers) + words([0; 20]) }
+
 test "the hash table gives the count" {
-  table = words([0, 1, 0, 7])
+  table = hash_table([0, 1, 0, 7])
   var file = file_with(codes.dt_hash, table)
   expect find(file, []) == 1
   file.image.target.machine_code = each(Machine.s390, Machine.alpha).code
@@ -31,11 +34,11 @@ test "the hash table gives the count" {
 
 test "on S/390 and Alpha, a hash table may have entries of either width" {
   (machine, sample, fields) = each(
-    (Machine.s390, SampleTarget.be64, words([0, 3, 0, 7])),
-    (Machine.s390, SampleTarget.be64, words([3, 7, 1, 2])),  // LLVM's linker writes this.
-    (Machine.s390, SampleTarget.be32, words([3, 7, 1, 2])),
-    (Machine.alpha, SampleTarget.le64, words([3 << 24, 0, 7 << 24, 0])),
-    (Machine.alpha, SampleTarget.le64, words([3 << 24, 7 << 24, 1 << 24, 2 << 24])),
+    (Machine.s390, SampleTarget.be64, hash_table([0, 3, 0, 7])),
+    (Machine.s390, SampleTarget.be64, hash_table([3, 7, 1, 2])),  // LLVM's linker writes this.
+    (Machine.s390, SampleTarget.be32, hash_table([3, 7, 1, 2])),
+    (Machine.alpha, SampleTarget.le64, hash_table([3 << 24, 0, 7 << 24, 0])),
+    (Machine.alpha, SampleTarget.le64, hash_table([3 << 24, 7 << 24, 1 << 24, 2 << 24])),
   )
 
   var file = file_with(codes.dt_hash, fields, sample)
@@ -69,7 +72,7 @@ test "each symbol that a hash table leads the loader to is counted, or the table
 }
 
 test "the larger of two counts wins" {
-  table = words([1, 5])
+  table = hash_table([1, 5])
   (sample, symbol_size) = each((SampleTarget.be32, u64(16)), (SampleTarget.be64, u64(24)))
   var file = file_with(codes.dt_hash, table, sample)
   stated = each(u64(3), u64(9))

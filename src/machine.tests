@@ -82,3 +82,13 @@ test "on every machine, a program that copies a removed variable is affected" {
     expect not loses_counter(program_with(code, word_size, place, copy_kind + 1))
   }
 }
+
+test "relocations of an unstated kind, or that end in the middle of a record, are damage" {
+  var untold = program_with(62, :bits64, :stubs_rela, 5)
+  helpers.set_entry(edit untold, 2, (21, 0))  // DT_PLTREL becomes DT_DEBUG.
+  expect binary.read(untold) fails :invalid(:dynamic)
+
+  var ragged = program_with(62, :bits64, :rela, 5)
+  helpers.set_entry(edit ragged, 1, (8, 47))  // DT_RELASZ
+  expect binary.read(ragged) fails :invalid(:relocations)
+}

@@ -92,3 +92,25 @@ test "relocations of an unstated kind, or that end in the middle of a record, ar
   helpers.set_entry(edit ragged, 1, (8, 47))  // DT_RELASZ
   expect binary.read(ragged) fails :invalid(:relocations)
 }
+
+test "whatever a table's kind and size say, a copy in it is found or the file is damaged" {
+  place = each(RelocationTable.all)
+  (code, word_size) = each((u16(3), WordSize.bits32), (u16(62), WordSize.bits64))
+  record_size = u64(place.words * word_size.bytes)
+
+  // The loader applies each record that begins inside the table. 21 is DT_DEBUG.
+  kinds: List<(u64, u64)> = [(20, place.pltrel), (20, 0), (20, 8), (21, 0)]
+  for size in record_size + 1..=2 * record_size {
+    for kind in kinds {
+      var program = program_with(code, word_size, place, 5)
+      helpers.set_entry(edit program, 1, (place.size_tag, size))
+      helpers.set_entry(edit program, 2, kind)
+      is_named = loses_counter(program) catch _ {
+        expect size < 2 * record_size or (kind != kinds[0] and place is :stubs_rel | :stubs_rela)
+        continue
+      }
+
+      expect is_named
+    }
+  }
+}

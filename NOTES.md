@@ -24,7 +24,7 @@ Reading
 - Object files, archives and core files are refused. A static program, or a separate file of
   debugging symbols, has no imports, and is refused as OLD or NEW.
 - A hash table that leads to more symbols than it counts is damage.
-- A table of relocations that has no stated size is damage.
+- A table of relocations is damage if its size or its kind isn't stated, or it ends inside a record.
 - Symbols are listed by name. A backslash, or a byte that isn't safe to print, is written as `\xNN`.
 - `show` and `compare` go on past a file in their list that can't be read, and then exit with 2.
 - Each ELF file is read whole into memory.

@@ -11,10 +11,20 @@ pub data Relocation { symbol: u32, is_copy: Bool }
 
 // Returns the relocations that name a symbol.
 pub fn read(dynamic: Dynamic) -> List<Relocation> {
-  stubs_have_addends = dynamic.value(codes.dt_pltrel) == codes.dt_rela
+  stubs_kind = dynamic.value(codes.dt_pltrel)
+  has_stubs = (dynamic.value(codes.dt_pltrelsz) else 0) > 0
+  if has_stubs and stubs_kind != codes.dt_rel and stubs_kind != codes.dt_rela {
+    fail Damage.invalid(:dynamic)
+  }
+
   read_table(dynamic, codes.dt_rel, codes.dt_relsz, has_addends: false)
     + read_table(dynamic, codes.dt_rela, codes.dt_relasz, has_addends: true)
-    + read_table(dynamic, codes.dt_jmprel, codes.dt_pltrelsz, stubs_have_addends)
+    + read_table(
+      dynamic,
+      codes.dt_jmprel,
+      codes.dt_pltrelsz,
+      has_addends: stubs_kind == codes.dt_rela,
+    )
 }
 
 fn read_table(
@@ -32,6 +42,8 @@ fn read_table(
 
   table = dynamic.table(address_tag, :relocations) else fail Damage.invalid(:dynamic)
   record_size = if has_addends { table.layout.pick(12, 24) } else { table.layout.pick(8, 16) }
+  if size % record_size != 0 { fail Damage.invalid(:relocations) }
+
   machine = dynamic.image.target.machine()
   var found = List<Relocation>()
   for record in table.records(size / record_size, record_size) {

@@ -21,3 +21,10 @@ code=0
 
 "$PROGRAM" shorten old.so /usr/lib
 [ "$("$PROGRAM" show old.so | grep -c 'path  */usr/lib$')" = 1 ]
+
+# A file of another kind is refused by its first bytes, however large it is. This one is sparse.
+truncate -s 1T disk.img
+code=0
+"$PROGRAM" shorten disk.img /usr/lib 2> error || code=$?
+[ $code = 2 ]
+grep -q 'not an ELF file' error

@@ -22,9 +22,21 @@ code=0
 "$PROGRAM" shorten old.so /usr/lib
 [ "$("$PROGRAM" show old.so | grep -c 'path  */usr/lib$')" = 1 ]
 
-# A file of another kind is refused by its first bytes, however large it is. This one is sparse.
-truncate -s 1T disk.img
-code=0
-"$PROGRAM" shorten disk.img /usr/lib 2> error || code=$?
-[ $code = 2 ]
-grep -q 'not an ELF file' error
+# Each command refuses a file of another kind by its first bytes, however large it is. These files
+# are sparse, and the time limit stops a command that would fill the memory with one.
+head -c 16 new.so > core
+printf '\004\004' >> core  # e_type is neither a program's nor a library's, in either byte order.
+truncate -s 1T disk.img core
+for huge in disk.img core; do
+  for arguments in "show $huge" "compare $huge new.so" "compare new.so $huge" \
+    "compare new.so new.so $huge" "shorten $huge /usr/lib"; do
+    code=0
+    timeout 5 "$PROGRAM" $arguments > /dev/null 2> error || code=$?
+    [ $code = 2 ] || { echo "$arguments exited with $code"; exit 1; }
+    case $huge in
+      disk.img) grep -q 'not an ELF file' error ;;
+      core) grep -q 'not a program or a shared library' error ;;
+    esac
+  done
+done
+rm disk.img core

@@ -27,7 +27,7 @@ Reading
 - A table of relocations is damage if its size or its kind isn't stated, or it ends inside a record.
 - Symbols are listed by name. A backslash, or a byte that isn't safe to print, is written as `\xNN`.
 - `show` and `compare` go on past a file in their list that can't be read, and then exit with 2.
-- Each ELF file is read whole into memory.
+- A program or a library is read whole into memory. Any other file is refused by its first bytes.
 
 Comparing
 - An export that had no version is kept by `f` or `f@@V`, but not by `f@V` alone.

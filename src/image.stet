@@ -44,16 +44,24 @@ fn locate(segments: [Segment], address: u64, part: Part) -> Region {
   fail Damage.out_of_bounds(part)
 }
 
+// How many bytes `identify` needs.
+pub const identity_size = 18
+
+// Returns the bytes in their own layout, if they begin as a program or a shared library does.
+pub fn identify(bytes: [u8]) -> Region {
+  file = Region { bytes, layout: read_layout(bytes), part: :header }
+  file_type = file.u16(16)
+  if file_type != codes.et_exec and file_type != codes.et_dyn { fail Damage.not_linked }
+  file
+}
+
 pub fn read(bytes: [u8]) -> Image {
   claim if succeeds {
     every segment in result.segments { region.lies_in(segment.contents, bytes) }
   }
 
-  layout = read_layout(bytes)
-  file = Region { bytes, layout, part: :header }
-  file_type = file.u16(16)
-  if file_type != codes.et_exec and file_type != codes.et_dyn { fail Damage.not_linked }
-
+  file = identify(bytes)
+  layout = file.layout
   var segments = List<Segment>(), dynamic_extent: (u64, u64)? = none
   for header in segment_headers(file) {
     kind = header.u32(0)

@@ -55,13 +55,18 @@ fn complain(exit_code: u8, message: Str) -> u8 {
   io.report(exit_code, "elfreq: {system.unquoted_line(message)}")
 }
 
-// Another kind of file may be huge or endless, so only its first bytes are read.
+// Another kind of file may be huge or endless, so it's refused before the rest of it is read.
+fn check_start(file: cli.File, start: [u8]) {
+  _ = image.identify(start) catch damage { fail trouble(file, damage.message()) }
+}
+
 fn load(file: cli.File) -> List<u8> {
   {
     var input = io.reader(file.path())
-    _ = input.fill(image.magic.size)
-    if input.buffered().starts_with(image.magic) { input.read_all() } else { copy input.buffered() }
-  } catch e {
+    _ = input.fill(image.identity_size)
+    check_start(file, input.buffered())
+    input.read_all()
+  } catch io.Error(e) {
     fail Trouble { message: e.unquoted() }
   }
 }
@@ -248,6 +253,7 @@ fn rewrite_path(file: cli.File, only: binary.PathKind?, new_path: [u8]) {
   handle = io.open_to_write(file.path(), create: false)
   if handle.stat().kind is not :file { fail handle.error(:not_file) }
   handle.lock()
+  if handle.read_exact(0, image.identity_size) is some(start) { check_start(file, start) }
   bytes = handle.read_all()
   change = shorten.plan(bytes, parse(file, bytes), only, new_path)
   {

@@ -14,6 +14,19 @@ code=0
 "$PROGRAM" shorten pipe /usr/lib 2> /dev/null || code=$?
 [ $code = 2 ]
 
+# A report that's lost is trouble, whatever the verdict was. A slow reader isn't.
+if [ -c /dev/full ]; then
+  for arguments in "compare libdemo-old.so libdemo-new.so" "compare viewer viewer" "show viewer" \
+    "samples more"; do
+    code=0
+    "$PROGRAM" $arguments > /dev/full 2> error || code=$?
+    [ $code = 2 ] || { echo "$arguments exited with $code on a full disk"; exit 1; }
+    grep -q '^elfreq: standard output: ' error
+  done
+fi
+
+{ "$PROGRAM" show $(yes viewer | head -n 600) && echo done; } | { sleep 3; tail -n 1; } | grep -qx done
+
 # A file's name and a new path needn't be UTF-8.
 odd=$(printf 'caf\351')
 mv viewer "$odd"

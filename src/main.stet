@@ -334,6 +334,12 @@ fn main() -> u8 {
   claim every shorten_file(_, _, _) returned exit_code { result == exit_code }
   claim if rewrite_path failed _ { result != 0 }
 
+  // Printing only fills a buffer, so a verdict stands only if the report has been delivered.
+  claim after compare(_, _, _) returned _ { Stdout.flush called }
+  claim after show(_) returned _ { Stdout.flush called }
+  claim after write_samples(_, _) returned _ { Stdout.flush called }
+  claim if Stdout.flush returned :failed(_) { result == 2 }
+
   // And each file that's named is shown.
   claim after cli.read<Command>(_, _, _, _, _) returned :show(files) { show(files) called }
 

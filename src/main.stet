@@ -304,12 +304,19 @@ fn write_samples(folder: Path, target: samples.SampleTarget) -> u8 {
   exit_ok
 }
 
+// A report that's cut short mustn't pass for a whole one.
+fn once_delivered(exit_code: u8) -> u8 {
+  :failed(reason) = Stdout.flush() else return exit_code
+  complain(exit_trouble, io.Error { path: "standard output", reason }.unquoted())
+}
+
 fn run(command: Command) -> u8 {
   match command {
-    :show(files) => show(files)
-    :compare(old_build, new_build, programs) => compare(old_build, new_build, programs)
+    :show(files) => once_delivered(show(files))
+    :compare(old_build, new_build, programs) =>
+      once_delivered(compare(old_build, new_build, programs))
     :shorten(file, new_path, options) => shorten_file(file, options.only, new_path)
-    :samples(folder, options) => write_samples(folder.path(), options.target)
+    :samples(folder, options) => once_delivered(write_samples(folder.path(), options.target))
   }
 }
 
@@ -319,7 +326,10 @@ fn main() -> u8 {
     compare(old_build, new_build, programs) called
   }
 
-  claim every compare(_, _, _) returned exit_code { result == exit_code }
+  claim if Stdout.flush never returned :failed(_) {
+    every compare(_, _, _) returned exit_code { result == exit_code }
+  }
+
   claim if compare failed _ { result == 2 }
 
   // Likewise, an edit is only made as the command line asks, and its outcome is the exit code.

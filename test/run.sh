@@ -34,3 +34,6 @@ mv viewer "$odd"
 "$PROGRAM" show "$odd" > listing
 grep -qxF 'file     caf\xe9' listing
 grep -qxF 'rpath    /caf\xe9' listing
+
+# `samples` writes names as the other commands do, so each is one line.
+"$PROGRAM" samples "$odd$(printf '\nb')" | head -n 1 | grep -qxF 'caf\xe9\x0ab/libdemo-old.so'

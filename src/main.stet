@@ -295,7 +295,7 @@ fn write_samples(folder: Path, target: samples.SampleTarget) -> u8 {
     for (name, bytes) in samples.files(target) {
       path: Path = "{folder}/{name}"
       io.save_new(path, bytes)
-      Console.print(path.display())
+      Console.print(report.escape(system.raw_name_bytes(path.display())))
     }
   } catch e {
     return complain(exit_trouble, e.unquoted())

@@ -39,6 +39,13 @@ test "an empty dynamic segment, as in a file of debugging symbols, counts as non
   expect read(with_byte(120 + 32, 0)).dynamic is none
 }
 
+test "a segment with no bytes in the file may have any offset" {
+  var bytes = with_byte(120, 1)  // PT_DYNAMIC becomes PT_LOAD.
+  bytes[120 + 15] = 0xff         // p_offset
+  bytes[120 + 32] = 0            // p_filesz
+  expect read(bytes).segments.size == 1
+}
+
 test "where segments overlap, the last one wins" {
   layout = SampleTarget.le64.target().layout
   segments = [

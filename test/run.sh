@@ -11,8 +11,9 @@ cat viewer | "$PROGRAM" show /dev/stdin | grep -q '^imports  demo_draw$'
 "$PROGRAM" show /dev/zero 2>&1 | grep -q 'not an ELF file'
 mkfifo pipe
 code=0
-"$PROGRAM" shorten pipe /usr/lib 2> /dev/null || code=$?
+timeout 20 "$PROGRAM" shorten pipe /usr/lib 2> error || code=$?
 [ $code = 2 ]
+grep -q "it's a pipe" error
 
 # A report that's lost is trouble, whatever the verdict was. A slow reader isn't.
 if [ -c /dev/full ]; then

@@ -244,6 +244,15 @@ pub fn Comparison.versions_lost_by(self, program: Binary) -> List<Need> {
     program.needed_versions.has(need) and not defines(@after, need.version.bytes)
   }
 
+  // Nor is another library's.
+  claim every need in result {
+    if @before.soname is some(soname) {
+      need.library.bytes == soname.bytes
+    } else {
+      defines(@before, need.version.bytes)
+    }
+  }
+
   program.needed_versions.filter(need => @loses_version(need))
 }
 

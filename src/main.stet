@@ -61,6 +61,11 @@ fn check_start(file: cli.File, start: [u8]) {
 }
 
 fn load(file: cli.File) -> List<u8> {
+  // It's the named file that's read, all of it, and with no limit on its size.
+  claim before io.reader(path) { path == file.path() }
+  claim before io.Reader.read_all(_, limit) { limit == system.no_limit }
+  claim if succeeds { io.Reader.read_all returned result }
+
   {
     var input = io.reader(file.path())
     _ = input.fill(image.identity_size)

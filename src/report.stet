@@ -119,9 +119,12 @@ fn list_differences(label: Str, before: [Name], after: [Name]) {
   for name in new_names.difference(old_names) { Console.print(line(label, "+{escape(name)}")) }
 }
 
-// Returns true if a line has said that this file uses the symbol.
+// Returns true if a line has said that this file uses the symbol. Only a caveat may follow it.
 pub spec fn is_named(file_name: [u8], symbol: Symbol) -> Bool {
-  any Console.print(text) returned _ { text.starts_with(use_line(file_name, symbol)) }
+  start = use_line(file_name, symbol)
+  any Console.print(text) returned _ {
+    text.starts_with(start) and (text.size == start.size or text[start.size] == ',')
+  }
 }
 
 fn use_line(file_name: [u8], symbol: Symbol) -> Text {

@@ -124,6 +124,14 @@ test "so does the room up to the next table, apart from filler" {
   expect find(file, []) == 3
 }
 
+test "a hash table that follows the symbols isn't taken for one" {
+  table = words([0; 4]) + words([1, 1, 1, 0, 0, 0, 0, 0])
+  var file = file_with(codes.dt_symtab, table, :be32)
+  file.entries.push(Entry { tag: codes.dt_gnu_hash, value: 16 })
+  file.entries.push(Entry { tag: codes.dt_strtab, value: 48 })
+  expect find(file, []) == 1
+}
+
 test "a GNU hash chain that starts before the hashed symbols is damage" {
   table = words([1, 4, 0, 0, 3, 1, 1])
   expect find(file_with(codes.dt_gnu_hash, table), []) fails :invalid(:hash)

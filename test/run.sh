@@ -14,6 +14,7 @@ code=0
 timeout 20 "$PROGRAM" shorten pipe /usr/lib 2> error || code=$?
 [ $code = 2 ]
 grep -q "it's a pipe" error
+"$PROGRAM" shorten /dev/null /usr/lib 2>&1 | grep -q 'or a device'
 
 # A report that's lost is trouble, whatever the verdict was. A slow reader isn't.
 if [ -c /dev/full ]; then

@@ -5,6 +5,11 @@ set -eu
 command -v gcc > /dev/null && [ "$(uname -sm)" = "Linux x86_64" ] ||
   { echo "this needs gcc on x86-64 Linux" > "$SKIP_FILE"; exit 0; }
 
+# Rust's toolchain comes with a copy of LLVM's linker.
+for folder in "$(rustc --print sysroot 2> /dev/null)"/lib/rustlib/*/bin/gcc-ld; do
+  PATH=$PATH:$folder
+done
+
 echo 'int used(void) { return 0; } int a, b, c, d;' > library.c
 echo 'int main(void) { return 0; }' > idle.c
 echo 'int used(void); int main(void) { return used(); }' > caller.c

@@ -3,9 +3,21 @@
 ## Open questions
 - **Does "in place" mean the same file, or only the same name?** Taken as the same file: the path's
   bytes are overwritten, so hard links and ownership stay. The price is that a power cut during that
-  one small write can leave the path half written.
+  one small write can leave the path half written. Linux also drops a file's capabilities at any
+  write, and its setuid bit unless root writes, and `shorten` neither warns nor restores them.
 - **Is a symbol that lost its version "removed"?** Taken as yes: `f@V1` is only kept by another
-  `f@V1`, since programs ask for it by that version.
+  `f@V1`, since programs ask for it by that version. Yet glibc lets a plain `f` serve them, as long
+  as the library still defines V1, so some that are named would still run.
+- **Should `compare` follow glibc alone?** Taken as no. If `f@@V1` becomes `f@V1`, a program that
+  imports plain `f` is named, though glibc still runs it while V1 is the library's first version.
+- **Is a dropped version that has no symbols a removed export?** Only if the linker wrote a marker
+  such as `V1@@V1`, as GNU's does and LLVM's doesn't. Either way, a supplied program that needs it is
+  named. The alternative is a line for each dropped version, and an exit code of 1.
+- **May a file be refused because its names overlap too much?** Taken as no, since the spec has no
+  limit. So a crafted 2 MB file, whose 40,000 names are all endings of one string, keeps `compare`
+  busy for minutes. The alternative is to refuse names that add up to many times the file's size.
+- **Is a change of ABI flags a new target?** Taken as no: a target is a word size, a byte order and a
+  machine. So a change from ARM's soft float to its hard float isn't reported.
 
 ## Rules that must always hold
 1. A removed export is always reported.
@@ -20,11 +32,13 @@ Reading
 - Only the dynamic symbol table counts, since that's all that the loader sees.
 - An export is defined, named, not local and not hidden or internal. Weak, GNU unique and protected
   symbols count, and so do markers such as `V1@@V1` and `_end`.
-- A program's copy of a library's variable is an import, and not an export.
+- A program's copy of a library's variable is an import, and not an export. But a second name for
+  it, with no version and no relocation of its own, is listed as an export.
 - Object files, archives and core files are refused. A static program, or a separate file of
-  debugging symbols, has no imports, and is refused as OLD or NEW.
+  debugging symbols, has no imports. Without a dynamic section, which a static PIE does have, it's
+  refused as OLD or NEW.
 - A hash table that leads to more symbols than it counts is damage.
-- A table of relocations is damage if its size or its kind isn't stated, or it ends inside a record.
+- A table of relocations is damage if its size or kind isn't stated, or it ends inside a record.
 - Symbols are listed by name. A backslash, or a byte that isn't safe to print, is written as `\xNN`.
 - `show` and `compare` go on past a file in their list that can't be read, and then exit with 2.
 - A program or a library is read whole into memory. Any other file is refused by its first bytes.
@@ -37,7 +51,7 @@ Comparing
   affects only the programs that import `f` with no version.
 - A program that imports `f` with no version may get the library's first version of it, even a
   retired one, or the preferred one. It's affected if either is removed, even if another takes its
-  place, or if the first becomes a later, retired one. It's never affected if NEW has a plain `f`.
+  place, or if the first becomes a later, retired one. A plain `f` in NEW always serves it.
 - A program that uses a removed symbol is named even if the use is weak, if it doesn't list the
   library as needed, or if it's built for another target. Its line says so.
 - A program is affected if it needs a version from the library that OLD defines and NEW doesn't,

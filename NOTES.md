@@ -11,13 +11,13 @@
 - **Should `compare` follow glibc alone?** Taken as no. If `f@@V1` becomes `f@V1`, a program that
   imports plain `f` is named, though glibc still runs it while V1 is the library's first version.
 - **Is a dropped version that has no symbols a removed export?** Only if the linker wrote a marker
-  such as `V1@@V1`, as GNU's does and LLVM's doesn't. Either way, a supplied program that needs it is
-  named. The alternative is a line for each dropped version, and an exit code of 1.
+  such as `V1@@V1`, as GNU's does and LLVM's doesn't. Either way, a supplied program that needs it
+  is named. The alternative is a line for each dropped version, and an exit code of 1.
 - **May a file be refused because its names overlap too much?** Taken as no, since the spec has no
   limit. So a crafted 2 MB file, whose 40,000 names are all endings of one string, keeps `compare`
   busy for minutes. The alternative is to refuse names that add up to many times the file's size.
-- **Is a change of ABI flags a new target?** Taken as no: a target is a word size, a byte order and a
-  machine. So a change from ARM's soft float to its hard float isn't reported.
+- **Is a change of ABI flags a new target?** Taken as no: a target is a word size, a byte order and
+  a machine. So a change from ARM's soft float to its hard float isn't reported.
 
 ## Rules that must always hold
 1. A removed export is always reported.

@@ -141,7 +141,8 @@ pub fn Comparison.lost_by(self, program: Binary) -> List<Symbol> {
         and wanted.version is none
         and not has_plain(@after.symbols, wanted.name.bytes) {
       every gone in @before.symbols {
-        if is_default(gone)
+        if gone.is_export()
+            and (gone.version?.role == :preferred or gone.version?.is_first == true)
             and gone.name.bytes == wanted.name.bytes
             and not provides(@after.symbols, request_for(gone)) {
           result.has(wanted)

@@ -166,7 +166,7 @@ check_shared_version_name() {
   grep -q 'would alter the name V2' error
 }
 
-# No relocation refers to `kept`, and in a program that exports nothing, no GNU hash table counts it.
+# No relocation refers to `kept`, and GNU's hash table doesn't count it, since nothing is exported.
 check_unused_import() {
   echo 'int main(void) { return 0; }' > idle.c
   link_program idle.c -Wl,--no-as-needed old.so -Wl,-u,kept,-rpath,/build/kept -o unused

@@ -27,7 +27,8 @@ if [ -c /dev/full ]; then
   done
 fi
 
-{ "$PROGRAM" show $(yes viewer | head -n 600) && echo done; } | { sleep 3; tail -n 1; } | grep -qx done
+{ "$PROGRAM" show $(yes viewer | head -n 600) && echo done; } |
+  { sleep 3; tail -n 1; } | grep -qx done
 
 # A file's name and a new path needn't be UTF-8.
 odd=$(printf 'caf\351')

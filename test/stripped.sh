@@ -1,6 +1,6 @@
 #!/bin/sh
-# Section headers say outright how many symbols there are. So whatever a linker writes, `show` has to
-# list the same things without them. `shorten` protects the symbols that the same reader finds.
+# Section headers say outright how many symbols there are. So whatever a linker writes, `show` has
+# to list the same things without them. `shorten` protects the symbols that the same reader finds.
 set -eu
 command -v gcc > /dev/null && [ "$(uname -sm)" = "Linux x86_64" ] ||
   { echo "this needs gcc on x86-64 Linux" > "$SKIP_FILE"; exit 0; }

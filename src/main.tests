@@ -1,4 +1,5 @@
 // These tests run the real main on a simulated machine.
+import file_details
 import server/scenarios { CommandResult, run_command, write_file }
 import ./builder
 
@@ -164,6 +165,85 @@ test "a refused edit exits with 1, and writes nothing" with scenarios {
     expect run_command("shorten libdemo-new.so {arguments}")
       == CommandResult { exit_code: 1, stderr: "elfreq: libdemo-new.so: not changed: {reason}\n" }
     expect contents("libdemo-new.so") == before
+  })
+}
+
+fn set_mode(path: Path, mode: Int) {
+  scenarios.main_host().run_function(() => {
+    file_details.chmod(path, mode) catch _ { panic("no such file") }
+  })
+}
+
+// The fake disk can't store security attributes, so they're given as the answer to the next query.
+fn report_attributes(names: [Text]) {
+  FileInfo.read_attributes.answer_next(:ok(names.map(name => copy name.bytes)))
+}
+
+test "shorten refuses a file that has privileges, and says which" with scenarios {
+  capabilities: List<Text> = ["user.a", "security.capability"]
+  (mode, attributes, privileges) = each(
+    (0o4755, List<Text>(), "setuid"),
+    (0o2755, [], "setgid"),
+    (0o2644, [], "setgid"),
+    (0o6755, [], "setuid and setgid"),
+    (0o755, capabilities, "capabilities"),
+    (0o7755, capabilities, "setuid and setgid and capabilities"),
+  )
+
+  // This refusal comes before the others.
+  new_path = each("/usr/lib", "/a/path/that/is/longer/than/before")
+  with_tool(() => {
+    _ = run_command("samples .")
+    before = contents("viewer")
+    set_mode("viewer", mode)
+    report_attributes(attributes)
+    expect run_command("shorten viewer {new_path}") == CommandResult {
+      exit_code: 1,
+      stderr: "elfreq: viewer: not changed: it has {privileges}, which a write can strip, so shorten the path before setting them\n",
+    }
+
+    expect contents("viewer") == before
+  })
+}
+
+test "a file with privileges that's damaged or isn't ELF still exits with 2" with scenarios {
+  with_tool(() => {
+    _ = run_command("samples .")
+    write_file("cut", contents("viewer")[..300])
+    set_mode("cut", 0o6755)
+    set_mode("script", 0o6755)
+    expect run_command("shorten cut /a") == CommandResult {
+      exit_code: 2,
+      stderr: "elfreq: cut: damaged: a loaded segment is cut short or out of bounds\n",
+    }
+
+    expect run_command("shorten script /a")
+      == CommandResult { exit_code: 2, stderr: "elfreq: script: not an ELF file\n" }
+  })
+}
+
+test "the sticky bit and other attributes don't stop an edit" with scenarios {
+  with_tool(() => {
+    _ = run_command("samples .")
+    set_mode("viewer", 0o1777)
+    report_attributes(["security.selinux", "user.security.capability"])
+    expect run_command("shorten viewer /usr/lib") == CommandResult {}
+    expect run_command("show viewer").stdout.contains("rpath    /usr/lib\n")
+  })
+}
+
+test "a file system without attributes doesn't stop an edit, but a failure to list them does"
+    with scenarios {
+  with_tool(() => {
+    _ = run_command("samples .")
+    before = contents("viewer")
+    FileInfo.read_attributes.answer_next(:failed(:denied))
+    expect run_command("shorten viewer /usr/lib").exit_code == 2
+    expect contents("viewer") == before
+
+    FileInfo.read_attributes.answer_next(:failed(:unsupported))
+    expect run_command("shorten viewer /usr/lib") == CommandResult {}
+    expect contents("viewer") != before
   })
 }
 

@@ -1,5 +1,6 @@
 // The command line, and all of the program's reading and writing of files.
 import cli
+import file_details
 import io
 import system
 import ./binary
@@ -239,6 +240,20 @@ fn rewrite_path(file: cli.File, only: binary.PathKind?, new_path: [u8]) {
   claim io.File.write_at.calls.size <= 1
   claim before io.File.write_at(_, at, written) {
     every io.File.read_all(_, _) returned stored { 0 <= at and at + written.size <= stored.size }
+  }
+
+  // A write can strip a file's setuid bit, setgid bit and capabilities, so the file that's written
+  // has been found to have none. Nothing else that's allowed below can change them.
+  claim before io.File.write_at(target, _, _) {
+    any file_details.metadata_of<io.File>(asked) returned found {
+      identical(asked, target) and (found.mode & 0o6000) == 0
+    }
+  }
+
+  claim before io.File.write_at(target, _, _) {
+    (any file_details.attributes<io.File>(asked) returned names {
+      identical(asked, target) and every name in names { name != "security.capability".bytes }
+    }) or file_details.attributes failed io.Error { reason: :unsupported, .. }
   }
 
   // Only the named file is opened. It's locked before it's read, and synced after it's written.

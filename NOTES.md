@@ -3,8 +3,7 @@
 ## Open questions
 - **Does "in place" mean the same file, or only the same name?** Taken as the same file: the path's
   bytes are overwritten, so hard links and ownership stay. The price is that a power cut during that
-  one small write can leave the path half written. Linux also drops a file's capabilities at any
-  write, and its setuid bit unless root writes, and `shorten` neither warns nor restores them.
+  one small write can leave the path half written.
 - **Is a symbol that lost its version "removed"?** Taken as yes: `f@V1` is only kept by another
   `f@V1`, since programs ask for it by that version. Yet glibc lets a plain `f` serve them, as long
   as the library still defines V1, so some that are named would still run.
@@ -26,6 +25,7 @@
 4. A path edit never alters another name. If it would, it's refused, and nothing is written.
 5. A successful edit leaves the file's length, and every byte outside the path, unchanged.
 6. A file whose tables don't make sense is reported as damaged. It never crashes the command.
+7. `shorten` never changes a file's mode or capabilities.
 
 ## Other rules
 Reading
@@ -65,6 +65,9 @@ Editing
 - NEW-PATH replaces the whole colon-separated list. It may be empty, or as long as the old one.
 - The rest of the old path is zeroed, up to any other name that's stored as its ending.
 - An RPATH and a RUNPATH that are one string change together. If they're two, `--only` picks one.
+- Privileges are a reason to refuse for root too, and they're given before any other reason. But a
+  file that's damaged, can't be opened for writing or whose attributes can't be listed exits with 2.
+- The sticky bit, other extended attributes and a file system that has none don't stop an edit.
 - An edit is refused if sections keep their own names in the dynamic string table.
 - If the write fails partway, the message says so, and running the command again sets the path.
 

@@ -1,4 +1,4 @@
-// The command line, and all of the program's reading and writing of files.
+// The command line, and all of the program's reading and writing of files' contents.
 import cli
 import file_details
 import io
@@ -8,6 +8,7 @@ import ./comparison { Comparison }
 import ./exports { provides, request_for }
 import ./image
 import ./patch
+import ./privileges
 import ./report
 import ./samples
 import ./shorten
@@ -275,7 +276,9 @@ fn rewrite_path(file: cli.File, only: binary.PathKind?, new_path: [u8]) {
   handle.lock()
   if handle.read_exact(0, image.identity_size) is some(start) { check_start(file, start) }
   bytes = handle.read_all()
-  change = shorten.plan(bytes, parse(file, bytes), only, new_path)
+  before = parse(file, bytes)
+  privileges.require_none(handle)
+  change = shorten.plan(bytes, before, only, new_path)
   {
     handle.write_at(change.at, change.bytes)
     handle.sync()
@@ -296,6 +299,7 @@ fn shorten_file(file: cli.File, only: binary.PathKind?, new_path: Str) -> u8 {
 
   rewrite_path(file, only, system.raw_name_bytes(new_path)) catch e {
     reason = match e {
+      privileges.Refusal(refusal) => report.privilege_refusal(refusal)
       shorten.Refusal(refusal) => report.path_refusal(refusal)
       patch.Refusal(refusal) => report.patch_refusal(refusal)
       io.Error(failure) => fail Trouble { message: failure.unquoted() }

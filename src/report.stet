@@ -2,6 +2,7 @@
 import ./binary { Binary, PathKind }
 import ./comparison { Comparison, Impact }
 import ./patch
+import ./privileges
 import ./region { Name }
 import ./shorten
 import ./symbols { Symbol }
@@ -185,6 +186,11 @@ pub fn summary(comparison: Comparison, tally: Tally) -> Text {
   }
 
   line("summary", text)
+}
+
+pub fn privilege_refusal(refusal: privileges.Refusal) -> Text {
+  held = refusal.held.map(privilege => privilege.name).join(" and ")
+  "it has {held}, which a write can strip, so shorten the path before setting them"
 }
 
 pub table path_refusal(refusal: shorten.Refusal) -> Str {

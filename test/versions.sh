@@ -1,0 +1,65 @@
+#!/bin/sh
+# A dropped version has to fail the comparison, whichever linker made each file. GNU's linkers also
+# export a marker such as V2@@V2 for each version, and LLVM's doesn't.
+set -eu
+command -v gcc > /dev/null && [ "$(uname -s)" = Linux ] ||
+  { echo "this needs gcc on Linux" > "$SKIP_FILE"; exit 0; }
+
+# Rust's toolchain comes with a copy of LLVM's linker.
+for folder in "$(rustc --print sysroot 2> /dev/null)"/lib/rustlib/*/bin/gcc-ld; do
+  PATH=$PATH:$folder
+done
+
+linkers=$(for linker in lld bfd gold; do
+  if command -v ld.$linker > /dev/null; then echo $linker; fi
+done)
+echo 'int f(void) { return 1; }' > f.c
+echo 'int f(void); int g(void) { return f(); }' > g.c
+
+# With no soname, each file's base entry holds its own file name, so no two are alike.
+link() {
+  name=$1
+  echo "$2" > script
+  shift 2
+  gcc -shared -fPIC -nostdlib -fuse-ld=$linker -Wl,--version-script=script "$@" -o $name.$linker
+}
+
+v1='V1 { global: f; local: *; };'
+for linker in $linkers; do
+  link none '{ global: f; local: *; };' f.c
+  link one "$v1" f.c
+  link two "$v1 V2 { } V1;" f.c
+  link before "$v1 Z { }; V2 { };" f.c
+  link after "$v1 Y { }; V3 { };" f.c
+  link needs-v1 '{ global: g; local: *; };' g.c one.$linker
+  link needs-none '{ global: g; local: *; };' g.c none.$linker
+  link namesake "$v1 libx { };" f.c -Wl,-soname,libx
+  link named "$v1" f.c -Wl,-soname,libx
+done
+
+# Takes OLD, NEW, and then the exit code followed by the value of each `version` line.
+check() {
+  code=0
+  "$PROGRAM" compare $1 $2 > report || code=$?
+  actual=$(echo $code $(sed -n 's/^version  //p' report))
+  [ "$actual" = "$3" ] || { echo "$1 -> $2 gave $actual, and not $3"; exit 1; }
+}
+
+for old in $linkers; do
+  for new in $linkers; do
+    check two.$old one.$new "1 -V2"
+    check before.$old after.$new "1 -Z -V2 +Y +V3"
+    check one.$old none.$new "1 -V1"
+    check none.$old one.$new "0 +V1"
+    check needs-v1.$old needs-none.$new 0
+    check namesake.$old named.$new "1 -libx"
+  done
+
+  check one.$old two.$old "0 +V2"
+  check two.$old one.$old "1 -V2"
+  if [ $old = lld ]; then
+    printf 'version  -V2\nsummary  0 exports removed, 0 added\n'
+  else
+    printf 'version  -V2\nremoved  V2@@V2\nsummary  1 export removed, 0 added\n'
+  fi | diff - report
+done

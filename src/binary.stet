@@ -26,7 +26,7 @@ pub data Binary {
   needed: List<Name> = [],
   search_paths: List<SearchPath> = [],
   symbols: List<Symbol> = [],
-  defined_versions: List<Name> = [],
+  defined_versions: List<versions.Definition> = [],
   needed_versions: List<versions.Need> = [],
   other_names: List<Name> = [],    // the rest of what the dynamic tables keep in the string table
   has_unread_names: Bool = false,  // Sections keep names there too, which no usual linker does.

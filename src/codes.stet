@@ -34,6 +34,9 @@ pub const versym_index = 0x7fff
 pub const versym_hidden = 0x8000
 pub const ver_ndx_global = 1
 
+// Flags of a version definition
+pub const ver_flg_base = 1
+
 // Tags in the dynamic section
 pub const dt_null = 0
 pub const dt_needed = 1

@@ -16,7 +16,7 @@ pub type Comparison {
   displaced_names: Set<[u8]>,
   plain_before: Set<[u8]>,  // the names that each build exports with no version
   plain_after: Set<[u8]>,
-  versions_before: Set<[u8]>,  // the versions that each build defines
+  versions_before: Set<[u8]>,  // what each build defines. The loader counts the base entry too.
   versions_after: Set<[u8]>,
 }
   claim every version: [u8] { @versions_before.has(version) == defines(@before, version) }
@@ -62,7 +62,7 @@ spec fn can_bind(table: [Symbol], wanted: Symbol) -> Bool {
 }
 
 spec fn defines(library: Binary, version: [u8]) -> Bool {
-  any name in library.defined_versions { name.bytes == version }
+  any entry in library.defined_versions { entry.name.bytes == version }
 }
 
 pub fn Comparison.new(before: Binary, after: Binary) -> Comparison {
@@ -101,8 +101,8 @@ pub fn Comparison.new(before: Binary, after: Binary) -> Comparison {
     displaced_names: names_of(displaced),
     plain_before: exports.plain_names(before.symbols),
     plain_after: exports.plain_names(after.symbols),
-    versions_before: Set.of(before.defined_versions.map(name => name.bytes)),
-    versions_after: Set.of(after.defined_versions.map(name => name.bytes)),
+    versions_before: Set.of(before.defined_versions.map(entry => entry.name.bytes)),
+    versions_after: Set.of(after.defined_versions.map(entry => entry.name.bytes)),
   }
 }
 

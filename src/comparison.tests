@@ -1,4 +1,4 @@
-import ./helpers { file, name }
+import ./helpers { defining, file, name }
 import ./report
 import ./samples { SampleTarget }
 
@@ -98,8 +98,8 @@ test "a library with no soname may be the one that any program links to" {
 
 // The program needs V1 from libx.so.1, and C1 from libc.so.6.
 fn lost_versions(before: Str, after: Str, soname: Str? = "libx.so.1") -> Text {
-  old_build = Binary { ..file("", soname), defined_versions: before.words().map(name) }
-  new_build = Binary { ..file("", soname), defined_versions: after.words().map(name) }
+  old_build = defining(file("", soname), before)
+  new_build = defining(file("", soname), after)
   needed_versions = [
     Need { library: name("libx.so.1"), version: name("V1") },
     Need { library: name("libc.so.6"), version: name("C1") },

@@ -4,7 +4,7 @@ import ./image
 import ./region { Name }
 import ./samples { SampleTarget }
 import ./symbols { Symbol }
-import ./versions { Role, Version }
+import ./versions { Definition, Role, Version }
 
 pub fn name(text: Str) -> Name { Name { at: 0, bytes: text.bytes } }
 
@@ -46,6 +46,14 @@ pub fn file(table: Str, soname: Str? = "libx.so.1", needed: Str = "") -> Binary 
     needed: needed.words().map(word => name(word)),
     symbols: table.words().map(word => symbol(word)),
   }
+}
+
+// Returns the library with these versions. A * in front marks a base entry.
+pub fn defining(library: Binary, versions: Str) -> Binary {
+  defined_versions = versions.words()
+    .map(word => Definition { name: name(word.trim_prefix("*")), is_base: word.starts_with("*") })
+
+  Binary { ..library, defined_versions }
 }
 
 // Replaces an entry of a file's dynamic section with this tag and value.

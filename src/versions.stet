@@ -12,6 +12,10 @@ pub type Role = preferred | retired | needed
 // `is_first` marks the first version that a library defines.
 pub data Version { name: Name, role: Role, is_first: Bool = false }
 
+// The base entry only holds the library's own name, and isn't a version. A real version may have
+// that name too.
+pub data Definition { name: Name, is_base: Bool }
+
 // The loader won't start a file if this library lacks this version, even if no symbol has it.
 pub data Need { library: Name, version: Name }
 
@@ -19,7 +23,7 @@ pub type Versions {
   strings: Region,
   symbol_indexes: Region?,
   by_index: Map<u16, Version> = Map(),
-  pub readonly defined: List<Name> = [],
+  pub readonly defined: List<Definition> = [],
   pub readonly needs: List<Need> = [],
   pub readonly names: List<Name> = [],  // every string that the version tables refer to
 }
@@ -64,7 +68,7 @@ fn Versions.add_definition(edit self, definition: Region) {
   for position, record in chain(definition.rest(definition.u32(12), :versions), next_at: 4) {
     name = @add_name(record, 0)
     if position == 0 {
-      @defined.push(name)
+      @defined.push(Definition { name, is_base: (definition.u16(2) & codes.ver_flg_base) != 0 })
       @add_version(definition.u16(4), Version { name, role: :preferred })
     }
   }

@@ -49,8 +49,14 @@ test "each symbol gets its version, and every name is collected" {
     == ["none", "none", "V1 preferred", "V2 retired", "C1 needed"]
   expect versions.names.map(name => name.bytes.utf8_lossy()) == ["V1", "V2", "V1", "libc", "C1"]
   expect [2, 3, 4].map(index => versions.of_symbol(index)?.is_first == true) == [true, false, false]
-  expect versions.defined.map(name => name.bytes.utf8_lossy()) == ["V1", "V2"]
+  expect versions.defined.map(entry => entry.name.bytes.utf8_lossy()) == ["V1", "V2"]
   expect versions.needs == [Need { library: versions.names[3], version: versions.names[4] }]
+}
+
+test "only its flag makes a definition the base entry" {
+  (flags, is_base) = each((0, false), (1, true), (2, false), (3, true))
+  bytes = halves([1, u16(flags), 1, 1, 0, 0, 0, 20, 0, 0, 0, 1, 0, 0])
+  expect read_tables(bytes, [(codes.dt_verdef, 0)]).defined.map(entry => entry.is_base) == [is_base]
 }
 
 test "an index that's unknown or used twice is damage" {

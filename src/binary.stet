@@ -47,6 +47,10 @@ pub fn Binary.paths(self, kind: PathKind) -> List<Name> {
   @search_paths.filter(path => path.kind == kind).map(path => path.name)
 }
 
+pub spec fn has_version(library: Binary, version: [u8]) -> Bool {
+  any entry in library.defined_versions { not entry.is_base and entry.name.bytes == version }
+}
+
 // Returns true if each name is in the file, at the position that's given for it.
 pub spec fn has_names_of(file: [u8], binary: Binary) -> Bool {
   (every path in binary.search_paths { is_stored(path.name, file, 0) })

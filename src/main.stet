@@ -162,6 +162,19 @@ fn compare(old_file: cli.File, new_file: cli.File, programs: [cli.File]) -> u8 {
     }
   }
 
+  // So is each version that only the old file defines, whatever symbols either has.
+  claim if succeeds {
+    any Comparison.new(before, after) returned _ {
+      was_read(old_file, before)
+        and was_read(new_file, after)
+        and every entry in before.defined_versions {
+          if not entry.is_base and not binary.has_version(after, entry.name.bytes) {
+            report.is_listed_as_dropped("version", entry.name.bytes) and result != 0
+          }
+        }
+    }
+  }
+
   // Nor is it 0 if the soname or the target changes.
   claim if succeeds and result == 0 {
     every Comparison.new(before, after) returned _ {

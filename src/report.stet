@@ -113,10 +113,17 @@ fn soname_text(binary: Binary) -> Text {
   if binary.soname is some(name) { escape(name.bytes) } else { "(none)" }
 }
 
+// Returns true if a line with this label has said that only the old build has the name.
+pub spec fn is_listed_as_dropped(label: Str, name: [u8]) -> Bool {
+  Console.print(dropped_line(label, name)) called
+}
+
+fn dropped_line(label: Str, name: [u8]) -> Text { line(label, "-{escape(name)}") }
+
 fn list_differences(label: Str, before: [Name], after: [Name]) {
   old_names = Set.of(before.map(name => name.bytes))
   new_names = Set.of(after.map(name => name.bytes))
-  for name in old_names.difference(new_names) { Console.print(line(label, "-{escape(name)}")) }
+  for name in old_names.difference(new_names) { Console.print(dropped_line(label, name)) }
   for name in new_names.difference(old_names) { Console.print(line(label, "+{escape(name)}")) }
 }
 

@@ -9,9 +9,6 @@
   as the library still defines V1, so some that are named would still run.
 - **Should `compare` follow glibc alone?** Taken as no. If `f@@V1` becomes `f@V1`, a program that
   imports plain `f` is named, though glibc still runs it while V1 is the library's first version.
-- **Is a dropped version that has no symbols a removed export?** Only if the linker wrote a marker
-  such as `V1@@V1`, as GNU's does and LLVM's doesn't. Either way, a supplied program that needs it
-  is named. The alternative is a line for each dropped version, and an exit code of 1.
 - **May a file be refused because its names overlap too much?** Taken as no, since the spec has no
   limit. So a crafted 2 MB file, whose 40,000 names are all endings of one string, keeps `compare`
   busy for minutes. The alternative is to refuse names that add up to many times the file's size.
@@ -26,6 +23,8 @@
 5. A successful edit leaves the file's length, and every byte outside the path, unchanged.
 6. A file whose tables don't make sense is reported as damaged. It never crashes the command.
 7. `shorten` never changes a file's mode or capabilities.
+8. A version that the new build drops is always reported, and fails the comparison, whichever linker
+   made the files.
 
 ## Other rules
 Reading
@@ -44,6 +43,11 @@ Reading
 - A program or a library is read whole into memory. Any other file is refused by its first bytes.
 
 Comparing
+- The `version` lines come between the search paths and `removed`: first each `-`, and then each
+  `+`, once and in its file's order. The summary doesn't count them, but it does count a marker
+  such as `V2@@V2`, which GNU's linker exports and LLVM's doesn't.
+- The entry that's flagged as the base isn't a version, and neither is one that's only needed from
+  another library. A version that's named after the library is one.
 - An export that had no version is kept by `f` or `f@@V`, but not by `f@V` alone.
 - The loader lets a plain `f` serve a program that imports `f@V`. So if that program needs the
   library, it's affected when NEW has neither `f@V` nor a plain `f`.

@@ -48,7 +48,17 @@ pub fn Binary.paths(self, kind: PathKind) -> List<Name> {
 }
 
 pub spec fn has_version(library: Binary, version: [u8]) -> Bool {
+  opaque
   any entry in library.defined_versions { not entry.is_base and entry.name.bytes == version }
+}
+
+// Returns the names of the versions that the file defines, in its own order.
+pub fn Binary.versions(self) -> List<Name> {
+  claim every version: [u8] {
+    has_version(self, version) == any name in result { name.bytes == version }
+  }
+
+  @defined_versions.filter(entry => not entry.is_base).map(entry => entry.name)
 }
 
 // Returns true if each name is in the file, at the position that's given for it.

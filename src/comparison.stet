@@ -1,5 +1,5 @@
 // Compares two builds of a library, and finds what a program would lose by the new one.
-import ./binary { Binary }
+import ./binary { Binary, has_version }
 import ./exports { Offers, Request, has_plain, is_default, provides, request_for, without_version }
 import ./symbols { Symbol }
 import ./versions { Need }
@@ -10,6 +10,7 @@ pub type Comparison {
   pub readonly removed: List<Symbol>,
   pub readonly retired: List<Symbol>,
   pub readonly added: List<Symbol>,
+  pub readonly drops_version: Bool,
   offers: Offers,         // the new build's
   lost_names: Set<[u8]>,  // of the removed and the retired exports
   removed_requests: Set<Request>,
@@ -85,6 +86,11 @@ pub fn Comparison.new(before: Binary, after: Binary) -> Comparison {
     }
   }
 
+  // A version is found to be dropped exactly when the new build doesn't define it.
+  claim result.drops_version == any entry in before.defined_versions {
+    not entry.is_base and not has_version(after, entry.name.bytes)
+  }
+
   offers = Offers.new(after.symbols)
   removed = exports.missing(before.symbols, offers)
   retired = exports.retired(before.symbols, offers)
@@ -95,6 +101,7 @@ pub fn Comparison.new(before: Binary, after: Binary) -> Comparison {
     removed,
     retired,
     added: exports.missing(after.symbols, Offers.new(before.symbols)),
+    drops_version: has_version_beyond(before, after),
     offers,
     lost_names: names_of(removed + retired),
     removed_requests: Set.of(removed.map(symbol => request_for(symbol))),
@@ -104,6 +111,11 @@ pub fn Comparison.new(before: Binary, after: Binary) -> Comparison {
     versions_before: Set.of(before.defined_versions.map(entry => entry.name.bytes)),
     versions_after: Set.of(after.defined_versions.map(entry => entry.name.bytes)),
   }
+}
+
+fn has_version_beyond(library: Binary, other: Binary) -> Bool {
+  other_names = Set.of(other.versions().map(name => name.bytes))
+  library.versions().any(name => not other_names.has(name.bytes))
 }
 
 fn names_of(table: [Symbol]) -> Set<[u8]> {
@@ -120,7 +132,7 @@ pub fn Comparison.changes_target(self) -> Bool { @before.target != @after.target
 
 // Returns true if some program that works with the old build may not work with the new one.
 pub fn Comparison.is_breaking(self) -> Bool {
-  not @removed.is_empty() or @changes_soname() or @changes_target()
+  not @removed.is_empty() or @drops_version or @changes_soname() or @changes_target()
 }
 
 // Returns the symbols that the program may have got from the old build, and can't get from the new.

@@ -46,6 +46,20 @@ test "a removal, a new soname or a new target is breaking" {
     .is_breaking()
 }
 
+test "a dropped version is breaking, but a new one or another base entry isn't" {
+  (before, after, is_breaking) = each(
+    ("*x V1 V2", "*x V1", true),
+    ("*x V1", "", true),
+    ("*x x", "*x", true),
+    ("*x V1", "*x V2 V1", false),
+    ("*x V1", "*y V1", false),
+    ("*x", "", false),
+  )
+
+  expect Comparison.new(defining(file("a"), before), defining(file("a"), after)).is_breaking()
+    == is_breaking
+}
+
 fn lost(before: Str, after: Str, program: Str, needed: Str = "libx.so.1") -> Text {
   words(Comparison.new(file(before), file(after)).lost_by(file(program, soname: none, needed)))
 }
@@ -113,7 +127,7 @@ fn lost_versions(before: Str, after: Str, soname: Str? = "libx.so.1") -> Text {
 
 test "a program loses a version that it needs from this library, though no symbol has it" {
   expect lost_versions("V1 V2 C1", each("V2", "")) == "V1"
-  expect lost_versions("V1 V2", "V1") == ""
+  expect lost_versions("V1 V2", each("V1", "*V1")) == ""
   expect lost_versions("V2", each("V2", "")) == ""
   expect lost_versions("V1", "", soname: none) == "V1"
 }

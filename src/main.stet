@@ -201,6 +201,7 @@ fn compare(old_file: cli.File, new_file: cli.File, programs: [cli.File]) -> u8 {
       and (check_program returned true
         or any Comparison.new(before, after) returned changes {
           not changes.removed.is_empty()
+            or changes.drops_version
             or before.soname?.bytes != after.soname?.bytes
             or before.target != after.target
         })
@@ -212,6 +213,18 @@ fn compare(old_file: cli.File, new_file: cli.File, programs: [cli.File]) -> u8 {
   after = parse_library(new_file, new_bytes)
   changes = Comparison.new(before, after)
   report.changes(changes)
+  prove was_read(old_file, before) and was_read(new_file, after)
+  prove every symbol in before.symbols {
+    if symbol.is_export() and not provides(after.symbols, request_for(symbol)) {
+      report.is_listed("removed", symbol) and changes.is_breaking()
+    }
+  }
+
+  prove every entry in before.defined_versions {
+    if not entry.is_base and not binary.has_version(after, entry.name.bytes) {
+      report.is_listed_as_dropped("version", entry.name.bytes) and changes.is_breaking()
+    }
+  }
 
   var tally = report.Tally {}
   for at, program in programs {

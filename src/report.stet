@@ -1,5 +1,5 @@
 // Words the results. Each line begins with a label, so that scripts can pick lines out.
-import ./binary { Binary, PathKind }
+import ./binary { Binary, PathKind, has_version }
 import ./comparison { Comparison, Impact }
 import ./patch
 import ./privileges
@@ -88,6 +88,11 @@ pub fn show(file_name: [u8], binary: Binary) {
 
 pub fn changes(comparison: Comparison) {
   claim every symbol in comparison.removed { is_listed("removed", symbol) }
+  claim every entry in comparison.before.defined_versions {
+    if not entry.is_base and not has_version(comparison.after, entry.name.bytes) {
+      is_listed_as_dropped("version", entry.name.bytes)
+    }
+  }
 
   before = comparison.before
   after = comparison.after
@@ -104,6 +109,7 @@ pub fn changes(comparison: Comparison) {
     list_differences(kind.name, before.paths(kind), after.paths(kind))
   }
 
+  list_differences("version", before.versions(), after.versions())
   list_symbols("removed", comparison.removed)
   list_symbols("retired", comparison.retired)
   list_symbols("added", comparison.added)
@@ -121,6 +127,10 @@ pub spec fn is_listed_as_dropped(label: Str, name: [u8]) -> Bool {
 fn dropped_line(label: Str, name: [u8]) -> Text { line(label, "-{escape(name)}") }
 
 fn list_differences(label: Str, before: [Name], after: [Name]) {
+  claim every name in before {
+    is_listed_as_dropped(label, name.bytes) or any kept in after { kept.bytes == name.bytes }
+  }
+
   old_names = Set.of(before.map(name => name.bytes))
   new_names = Set.of(after.map(name => name.bytes))
   for name in old_names.difference(new_names) { Console.print(dropped_line(label, name)) }

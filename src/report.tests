@@ -1,5 +1,5 @@
 import ./binary { SearchPath }
-import ./helpers { file }
+import ./helpers { defining, file }
 import ./samples { SampleTarget }
 
 expect escape("/opt/café lib") == "/opt/café lib"
@@ -62,15 +62,26 @@ test "a static program says that it has no dynamic section" {
 test "each kind of change has its own label" {
   before = with_path(file("a b@@V1 c", needed: "libc.so.6 libz.so"), :rpath, "/a")
   after = with_path(file("b@V1 c d", needed: "libm.so libc.so.6"), :runpath, "/a")
-  expect printed_by(() => changes(Comparison.new(before, after))) == [
+  old_build = defining(before, "V1 V2")
+  new_build = defining(after, "V1 V3")
+  expect printed_by(() => changes(Comparison.new(old_build, new_build))) == [
     "needs    -libz.so",
     "needs    +libm.so",
     "rpath    -/a",
     "runpath  +/a",
+    "version  -V2",
+    "version  +V3",
     "removed  a",
     "retired  b@@V1",
     "added    d",
   ]
+}
+
+test "each changed version is listed once, escaped and in its file's order, and no base entry is" {
+  before = defining(file(""), "*x Z K x Z A\u{1b}")
+  after = defining(file(""), "*y Y K B\u{1b} Y")
+  expect printed_by(() => changes(Comparison.new(before, after)))
+    == ["version  -Z", "version  -x", `version  -A\x1b`, "version  +Y", `version  +B\x1b`]
 }
 
 fn with_path(library: Binary, kind: PathKind, path: Str) -> Binary {

@@ -113,6 +113,7 @@ check_first_version() {
   "$PROGRAM" compare retired.so later.so current-caller caller > actual || code=$?
   [ $code = 1 ]
   diff - actual <<'END'
+version  +V0
 added    V0@@V0
 affects  caller: uses dropped
 summary  0 exports removed, 1 added, 1 of 2 programs affected
@@ -129,6 +130,8 @@ check_dropped_version() {
   "$PROGRAM" compare with-v1.so with-v2.so current-caller caller > actual || code=$?
   [ $code = 1 ]
   diff - actual <<'END'
+version  -V1
+version  +V2
 removed  V1@@V1
 added    V2@@V2
 affects  current-caller: needs the version V1

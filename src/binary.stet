@@ -70,6 +70,14 @@ pub spec fn has_names_of(file: [u8], binary: Binary) -> Bool {
     and if binary.soname is some(name) { is_stored(name, file, 0) }
 }
 
+// The soname and the names in the version tables are among `other_names`.
+spec fn total_name_size(binary: Binary) -> Int {
+  region.total_size(binary.needed)
+    + region.total_size(binary.other_names)
+    + binary.search_paths.sum(path => path.name.bytes.size)
+    + symbols.total_name_size(binary.symbols)
+}
+
 pub fn read(bytes: [u8]) -> Binary {
   claim terminates
 
@@ -82,6 +90,9 @@ pub fn read(bytes: [u8]) -> Binary {
       if symbol.version is some(version) { result.other_names.has(version.name) }
     }
   }
+
+  // Each command's work grows with its files' names, so those are in proportion to the file.
+  claim if succeeds { total_name_size(result) <= 16 * bytes.size }
 
   file = image.read(bytes)
   section = dynamic.read(file) else return Binary { target: file.target, is_dynamic: false }

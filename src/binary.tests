@@ -1,4 +1,5 @@
 import ./builder { Blueprint, PlannedSymbol }
+import ./crafted { Crafted, CraftedSymbol }
 import ./helpers
 import ./samples { SampleTarget }
 
@@ -83,4 +84,77 @@ test "where a tag is repeated, the last one counts, as it does for the loader" {
   var bytes = builder.build(SampleTarget.le64.target(), Blueprint { needed: ["a"], soname: "b" })
   helpers.set_entry(edit bytes, 0, (14, 1))  // The needed name becomes an earlier soname.
   expect read(bytes).soname?.bytes == "b".bytes
+}
+
+// Each tag whose value is a name on MIPS, which has one more than other machines do.
+const name_tags: List<Int> = [
+  1, 14, 15, 29, 0x6ffffefa, 0x6ffffefb, 0x6ffffefc, 0x70000004, 0x7ffffffd, 0x7ffffffe, 0x7fffffff,
+]
+
+// Each name is given by its length.
+type Reference =
+  | entry(tag: u8, name: u8)
+  | symbol(name: u8, version: u8, is_local: Bool, is_defined: Bool)
+  | definition(name: u8, parents: Few<u8>)
+  | need(library: u8, version: u8, others: Few<u8>)
+
+type Few<T> = List<T> where it.size <= 3
+type References = List<Reference> where it.size <= 20
+
+test "whatever refers to them, names are accepted up to exactly 16 times the file's size" (
+  references: References,
+) {
+  var file = Crafted { text: "n".repeat(4096), machine: 8, size: 8192 }
+  for reference in references {
+    match reference {
+      :entry(tag, name) => file.entries.push((name_tags[tag % name_tags.size], name))
+      :definition(name, parents) => file.definitions.push([Int(name)] + parents.map(n => Int(n)))
+      :need(library, version, others) =>
+        file.needs.push((library, [Int(version)] + others.map(n => Int(n))))
+      :symbol(_, _, _, _) => {}
+    }
+  }
+
+  var total = file.entries.sum(entry => entry.1) + file.definitions.sum(names => names.sum())
+  total += file.needs.sum(need => need.0 + need.1.sum())
+
+  // The indexes 0 and 1 mean that a symbol has no version, though 1 is the base entry's.
+  var versions: List<Int> = [0, 0]
+  for at, names in file.definitions {
+    if at > 0 { versions.push(names[0]) }
+  }
+
+  for need in file.needs { versions.extend(need.1) }
+  for reference in references {
+    :symbol(name, choice, is_local, is_defined) = reference else continue
+    version = choice % versions.size
+    info: u8 = if is_local { 0x02 } else { 0x12 }
+    file.symbols.push(CraftedSymbol {
+      name,
+      version,
+      info,
+      section: if is_defined { 7 } else { 0 },
+    })
+
+    total += name + versions[version]
+  }
+
+  while total < 16 * 8192 {
+    filler = min(16 * 8192 - total, 4096)
+    file.entries.push((1, filler))
+    total += filler
+  }
+
+  expect file.bytes().size == 8192
+  expect read(file.bytes()) succeeds
+
+  file.entries.push((1, 1))
+  message: Text = {
+    _ = read(file.bytes())
+    "accepted"
+  } catch damage {
+    damage.message()
+  }
+
+  expect message == "damaged: its names overlap too much"
 }

@@ -26,16 +26,17 @@ fn Crafted.offset(self, length: Int) -> Int { 1 + @text.size - length }
 
 // Returns each table that the file needs, with its tag.
 fn Crafted.tables(self) -> List<(Int, List<u8>)> {
-  symbols = @symbols.flat_map(
-    one => words([@offset(one.name), 0, 0]) + halves([one.info, one.section])
-  )
+  symbols =
+    @symbols.flat_map(one => words([@offset(one.name), 0, 0]) + halves([one.info, one.section]))
 
   var definitions = List<u8>(), needs = List<u8>(), index = 0
   for at, names in @definitions {
     index += 1
     definitions.append(halves([1, if at == 0 { 1 } else { 0 }, index, names.size]))
     definitions.append(words([0, 20, link(at, @definitions.size, 20 + 8 * names.size)]))
-    for i, name in names { definitions.append(words([@offset(name), link(i, names.size, 8)])) }
+    for i, name in names {
+      definitions.append(words([@offset(name), link(i, names.size, 8)]))
+    }
   }
 
   index = max(index, 1)

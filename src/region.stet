@@ -43,6 +43,8 @@ pub fn Damage.message(self) -> Text {
 // A string from the file. `at` is its position in the file, and a zero byte follows `bytes` there.
 pub data Name { at: Size, bytes: [u8] }
 
+pub spec fn total_size(names: [Name]) -> Int { names.sum(name => name.bytes.size) }
+
 // `at` is the position of `bytes` in the file. `part` gets the blame when a read is out of bounds.
 pub data Region { bytes: [u8], layout: Layout, part: Part, at: Size = 0 }
   where at + bytes.size <= 1 << 56

@@ -60,6 +60,10 @@ fn Symbol.comes_from_elsewhere(self) -> Bool {
 
 fn Symbol.is_linkable(self) -> Bool { @binding is not :local and not @name.bytes.is_empty() }
 
+pub spec fn total_name_size(table: [Symbol]) -> Int {
+  table.sum(symbol => symbol.name.bytes.size + (symbol.version?.name.bytes.size else 0))
+}
+
 // Returns the whole table, with its null symbol and its local ones.
 pub fn read(dynamic: Dynamic, known_versions: Versions) -> List<Symbol> {
   claim if succeeds {

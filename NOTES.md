@@ -9,9 +9,6 @@
   as the library still defines V1, so some that are named would still run.
 - **Should `compare` follow glibc alone?** Taken as no. If `f@@V1` becomes `f@V1`, a program that
   imports plain `f` is named, though glibc still runs it while V1 is the library's first version.
-- **May a file be refused because its names overlap too much?** Taken as no, since the spec has no
-  limit. So a crafted 2 MB file, whose 40,000 names are all endings of one string, keeps `compare`
-  busy for minutes. The alternative is to refuse names that add up to many times the file's size.
 - **Is a change of ABI flags a new target?** Taken as no: a target is a word size, a byte order and
   a machine. So a change from ARM's soft float to its hard float isn't reported.
 
@@ -36,6 +33,10 @@ Reading
 - Object files, archives and core files are refused. A static program, or a separate file of
   debugging symbols, has no imports. Without a dynamic section, which a static PIE does have, it's
   refused as OLD or NEW.
+- Toward the limit on overlapping names, each of these counts once: a dynamic entry's name, a
+  symbol's name (even a local one's) and its version's, a version definition's name (even the base
+  entry's) and its parents', each library that versions are needed from, and each of those versions.
+  Terminators don't count.
 - A hash table that leads to more symbols than it counts is damage.
 - A table of relocations is damage if its size or kind isn't stated, or it ends inside a record.
 - Symbols are listed by name. A backslash, or a byte that isn't safe to print, is written as `\xNN`.

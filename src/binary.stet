@@ -5,7 +5,7 @@ import cli
 import ./codes
 import ./dynamic
 import ./image { Target }
-import ./region { Name, Region, is_stored }
+import ./region { Name, NameBudget, Region, is_stored }
 import ./sections
 import ./symbols { Symbol }
 import ./versions
@@ -32,9 +32,8 @@ pub data Binary {
   has_unread_names: Bool = false,  // Sections keep names there too, which no usual linker does.
 }
 
-// Tags whose values are strings. Only a file's last soname counts, so the others are found here.
+// The other tags whose values are strings.
 const other_name_tags: List<u64> = [
-  codes.dt_soname,
   codes.dt_config,
   codes.dt_depaudit,
   codes.dt_audit,
@@ -101,17 +100,35 @@ pub fn read(bytes: [u8]) -> Binary {
     if region.holds(section.strings, name) { is_stored(name, bytes, 0) }
   }
 
+  var budget = NameBudget.new(bytes.size)
   var search_paths = List<SearchPath>()
   for kind in PathKind.all {
     invariant every path in search_paths { region.holds(section.strings, path.name) }
+    invariant budget.left + search_paths.sum(path => path.name.bytes.size) == 16 * bytes.size
 
-    for name in section.names(kind.tag) { search_paths.push(SearchPath { kind, name }) }
+    names = section.names(kind.tag, edit budget)
+    spec earlier = search_paths.sum(path => path.name.bytes.size)
+    for at, name in names {
+      invariant search_paths.sum(path => path.name.bytes.size)
+        == earlier + region.total_size(names[..at])
+
+      search_paths.push(SearchPath { kind, name })
+    }
   }
 
-  known_versions = versions.read(section)
-  var other_names = known_versions.names + other_name_tags.flat_map(tag => section.names(tag))
+  // Only a file's last soname counts, but an edit has to keep clear of them all.
+  sonames = section.names(codes.dt_soname, edit budget)
+  known_versions = versions.read(section, edit budget)
+  var other_names = known_versions.names + sonames
+  spec paths_size = search_paths.sum(path => path.name.bytes.size)
+  for tag in other_name_tags {
+    invariant budget.left + paths_size + region.total_size(other_names) == 16 * bytes.size
+
+    other_names.append(section.names(tag, edit budget))
+  }
+
   if file.target.machine() is some(:mips) {
-    other_names.append(section.names(codes.dt_mips_iversion))
+    other_names.append(section.names(codes.dt_mips_iversion, edit budget))
   }
 
   prove every name in other_names { region.holds(section.strings, name) }
@@ -119,10 +136,10 @@ pub fn read(bytes: [u8]) -> Binary {
   Binary {
     target: file.target,
     is_dynamic: true,
-    soname: section.names(codes.dt_soname).last(),
-    needed: section.names(codes.dt_needed),
+    soname: sonames.last(),
+    needed: section.names(codes.dt_needed, edit budget),
     search_paths,
-    symbols: symbols.read(section, known_versions),
+    symbols: symbols.read(section, known_versions, edit budget),
     defined_versions: known_versions.defined,
     needed_versions: known_versions.needs,
     other_names,

@@ -3,7 +3,7 @@ must not panic
 
 import ./codes
 import ./image { Image }
-import ./region { Damage, Name, Part, Region }
+import ./region { Damage, Name, NameBudget, Part, Region }
 
 pub data Entry { tag: u64, value: u64 }
 pub data Dynamic { image: Image, entries: List<Entry>, strings: Region }
@@ -49,14 +49,16 @@ pub fn Dynamic.table(self, tag: u64, part: Part) -> Region? {
 }
 
 // Returns the string of each entry that has this tag.
-pub fn Dynamic.names(self, tag: u64) -> List<Name> {
+pub fn Dynamic.names(self, tag: u64, edit budget: NameBudget) -> List<Name> {
   claim if succeeds {
     every name in result { region.holds(@strings, name) }
   }
 
+  claim if succeeds { budget.left + region.total_size(result) == old budget.left }
+
   var names = List<Name>()
   for entry in @entries {
-    if entry.tag == tag { names.push(@strings.name(entry.value)) }
+    if entry.tag == tag { names.push(@strings.name(entry.value, edit budget)) }
   }
 
   names

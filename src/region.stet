@@ -28,7 +28,13 @@ pub table Part    | title: Str {
   versions        | "a symbol version table"
 }
 
-pub type Damage = not_elf | not_linked | out_of_bounds(Part) | invalid(Part) | unknown_symbol_count
+pub type Damage =
+  | not_elf
+  | not_linked
+  | out_of_bounds(Part)
+  | invalid(Part)
+  | unknown_symbol_count
+  | overlapping_names
 
 pub fn Damage.message(self) -> Text {
   match self {
@@ -37,6 +43,7 @@ pub fn Damage.message(self) -> Text {
     :out_of_bounds(part) => "damaged: {part.title} is cut short or out of bounds"
     :invalid(part) => "damaged: {part.title} is invalid"
     :unknown_symbol_count => "damaged: nothing says how many dynamic symbols there are"
+    :overlapping_names => "damaged: its names overlap too much"
   }
 }
 
@@ -44,6 +51,22 @@ pub fn Damage.message(self) -> Text {
 pub data Name { at: Size, bytes: [u8] }
 
 pub spec fn total_size(names: [Name]) -> Int { names.sum(name => name.bytes.size) }
+
+const max_name_bytes_per_file_byte = 16
+
+// How many more bytes of names a file's tables may refer to. Names can overlap, and so add up to
+// the square of the file's size. Even finding their ends would take too long, so each reference is
+// paid for as it's read.
+pub type NameBudget { pub readonly left: Int } where left >= 0
+
+pub fn NameBudget.new(file_size: Size) -> NameBudget {
+  NameBudget { left: max_name_bytes_per_file_byte * file_size }
+}
+
+pub fn NameBudget.spend(edit self, name: Name) {
+  if name.bytes.size > @left { fail Damage.overlapping_names }
+  @left -= name.bytes.size
+}
 
 // `at` is the position of `bytes` in the file. `part` gets the blame when a read is out of bounds.
 pub data Region { bytes: [u8], layout: Layout, part: Part, at: Size = 0 }
@@ -94,14 +117,16 @@ pub fn Region.records(self, count: u64, record_size: u8) -> List<Region> {
   records
 }
 
-pub fn Region.name(self, offset: u64) -> Name {
+pub fn Region.name(self, offset: u64, edit budget: NameBudget) -> Name {
   claim if succeeds {
     holds(self, result) and result.at == @at + offset and not result.bytes.has(0)
   }
 
   rest = @rest(offset, @part)
   size = rest.bytes.find(0) else fail Damage.out_of_bounds(@part)
-  Name { at: rest.at, bytes: rest.bytes[..size] }
+  name = Name { at: rest.at, bytes: rest.bytes[..size] }
+  budget.spend(name)
+  name
 }
 
 pub fn Region.u8(self, at: Int) -> u8 { @bytes.get(at) else fail Damage.out_of_bounds(@part) }

@@ -48,7 +48,7 @@ pub fn describe(symbol: Symbol) -> Text {
 }
 
 // The order of a symbol table changes from build to build, so symbols are listed by name. Names can
-// overlap, and so add up to far more than the file, which is why each line is made as it's printed.
+// overlap, and so add up to many times the file, which is why each line is made as it's printed.
 fn in_order(table: [Symbol]) -> List<Symbol> {
   claim every symbol in table { result.has(symbol) }
 

@@ -3,7 +3,7 @@ must not panic
 
 import ./codes
 import ./dynamic { Dynamic }
-import ./region { Damage, Name, Region }
+import ./region { Damage, Name, NameBudget, Region }
 import ./relocations
 import ./symbol_count
 import ./versions { Version, Versions }
@@ -65,7 +65,7 @@ pub spec fn total_name_size(table: [Symbol]) -> Int {
 }
 
 // Returns the whole table, with its null symbol and its local ones.
-pub fn read(dynamic: Dynamic, known_versions: Versions) -> List<Symbol> {
+pub fn read(dynamic: Dynamic, known_versions: Versions, edit budget: NameBudget) -> List<Symbol> {
   claim if succeeds {
     every symbol in result { region.holds(dynamic.strings, symbol.name) }
   }
@@ -85,6 +85,8 @@ pub fn read(dynamic: Dynamic, known_versions: Versions) -> List<Symbol> {
       }
   }
 
+  claim if succeeds { budget.left + total_name_size(result) == old budget.left }
+
   table = dynamic.table(codes.dt_symtab, :symbols) else fail Damage.invalid(:dynamic)
   record_size = table.layout.pick(16, 24)
   if dynamic.value(codes.dt_syment) is some(stated) and stated != record_size {
@@ -95,8 +97,13 @@ pub fn read(dynamic: Dynamic, known_versions: Versions) -> List<Symbol> {
   copied = Set.of(lookups.filter(lookup => lookup.is_copy).map(lookup => Int(lookup.symbol)))
   var found = List<Symbol>()
   for index, record in table.records(symbol_count.find(dynamic, lookups), record_size) {
+    invariant found.size == index
+    invariant every at, symbol in found { symbol.is_copied == copied.has(at) }
+    invariant budget.left + total_name_size(found) == old budget.left
+
     version = known_versions.of_symbol(index)
-    found.push(read_symbol(record, dynamic.strings, version, is_copied: copied.has(index)))
+    if version is some(known) { budget.spend(known.name) }
+    found.push(read_symbol(record, dynamic.strings, version, copied.has(index), edit budget))
   }
 
   found
@@ -109,7 +116,13 @@ spec fn info_at(record: Region) -> Int {
   if record.layout.word_size is :bits32 { 12 } else { 4 }
 }
 
-fn read_symbol(record: Region, strings: Region, version: Version?, is_copied: Bool) -> Symbol {
+fn read_symbol(
+  record: Region,
+  strings: Region,
+  version: Version?,
+  is_copied: Bool,
+  edit budget: NameBudget,
+) -> Symbol {
   // Only STB_LOCAL is local, so a GNU unique symbol can be an export.
   claim if succeeds {
     (result.binding is :local) == (record.bytes[info_at(record)] / 16 == 0)
@@ -129,7 +142,7 @@ fn read_symbol(record: Region, strings: Region, version: Version?, is_copied: Bo
   layout = record.layout
   visibility = record.u8(layout.pick(13, 5)) & 3
   Symbol {
-    name: strings.name(record.u32(0)),
+    name: strings.name(record.u32(0), edit budget),
     version,
     section: record.u16(layout.pick(14, 6)),
     binding: match record.u8(layout.pick(12, 4)) >> 4 {

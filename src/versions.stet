@@ -3,7 +3,7 @@ must not panic
 
 import ./codes
 import ./dynamic { Dynamic }
-import ./region { Damage, Name, Region }
+import ./region { Damage, Name, NameBudget, Region }
 
 // A new link gets a symbol's `preferred` version, which is written name@@version. A `retired` one
 // is only kept for programs that were linked earlier. A `needed` one belongs to another file.
@@ -30,9 +30,13 @@ pub type Versions {
   claim every name in @names { region.holds(@strings, name) }
   claim every _, version in @by_index { @names.has(version.name) }
 
-pub fn read(dynamic: Dynamic) -> Versions {
+pub fn read(dynamic: Dynamic, edit budget: NameBudget) -> Versions {
   claim if succeeds {
     every name in result.names { region.holds(dynamic.strings, name) }
+  }
+
+  claim if succeeds {
+    budget.left + region.total_size(result.names) == old budget.left
   }
 
   var versions = Versions {
@@ -41,11 +45,11 @@ pub fn read(dynamic: Dynamic) -> Versions {
   }
 
   if dynamic.table(codes.dt_verdef, :versions) is some(table) {
-    for definition in chain(table, next_at: 16) { versions.add_definition(definition) }
+    for definition in chain(table, next_at: 16) { versions.add_definition(definition, edit budget) }
   }
 
   if dynamic.table(codes.dt_verneed, :versions) is some(table) {
-    for library in chain(table, next_at: 12) { versions.add_needs(library) }
+    for library in chain(table, next_at: 12) { versions.add_needs(library, edit budget) }
   }
 
   versions
@@ -64,9 +68,13 @@ fn chain(first: Region, next_at: Size) -> List<Region> {
 }
 
 // A definition's first name is its own, and the others are those of its parents.
-fn Versions.add_definition(edit self, definition: Region) {
+fn Versions.add_definition(edit self, definition: Region, edit budget: NameBudget) {
+  claim if succeeds {
+    budget.left + region.total_size(@names) == old budget.left + region.total_size(old @names)
+  }
+
   for position, record in chain(definition.rest(definition.u32(12), :versions), next_at: 4) {
-    name = @add_name(record, 0)
+    name = @add_name(record, 0, edit budget)
     if position == 0 {
       @defined.push(Definition { name, is_base: (definition.u16(2) & codes.ver_flg_base) != 0 })
       @add_version(definition.u16(4), Version { name, role: :preferred })
@@ -74,23 +82,27 @@ fn Versions.add_definition(edit self, definition: Region) {
   }
 }
 
-fn Versions.add_needs(edit self, library: Region) {
-  soname = @add_name(library, 4)
+fn Versions.add_needs(edit self, library: Region, edit budget: NameBudget) {
+  claim if succeeds {
+    budget.left + region.total_size(@names) == old budget.left + region.total_size(old @names)
+  }
+
+  soname = @add_name(library, 4, edit budget)
   for record in chain(library.rest(library.u32(8), :versions), next_at: 12) {
-    name = @add_name(record, 8)
+    name = @add_name(record, 8, edit budget)
     @needs.push(Need { library: soname, version: name })
     @add_version(record.u16(6), Version { name, role: :needed })
   }
 }
 
-fn Versions.add_name(edit self, record: Region, at: Size) -> Name {
+fn Versions.add_name(edit self, record: Region, at: Size, edit budget: NameBudget) -> Name {
   from self
 
   // Each name takes four bytes to refer to, so there can only be more than this if lists run into
   // each other. That would take quadratic time and memory.
   if @names.size > (record.at + record.bytes.size) / 4 { fail Damage.invalid(:versions) }
 
-  name = @strings.name(record.u32(at))
+  name = @strings.name(record.u32(at), edit budget)
   @names.push(name)
   name
 }

@@ -19,16 +19,20 @@ fn tables(needed_index: u16 = 4) -> List<u8> {
 fn read_tables(bytes: [u8], tags: [(u64, u64)] = all_tags) -> Versions {
   target = SampleTarget.be32.target()
   contents = Region { bytes, layout: target.layout, part: :segment }
-  read(Dynamic {
-    image: Image {
-      target,
-      segments: [Segment { address: 0, contents }],
-      dynamic: none,
-      sections: [],
+  var budget = NameBudget.new(bytes.size)
+  read(
+    Dynamic {
+      image: Image {
+        target,
+        segments: [Segment { address: 0, contents }],
+        dynamic: none,
+        sections: [],
+      },
+      entries: tags.map(((tag, value)) => Entry { tag, value }),
+      strings: Region { bytes: strings, layout: target.layout, part: :strings },
     },
-    entries: tags.map(((tag, value)) => Entry { tag, value }),
-    strings: Region { bytes: strings, layout: target.layout, part: :strings },
-  })
+    edit budget,
+  )
 }
 
 const all_tags: List<(u64, u64)> = [

@@ -6,9 +6,11 @@ command -v as > /dev/null && command -v objcopy > /dev/null &&
   [ "$(uname -sm)" = "Linux x86_64" ] ||
   { echo "this needs binutils on x86-64 Linux" > "$SKIP_FILE"; exit 0; }
 
+count=40000 length=1000000
+
 # `many` repeats a record, with n counting up from 1. `next` is the link of each but the last.
-many() { printf 'n = 1\n.rept 40000\n%s\nn = n + 1\n.endr\n' "$1"; }
-next() { echo "(n < 40000) & $1"; }
+many() { printf 'n = 1\n.rept %s\n%s\nn = n + 1\n.endr\n' $count "$1"; }
+next() { echo "(n < $count) & $1"; }
 
 # Writes a 32-bit library. It takes its name, and then its symbols, their versions, its dynamic
 # entries and its version table.
@@ -25,7 +27,7 @@ hash: .long 1, (hash - symbols) / 16
 indexes: .short 0
   ${3:-}
 strings: .byte 0
-  .fill 1000000, 1, 'a'
+  .fill $length, 1, 'a'
   .byte 0
 versions:
   ${5:-}
@@ -49,7 +51,7 @@ craft libraries "" "" "$verneed" "$(many ".long 0x10001, n, 16, $(next 32), 0, 0
 craft needs "" "" "$verneed" ".long 1, 0, 16, 0; $(many ".long 0, 0, n, $(next 16)")"
 
 # Each symbol's own name is short, but they all have one version, whose name is the whole string.
-craft versioned "$(many '.long 1000000, 0, 0, 0x70012')" "$(many '.short 2')" \
+craft versioned "$(many ".long $length, 0, 0, 0x70012")" "$(many '.short 2')" \
   "$verdef, 0x6ffffff0, indexes - file" '.long 1, 0x10002, 0, 20, 0, 1, 0'
 
 "$PROGRAM" samples demo > /dev/null
@@ -62,3 +64,11 @@ for file in *.so; do
     grep -q "$file: damaged: its names overlap too much" error || { cat error; exit 1; }
   done
 done
+
+# This file is far below the limit, since its library's long name counts once, and not once for each
+# version that's needed from it. So no command may go over that name for each version either.
+count=400000 length=6000000
+craft long-library "" "" "$verneed, 14, 1, 15, $length + 1" \
+  ".long 1, 1, 16, 0; $(many ".long 0, 0, $length, $(next 16)")"
+timeout 10 "$PROGRAM" compare long-library.so long-library.so long-library.so > /dev/null
+timeout 10 "$PROGRAM" shorten long-library.so ""

@@ -93,6 +93,12 @@ pub fn read(bytes: [u8]) -> Binary {
   // Each command's work grows with its files' names, so those are in proportion to the file.
   claim if succeeds { total_name_size(result) <= 16 * bytes.size }
 
+  // The lists of versions repeat no more of those names than were counted.
+  claim if succeeds {
+    versions.total_name_size(result.defined_versions, result.needed_versions)
+      <= region.total_size(result.other_names)
+  }
+
   file = image.read(bytes)
   section = dynamic.read(file) else return Binary { target: file.target, is_dynamic: false }
 

@@ -19,6 +19,11 @@ pub data Definition { name: Name, is_base: Bool }
 // The loader won't start a file if this library lacks this version, even if no symbol has it.
 pub data Need { library: Name, version: Name }
 
+pub spec fn total_name_size(defined: [Definition], needs: [Need]) -> Int {
+  defined.sum(entry => entry.name.bytes.size)
+    + needs.sum(need => need.library.bytes.size + need.version.bytes.size)
+}
+
 pub type Versions {
   strings: Region,
   symbol_indexes: Region?,

@@ -1,8 +1,8 @@
 // Compares two builds of a library, and finds what a program would lose by the new one.
 import ./binary { Binary, has_version }
 import ./exports { Offers, Request, has_plain, is_default, provides, request_for, without_version }
+import ./region { Name }
 import ./symbols { Symbol }
-import ./versions { Need }
 
 pub type Comparison {
   pub readonly before: read Binary,
@@ -243,41 +243,43 @@ fn Comparison.loses(self, wanted: Symbol, is_linked: Bool) -> Bool {
 }
 
 // Returns the versions that the program needs from the library, and that the new build fails it on.
-pub fn Comparison.versions_lost_by(self, program: Binary) -> List<Need> {
+pub fn Comparison.versions_lost_by(self, program: Binary) -> List<Name> {
   // A version that only the old build defines is listed, and one that the new build defines isn't.
   claim every need in program.needed_versions {
-    if (@before.soname is none or @before.soname?.bytes == need.library.bytes)
-        and defines(@before, need.version.bytes)
-        and not defines(@after, need.version.bytes) {
-      result.has(need)
+    every version in need.versions {
+      if (@before.soname is none or @before.soname?.bytes == need.library.bytes)
+          and defines(@before, version.bytes)
+          and not defines(@after, version.bytes) {
+        result.has(version)
+      }
     }
   }
 
-  claim every need in result {
-    program.needed_versions.has(need) and not defines(@after, need.version.bytes)
-  }
+  claim every version in result { not defines(@after, version.bytes) }
 
   // Nor is another library's.
-  claim every need in result {
-    if @before.soname is some(soname) {
-      need.library.bytes == soname.bytes
-    } else {
-      defines(@before, need.version.bytes)
+  claim every version in result {
+    any need in program.needed_versions {
+      need.versions.has(version)
+        and if @before.soname is some(soname) {
+          need.library.bytes == soname.bytes
+        } else {
+          defines(@before, version.bytes)
+        }
     }
   }
 
-  program.needed_versions.filter(need => @loses_version(need))
+  program.needed_versions
+    .filter(need => @before.soname is none or @before.soname?.bytes == need.library.bytes)
+    .flat_map(need => need.versions.filter(version => @loses_version(version.bytes)))
 }
 
-fn Comparison.loses_version(self, need: Need) -> Bool {
-  if @versions_after.has(need.version.bytes) { return false }
-
-  was_defined = @versions_before.has(need.version.bytes)
-  soname = @before.soname else return was_defined
+fn Comparison.loses_version(self, version: [u8]) -> Bool {
+  if @versions_after.has(version) { return false }
 
   // The loader only warns of a missing version while a library has none at all.
   gains_versions = @before.defined_versions.is_empty() and not @after.defined_versions.is_empty()
-  need.library.bytes == soname.bytes and (was_defined or gains_versions)
+  @versions_before.has(version) or (gains_versions and @before.soname is not none)
 }
 
 // Returns true if the program lists the old build's soname as needed.
@@ -286,7 +288,7 @@ pub fn Comparison.is_needed_by(self, program: Binary) -> Bool {
 }
 
 // `loses_library` means that the new build can't stand in for the library that the program names.
-pub data Impact { lost: List<Symbol>, lost_versions: List<Need>, loses_library: Bool }
+pub data Impact { lost: List<Symbol>, lost_versions: List<Name>, loses_library: Bool }
 
 pub fn Impact.is_affected(self) -> Bool {
   @loses_library or not @lost.is_empty() or not @lost_versions.is_empty()

@@ -1,6 +1,7 @@
 import ./helpers { defining, file, name }
 import ./report
 import ./samples { SampleTarget }
+import ./versions { Need }
 
 fn words(table: [Symbol]) -> Text { table.map(symbol => report.describe(symbol)).join(" ") }
 
@@ -115,13 +116,13 @@ fn lost_versions(before: Str, after: Str, soname: Str? = "libx.so.1") -> Text {
   old_build = defining(file("", soname), before)
   new_build = defining(file("", soname), after)
   needed_versions = [
-    Need { library: name("libx.so.1"), version: name("V1") },
-    Need { library: name("libc.so.6"), version: name("C1") },
+    Need { library: name("libx.so.1"), versions: [name("V1")] },
+    Need { library: name("libc.so.6"), versions: [name("C1")] },
   ]
 
   Comparison.new(old_build, new_build)
     .versions_lost_by(Binary { ..file(""), needed_versions })
-    .map(need => need.version.bytes.utf8_lossy())
+    .map(version => version.bytes.utf8_lossy())
     .join(" ")
 }
 

@@ -130,8 +130,8 @@ fn check_program(changes: Comparison, file: cli.File) -> Bool {
           == (not changes.lost_by(program).is_empty()
             or not changes.versions_lost_by(program).is_empty()
             or changes.impact_on(program).loses_library)
-        and (every need in changes.versions_lost_by(program) {
-          report.is_named_for(system.raw_name_bytes(file.text()), need)
+        and (every version in changes.versions_lost_by(program) {
+          report.is_named_for(system.raw_name_bytes(file.text()), version)
         })
         and every symbol in changes.lost_by(program) {
           report.is_named(system.raw_name_bytes(file.text()), symbol)

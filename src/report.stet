@@ -6,7 +6,6 @@ import ./privileges
 import ./region { Name }
 import ./shorten
 import ./symbols { Symbol }
-import ./versions { Need }
 
 // Names come from files that anyone may have made, so they mustn't be able to forge a line or
 // control the terminal. Bytes that aren't safe to print are written as \xNN.
@@ -150,18 +149,18 @@ fn use_line(file_name: [u8], symbol: Symbol) -> Text {
 }
 
 // Returns true if a line has said that this file needs the version.
-pub spec fn is_named_for(file_name: [u8], need: Need) -> Bool {
-  Console.print(need_line(file_name, need)) called
+pub spec fn is_named_for(file_name: [u8], version: Name) -> Bool {
+  Console.print(need_line(file_name, version)) called
 }
 
-fn need_line(file_name: [u8], need: Need) -> Text {
-  line("affects", "{escape(file_name)}: needs the version {escape(need.version.bytes)}")
+fn need_line(file_name: [u8], version: Name) -> Text {
+  line("affects", "{escape(file_name)}: needs the version {escape(version.bytes)}")
 }
 
 // Prints a line for each way in which the new build fails the program.
 pub fn impact(comparison: Comparison, file_name: [u8], program: Binary, found: Impact) {
   claim every symbol in found.lost { is_named(file_name, symbol) }
-  claim every need in found.lost_versions { is_named_for(file_name, need) }
+  claim every version in found.lost_versions { is_named_for(file_name, version) }
 
   soname = soname_text(comparison.before)
   caveat = if program.target != comparison.before.target {
@@ -176,7 +175,7 @@ pub fn impact(comparison: Comparison, file_name: [u8], program: Binary, found: I
     Console.print(line("affects", "{escape(file_name)}: needs the old {soname}{caveat}"))
   }
 
-  for need in found.lost_versions { Console.print(need_line(file_name, need)) }
+  for version in found.lost_versions { Console.print(need_line(file_name, version)) }
 
   sorted = in_order(found.lost)
   for at, symbol in sorted {

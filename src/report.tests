@@ -99,7 +99,7 @@ test "no name from a file can forge a line" {
     changes(comparison)
     impact(comparison, "p\n", program, Impact {
       ..comparison.impact_on(program),
-      lost_versions: [Need { library: helpers.name("x"), version: helpers.name("V\n") }],
+      lost_versions: [helpers.name("V\n")],
       loses_library: true,
     })
   })

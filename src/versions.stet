@@ -16,12 +16,13 @@ pub data Version { name: Name, role: Role, is_first: Bool = false }
 // that name too.
 pub data Definition { name: Name, is_base: Bool }
 
-// The loader won't start a file if this library lacks this version, even if no symbol has it.
-pub data Need { library: Name, version: Name }
+// The loader won't start a file if this library lacks one of these versions, even one that no
+// symbol has.
+pub data Need { library: Name, versions: List<Name> }
 
 pub spec fn total_name_size(defined: [Definition], needs: [Need]) -> Int {
   defined.sum(entry => entry.name.bytes.size)
-    + needs.sum(need => need.library.bytes.size + need.version.bytes.size)
+    + needs.sum(need => need.library.bytes.size + region.total_size(need.versions))
 }
 
 pub type Versions {
@@ -34,6 +35,7 @@ pub type Versions {
 }
   claim every name in @names { region.holds(@strings, name) }
   claim every _, version in @by_index { @names.has(version.name) }
+  claim total_name_size(@defined, @needs) <= region.total_size(@names)
 
 pub fn read(dynamic: Dynamic, edit budget: NameBudget) -> Versions {
   claim if succeeds {
@@ -93,11 +95,14 @@ fn Versions.add_needs(edit self, library: Region, edit budget: NameBudget) {
   }
 
   soname = @add_name(library, 4, edit budget)
+  var needed = List<Name>()
   for record in chain(library.rest(library.u32(8), :versions), next_at: 12) {
     name = @add_name(record, 8, edit budget)
-    @needs.push(Need { library: soname, version: name })
+    needed.push(name)
     @add_version(record.u16(6), Version { name, role: :needed })
   }
+
+  @needs.push(Need { library: soname, versions: needed })
 }
 
 fn Versions.add_name(edit self, record: Region, at: Size, edit budget: NameBudget) -> Name {

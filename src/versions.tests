@@ -54,7 +54,7 @@ test "each symbol gets its version, and every name is collected" {
   expect versions.names.map(name => name.bytes.utf8_lossy()) == ["V1", "V2", "V1", "libc", "C1"]
   expect [2, 3, 4].map(index => versions.of_symbol(index)?.is_first == true) == [true, false, false]
   expect versions.defined.map(entry => entry.name.bytes.utf8_lossy()) == ["V1", "V2"]
-  expect versions.needs == [Need { library: versions.names[3], version: versions.names[4] }]
+  expect versions.needs == [Need { library: versions.names[3], versions: [versions.names[4]] }]
 }
 
 test "only its flag makes a definition the base entry" {

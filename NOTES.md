@@ -1,16 +1,12 @@
 # Notes
 
 ## Open questions
-- **Does "in place" mean the same file, or only the same name?** Taken as the same file: the path's
-  bytes are overwritten, so hard links and ownership stay. The price is that a power cut during that
-  one small write can leave the path half written.
-- **Is a symbol that lost its version "removed"?** Taken as yes: `f@V1` is only kept by another
-  `f@V1`, since programs ask for it by that version. Yet glibc lets a plain `f` serve them, as long
-  as the library still defines V1, so some that are named would still run.
-- **Should `compare` follow glibc alone?** Taken as no. If `f@@V1` becomes `f@V1`, a program that
-  imports plain `f` is named, though glibc still runs it while V1 is the library's first version.
-- **Is a change of ABI flags a new target?** Taken as no: a target is a word size, a byte order and
-  a machine. So a change from ARM's soft float to its hard float isn't reported.
+- **May an `affects` line leave out a very long soname?** Taken as no, since those lines are to stay
+  as they are. But "doesn't list SONAME as needed" repeats it for each lost symbol, and the limit on
+  names counts it once. So a crafted OLD with a soname of a million bytes, and a crafted program
+  with 40,000 such imports, make `compare` print 40 GB. The alternative is to say "the library".
+- **Should a setuid file that the user can't write exit with 1?** Taken as no: `shorten` opens the
+  file before it looks for any reason to refuse, so that's "can't be written", which exits with 2.
 
 ## Rules that must always hold
 1. A removed export is always reported.
@@ -49,6 +45,11 @@ Comparing
   such as `V2@@V2`, which GNU's linker exports and LLVM's doesn't.
 - The entry that's flagged as the base isn't a version, and neither is one that's only needed from
   another library. A version that's named after the library is one.
+- A symbol that lost its version is removed: `f@V1` is only kept by another `f@V1`.
+- `compare` may be stricter than glibc, and name a program that would still run. glibc lets a plain
+  `f` serve `f@V1` while V1 is defined, and gives a plain import a retired first version.
+- A target is a word size, a byte order and a machine. ABI flags, such as ARM's hard float, aren't
+  part of it.
 - An export that had no version is kept by `f` or `f@@V`, but not by `f@V` alone.
 - The loader lets a plain `f` serve a program that imports `f@V`. So if that program needs the
   library, it's affected when NEW has neither `f@V` nor a plain `f`.
@@ -67,6 +68,7 @@ Comparing
   named if it defines a removed symbol.
 
 Editing
+- "In place" means the same file: the path's bytes are overwritten, so hard links and ownership stay.
 - NEW-PATH replaces the whole colon-separated list. It may be empty, or as long as the old one.
 - The rest of the old path is zeroed, up to any other name that's stored as its ending.
 - An RPATH and a RUNPATH that are one string change together. If they're two, `--only` picks one.

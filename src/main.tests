@@ -362,7 +362,7 @@ test "two commands at once act as if one ran after the other" with scenarios {
   })
 }
 
-// A write in place can be torn, so this can't ask for all or nothing (see NOTES.md).
+// A write in place can be torn, so this can't ask for all or nothing (see README.md).
 test "whatever fails, only the path's bytes change, and a second run finishes the edit"
     with scenarios {
   with_tool(() => {

@@ -68,7 +68,7 @@ Comparing
   named if it defines a removed symbol.
 
 Editing
-- "In place" means the same file: the path's bytes are overwritten, so hard links and ownership stay.
+- "In place" means the same file: the path's bytes are overwritten, so its links and owner stay.
 - NEW-PATH replaces the whole colon-separated list. It may be empty, or as long as the old one.
 - The rest of the old path is zeroed, up to any other name that's stored as its ending.
 - An RPATH and a RUNPATH that are one string change together. If they're two, `--only` picks one.

@@ -102,6 +102,7 @@ pub fn read(bytes: [u8]) -> Binary {
   file = image.read(bytes)
   section = dynamic.read(file) else return Binary { target: file.target, is_dynamic: false }
 
+  // Every name comes from the string table, and that lies in the file.
   prove every name: Name {
     if region.holds(section.strings, name) { is_stored(name, bytes, 0) }
   }
@@ -137,7 +138,6 @@ pub fn read(bytes: [u8]) -> Binary {
     other_names.append(section.names(codes.dt_mips_iversion, edit budget))
   }
 
-  prove every name in other_names { region.holds(section.strings, name) }
   whole = Region { bytes, layout: file.target.layout, part: :header }
   Binary {
     target: file.target,

@@ -213,6 +213,8 @@ fn compare(old_file: cli.File, new_file: cli.File, programs: [cli.File]) -> u8 {
   after = parse_library(new_file, new_bytes)
   changes = Comparison.new(before, after)
   report.changes(changes)
+
+  // Stating these before the loop over the programs keeps the proof short.
   prove was_read(old_file, before) and was_read(new_file, after)
   prove every symbol in before.symbols {
     if symbol.is_export() and not provides(after.symbols, request_for(symbol)) {

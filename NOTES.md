@@ -1,12 +1,9 @@
 # Notes
 
 ## Open questions
-- **May an `affects` line leave out a very long soname?** Taken as no, since those lines are to stay
-  as they are. But "doesn't list SONAME as needed" repeats it for each lost symbol, and the limit on
-  names counts it once. So a crafted OLD with a soname of a million bytes, and a crafted program
-  with 40,000 such imports, make `compare` print 40 GB. The alternative is to say "the library".
-- **Should a setuid file that the user can't write exit with 1?** Taken as no: `shorten` opens the
-  file before it looks for any reason to refuse, so that's "can't be written", which exits with 2.
+- **Is an ELF file of an unknown type skipped in a folder?** Taken as no. Only object and core files
+  are, so one whose header gives any other type counts as unreadable, and the exit code is 2. It may
+  be a program with a damaged header, which rule 11 doesn't let pass.
 
 ## Rules that must always hold
 1. A removed export is always reported.
@@ -18,6 +15,9 @@
 7. `shorten` never changes a file's mode or capabilities.
 8. A version that the new build drops is always reported, and fails the comparison, whichever linker
    made the files.
+9. Every export that a library in OLD loses is reported, as removed or as moved.
+10. An export has moved only if a library that its partner needs, directly or not, defines it.
+11. Every program in a folder is checked, or else the exit code is 2.
 
 ## Other rules
 Reading
@@ -26,9 +26,9 @@ Reading
   symbols count, and so do markers such as `V1@@V1` and `_end`.
 - A program's copy of a library's variable is an import, and not an export. But a second name for
   it, with no version and no relocation of its own, is listed as an export.
-- Object files, archives and core files are refused. A static program, or a separate file of
-  debugging symbols, has no imports. Without a dynamic section, which a static PIE does have, it's
-  refused as OLD or NEW.
+- Object files, archives and core files are refused if they're named. A static program, or a
+  separate file of debugging symbols, has no imports. Without a dynamic section, which a static PIE
+  does have, it's refused as OLD or NEW.
 - Toward the limit on overlapping names, each of these counts once: a dynamic entry's name, a
   symbol's name (even a local one's) and its version's, a version definition's name (even the base
   entry's) and its parents', each library that versions are needed from, and each of those versions.
@@ -38,6 +38,13 @@ Reading
 - Symbols are listed by name. A backslash, or a byte that isn't safe to print, is written as `\xNN`.
 - `show` and `compare` go on past a file in their list that can't be read, and then exit with 2.
 - A program or a library is read whole into memory. Any other file is refused by its first bytes.
+
+Folders
+- A link that's named on the command line is followed, even to a folder.
+- Pipes, sockets and devices in a folder are skipped. Each hard link is a file of its own.
+- A subfolder that can't be listed counts as one unreadable file, and so does a named folder with
+  nothing but skipped files. So an empty NEW exits with 2, but one with only programs doesn't.
+- A program that's named twice, or is in two named folders, is checked and counted twice.
 
 Comparing
 - The `version` lines come between the search paths and `removed`: first each `-`, and then each
@@ -66,6 +73,19 @@ Comparing
 - If the soname or the target changes, every program that needs the old soname is affected.
 - On a machine that src/machine.stet doesn't list, copies can't be recognized, so a program is also
   named if it defines a removed symbol.
+- "doesn't list SONAME as needed" has the whole soname on each line, however long it is.
+
+Packages
+- Each unreadable file in OLD and NEW is complained of, and then no program is read.
+- A soname with no `.so` in it only matches the same soname.
+- A partner for another target is still a partner, and the target is only preferred within one of
+  the three rules. A shared partner's `added` lines are printed and counted for each pair.
+- A `moved` line names the keeper by its soname, and marks a weak export as `removed` does.
+- A program is judged as if the partner still had its keepers' exports of each moved name. So a
+  plain `f` that moves and becomes `f@@V2` serves an import of `f`, but not one of `f@V1`.
+- If one version of a name moves and another is removed, a program that uses the removed one is
+  named, even if the keeper has it as a retired version.
+- A program that needs a dropped version is affected, even if all that it imports has moved.
 
 Editing
 - "In place" means the same file: the path's bytes are overwritten, so its links and owner stay.
@@ -73,7 +93,8 @@ Editing
 - The rest of the old path is zeroed, up to any other name that's stored as its ending.
 - An RPATH and a RUNPATH that are one string change together. If they're two, `--only` picks one.
 - Privileges are a reason to refuse for root too, and they're given before any other reason. But a
-  file that's damaged, can't be opened for writing or whose attributes can't be listed exits with 2.
+  file that's damaged, can't be opened for writing or whose attributes can't be listed exits with 2,
+  even if it's setuid.
 - The sticky bit, other extended attributes and a file system that has none don't stop an edit.
 - An edit is refused if sections keep their own names in the dynamic string table.
 - If the write fails partway, the message says so, and running the command again sets the path.

@@ -44,6 +44,7 @@ Folders
 - Pipes, sockets and devices in a folder are skipped. Each hard link is a file of its own.
 - A subfolder that can't be listed counts as one unreadable file, and so does a named folder with
   nothing but skipped files. So an empty NEW exits with 2, but one with only programs doesn't.
+- A file whose whole path is longer than the system allows can't be read.
 - A program that's named twice, or is in two named folders, is checked and counted twice.
 
 Comparing

@@ -1,8 +1,10 @@
 // The numbers that the ELF specification and its GNU extensions assign, under their usual names.
 
 // File types
+pub const et_rel = 1
 pub const et_exec = 2
 pub const et_dyn = 3
+pub const et_core = 4
 
 // Segment types
 pub const pt_load = 1

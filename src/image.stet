@@ -55,6 +55,14 @@ pub fn identify(bytes: [u8]) -> Region {
   file
 }
 
+// Returns true if the bytes begin as a file that isn't ELF, an object file or a core file does. One
+// with a damaged header may be a program, so it isn't among them.
+pub fn is_another_kind(start: [u8]) -> Bool {
+  layout = read_layout(start) catch damage { return damage is :not_elf }
+  file_type = Region { bytes: start, layout, part: :header }.u16(16) catch _ { return false }
+  file_type == codes.et_rel or file_type == codes.et_core
+}
+
 pub fn read(bytes: [u8]) -> Image {
   claim if succeeds {
     every segment in result.segments { region.lies_in(segment.contents, bytes) }

@@ -7,6 +7,7 @@ import ./binary
 import ./comparison { Comparison }
 import ./exports { provides, request_for }
 import ./image
+import ./inputs { Input }
 import ./patch
 import ./privileges
 import ./report
@@ -23,7 +24,7 @@ const exit_trouble: u8 = 2
 
 // Tells what a shared library needs, provides and has dropped since its last build.
 type Command =
-  | show(files: Files)  // list each file's names, search paths, imports and exports
+  | show(files: Files)  // list the names, search paths, imports and exports of files or folders
   // list what a new build has dropped, and who uses it
   | compare(old_build: cli.File, new_build: cli.File, programs: List<cli.File>)
   // overwrite the search path with one that fits in its place
@@ -49,57 +50,57 @@ type Files = List<cli.File> where it.size > 0
 // A file that couldn't be read or written, or that isn't what the command needs.
 type Trouble { message: Text }
 
-fn trouble(file: cli.File, reason: Str) -> Trouble {
-  Trouble { message: "{file.text()}: {reason}" }
-}
+fn trouble(file: Input, reason: Str) -> Trouble { Trouble { message: "{file.name}: {reason}" } }
 
 fn complain(exit_code: u8, message: Str) -> u8 {
   io.report(exit_code, "elfreq: {system.unquoted_line(message)}")
 }
 
 // Another kind of file may be huge or endless, so it's refused before the rest of it is read.
-fn check_start(file: cli.File, start: [u8]) {
+fn check_start(file: Input, start: [u8]) {
   _ = image.identify(start) catch damage { fail trouble(file, damage.message()) }
 }
 
-fn load(file: cli.File) -> List<u8> {
+fn load(file: Input) -> List<u8> {
   // It's the named file that's read, all of it, and with no limit on its size.
-  claim before io.reader(path) { path == file.path() }
+  claim before io.reader(path) { path == file.path }
   claim before io.Reader.read_all(_, limit) { limit == system.no_limit }
   claim if succeeds { io.Reader.read_all returned result }
 
+  if file.problem is some(reason) { fail trouble(file, reason) }
   {
-    var input = io.reader(file.path())
+    var input = io.reader(file.path)
     _ = input.fill(image.identity_size)
     check_start(file, input.buffered())
     input.read_all()
   } catch io.Error(e) {
+    if not file.inside.is_empty() { fail trouble(file, "{e.reason}") }
     fail Trouble { message: e.unquoted() }
   }
 }
 
 // Returns true if the file has been loaded, and this is what the reader makes of its bytes.
-spec fn was_read(file: cli.File, found: binary.Binary) -> Bool {
+spec fn was_read(file: Input, found: binary.Binary) -> Bool {
   any load(loaded) returned bytes {
     loaded == file and binary.read(bytes) returns parsed and parsed == found
   }
 }
 
-fn parse(file: cli.File, bytes: [u8]) -> binary.Binary {
+fn parse(file: Input, bytes: [u8]) -> binary.Binary {
   binary.read(bytes) catch damage { fail trouble(file, damage.message()) }
 }
 
-fn show_file(file: cli.File) {
+fn show_file(file: Input) {
   claim if succeeds {
     any report.show(_, found) returned _ { was_read(file, found) }
   }
 
   bytes = load(file)
-  report.show(system.raw_name_bytes(file.text()), parse(file, bytes))
+  report.show(system.raw_name_bytes(file.name), parse(file, bytes))
 }
 
 // One bad file doesn't hide the others.
-fn show(files: [cli.File]) -> u8 {
+fn show(files: [Input]) -> u8 {
   claim never panics
   claim never uses files except [files.read]
   claim every file in files { show_file(file) called }
@@ -113,14 +114,14 @@ fn show(files: [cli.File]) -> u8 {
 }
 
 // A static program has no exports, so comparing it would wrongly show that nothing was removed.
-fn parse_library(file: cli.File, bytes: [u8]) -> binary.Binary {
+fn parse_library(file: Input, bytes: [u8]) -> binary.Binary {
   library = parse(file, bytes)
   if not library.is_dynamic { fail trouble(file, "it has no dynamic section") }
   library
 }
 
 // Returns true if the program is affected.
-fn check_program(changes: Comparison, file: cli.File) -> Bool {
+fn check_program(changes: Comparison, file: Input) -> Bool {
   // The file is named with each symbol and version that it loses. It's affected just if there's
   // one, or if it loses the whole library.
   claim if succeeds {
@@ -131,10 +132,10 @@ fn check_program(changes: Comparison, file: cli.File) -> Bool {
             or not changes.versions_lost_by(program).is_empty()
             or changes.impact_on(program).loses_library)
         and (every version in changes.versions_lost_by(program) {
-          report.is_named_for(system.raw_name_bytes(file.text()), version)
+          report.is_named_for(system.raw_name_bytes(file.name), version)
         })
         and every symbol in changes.lost_by(program) {
-          report.is_named(system.raw_name_bytes(file.text()), symbol)
+          report.is_named(system.raw_name_bytes(file.name), symbol)
         }
     }
   }
@@ -142,11 +143,11 @@ fn check_program(changes: Comparison, file: cli.File) -> Bool {
   bytes = load(file)
   program = parse(file, bytes)
   impact = changes.impact_on(program)
-  report.impact(changes, system.raw_name_bytes(file.text()), program, impact)
+  report.impact(changes, system.raw_name_bytes(file.name), program, impact)
   impact.is_affected()
 }
 
-fn compare(old_file: cli.File, new_file: cli.File, programs: [cli.File]) -> u8 {
+fn compare(old_file: Input, new_file: Input, programs: [Input]) -> u8 {
   claim never panics
   claim never uses files except [files.read]
 
@@ -302,9 +303,12 @@ fn rewrite_path(file: cli.File, only: binary.PathKind?, new_path: [u8]) {
   handle = io.open_to_write(file.path(), create: false)
   if handle.stat().kind is not :file { fail handle.error(:not_file) }
   handle.lock()
-  if handle.read_exact(0, image.identity_size) is some(start) { check_start(file, start) }
+  if handle.read_exact(0, image.identity_size) is some(start) {
+    check_start(inputs.named(file), start)
+  }
+
   bytes = handle.read_all()
-  before = parse(file, bytes)
+  before = parse(inputs.named(file), bytes)
   privileges.require_none(handle)
   change = shorten.plan(bytes, before, only, new_path)
   {
@@ -364,9 +368,10 @@ fn once_delivered(exit_code: u8) -> u8 {
 
 fn run(command: Command) -> u8 {
   match command {
-    :show(files) => once_delivered(show(files))
-    :compare(old_build, new_build, programs) =>
-      once_delivered(compare(old_build, new_build, programs))
+    :show(files) => once_delivered(show(inputs.list(files)))
+    :compare(old_build, new_build, programs) => once_delivered(
+      compare(inputs.named(old_build), inputs.named(new_build), inputs.list(programs))
+    )
     :shorten(file, new_path, options) => shorten_file(file, options.only, new_path)
     :samples(folder, options) => once_delivered(write_samples(folder.path(), options.target))
   }
@@ -375,7 +380,10 @@ fn run(command: Command) -> u8 {
 fn main() -> u8 {
   // The files on the command line are the ones that are compared, and the verdict is the exit code.
   claim after cli.read<Command>(_, _, _, _, _) returned :compare(old_build, new_build, programs) {
-    compare(old_build, new_build, programs) called
+    any inputs.list(operands) returned listed {
+      operands == programs
+        and compare(inputs.named(old_build), inputs.named(new_build), listed) called
+    }
   }
 
   claim if Stdout.flush never returned :failed(_) {
@@ -403,7 +411,9 @@ fn main() -> u8 {
   claim if Stdout.flush returned :failed(_) { result == 2 }
 
   // And each file that's named is shown.
-  claim after cli.read<Command>(_, _, _, _, _) returned :show(files) { show(files) called }
+  claim after cli.read<Command>(_, _, _, _, _) returned :show(files) {
+    any inputs.list(operands) returned listed { operands == files and show(listed) called }
+  }
 
   command = cli.read<Command>("elfreq") catch e { return cli.report(e) }
   run(command) catch e { complain(exit_trouble, e.message) }

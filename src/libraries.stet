@@ -1,0 +1,40 @@
+// Which of a package's files are libraries, and which new one takes each old one's place.
+import ./binary { Binary }
+
+// `name` is what reports call the file, and `inside` is its path in the package's folder.
+pub data Library { name: [u8], inside: [u8], binary: Binary }
+
+pub fn is_library(inside: [u8], binary: Binary) -> Bool {
+  (whole, after_slash) = inside.cut_last('/')
+  file_name = after_slash else whole
+  binary.is_dynamic and (binary.soname is not none or file_name.contains(".so"))
+}
+
+// Returns the soname through its first ".so", which stays when a library gets a new major version.
+fn Library.stem(self) -> [u8]? {
+  soname = (try @binary.soname).bytes
+  soname[..(try soname.find_bytes(".so")) + ".so".size]
+}
+
+// Returns the number of the first rule by which the two may be partners.
+fn matching_rule(before: Library, after: Library) -> Int? {
+  if before.binary.soname is some(soname) and after.binary.soname?.bytes == soname.bytes {
+    return 1
+  }
+
+  if before.stem() is some(stem) and after.stem() == stem { return 2 }
+  if before.inside == after.inside { 3 } else { none }
+}
+
+// Returns the position of the library's partner among the new ones.
+pub fn find_partner(before: Library, candidates: [Library]) -> Size? {
+  var ranked = List<(Int, Bool, Bool, Size)>()
+  for at, after in candidates {
+    rule = matching_rule(before, after) else continue
+    ranked.push(
+      (rule, after.binary.target != before.binary.target, after.inside != before.inside, at)
+    )
+  }
+
+  (try ranked.min()).3
+}

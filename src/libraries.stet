@@ -2,7 +2,7 @@
 import ./binary { Binary }
 
 // `name` is what reports call the file, and `inside` is its path in the package's folder.
-pub data Library { name: [u8], inside: [u8], binary: Binary }
+pub data Library { name: Str, inside: [u8], binary: Binary }
 
 pub fn is_library(inside: [u8], binary: Binary) -> Bool {
   (whole, after_slash) = inside.cut_last('/')

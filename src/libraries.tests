@@ -14,7 +14,7 @@ fn library(text: Str) -> Library {
   (path, soname) = text.trim_prefix("!").cut('=')
   var binary = file("", soname)
   if text.starts_with("!") { binary.target = SampleTarget.be32.target() }
-  Library { name: path.bytes, inside: path.bytes, binary }
+  Library { name: path, inside: path.bytes, binary }
 }
 
 fn partner(before: Str, candidates: Str) -> Size? {

@@ -8,11 +8,13 @@ import ./comparison { Comparison }
 import ./exports { provides, request_for }
 import ./image
 import ./inputs { Input }
+import ./libraries { Library }
 import ./patch
 import ./privileges
 import ./report
 import ./samples
 import ./shorten
+import ./upgrade { Pair, Upgrade }
 
 // Only `shorten` and `samples` write, and `samples` only makes new files.
 claim never uses files except [files.read, rewrite_path, io.make_folders, io.save_new]
@@ -25,7 +27,7 @@ const exit_trouble: u8 = 2
 // Tells what a shared library needs, provides and has dropped since its last build.
 type Command =
   | show(files: Files)  // list the names, search paths, imports and exports of files or folders
-  // list what a new build has dropped, and who uses it
+  // list what a new build of a library or a folder has dropped, and who uses it
   | compare(old_build: cli.File, new_build: cli.File, programs: List<cli.File>)
   // overwrite the search path with one that fits in its place
   | shorten(file: cli.File, new_path: Text, ShortenOptions)
@@ -245,8 +247,117 @@ fn compare(old_file: Input, new_file: Input, programs: [Input]) -> u8 {
   }
 
   Console.print(report.summary(changes, tally))
+  verdict(changes.is_breaking(), tally)
+}
+
+fn verdict(is_breaking: Bool, tally: report.Tally) -> u8 {
   if tally.unreadable > 0 { return exit_trouble }
-  if changes.is_breaking() or tally.affected > 0 { exit_breaking } else { exit_ok }
+  if is_breaking or tally.affected > 0 { exit_breaking } else { exit_ok }
+}
+
+data Loaded { file: Input, bytes: List<u8> }
+
+// Returns the libraries in a folder, or none once it has complained of all that can't be read.
+fn load_libraries(folder: cli.File) -> List<Loaded>? {
+  var found = List<Loaded>(), is_whole = true
+  for file in inputs.under(folder) {
+    {
+      bytes = load(file)
+      if libraries.is_library(file.inside, parse(file, bytes)) {
+        found.push(Loaded { file, bytes })
+      }
+    } catch e {
+      _ = complain(exit_trouble, e.message)
+      is_whole = false
+    }
+  }
+
+  if is_whole { found } else { none }
+}
+
+fn Loaded.library(self) -> Library {
+  Library { name: @file.name, inside: @file.inside, binary: parse(@file, @bytes) }
+}
+
+// Adds to the findings of each pair that affects the program, and returns true if there is one.
+// Only those are kept, so that the programs needn't all fit in memory.
+fn check_against(pairs: [Pair], file: Input, edit findings: List<List<report.Finding>>) -> Bool {
+  bytes = load(file)
+  program = parse(file, bytes)
+  name = system.raw_name_bytes(file.name)
+  var is_affected = false
+  for at, pair in pairs {
+    impact = pair.changes.impact_on(program)
+    if impact.is_affected() {
+      findings[at].push(report.Finding.new(pair.changes, name, program, impact))
+      is_affected = true
+    }
+  }
+
+  is_affected
+}
+
+fn compare_packages(old_folder: cli.File, new_folder: cli.File, programs: [Input]) -> u8 {
+  (some(old_files), some(new_files)) =
+    (load_libraries(old_folder), load_libraries(new_folder)) else return exit_trouble
+  if old_files.is_empty() {
+    fail trouble(inputs.named(old_folder), "it has no shared library")
+  }
+
+  before = old_files.map(loaded => loaded.library())
+  after = new_files.map(loaded => loaded.library())
+  package = Upgrade.new(before, after)
+  pairs = package.pairs()
+
+  var findings = List.filled(pairs.size, List<report.Finding>()), tally = report.Tally {}
+  for program in programs {
+    is_affected = check_against(pairs, program, edit findings) catch e {
+      _ = complain(exit_trouble, e.message)
+      tally.unreadable += 1
+      continue
+    }
+
+    if is_affected { tally.affected += 1 } else { tally.unaffected += 1 }
+  }
+
+  for at, pair in pairs { report.pair(pair, findings[at]) }
+  for name in package.newcomers() { report.library_line(none, name) }
+  Console.print(report.package_summary(pairs, tally))
+  verdict(pairs.any(pair => pair.is_breaking()), tally)
+}
+
+spec fn was_listed(operands: [cli.File], files: [Input]) -> Bool {
+  any inputs.list(given) returned listed { given == operands and listed == files }
+}
+
+fn compare_operands(old_build: cli.File, new_build: cli.File, programs: [cli.File]) -> u8 {
+  // Two files or two folders are compared against all the programs that were listed, and that
+  // verdict is the result. There's no other.
+  claim before compare(old_file, new_file, checked) {
+    old_file == inputs.named(old_build)
+      and new_file == inputs.named(new_build)
+      and was_listed(programs, checked)
+  }
+
+  claim before compare_packages(old_folder, new_folder, checked) {
+    old_folder == old_build and new_folder == new_build and was_listed(programs, checked)
+  }
+
+  claim succeeds == (compare returned _ or compare_packages returned _)
+  claim if succeeds { compare returned result or compare_packages returned result }
+  claim compare.calls.size + compare_packages.calls.size <= 1
+
+  match (inputs.is_folder(old_build), inputs.is_folder(new_build)) {
+    (false, false) =>
+      compare(inputs.named(old_build), inputs.named(new_build), inputs.list(programs))
+    (true, true) => compare_packages(old_build, new_build, inputs.list(programs))
+    (true, false) => fail only_one_folder(old_build, new_build)
+    (false, true) => fail only_one_folder(new_build, old_build)
+  }
+}
+
+fn only_one_folder(folder: cli.File, other: cli.File) -> Trouble {
+  trouble(inputs.named(folder), "it's a folder, but {other.text()} isn't")
 }
 
 // The file is written in place, so it keeps its hard links and its owner. The lock keeps another
@@ -369,9 +480,8 @@ fn once_delivered(exit_code: u8) -> u8 {
 fn run(command: Command) -> u8 {
   match command {
     :show(files) => once_delivered(show(inputs.list(files)))
-    :compare(old_build, new_build, programs) => once_delivered(
-      compare(inputs.named(old_build), inputs.named(new_build), inputs.list(programs))
-    )
+    :compare(old_build, new_build, programs) =>
+      once_delivered(compare_operands(old_build, new_build, programs))
     :shorten(file, new_path, options) => shorten_file(file, options.only, new_path)
     :samples(folder, options) => once_delivered(write_samples(folder.path(), options.target))
   }
@@ -380,17 +490,14 @@ fn run(command: Command) -> u8 {
 fn main() -> u8 {
   // The files on the command line are the ones that are compared, and the verdict is the exit code.
   claim after cli.read<Command>(_, _, _, _, _) returned :compare(old_build, new_build, programs) {
-    any inputs.list(operands) returned listed {
-      operands == programs
-        and compare(inputs.named(old_build), inputs.named(new_build), listed) called
-    }
+    compare_operands(old_build, new_build, programs) called
   }
 
   claim if Stdout.flush never returned :failed(_) {
-    every compare(_, _, _) returned exit_code { result == exit_code }
+    every compare_operands(_, _, _) returned exit_code { result == exit_code }
   }
 
-  claim if compare failed _ { result == 2 }
+  claim if compare_operands failed _ { result == 2 }
 
   // Likewise, an edit is only made as the command line asks, and its outcome is the exit code.
   claim before rewrite_path(file, only, new_path) {
@@ -405,14 +512,14 @@ fn main() -> u8 {
   claim if rewrite_path failed _ { result != 0 }
 
   // Printing only fills a buffer, so a verdict stands only if the report has been delivered.
-  claim after compare(_, _, _) returned _ { Stdout.flush called }
+  claim after compare_operands(_, _, _) returned _ { Stdout.flush called }
   claim after show(_) returned _ { Stdout.flush called }
   claim after write_samples(_, _) returned _ { Stdout.flush called }
   claim if Stdout.flush returned :failed(_) { result == 2 }
 
   // And each file that's named is shown.
   claim after cli.read<Command>(_, _, _, _, _) returned :show(files) {
-    any inputs.list(operands) returned listed { operands == files and show(listed) called }
+    any show(shown) returned _ { was_listed(files, shown) }
   }
 
   command = cli.read<Command>("elfreq") catch e { return cli.report(e) }

@@ -511,3 +511,113 @@ test "whichever call fails, each program in a folder is checked or the exit code
     expect exit_codes.has(2) and exit_codes[90..].all(code => code == 1)
   })
 }
+
+test "each library in a package is compared with its partner, and a program counts once"
+    with scenarios {
+  with_tool(() => {
+    put([
+      ("old/liba.so.1", elf("f", "liba.so.1")),
+      ("old/libb.so.1", elf("b", "libb.so.1", needed: "libc.so.6")),
+      ("old/plugins/png.so", elf("load save")),
+      ("new/liba.so.2", elf("f", "liba.so.2")),
+      ("new/plugins/png.so", elf("load")),
+      ("new/plugins/webp.so", elf("load save")),
+      ("bin/viewer", elf("?b ?f", needed: "liba.so.1 libb.so.1")),
+      ("bin/other", elf("?malloc", needed: "libc.so.6")),
+    ])
+
+    lines = """
+      library  old/liba.so.1 -> new/liba.so.2
+      soname   liba.so.1 -> liba.so.2
+      affects  bin/viewer: needs the old liba.so.1
+      library  old/libb.so.1 -> (none)
+      soname   libb.so.1 -> (none)
+      needs    -libc.so.6
+      removed  b
+      affects  bin/viewer: needs the old libb.so.1
+      affects  bin/viewer: uses b
+      library  old/plugins/png.so -> new/plugins/png.so
+      removed  save
+      library  (none) -> new/plugins/webp.so
+      summary  3 libraries, 2 exports removed, 0 moved, 0 added, 1 of 2 programs affected
+      """
+    expect run_command("compare old new bin") == CommandResult { exit_code: 1, stdout: "{lines}\n" }
+
+    // So does one that can't be read.
+    expect run_command("compare old/ new/ script bin") == CommandResult {
+      exit_code: 2,
+      stdout: "{lines}, 1 file not checked\n",
+      stderr: "elfreq: script: not an ELF file\n",
+    }
+  })
+}
+
+test "a partner is chosen by target, path and order, and may be shared" with scenarios {
+  with_tool(() => {
+    put([
+      ("old/arm/libx.so.1", elf("f", "libx.so.1", target: trees.arm)),
+      ("old/lib/libx.so.1", elf("f", "libx.so.1")),
+      ("old/opt/libx.so.1", elf("f", "libx.so.1")),
+      ("old/lib/libx.so.0", elf("f", "libx.so.0")),
+      ("new/arm/libx.so.1", elf("f first", "libx.so.1")),
+      ("new/lib/libx.so.1", elf("f same_path", "libx.so.1")),
+      ("new/z/libx.so.1", elf("f same_target", "libx.so.1", target: trees.arm)),
+    ])
+
+    stdout = """
+      library  old/arm/libx.so.1 -> new/z/libx.so.1
+      added    same_target
+      library  old/lib/libx.so.0 -> new/arm/libx.so.1
+      soname   libx.so.0 -> libx.so.1
+      added    first
+      library  old/lib/libx.so.1 -> new/lib/libx.so.1
+      added    same_path
+      library  old/opt/libx.so.1 -> new/arm/libx.so.1
+      added    first
+      summary  4 libraries, 0 exports removed, 0 moved, 4 added
+
+      """
+    expect run_command("compare old new") == CommandResult { exit_code: 1, stdout }
+    expect run_command("compare old old")
+      == CommandResult { stdout: "summary  4 libraries, 0 exports removed, 0 moved, 0 added\n" }
+  })
+}
+
+test "a library with no partner is printed and fails, though it has nothing to lose"
+    with scenarios {
+  with_tool(() => {
+    put([("old/hook.so", elf("?register")), ("new/tool", elf("main"))])
+    expect run_command("compare old new") == CommandResult {
+      exit_code: 1,
+      stdout: "library  old/hook.so -> (none)\nsummary  1 library, 0 exports removed, 0 moved, 0 added\n",
+    }
+  })
+}
+
+test "there's no verdict on packages unless both are folders that can be read" with scenarios {
+  cut = "new/sub/libcut.so.1: damaged: the program header table is cut short or out of bounds"
+  empty = "doc: it has no program or shared library"
+  (operands, complaints) = each(
+    ("old new", cut),
+    ("new old", cut),
+    ("doc new", "{empty}\n{cut}"),
+    ("old doc", empty),
+    ("bin old", "bin: it has no shared library"),
+    ("old old/liba.so.1", "old: it's a folder, but old/liba.so.1 isn't"),
+    ("missing old", "old: it's a folder, but missing isn't"),
+  )
+
+  with_tool(() => {
+    library = elf("f g", "liba.so.1")
+    put([
+      ("old/liba.so.1", library),
+      ("new/liba.so.1", library),
+      ("new/sub/libcut.so.1", copy library[..100]),
+      ("doc/README", script),
+      ("bin/tool", elf("main")),
+    ])
+
+    stderr = complaints.lines().map(text => "elfreq: {text}\n").join("")
+    expect run_command("compare {operands} bin") == CommandResult { exit_code: 2, stderr }
+  })
+}

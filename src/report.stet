@@ -1,4 +1,5 @@
 // Words the results. Each line begins with a label, so that scripts can pick lines out.
+import system
 import ./binary { Binary, PathKind, has_version }
 import ./comparison { Comparison, Impact }
 import ./patch
@@ -6,6 +7,7 @@ import ./privileges
 import ./region { Name }
 import ./shorten
 import ./symbols { Symbol }
+import ./upgrade { Pair }
 
 // Names come from files that anyone may have made, so they mustn't be able to forge a line or
 // control the terminal. Bytes that aren't safe to print are written as \xNN.
@@ -93,25 +95,45 @@ pub fn changes(comparison: Comparison) {
     }
   }
 
-  before = comparison.before
-  after = comparison.after
-  if comparison.changes_target() {
-    Console.print(line("target", "{before.target.describe()} -> {after.target.describe()}"))
-  }
-
-  if comparison.changes_soname() {
-    Console.print(line("soname", "{soname_text(before)} -> {soname_text(after)}"))
-  }
-
-  list_differences("needs", before.needed, after.needed)
-  for kind in PathKind.all {
-    list_differences(kind.name, before.paths(kind), after.paths(kind))
-  }
-
-  list_differences("version", before.versions(), after.versions())
+  for text in dynamic_changes(comparison) { Console.print(text) }
   list_symbols("removed", comparison.removed)
   list_symbols("retired", comparison.retired)
   list_symbols("added", comparison.added)
+}
+
+// Returns true if `changes` prints anything.
+fn has_changes(comparison: Comparison) -> Bool {
+  not (comparison.removed.is_empty()
+    and comparison.retired.is_empty()
+    and comparison.added.is_empty()
+    and dynamic_changes(comparison).is_empty())
+}
+
+// Returns the lines for all that has changed apart from the exports.
+fn dynamic_changes(comparison: Comparison) -> List<Text> {
+  claim every entry in comparison.before.defined_versions {
+    if not entry.is_base and not has_version(comparison.after, entry.name.bytes) {
+      result.has(dropped_line("version", entry.name.bytes))
+    }
+  }
+
+  before = comparison.before
+  after = comparison.after
+  var lines = List<Text>()
+  if comparison.changes_target() {
+    lines.push(line("target", "{before.target.describe()} -> {after.target.describe()}"))
+  }
+
+  if comparison.changes_soname() {
+    lines.push(line("soname", "{soname_text(before)} -> {soname_text(after)}"))
+  }
+
+  lines.append(differences("needs", before.needed, after.needed))
+  for kind in PathKind.all {
+    lines.append(differences(kind.name, before.paths(kind), after.paths(kind)))
+  }
+
+  lines + differences("version", before.versions(), after.versions())
 }
 
 fn soname_text(binary: Binary) -> Text {
@@ -125,15 +147,15 @@ pub spec fn is_listed_as_dropped(label: Str, name: [u8]) -> Bool {
 
 fn dropped_line(label: Str, name: [u8]) -> Text { line(label, "-{escape(name)}") }
 
-fn list_differences(label: Str, before: [Name], after: [Name]) {
+fn differences(label: Str, before: [Name], after: [Name]) -> List<Text> {
   claim every name in before {
-    is_listed_as_dropped(label, name.bytes) or any kept in after { kept.bytes == name.bytes }
+    result.has(dropped_line(label, name.bytes)) or any kept in after { kept.bytes == name.bytes }
   }
 
   old_names = Set.of(before.map(name => name.bytes))
   new_names = Set.of(after.map(name => name.bytes))
-  for name in old_names.difference(new_names) { Console.print(dropped_line(label, name)) }
-  for name in new_names.difference(old_names) { Console.print(line(label, "+{escape(name)}")) }
+  old_names.difference(new_names).map(name => dropped_line(label, name))
+    + new_names.difference(old_names).map(name => line(label, "+{escape(name)}"))
 }
 
 // Returns true if a line has said that this file uses the symbol. Only a caveat may follow it.
@@ -157,11 +179,16 @@ fn need_line(file_name: [u8], version: Name) -> Text {
   line("affects", "{escape(file_name)}: needs the version {escape(version.bytes)}")
 }
 
-// Prints a line for each way in which the new build fails the program.
-pub fn impact(comparison: Comparison, file_name: [u8], program: Binary, found: Impact) {
-  claim every symbol in found.lost { is_named(file_name, symbol) }
-  claim every version in found.lost_versions { is_named_for(file_name, version) }
+// The lines for each way in which a new build fails a program. They outlast the program's bytes.
+// `caveat` ends each of `use_lines`, and is only kept once, since a soname can be very long.
+pub type Finding { lines: List<Text>, use_lines: List<Text>, caveat: Text }
 
+pub fn Finding.new(
+  comparison: Comparison,
+  file_name: [u8],
+  program: Binary,
+  found: Impact,
+) -> Finding {
   soname = soname_text(comparison.before)
   caveat = if program.target != comparison.before.target {
     ", but is built for another target"
@@ -171,25 +198,65 @@ pub fn impact(comparison: Comparison, file_name: [u8], program: Binary, found: I
     ""
   }
 
+  var lines = List<Text>()
   if found.loses_library {
-    Console.print(line("affects", "{escape(file_name)}: needs the old {soname}{caveat}"))
+    lines.push(line("affects", "{escape(file_name)}: needs the old {soname}{caveat}"))
   }
 
-  for version in found.lost_versions { Console.print(need_line(file_name, version)) }
-
-  sorted = in_order(found.lost)
-  for at, symbol in sorted {
-    invariant every done in sorted[..at] { is_named(file_name, done) }
-
-    Console.print(use_line(file_name, symbol) + caveat)
+  Finding {
+    lines: lines + found.lost_versions.map(version => need_line(file_name, version)),
+    use_lines: in_order(found.lost).map(symbol => use_line(file_name, symbol)),
+    caveat,
   }
+}
+
+fn Finding.print(self) {
+  for text in @lines { Console.print(text) }
+  for start in @use_lines { Console.print(start + @caveat) }
+}
+
+pub fn impact(comparison: Comparison, file_name: [u8], program: Binary, found: Impact) {
+  claim every symbol in found.lost { is_named(file_name, symbol) }
+  claim every version in found.lost_versions { is_named_for(file_name, version) }
+
+  Finding.new(comparison, file_name, program, found).print()
+}
+
+// Prints what has changed in one of a package's libraries and whom it affects, if there's anything.
+pub fn pair(compared: Pair, findings: [Finding]) {
+  if compared.new_name is not none and not has_changes(compared.changes) and findings.is_empty() {
+    return
+  }
+
+  library_line(compared.old_name, compared.new_name)
+  changes(compared.changes)
+  for finding in findings { finding.print() }
+}
+
+pub fn library_line(old_name: Str?, new_name: Str?) {
+  Console.print(line("library", "{file_text(old_name)} -> {file_text(new_name)}"))
+}
+
+fn file_text(name: Str?) -> Text {
+  if name is some(text) { escape(system.raw_name_bytes(text)) } else { "(none)" }
 }
 
 // How many of the supplied programs had each outcome.
 pub data Tally { affected: Int = 0, unaffected: Int = 0, unreadable: Int = 0 }
 
 pub fn summary(comparison: Comparison, tally: Tally) -> Text {
-  var text = "{comparison.removed.size.with_noun("export", "exports")} removed, {comparison.added.size.with_commas()} added"
+  removed = comparison.removed.size.with_noun("export", "exports")
+  summary_line("{removed} removed, {comparison.added.size.with_commas()} added", tally)
+}
+
+pub fn package_summary(pairs: [Pair], tally: Tally) -> Text {
+  libraries = pairs.size.with_noun("library", "libraries")
+  removed = pairs.sum(one => one.changes.removed.size).with_noun("export", "exports")
+  added = pairs.sum(one => one.changes.added.size).with_commas()
+  summary_line("{libraries}, {removed} removed, 0 moved, {added} added", tally)
+}
+
+fn summary_line(take text: Text, tally: Tally) -> Text {
   checked = tally.affected + tally.unaffected
   if checked > 0 {
     text.add(

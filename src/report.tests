@@ -108,3 +108,24 @@ test "no name from a file can forge a line" {
   expect lines.all(text => text.bytes.all(byte => byte >= ' '))
   expect not patch_refusal(:alters([0x1b])).has(0x1b)
 }
+
+fn pair_lines(before: Binary, after: Binary, program: Binary) -> List<Text> {
+  comparison = Comparison.new(before, after)
+  found = comparison.impact_on(program)
+  var findings = List<Finding>()
+  if found.is_affected() { findings.push(Finding.new(comparison, "p", program, found)) }
+  printed_by(() => pair(Pair { old_name: "a\n", new_name: "b\n", changes: comparison }, findings))
+}
+
+test "a pair is printed if it has any line, even just a program's" {
+  heading = `library  a\x0a -> b\x0a`
+  expect pair_lines(file("f"), file("f"), file("?f")).is_empty()
+  expect pair_lines(file("f@@V1"), file("f@V1"), file("")) == [heading, "retired  f@@V1"]
+  expect pair_lines(file(""), with_path(file(""), :rpath, "/a"), file(""))
+    == [heading, "rpath    +/a"]
+
+  var reordered = file("f@V1 f@@V2")
+  if edit reordered.symbols[0].version is some(version) { version.is_first = false }
+  expect pair_lines(file("f@V1 f@@V2"), reordered, file("?f", needed: "libx.so.1"))
+    == [heading, "affects  p: uses f"]
+}

@@ -1,6 +1,7 @@
 // Compares two builds of a library, and finds what a program would lose by the new one.
 import ./binary { Binary, has_version }
 import ./exports { Offers, Request, has_plain, is_default, provides, request_for, without_version }
+import ./moves { Move }
 import ./region { Name }
 import ./symbols { Symbol }
 
@@ -8,10 +9,13 @@ pub type Comparison {
   pub readonly before: read Binary,
   pub readonly after: read Binary,
   pub readonly removed: List<Symbol>,
+  pub readonly moved: List<Move>,
   pub readonly retired: List<Symbol>,
   pub readonly added: List<Symbol>,
   pub readonly drops_version: Bool,
-  offers: Offers,         // the new build's
+  // Programs are judged by the new build's symbols, and those that stand in for its moved exports.
+  pub readonly serving: List<Symbol>,
+  offers: Offers,         // what those answer
   lost_names: Set<[u8]>,  // of the removed and the retired exports
   removed_requests: Set<Request>,
   displaced_names: Set<[u8]>,
@@ -23,8 +27,8 @@ pub type Comparison {
   claim every version: [u8] { @versions_before.has(version) == defines(@before, version) }
   claim every version: [u8] { @versions_after.has(version) == defines(@after, version) }
   claim every name: [u8] { @plain_before.has(name) == has_plain(@before.symbols, name) }
-  claim every name: [u8] { @plain_after.has(name) == has_plain(@after.symbols, name) }
-  claim every request: Request { @offers.has(request) == provides(@after.symbols, request) }
+  claim every name: [u8] { @plain_after.has(name) == has_plain(@serving, name) }
+  claim every request: Request { @offers.has(request) == provides(@serving, request) }
   claim every symbol in @before.symbols {
     if symbol.is_export() and not @offers.has(request_for(symbol)) {
       @removed_requests.has(request_for(symbol)) and @lost_names.has(symbol.name.bytes)
@@ -42,7 +46,7 @@ pub type Comparison {
       @displaced_names.has(symbol.name.bytes)
     }
   }
-  claim every name in @displaced_names { loses_a_default(@before.symbols, @after.symbols, name) }
+  claim every name in @displaced_names { loses_a_default(@before.symbols, @serving, name) }
   claim every request in @removed_requests { provides(@before.symbols, request) }
   claim every name in @lost_names { has_export_named(@before.symbols, name) }
 
@@ -66,18 +70,22 @@ spec fn defines(library: Binary, version: [u8]) -> Bool {
   any entry in library.defined_versions { entry.name.bytes == version }
 }
 
-pub fn Comparison.new(before: Binary, after: Binary) -> Comparison {
-  // An export is listed as removed exactly when the new build doesn't provide it.
+pub fn Comparison.new(before: Binary, after: Binary, take moved: List<Move> = []) -> Comparison {
+  // An export is listed as removed exactly when the new build doesn't provide it, unless it has
+  // moved.
   claim every symbol: Symbol {
     result.removed.has(symbol)
       == (before.symbols.has(symbol)
         and symbol.is_export()
-        and not provides(after.symbols, request_for(symbol)))
+        and not provides(after.symbols, request_for(symbol))
+        and not moves.has_moved(moved, symbol))
   }
 
   // No export goes unreported unless the new build really defines that name, in that version.
   claim every symbol in before.symbols {
-    if symbol.is_export() and not result.removed.has(symbol) {
+    if symbol.is_export()
+        and not result.removed.has(symbol)
+        and not moves.has_moved(moved, symbol) {
       any kept in after.symbols {
         kept.name.bytes == symbol.name.bytes
           and kept.section != 0
@@ -91,23 +99,33 @@ pub fn Comparison.new(before: Binary, after: Binary) -> Comparison {
     not entry.is_base and not has_version(after, entry.name.bytes)
   }
 
-  offers = Offers.new(after.symbols)
-  removed = exports.missing(before.symbols, offers)
+  var offers = Offers.new(after.symbols)
+  missing = exports.missing(before.symbols, offers)
+  moved_symbols = Set.of(moved.map(move => move.symbol))
+  removed = missing.filter(symbol => not moved_symbols.has(symbol))
+
+  stand_ins = moves.stand_ins(moved, removed)
+  serving = after.symbols + stand_ins
+  offers.add(stand_ins)
+  unserved = exports.missing(missing, offers)
   retired = exports.retired(before.symbols, offers)
-  displaced = exports.displaced(before.symbols, after.symbols, offers)
+  displaced = exports.displaced(before.symbols, serving, offers)
+  plain_after = exports.plain_names(serving)
   Comparison {
     before,
     after,
     removed,
+    moved,
     retired,
     added: exports.missing(after.symbols, Offers.new(before.symbols)),
     drops_version: has_version_beyond(before, after),
+    serving,
     offers,
-    lost_names: names_of(removed + retired),
-    removed_requests: Set.of(removed.map(symbol => request_for(symbol))),
+    lost_names: names_of(unserved + retired),
+    removed_requests: Set.of(unserved.map(symbol => request_for(symbol))),
     displaced_names: names_of(displaced),
     plain_before: exports.plain_names(before.symbols),
-    plain_after: exports.plain_names(after.symbols),
+    plain_after,
     versions_before: Set.of(before.defined_versions.map(entry => entry.name.bytes)),
     versions_after: Set.of(after.defined_versions.map(entry => entry.name.bytes)),
   }
@@ -142,7 +160,7 @@ pub fn Comparison.lost_by(self, program: Binary) -> List<Symbol> {
   claim every wanted in program.symbols {
     if wanted.is_import()
         and provides(@before.symbols, request_for(wanted))
-        and not provides(@after.symbols, request_for(wanted)) {
+        and not provides(@serving, request_for(wanted)) {
       result.has(wanted)
     }
   }
@@ -151,12 +169,12 @@ pub fn Comparison.lost_by(self, program: Binary) -> List<Symbol> {
   claim every wanted in program.symbols {
     if wanted.is_import()
         and wanted.version is none
-        and not has_plain(@after.symbols, wanted.name.bytes) {
+        and not has_plain(@serving, wanted.name.bytes) {
       every gone in @before.symbols {
         if gone.is_export()
             and (gone.version?.role == :preferred or gone.version?.is_first == true)
             and gone.name.bytes == wanted.name.bytes
-            and not provides(@after.symbols, request_for(gone)) {
+            and not provides(@serving, request_for(gone)) {
           result.has(wanted)
         }
       }
@@ -166,10 +184,10 @@ pub fn Comparison.lost_by(self, program: Binary) -> List<Symbol> {
   // One that the new build provides isn't, unless it has no version and may now get another export.
   claim every wanted in result {
     program.symbols.has(wanted)
-      and if provides(@after.symbols, request_for(wanted)) {
+      and if provides(@serving, request_for(wanted)) {
         wanted.version is none
-          and not has_plain(@after.symbols, wanted.name.bytes)
-          and loses_a_default(@before.symbols, @after.symbols, wanted.name.bytes)
+          and not has_plain(@serving, wanted.name.bytes)
+          and loses_a_default(@before.symbols, @serving, wanted.name.bytes)
       }
   }
 
@@ -178,7 +196,7 @@ pub fn Comparison.lost_by(self, program: Binary) -> List<Symbol> {
   claim if @before.soname is none or @is_needed_by(program) {
     every wanted in program.symbols {
       if wanted.is_import() and can_bind(@before.symbols, wanted) {
-        can_bind(@after.symbols, wanted) or result.has(wanted)
+        can_bind(@serving, wanted) or result.has(wanted)
       }
     }
   }
@@ -196,10 +214,10 @@ pub fn Comparison.lost_by(self, program: Binary) -> List<Symbol> {
   // in none, and on an unknown machine a definition too, since it may be a copy.
   claim every wanted in program.symbols {
     if (wanted.is_import() or (wanted.is_export() and program.target.machine() is none))
-        and not provides(@after.symbols, request_for(wanted)) {
+        and not provides(@serving, request_for(wanted)) {
       every gone in @before.symbols {
         if gone.is_export()
-            and not provides(@after.symbols, request_for(gone))
+            and not provides(@serving, request_for(gone))
             and gone.name.bytes == wanted.name.bytes
             and (wanted.version is none or wanted.version?.name.bytes == gone.version?.name.bytes) {
           result.has(wanted)

@@ -47,19 +47,27 @@ pub fn plain_names(table: [Symbol]) -> Set<[u8]> {
 // An index of the requests that a library answers.
 pub type Offers { requests: Set<Request> }
 
-// An export answers a request for its own version. Its preferred version also answers a request
-// that has none.
 pub fn Offers.new(table: [Symbol]) -> Offers {
   claim every request: Request { result.has(request) == provides(table, request) }
 
-  var requests = Set<Request>()
-  for symbol in table {
-    if not symbol.is_export() { continue }
-    requests.add(request_for(symbol))
-    if symbol.version?.role == :preferred { requests.add(without_version(symbol)) }
+  var offers = Offers { requests: Set() }
+  offers.add(table)
+  offers
+}
+
+// An export answers a request for its own version. Its preferred version also answers a request
+// that has none.
+pub fn Offers.add(edit self, table: [Symbol]) {
+  from table
+  claim every request: Request {
+    @has(request) == ((old self).has(request) or provides(table, request))
   }
 
-  Offers { requests }
+  for symbol in table {
+    if not symbol.is_export() { continue }
+    @requests.add(request_for(symbol))
+    if symbol.version?.role == :preferred { @requests.add(without_version(symbol)) }
+  }
 }
 
 pub fn Offers.has(self, request: Request) -> Bool { @requests.has(request) }

@@ -621,3 +621,72 @@ test "there's no verdict on packages unless both are folders that can be read" w
     expect run_command("compare {operands} bin") == CommandResult { exit_code: 2, stderr }
   })
 }
+
+test "a library that's split breaks no program" with scenarios {
+  with_tool(() => {
+    put([
+      ("old/lib/liba.so.1.0", elf("f g h", "liba.so.1")),
+      ("old/lib/libsame.so.1", elf("s", "libsame.so.1")),
+      ("old/bin/tool", elf("main")),
+      ("old/README", script),
+      ("new/lib64/liba.so.1.1", elf("f k", "liba.so.1", needed: "libmid.so.1 libutil.so.1")),
+      ("new/lib64/libsame.so.1", elf("s", "libsame.so.1")),
+      ("new/lib64/libmid.so.1", elf("?g", "libmid.so.1", needed: "libc.so.6 libdeep.so.1")),
+      ("new/lib64/libdeep.so.1", elf("g h", "libdeep.so.1", needed: "libmid.so.1")),
+      ("new/lib64/libutil.so.1", elf("g", "libutil.so.1")),
+      ("bin/viewer", elf("?f ?g ?h", needed: "liba.so.1")),
+      ("bin/run", script),
+    ])
+
+    stdout = """
+      library  old/lib/liba.so.1.0 -> new/lib64/liba.so.1.1
+      needs    +libmid.so.1
+      needs    +libutil.so.1
+      moved    g -> libutil.so.1
+      moved    h -> libdeep.so.1
+      added    k
+      library  (none) -> new/lib64/libdeep.so.1
+      library  (none) -> new/lib64/libmid.so.1
+      library  (none) -> new/lib64/libutil.so.1
+      summary  2 libraries, 0 exports removed, 2 moved, 1 added, 0 of 1 program affected
+
+      """
+    expect run_command("compare old new bin") == CommandResult { stdout }
+
+    // Between files, nothing moves.
+    files = run_command("compare old/lib/liba.so.1.0 new/lib64/liba.so.1.1")
+    expect files.exit_code == 1 and files.stdout.contains("removed  g\nremoved  h\n")
+  })
+}
+
+test "an export is removed if it's only imported, or in a library that can't be reached"
+    with scenarios {
+  with_tool(() => {
+    put([
+      ("old/liba.so.1", elf("f g h k", "liba.so.1")),
+      ("new/liba.so.1", elf("", "liba.so.1", needed: "libcore.so.1 libarm.so.1")),
+      ("new/libcore.so.1", elf("?f k", "libcore.so.1")),
+      ("new/libaside.so.1", elf("g", "libaside.so.1", needed: "liba.so.1")),
+      ("new/libarm.so.1", elf("h", "libarm.so.1", target: trees.arm)),
+      ("bin/viewer", elf("?g ?k", needed: "liba.so.1")),
+      ("bin/calm", elf("?k", needed: "liba.so.1")),
+    ])
+
+    stdout = """
+      library  old/liba.so.1 -> new/liba.so.1
+      needs    +libcore.so.1
+      needs    +libarm.so.1
+      removed  f
+      removed  g
+      removed  h
+      moved    k -> libcore.so.1
+      affects  bin/viewer: uses g
+      library  (none) -> new/libarm.so.1
+      library  (none) -> new/libaside.so.1
+      library  (none) -> new/libcore.so.1
+      summary  1 library, 3 exports removed, 1 moved, 0 added, 1 of 2 programs affected
+
+      """
+    expect run_command("compare old new bin") == CommandResult { exit_code: 1, stdout }
+  })
+}

@@ -2,6 +2,7 @@
 import system
 import ./binary { Binary, PathKind, has_version }
 import ./comparison { Comparison, Impact }
+import ./moves { Move }
 import ./patch
 import ./privileges
 import ./region { Name }
@@ -53,7 +54,11 @@ pub fn describe(symbol: Symbol) -> Text {
 fn in_order(table: [Symbol]) -> List<Symbol> {
   claim every symbol in table { result.has(symbol) }
 
-  table.sorted_by(symbol => (symbol.name.bytes, symbol.version?.name.bytes else []))
+  table.sorted_by(symbol => sort_key(symbol))
+}
+
+fn sort_key(symbol: Symbol) -> ([u8], [u8]) {
+  (symbol.name.bytes, symbol.version?.name.bytes else [])
 }
 
 // Returns true if the symbol has had a line with this label.
@@ -65,6 +70,14 @@ fn list_symbols(label: Str, table: [Symbol]) {
   claim every symbol in table { is_listed(label, symbol) }
 
   for symbol in in_order(table) { Console.print(line(label, describe(symbol))) }
+}
+
+fn move_line(move: Move) -> Text {
+  line("moved", "{describe(move.symbol)} -> {escape(move.keeper.bytes)}")
+}
+
+fn list_moves(moved: [Move]) {
+  for move in moved.sorted_by(move => sort_key(move.symbol)) { Console.print(move_line(move)) }
 }
 
 pub fn show(file_name: [u8], binary: Binary) {
@@ -97,6 +110,7 @@ pub fn changes(comparison: Comparison) {
 
   for text in dynamic_changes(comparison) { Console.print(text) }
   list_symbols("removed", comparison.removed)
+  list_moves(comparison.moved)
   list_symbols("retired", comparison.retired)
   list_symbols("added", comparison.added)
 }
@@ -104,6 +118,7 @@ pub fn changes(comparison: Comparison) {
 // Returns true if `changes` prints anything.
 fn has_changes(comparison: Comparison) -> Bool {
   not (comparison.removed.is_empty()
+    and comparison.moved.is_empty()
     and comparison.retired.is_empty()
     and comparison.added.is_empty()
     and dynamic_changes(comparison).is_empty())
@@ -252,8 +267,9 @@ pub fn summary(comparison: Comparison, tally: Tally) -> Text {
 pub fn package_summary(pairs: [Pair], tally: Tally) -> Text {
   libraries = pairs.size.with_noun("library", "libraries")
   removed = pairs.sum(one => one.changes.removed.size).with_noun("export", "exports")
+  moved = pairs.sum(one => one.changes.moved.size).with_commas()
   added = pairs.sum(one => one.changes.added.size).with_commas()
-  summary_line("{libraries}, {removed} removed, 0 moved, {added} added", tally)
+  summary_line("{libraries}, {removed} removed, {moved} moved, {added} added", tally)
 }
 
 fn summary_line(take text: Text, tally: Tally) -> Text {

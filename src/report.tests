@@ -129,3 +129,21 @@ test "a pair is printed if it has any line, even just a program's" {
   expect pair_lines(file("f@V1 f@@V2"), reordered, file("?f", needed: "libx.so.1"))
     == [heading, "affects  p: uses f"]
 }
+
+test "moved exports come between the removed and the retired ones, in the same order" {
+  var before = file("z b@@V2 b@V1 r@@V1 gone")
+  before.symbols[0].binding = :weak
+  moved = before.symbols[..3].map(symbol => Move {
+    symbol,
+    keeper: helpers.name("core\n"),
+    namesakes: [],
+  })
+
+  expect printed_by(() => changes(Comparison.new(before, file("r@V1"), moved))) == [
+    "removed  gone",
+    `moved    b@V1 -> core\x0a`,
+    `moved    b@@V2 -> core\x0a`,
+    `moved    z (weak) -> core\x0a`,
+    "retired  r@@V1",
+  ]
+}

@@ -2,12 +2,14 @@
 import ./binary { Binary }
 import ./comparison { Comparison }
 import ./libraries { Library }
+import ./moves { Keepers }
 
 pub type Upgrade {
   pub readonly before: [Library],
   pub readonly after: [Library],
   partners: List<Size?>,       // for each old library
   empty_builds: List<Binary>,  // what each is compared with if it has no partner
+  keepers: Keepers,
 }
 
 pub fn Upgrade.new(before: [Library], after: [Library]) -> Upgrade {
@@ -16,6 +18,7 @@ pub fn Upgrade.new(before: [Library], after: [Library]) -> Upgrade {
     after,
     partners: before.map(library => libraries.find_partner(library, after)),
     empty_builds: before.map(library => Binary { target: library.binary.target, is_dynamic: true }),
+    keepers: Keepers.new(after),
   }
 }
 
@@ -32,7 +35,11 @@ pub fn Upgrade.pairs(self) -> List<Pair> {
       some(partner) => Pair {
         old_name: library.name,
         new_name: @after[partner].name,
-        changes: Comparison.new(library.binary, @after[partner].binary),
+        changes: Comparison.new(
+          library.binary,
+          @after[partner].binary,
+          @keepers.find_moves(library.binary.symbols, partner),
+        ),
       }
       none => Pair {
         old_name: library.name,

@@ -1,0 +1,108 @@
+import ./comparison { Comparison }
+import ./helpers { file }
+import ./report
+import ./samples { SampleTarget }
+
+// Reads "SONAME: SYMBOLS" or "SONAME: SYMBOLS > NEEDS". A ! in front gives it another target.
+fn library(text: Str) -> Library {
+  (soname, some(rest)) = text.trim_prefix("!").cut(':') else panic("no soname")
+  (table, needed) = rest.cut('>')
+  var binary = file(table, soname, needed else "")
+  if text.starts_with("!") { binary.target = SampleTarget.be32.target() }
+  Library { name: soname, inside: soname.bytes, binary }
+}
+
+// `package` has semicolons between its libraries, and the first is the partner.
+fn libraries_of(package: Str) -> List<Library> {
+  package.split(';').map(text => library(text.trim()))
+}
+
+fn moved(before: Str, package: Str) -> Text {
+  after = libraries_of(package)
+  Keepers.new(after)
+    .find_moves(file(before).symbols, 0)
+    .map(move => "{report.describe(move.symbol)}>{move.keeper.bytes.utf8_lossy()}")
+    .join(" ")
+}
+
+test "an export only moves to a library that's needed, and that defines it" {
+  expect moved("f g", "x: ?f > a; a: f") == "f>a"
+  expect moved("f", each("x:; a: f > x", "x: > a; a: ?f", "x: > b; a: f", "x: > a; !a: f")) == ""
+  expect moved("?f", "x: > a; a: f") == ""
+}
+
+test "an export hasn't moved while the partner has one of its name" {
+  expect moved("f@@V1", each("x: f@@V1 > a; a: f@@V1", "x: f@V2 > a; a: f@@V1")) == ""
+}
+
+test "a keeper has to keep the version, and not retire it" {
+  expect moved("f", "x: > a b; a: f@V1; b: f@@V1") == "f>b"
+  expect moved("f@@V1", "x: > a b c d; a: f; b: f@@V2; c: f@V1; d: f@V1 f@@V2") == "f@@V1>d"
+  expect moved("f@V1 f@@V2", "x: > a b; a: f@@V2; b: f@V1 f@@V2") == "f@V1>b f@@V2>a"
+}
+
+test "needs are followed breadth first, in their order, and through cycles" {
+  expect moved("f g h", "x: > b a; deep: f g h > b x; a: f g; b: g > deep b") == "f>a g>b h>deep"
+}
+
+test "a need leads to the first library with that soname and the partner's target" {
+  expect moved("f g", "x: > a; !a: g; a: f; a: g") == "f>a"
+  expect moved("f g", "!x: > a; a: g; !a: f") == "f>a"
+  expect moved("f", "x: > a; !a: > b; b: f") == ""
+}
+
+fn lost(before: Str, package: Str, program: Str) -> Text {
+  old_build = file(before, "x")
+  after = libraries_of(package)
+  keepers = Keepers.new(after)
+  Comparison.new(old_build, after[0].binary, keepers.find_moves(old_build.symbols, 0))
+    .lost_by(file(program, soname: none, needed: "x"))
+    .map(symbol => report.describe(symbol))
+    .join(" ")
+}
+
+test "a move only affects the uses that the keeper doesn't serve" {
+  uses = "?f ?f@V1 ?f@V2"
+  expect lost("f", "x: > a; a: f", uses) == ""
+  expect lost("f", "x: > a b; a: f@@V2; b: f", uses) == "f@V1"
+  expect lost("f@V1 f@@V2", "x: > a b; a: f@V1; b: f@@V2", uses) == ""
+}
+
+test "a removed version's users are named, though another version has moved" {
+  uses = "?f ?f@V1 ?f@V2"
+  expect lost("f@V1 f@@V2", "x: > a; a: f@@V2", uses) == "f f@V1"
+  expect lost("f@@V1 f@V2", "x: > a; a: f@@V1", uses) == "f@V2"
+  expect lost("f@@V1 f@V2", "x: > a; a: f@V1 f@V2", uses) == "f f@V1"
+}
+
+const forms: List<Text> = ["f", "f@V1", "f@@V1", "f@V2", "f@@V2", "?f"]
+
+fn subset(bits: Int) -> Text {
+  List
+    .filled_by(forms.size, at => at)
+    .filter(at => ((bits >> at) & 1) == 1)
+    .map(at => forms[at])
+    .join(" ")
+}
+
+test "an export moves just if the keeper would keep it as the partner, and then serves as well" {
+  uses = "?f ?f@V1 ?f@V2 ?g"
+  for pair in 0..64 * 64 {
+    before = subset(pair / 64)
+    table = subset(pair % 64)
+    old_build = file(before, "x")
+    keeper = file(table, "x")
+    direct = Comparison.new(old_build, keeper)
+    kept = old_build.symbols.filter(
+      symbol => symbol.is_export()
+        and not direct.removed.has(symbol)
+        and not direct.retired.has(symbol)
+    )
+
+    expect moved(before, "x: > a; a: {table}")
+      == kept.map(symbol => "{report.describe(symbol)}>a").join(" ")
+    if direct.removed.is_empty() and direct.retired.is_empty() {
+      expect lost(before, "x: > a; a: {table}", uses) == lost(before, "x: {table}", uses)
+    }
+  }
+}

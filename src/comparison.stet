@@ -241,6 +241,11 @@ pub fn Comparison.lost_by(self, program: Binary) -> List<Symbol> {
   )
 }
 
+// Returns each name that a program could lose a symbol of, once.
+pub fn Comparison.names_at_risk(self) -> List<[u8]> {
+  @lost_names.union(@displaced_names).union(@plain_before.difference(@plain_after)).keys()
+}
+
 fn Comparison.loses(self, wanted: Symbol, is_linked: Bool) -> Bool {
   name = wanted.name.bytes
   is_offered = @offers.has(request_for(wanted))

@@ -5,6 +5,7 @@ import io
 import system
 import ./binary
 import ./comparison { Comparison }
+import ./excerpts { Sorter }
 import ./exports { provides, request_for }
 import ./image
 import ./inputs { Input }
@@ -14,7 +15,7 @@ import ./privileges
 import ./report
 import ./samples
 import ./shorten
-import ./upgrade { Pair, Upgrade }
+import ./upgrade { Upgrade }
 
 // Only `shorten` and `samples` write, and `samples` only makes new files.
 claim never uses files except [files.read, rewrite_path, io.make_folders, io.save_new]
@@ -281,15 +282,16 @@ fn Loaded.library(self) -> Library {
 
 // Adds to the findings of each pair that affects the program, and returns true if there is one.
 // Only those are kept, so that the programs needn't all fit in memory.
-fn check_against(pairs: [Pair], file: Input, edit findings: List<List<report.Finding>>) -> Bool {
+fn check_against(sorter: Sorter, file: Input, edit findings: List<List<report.Finding>>) -> Bool {
   bytes = load(file)
   program = parse(file, bytes)
   name = system.raw_name_bytes(file.name)
   var is_affected = false
-  for at, pair in pairs {
-    impact = pair.changes.impact_on(program)
+  for at, excerpt in sorter.excerpts(program) {
+    changes = sorter.pairs[at].changes
+    impact = changes.impact_on(excerpt)
     if impact.is_affected() {
-      findings[at].push(report.Finding.new(pair.changes, name, program, impact))
+      findings[at].push(report.Finding.new(changes, name, excerpt, impact))
       is_affected = true
     }
   }
@@ -308,10 +310,11 @@ fn compare_packages(old_folder: cli.File, new_folder: cli.File, programs: [Input
   after = new_files.map(loaded => loaded.library())
   package = Upgrade.new(before, after)
   pairs = package.pairs()
+  sorter = Sorter.new(pairs)
 
   var findings = List.filled(pairs.size, List<report.Finding>()), tally = report.Tally {}
   for program in programs {
-    is_affected = check_against(pairs, program, edit findings) catch e {
+    is_affected = check_against(sorter, program, edit findings) catch e {
       _ = complain(exit_trouble, e.message)
       tally.unreadable += 1
       continue

@@ -1,0 +1,39 @@
+#!/bin/sh
+# Compares a thousand changed libraries against a thousand programs that each use them all. Each
+# library keeps 100 exports, loses 100, and moves 100 to the far end of a chain of needs.
+set -eu
+command -v gcc > /dev/null && [ "$(uname -s)" = Linux ] ||
+  { echo "this needs gcc on Linux" > "$SKIP_FILE"; exit 0; }
+export LC_ALL=C
+
+link() { gcc -shared -nostdlib -Wl,-z,noexecstack,--no-as-needed -x assembler - -x none "$@"; }
+define() { awk '{ print ".globl " $1 "\n.type " $1 ", %function\n" $1 ": .byte 0" }'; }
+use() { awk 'BEGIN { print ".data" } { print ".dc.a " $1 }'; }
+hundred() { for kind in "$@"; do seq -f "${kind}_THIS_%g" 100; done; }
+
+# The libraries are copies of these, with their numbers in place of THIS and NEXT.
+mkdir old new bin
+link -o next.so -Wl,-soname,libNEXT.so.1 < /dev/null
+hundred kept gone moved | define | link -o old.so -Wl,-soname,libTHIS.so.1
+hundred kept | define | link -o new.so -Wl,-soname,libTHIS.so.1 next.so
+for n in $(seq 1000 1999); do
+  sed "s/THIS/$n/g" old.so > old/lib$n.so.1
+  sed "s/THIS/$n/g; s/NEXT/$((n + 1))/g" new.so > new/lib$n.so.1
+done
+
+for i in $(seq 100); do seq -f "moved_%g_$i" 1000 1999; done | define |
+  link -o new/lib2000.so.1 -Wl,-soname,lib2000.so.1
+
+{ seq -f kept_%g_1 1000 1999; seq -f moved_%g_1 1000 1999; } | use | link -o calm old/*
+seq -f gone_%g_1 1000 1999 | use | link -o broken old/*
+for n in $(seq 500); do
+  ln calm bin/calm$n
+  ln broken bin/broken$n
+done
+
+code=0
+timeout 20 "$PROGRAM" compare old new bin > report || code=$?
+[ $code = 1 ] || { echo "compare exited with $code"; exit 1; }
+[ "$(grep -c '^affects  bin/broken' report)" = 500000 ]
+tail -n 1 report | grep -qx \
+  'summary  1,000 libraries, 100,000 exports removed, 100,000 moved, 0 added, 500 of 1,000 programs affected'

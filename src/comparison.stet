@@ -24,6 +24,14 @@ pub type Comparison {
   versions_before: Set<[u8]>,  // what each build defines. The loader counts the base entry too.
   versions_after: Set<[u8]>,
 }
+  // The new build's own symbols serve, and so may a keeper's, but none in place of a removed
+  // export.
+  claim if @moved.is_empty() { @serving == @after.symbols }
+  claim every symbol in @after.symbols { @serving.has(symbol) }
+  claim every symbol in @serving {
+    @after.symbols.has(symbol) or any move in @moved { move.namesakes.has(symbol) }
+  }
+  claim every symbol in @removed { not provides(@serving, request_for(symbol)) }
   claim every version: [u8] { @versions_before.has(version) == defines(@before, version) }
   claim every version: [u8] { @versions_after.has(version) == defines(@after, version) }
   claim every name: [u8] { @plain_before.has(name) == has_plain(@before.symbols, name) }
@@ -108,6 +116,11 @@ pub fn Comparison.new(before: Binary, after: Binary, take moved: List<Move> = []
   serving = after.symbols + stand_ins
   offers.add(stand_ins)
   unserved = exports.missing(missing, offers)
+  prove every request: Request { offers.has(request) == provides(serving, request) }
+  prove every symbol in before.symbols {
+    if symbol.is_export() and not offers.has(request_for(symbol)) { unserved.has(symbol) }
+  }
+
   retired = exports.retired(before.symbols, offers)
   displaced = exports.displaced(before.symbols, serving, offers)
   plain_after = exports.plain_names(serving)
@@ -122,7 +135,7 @@ pub fn Comparison.new(before: Binary, after: Binary, take moved: List<Move> = []
     serving,
     offers,
     lost_names: names_of(unserved + retired),
-    removed_requests: Set.of(unserved.map(symbol => request_for(symbol))),
+    removed_requests: requests_of(unserved),
     displaced_names: names_of(displaced),
     plain_before: exports.plain_names(before.symbols),
     plain_after,
@@ -132,6 +145,10 @@ pub fn Comparison.new(before: Binary, after: Binary, take moved: List<Move> = []
 }
 
 fn has_version_beyond(library: Binary, other: Binary) -> Bool {
+  claim result == any entry in library.defined_versions {
+    not entry.is_base and not has_version(other, entry.name.bytes)
+  }
+
   other_names = Set.of(other.versions().map(name => name.bytes))
   library.versions().any(name => not other_names.has(name.bytes))
 }
@@ -143,6 +160,15 @@ fn names_of(table: [Symbol]) -> Set<[u8]> {
   }
 
   Set.of(table.map(symbol => symbol.name.bytes))
+}
+
+fn requests_of(table: [Symbol]) -> Set<Request> {
+  claim every symbol in table { result.has(request_for(symbol)) }
+  claim every request in result {
+    any symbol in table { request_for(symbol) == request }
+  }
+
+  Set.of(table.map(symbol => request_for(symbol)))
 }
 
 pub fn Comparison.changes_soname(self) -> Bool { @before.soname?.bytes != @after.soname?.bytes }

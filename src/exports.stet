@@ -74,6 +74,11 @@ pub fn Offers.has(self, request: Request) -> Bool { @requests.has(request) }
 
 // Returns the exports of one build that the other doesn't offer.
 pub fn missing(table: [Symbol], other: Offers) -> List<Symbol> {
+  claim every symbol: Symbol {
+    result.has(symbol)
+      == (table.has(symbol) and symbol.is_export() and not other.has(request_for(symbol)))
+  }
+
   table.filter(symbol => symbol.is_export() and not other.has(request_for(symbol)))
 }
 

@@ -104,6 +104,13 @@ fn keeps(offers: Offers, symbol: Symbol) -> Bool {
 // Returns the keepers' exports that serve programs in place of the moved ones. None of them serves
 // a removed export's users, as a keeper that has only retired it could.
 pub fn stand_ins(moved: [Move], removed: [Symbol]) -> List<Symbol> {
+  claim every symbol in result {
+    any move in moved { move.namesakes.has(symbol) }
+  }
+
+  claim if moved.is_empty() { result.is_empty() }
+  claim every symbol in removed { not exports.provides(result, request_for(symbol)) }
+
   if moved.is_empty() { return [] }
 
   gone = Set.of(removed.map(symbol => request_for(symbol)))

@@ -36,6 +36,12 @@ fn line(label: Str, value: Str) -> Text {
   "{label.pad_end(8)} {value}"
 }
 
+fn print_all(lines: [Text]) {
+  claim every text in lines { Console.print(text) called }
+
+  for text in lines { Console.print(text) }
+}
+
 pub fn describe(symbol: Symbol) -> Text {
   claim result.starts_with(escape(symbol.name.bytes))
 
@@ -76,7 +82,11 @@ fn move_line(move: Move) -> Text {
   line("moved", "{describe(move.symbol)} -> {escape(move.keeper.bytes)}")
 }
 
+pub spec fn is_listed_as_moved(move: Move) -> Bool { Console.print(move_line(move)) called }
+
 fn list_moves(moved: [Move]) {
+  claim every move in moved { is_listed_as_moved(move) }
+
   for move in moved.sorted_by(move => sort_key(move.symbol)) { Console.print(move_line(move)) }
 }
 
@@ -102,13 +112,14 @@ pub fn show(file_name: [u8], binary: Binary) {
 
 pub fn changes(comparison: Comparison) {
   claim every symbol in comparison.removed { is_listed("removed", symbol) }
+  claim every move in comparison.moved { is_listed_as_moved(move) }
   claim every entry in comparison.before.defined_versions {
     if not entry.is_base and not has_version(comparison.after, entry.name.bytes) {
       is_listed_as_dropped("version", entry.name.bytes)
     }
   }
 
-  for text in dynamic_changes(comparison) { Console.print(text) }
+  print_all(dynamic_changes(comparison))
   list_symbols("removed", comparison.removed)
   list_moves(comparison.moved)
   list_symbols("retired", comparison.retired)
@@ -175,7 +186,10 @@ fn differences(label: Str, before: [Name], after: [Name]) -> List<Text> {
 
 // Returns true if a line has said that this file uses the symbol. Only a caveat may follow it.
 pub spec fn is_named(file_name: [u8], symbol: Symbol) -> Bool {
-  start = use_line(file_name, symbol)
+  has_begun_a_line(use_line(file_name, symbol))
+}
+
+spec fn has_begun_a_line(start: Str) -> Bool {
   any Console.print(text) returned _ {
     text.starts_with(start) and (text.size == start.size or text[start.size] == ',')
   }
@@ -197,6 +211,18 @@ fn need_line(file_name: [u8], version: Name) -> Text {
 // The lines for each way in which a new build fails a program. They outlast the program's bytes.
 // `caveat` ends each of `use_lines`, and is only kept once, since a soname can be very long.
 pub type Finding { lines: List<Text>, use_lines: List<Text>, caveat: Text }
+  claim @caveat.is_empty() or @caveat[0] == ','
+
+// Returns true if the finding has a line for each symbol and version that the program loses.
+pub spec fn Finding.tells(self, file_name: [u8], found: Impact) -> Bool {
+  (every symbol in found.lost { @use_lines.has(use_line(file_name, symbol)) })
+    and every version in found.lost_versions { @lines.has(need_line(file_name, version)) }
+}
+
+pub spec fn Finding.is_printed(self) -> Bool {
+  (every text in @lines { Console.print(text) called })
+    and every start in @use_lines { has_begun_a_line(start) }
+}
 
 pub fn Finding.new(
   comparison: Comparison,
@@ -204,6 +230,8 @@ pub fn Finding.new(
   program: Binary,
   found: Impact,
 ) -> Finding {
+  claim result.tells(file_name, found)
+
   soname = soname_text(comparison.before)
   caveat = if program.target != comparison.before.target {
     ", but is built for another target"
@@ -226,8 +254,14 @@ pub fn Finding.new(
 }
 
 fn Finding.print(self) {
-  for text in @lines { Console.print(text) }
-  for start in @use_lines { Console.print(start + @caveat) }
+  claim @is_printed()
+
+  print_all(@lines)
+  for at, start in @use_lines {
+    invariant every done in @use_lines[..at] { has_begun_a_line(done) }
+
+    Console.print(start + @caveat)
+  }
 }
 
 pub fn impact(comparison: Comparison, file_name: [u8], program: Binary, found: Impact) {

@@ -1,5 +1,6 @@
 // Finds the exports that a library has handed over to another that it needs.
-import ./exports { Offers, request_for, without_version }
+import ./binary { Binary }
+import ./exports { Offers, Request, provides, request_for, without_version }
 import ./image { Target }
 import ./libraries { Library }
 import ./name_index { NameIndex }
@@ -14,13 +15,77 @@ pub spec fn has_moved(moved: [Move], symbol: Symbol) -> Bool {
   any move in moved { move.symbol == symbol }
 }
 
+spec fn needs_directly(user: Binary, used: Binary) -> Bool {
+  used.target == user.target and any name in user.needed { used.soname?.bytes == name.bytes }
+}
+
+// Returns true if each of these libraries is needed by the one at `start`, or by an earlier one.
+spec fn is_trail(libraries: [Library], start: Size, trail: [Size]) -> Bool {
+  start < libraries.size
+    and (every at in trail { at < libraries.size })
+    and every turn, at in trail {
+      needs_directly(libraries[start].binary, libraries[at].binary)
+        or any earlier in trail[..turn] {
+          needs_directly(libraries[earlier].binary, libraries[at].binary)
+        }
+    }
+}
+
+// Returns true if the library at `start` needs the one at `at`, directly or not.
+spec fn is_needed(libraries: [Library], start: Size, at: Size) -> Bool {
+  any trail: List<Size> { is_trail(libraries, start, trail) and trail.has(at) }
+}
+
+// Returns true if the move names this library, which defines the export and has its namesakes.
+spec fn is_kept_by(keeper: Binary, move: Move) -> Bool {
+  keeper.soname == move.keeper
+    and provides(keeper.symbols, request_for(move.symbol))
+    and every symbol in move.namesakes { keeper.symbols.has(symbol) }
+}
+
+// Returns true if the partner needs the library that the export is said to have moved to.
+pub spec fn is_real(move: Move, libraries: [Library], partner: Size) -> Bool {
+  opaque
+  any at, keeper in libraries {
+    is_needed(libraries, partner, at) and is_kept_by(keeper.binary, move)
+  }
+}
+
 // The libraries of a new build, each of which may have taken over exports from another.
 pub type Keepers {
-  libraries: [Library],
+  pub readonly libraries: [Library],
   needs: List<List<Size>>,  // the positions of the libraries that each one needs directly
   offers: List<Offers>,
   by_name: List<Map<[u8], List<Symbol>>>,  // each one's exports
   exporters: NameIndex,
+}
+  claim @offers.size == @libraries.size and @by_name.size == @libraries.size
+  claim are_needs_of(@libraries, @needs)
+  claim every at, library in @libraries {
+    every request: Request {
+      @offers[at].has(request) == provides(library.binary.symbols, request)
+    }
+  }
+  claim every at, library in @libraries { has_exports_of(library.binary.symbols, @by_name[at]) }
+  claim every name: [u8] {
+    every at in @exporters.find(name) { at < @libraries.size and @by_name[at].has(name) }
+  }
+
+spec fn are_needs_of(libraries: [Library], needs: [List<Size>]) -> Bool {
+  needs.size == libraries.size and every user, library in libraries {
+    every at in needs[user] {
+      at < libraries.size and needs_directly(library.binary, libraries[at].binary)
+    }
+  }
+}
+
+spec fn has_exports_of(table: [Symbol], by_name: Map<[u8], List<Symbol>>) -> Bool {
+  (every symbol in table {
+    if symbol.is_export() { by_name.has(symbol.name.bytes) }
+  })
+    and every _, group in by_name {
+      every symbol in group { table.has(symbol) }
+    }
 }
 
 pub fn Keepers.new(libraries: [Library]) -> Keepers {
@@ -36,13 +101,23 @@ pub fn Keepers.new(libraries: [Library]) -> Keepers {
 }
 
 fn exports_by_name(table: [Symbol]) -> Map<[u8], List<Symbol>> {
+  claim has_exports_of(table, result)
+
   table.filter(symbol => symbol.is_export()).group_by(symbol => symbol.name.bytes)
 }
 
 // A need leads to the first library with that soname and the same target, wherever it's installed.
 fn resolve_needs(libraries: [Library]) -> List<List<Size>> {
+  claim are_needs_of(libraries, result)
+
   var first = Map<([u8], Target), Size>()
   for at, library in libraries {
+    invariant every key, found in first {
+      found < libraries.size
+        and libraries[found].binary.soname?.bytes == key.0
+        and libraries[found].binary.target == key.1
+    }
+
     if library.binary.soname is some(soname) {
       _ = first.get_or_insert((soname.bytes, library.binary.target), at)
     }
@@ -57,10 +132,17 @@ fn resolve_needs(libraries: [Library]) -> List<List<Size>> {
 
 // Returns the libraries that this one needs, directly or not, breadth first.
 fn Keepers.needed_by(self, start: Size) -> List<Size> {
+  require start < @libraries.size
+  claim is_trail(@libraries, start, result)
+
   var order = List<Size>(), is_seen = List.filled(@libraries.size, false)
   var current = start, followed = 0
   loop {
+    invariant is_trail(@libraries, start, order) and (current == start or order.has(current))
+
     for next in @needs[current] {
+      invariant is_trail(@libraries, start, order) and (current == start or order.has(current))
+
       if not is_seen[next] {
         is_seen[next] = true
         order.push(next)
@@ -74,18 +156,54 @@ fn Keepers.needed_by(self, start: Size) -> List<Size> {
 
 // Returns the exports of an old library that have moved out of its partner.
 pub fn Keepers.find_moves(self, before: [Symbol], partner: Size) -> List<Move> {
+  require partner < @libraries.size
+
+  // An export has moved only if a library that the partner needs, directly or not, defines it.
+  claim every move in result { is_real(move, @libraries, partner) }
+
+  // It was one of the old library's, and the partner has none of that name.
+  claim every move in result {
+    before.has(move.symbol)
+      and move.symbol.is_export()
+      and every symbol in @libraries[partner].binary.symbols {
+        not (symbol.is_export() and symbol.name.bytes == move.symbol.name.bytes)
+      }
+  }
+
   strays =
     before.filter(symbol => symbol.is_export() and not @by_name[partner].has(symbol.name.bytes))
   if strays.is_empty() { return [] }
 
   var turns = List.filled<Size?>(@libraries.size, none)
-  for turn, at in @needed_by(partner) { turns[at] = turn }
+  trail = @needed_by(partner)
+  for turn, at in trail {
+    invariant every reached, found in turns {
+      if found is not none { trail.has(reached) }
+    }
+
+    turns[at] = turn
+  }
+
+  prove every at, turn in turns {
+    if turn is not none { is_needed(@libraries, partner, at) }
+  }
+
   strays.filter_map(symbol => @find_move(symbol, turns))
 }
 
 // `turns` says when the search reaches each library, if it does.
 fn Keepers.find_move(self, symbol: Symbol, turns: [Size?]) -> Move? {
   from self, symbol
+  proved require turns.size == @libraries.size
+  proved require every at, turn in turns {
+    if turn is not none { @libraries[at].binary.soname is not none }
+  }
+
+  claim never panics
+  claim if result is some(move) {
+    move.symbol == symbol
+      and any at, keeper in @libraries { turns[at] is not none and is_kept_by(keeper.binary, move) }
+  }
 
   name = symbol.name.bytes
   keepers = @exporters.find(name).filter(at => turns[at] is not none and keeps(@offers[at], symbol))
@@ -109,7 +227,7 @@ pub fn stand_ins(moved: [Move], removed: [Symbol]) -> List<Symbol> {
   }
 
   claim if moved.is_empty() { result.is_empty() }
-  claim every symbol in removed { not exports.provides(result, request_for(symbol)) }
+  claim every symbol in removed { not provides(result, request_for(symbol)) }
 
   if moved.is_empty() { return [] }
 

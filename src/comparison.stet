@@ -24,6 +24,13 @@ pub type Comparison {
   versions_before: Set<[u8]>,  // what each build defines. The loader counts the base entry too.
   versions_after: Set<[u8]>,
 }
+  // Each export that the new build loses is removed or has moved.
+  claim every symbol in @before.symbols {
+    if symbol.is_export() and not provides(@after.symbols, request_for(symbol)) {
+      @removed.has(symbol) or moves.has_moved(@moved, symbol)
+    }
+  }
+
   // The new build's own symbols serve, and so may a keeper's, but none in place of a removed
   // export.
   claim if @moved.is_empty() { @serving == @after.symbols }
@@ -79,6 +86,8 @@ spec fn defines(library: Binary, version: [u8]) -> Bool {
 }
 
 pub fn Comparison.new(before: Binary, after: Binary, take moved: List<Move> = []) -> Comparison {
+  claim result.before == before and result.after == after and result.moved == moved
+
   // An export is listed as removed exactly when the new build doesn't provide it, unless it has
   // moved.
   claim every symbol: Symbol {

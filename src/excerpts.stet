@@ -5,6 +5,12 @@ import ./name_index { NameIndex }
 import ./upgrade { Pair }
 
 pub type Sorter { pub readonly pairs: [Pair], by_symbol: NameIndex, by_soname: NameIndex }
+  claim every name: [u8] {
+    every at in @by_symbol.find(name) { at < @pairs.size }
+  }
+  claim every name: [u8] {
+    every at in @by_soname.find(name) { at < @pairs.size }
+  }
 
 pub fn Sorter.new(pairs: [Pair]) -> Sorter {
   Sorter {
@@ -21,6 +27,7 @@ fn sonames(library: Binary) -> List<[u8]> {
 // Returns an excerpt for each pair, which that pair affects just as it does the whole program.
 pub fn Sorter.excerpts(self, program: Binary) -> List<Binary> {
   from program
+  claim result.size == @pairs.size
 
   var parts =
     List.filled(@pairs.size, Binary { target: program.target, is_dynamic: program.is_dynamic })

@@ -28,8 +28,12 @@ fn matching_rule(before: Library, after: Library) -> Int? {
 
 // Returns the position of the library's partner among the new ones.
 pub fn find_partner(before: Library, candidates: [Library]) -> Size? {
+  claim if result is some(at) { at < candidates.size }
+
   var ranked = List<(Int, Bool, Bool, Size)>()
   for at, after in candidates {
+    invariant every rank in ranked { rank.3 < candidates.size }
+
     rule = matching_rule(before, after) else continue
     ranked.push(
       (rule, after.binary.target != before.binary.target, after.inside != before.inside, at)

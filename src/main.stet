@@ -235,8 +235,8 @@ fn compare(old_file: Input, new_file: Input, programs: [Input]) -> u8 {
   var tally = report.Tally {}
   for at, program in programs {
     invariant every done in programs[..at] { check_program(_, done) called }
-    invariant tally.affected >= 0 and (tally.affected > 0) == (check_program returned true)
-    invariant tally.unreadable >= 0 and (tally.unreadable > 0) == (check_program failed _)
+    invariant (tally.affected > 0) == (check_program returned true)
+    invariant (tally.unreadable > 0) == (check_program failed _)
 
     is_affected = check_program(changes, program) catch e {
       _ = complain(exit_trouble, e.message)
@@ -258,10 +258,32 @@ fn verdict(is_breaking: Bool, tally: report.Tally) -> u8 {
 
 data Loaded { file: Input, bytes: List<u8> }
 
+spec fn is_loaded_if_library(file: Input, found: [Loaded]) -> Bool {
+  any load(given) returned bytes {
+    given == file
+      and binary.read(bytes) returns parsed
+      and if libraries.is_library(file.inside, parsed) {
+        any loaded in found { loaded.file == file and loaded.bytes == bytes }
+      }
+  }
+}
+
 // Returns the libraries in a folder, or none once it has complained of all that can't be read.
 fn load_libraries(folder: cli.File) -> List<Loaded>? {
+  // Each file in the folder is read, and each that's a library is among the result.
+  claim if result is some(found) {
+    any inputs.under(listed) returned files {
+      listed == folder and every file in files { is_loaded_if_library(file, found) }
+    }
+  }
+
   var found = List<Loaded>(), is_whole = true
-  for file in inputs.under(folder) {
+  files = inputs.under(folder)
+  for at, file in files {
+    invariant if is_whole {
+      every done in files[..at] { is_loaded_if_library(done, found) }
+    }
+
     {
       bytes = load(file)
       if libraries.is_library(file.inside, parse(file, bytes)) {
@@ -276,13 +298,35 @@ fn load_libraries(folder: cli.File) -> List<Loaded>? {
   if is_whole { found } else { none }
 }
 
-fn Loaded.library(self) -> Library {
-  Library { name: @file.name, inside: @file.inside, binary: parse(@file, @bytes) }
+spec fn are_parsed_as(files: [Loaded], found: [Library]) -> Bool {
+  files.size == found.size and every at, loaded in files {
+    binary.read(loaded.bytes) returns parsed
+      and found[at].binary == parsed
+      and found[at].name == loaded.file.name
+  }
+}
+
+// A library borrows its file's bytes, so it's parsed again once those have found their place.
+fn parse_libraries(files: [Loaded]) -> List<Library> {
+  claim if succeeds { are_parsed_as(files, result) }
+
+  var found = List<Library>()
+  for at, loaded in files {
+    invariant are_parsed_as(files[..at], found)
+
+    file = loaded.file
+    found.push(Library { name: file.name, inside: file.inside, binary: parse(file, loaded.bytes) })
+  }
+
+  found
 }
 
 // Adds to the findings of each pair that affects the program, and returns true if there is one.
 // Only those are kept, so that the programs needn't all fit in memory.
 fn check_against(sorter: Sorter, file: Input, edit findings: List<List<report.Finding>>) -> Bool {
+  require findings.size == sorter.pairs.size
+  claim findings.size == old findings.size
+
   bytes = load(file)
   program = parse(file, bytes)
   name = system.raw_name_bytes(file.name)
@@ -299,21 +343,77 @@ fn check_against(sorter: Sorter, file: Input, edit findings: List<List<report.Fi
   is_affected
 }
 
+spec fn has_libraries_of(folder: cli.File, found: [Library]) -> Bool {
+  any load_libraries(given) returned some(files) { given == folder and are_parsed_as(files, found) }
+}
+
 fn compare_packages(old_folder: cli.File, new_folder: cli.File, programs: [Input]) -> u8 {
+  // The summary's sums only count symbols that are in memory, but the prover can't see that they
+  // fit.
+  claim never panics except [prelude.Slice.sum]
+  claim never uses files except [files.read]
+
+  // Either it exits with 2 and prints nothing, or it compares the two folders' libraries.
+  claim Upgrade.new called or ((fails or result == 2) and Console.print never called)
+  claim before Upgrade.new(before, after) {
+    has_libraries_of(old_folder, before) and has_libraries_of(new_folder, after)
+  }
+
+  // Each old library is in a pair, and each export or version that it loses is printed.
+  claim after Upgrade.new(before, after) returned _ {
+    any Upgrade.pairs(_) returned pairs {
+      pairs.size == before.size and every at, pair in pairs {
+        pair.is_for(before[at], after) and report.lists_losses(pair.changes)
+      }
+    }
+  }
+
+  // Every program is checked against all the pairs. The exit code is 2 if one couldn't be read, and
+  // otherwise it's 1 just if one is affected or a pair fails.
+  claim before check_against(sorter, _, _) {
+    every Upgrade.pairs(_) returned pairs { identical(sorter.pairs, pairs[..]) }
+  }
+
+  claim if succeeds and result != 2 {
+    every program in programs { check_against(_, program, _) returned _ }
+  }
+
+  claim if succeeds {
+    every Upgrade.pairs(_) returned pairs {
+      result
+        == if check_against failed _ {
+          2
+        } else if check_against returned true or any pair in pairs { pair.is_breaking() } {
+          1
+        } else {
+          0
+        }
+    }
+  }
+
   (some(old_files), some(new_files)) =
     (load_libraries(old_folder), load_libraries(new_folder)) else return exit_trouble
   if old_files.is_empty() {
     fail trouble(inputs.named(old_folder), "it has no shared library")
   }
 
-  before = old_files.map(loaded => loaded.library())
-  after = new_files.map(loaded => loaded.library())
+  before = parse_libraries(old_files)
+  after = parse_libraries(new_files)
   package = Upgrade.new(before, after)
   pairs = package.pairs()
   sorter = Sorter.new(pairs)
 
   var findings = List.filled(pairs.size, List<report.Finding>()), tally = report.Tally {}
-  for program in programs {
+  for at, program in programs {
+    invariant findings.size == pairs.size
+    invariant tally.affected + tally.unaffected + tally.unreadable == at
+    invariant if tally.unreadable == 0 {
+      every done in programs[..at] { check_against(_, done, _) returned _ }
+    }
+
+    invariant (tally.affected > 0) == (check_against returned true)
+    invariant (tally.unreadable > 0) == (check_against failed _)
+
     is_affected = check_against(sorter, program, edit findings) catch e {
       _ = complain(exit_trouble, e.message)
       tally.unreadable += 1
@@ -323,8 +423,7 @@ fn compare_packages(old_folder: cli.File, new_folder: cli.File, programs: [Input
     if is_affected { tally.affected += 1 } else { tally.unaffected += 1 }
   }
 
-  for at, pair in pairs { report.pair(pair, findings[at]) }
-  for name in package.newcomers() { report.library_line(none, name) }
+  report.package(pairs, findings, package.newcomers())
   Console.print(report.package_summary(pairs, tally))
   verdict(pairs.any(pair => pair.is_breaking()), tally)
 }
@@ -334,6 +433,9 @@ spec fn was_listed(operands: [cli.File], files: [Input]) -> Bool {
 }
 
 fn compare_operands(old_build: cli.File, new_build: cli.File, programs: [cli.File]) -> u8 {
+  claim never panics except [prelude.Slice.sum]
+  claim never uses files except [files.read]
+
   // Two files or two folders are compared against all the programs that were listed, and that
   // verdict is the result. There's no other.
   claim before compare(old_file, new_file, checked) {

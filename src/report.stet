@@ -2,6 +2,7 @@
 import system
 import ./binary { Binary, PathKind, has_version }
 import ./comparison { Comparison, Impact }
+import ./exports { provides, request_for }
 import ./moves { Move }
 import ./patch
 import ./privileges
@@ -271,8 +272,47 @@ pub fn impact(comparison: Comparison, file_name: [u8], program: Binary, found: I
   Finding.new(comparison, file_name, program, found).print()
 }
 
+// Returns true if each export that the new build loses has had a line, and so has each dropped
+// version.
+pub spec fn lists_losses(comparison: Comparison) -> Bool {
+  (every symbol in comparison.before.symbols {
+    if symbol.is_export() and not provides(comparison.after.symbols, request_for(symbol)) {
+      is_listed("removed", symbol)
+        or any move in comparison.moved { move.symbol == symbol and is_listed_as_moved(move) }
+    }
+  })
+    and every entry in comparison.before.defined_versions {
+      if not entry.is_base and not has_version(comparison.after, entry.name.bytes) {
+        is_listed_as_dropped("version", entry.name.bytes)
+      }
+    }
+}
+
+// `findings` has a list for each pair, and `newcomers` are the libraries that are nobody's partner.
+pub fn package(pairs: [Pair], findings: [List<Finding>], newcomers: [Str]) {
+  require findings.size == pairs.size
+  claim every compared in pairs { lists_losses(compared.changes) }
+  claim every found in findings {
+    every finding in found { finding.is_printed() }
+  }
+
+  for at, compared in pairs {
+    invariant every done in pairs[..at] { lists_losses(done.changes) }
+    invariant every found in findings[..at] {
+      every finding in found { finding.is_printed() }
+    }
+
+    pair(compared, findings[at])
+  }
+
+  for name in newcomers { library_line(none, name) }
+}
+
 // Prints what has changed in one of a package's libraries and whom it affects, if there's anything.
-pub fn pair(compared: Pair, findings: [Finding]) {
+fn pair(compared: Pair, findings: [Finding]) {
+  claim lists_losses(compared.changes)
+  claim every finding in findings { finding.is_printed() }
+
   if compared.new_name is not none and not has_changes(compared.changes) and findings.is_empty() {
     return
   }
@@ -282,7 +322,7 @@ pub fn pair(compared: Pair, findings: [Finding]) {
   for finding in findings { finding.print() }
 }
 
-pub fn library_line(old_name: Str?, new_name: Str?) {
+fn library_line(old_name: Str?, new_name: Str?) {
   Console.print(line("library", "{file_text(old_name)} -> {file_text(new_name)}"))
 }
 
@@ -291,7 +331,7 @@ fn file_text(name: Str?) -> Text {
 }
 
 // How many of the supplied programs had each outcome.
-pub data Tally { affected: Int = 0, unaffected: Int = 0, unreadable: Int = 0 }
+pub data Tally { affected: Size = 0, unaffected: Size = 0, unreadable: Size = 0 }
 
 pub fn summary(comparison: Comparison, tally: Tally) -> Text {
   removed = comparison.removed.size.with_noun("export", "exports")

@@ -11,6 +11,12 @@ pub type Upgrade {
   empty_builds: List<Binary>,  // what each is compared with if it has no partner
   keepers: Keepers,
 }
+  claim @partners.size == @before.size and @empty_builds.size == @before.size
+  claim every partner in @partners {
+    if partner is some(at) { at < @after.size }
+  }
+  claim every build in @empty_builds { build.symbols.is_empty() }
+  claim @keepers.libraries == @after
 
 pub fn Upgrade.new(before: [Library], after: [Library]) -> Upgrade {
   Upgrade {
@@ -27,29 +33,43 @@ pub data Pair { old_name: Str, new_name: Str?, changes: Comparison }
 
 pub fn Pair.is_breaking(self) -> Bool { @new_name is none or @changes.is_breaking() }
 
+// Returns true if the pair compares this library with one of the new ones, whose needs really lead
+// to each moved export, or else with a build that has no exports.
+pub spec fn Pair.is_for(self, library: Library, after: [Library]) -> Bool {
+  @old_name == library.name and @changes.before == library.binary and match @new_name {
+    none => @changes.after.symbols.is_empty() and @changes.moved.is_empty()
+    some(name) => any at, partner in after {
+      name == partner.name
+        and @changes.after == partner.binary
+        and every move in @changes.moved { moves.is_real(move, after, at) }
+    }
+  }
+}
+
 // Returns a pair for each old library, in order.
 pub fn Upgrade.pairs(self) -> List<Pair> {
-  var pairs = List<Pair>()
-  for at, library in @before {
-    pairs.push(match @partners[at] {
-      some(partner) => Pair {
-        old_name: library.name,
-        new_name: @after[partner].name,
-        changes: Comparison.new(
-          library.binary,
-          @after[partner].binary,
-          @keepers.find_moves(library.binary.symbols, partner),
-        ),
-      }
-      none => Pair {
-        old_name: library.name,
-        new_name: none,
-        changes: Comparison.new(library.binary, @empty_builds[at]),
-      }
-    })
+  claim result.size == @before.size
+  claim every at, pair in result { pair.is_for(@before[at], @after) }
+
+  List.filled_by(@before.size, at => @pair(at))
+}
+
+fn Upgrade.pair(self, at: Size) -> Pair {
+  require at < @before.size
+  claim result.is_for(@before[at], @after)
+
+  library = @before[at]
+  partner = @partners[at] else {
+    changes = Comparison.new(library.binary, @empty_builds[at])
+    return Pair { old_name: library.name, new_name: none, changes }
   }
 
-  pairs
+  moved = @keepers.find_moves(library.binary.symbols, partner)
+  Pair {
+    old_name: library.name,
+    new_name: @after[partner].name,
+    changes: Comparison.new(library.binary, @after[partner].binary, moved),
+  }
 }
 
 // Returns the names of the new libraries that are nobody's partner.

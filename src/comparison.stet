@@ -4,6 +4,7 @@ import ./exports { Offers, Request, has_plain, is_default, provides, request_for
 import ./moves { Move }
 import ./region { Name }
 import ./symbols { Symbol }
+import ./versions { Need }
 
 pub type Comparison {
   pub readonly before: read Binary,
@@ -63,6 +64,7 @@ pub type Comparison {
   }
   claim every name in @displaced_names { loses_a_default(@before.symbols, @serving, name) }
   claim every request in @removed_requests { provides(@before.symbols, request) }
+  claim every request in @removed_requests { @lost_names.has(request.name) }
   claim every name in @lost_names { has_export_named(@before.symbols, name) }
 
 spec fn loses_a_default(before: [Symbol], after: [Symbol], name: [u8]) -> Bool {
@@ -276,8 +278,16 @@ pub fn Comparison.lost_by(self, program: Binary) -> List<Symbol> {
   )
 }
 
+pub spec fn Comparison.is_at_risk(self, name: [u8]) -> Bool {
+  @lost_names.has(name)
+    or @displaced_names.has(name)
+    or (@plain_before.has(name) and not @plain_after.has(name))
+}
+
 // Returns each name that a program could lose a symbol of, once.
 pub fn Comparison.names_at_risk(self) -> List<[u8]> {
+  claim every name: [u8] { result.has(name) == @is_at_risk(name) }
+
   @lost_names.union(@displaced_names).union(@plain_before.difference(@plain_after)).keys()
 }
 
@@ -327,9 +337,20 @@ pub fn Comparison.versions_lost_by(self, program: Binary) -> List<Name> {
     }
   }
 
+  // Each need is judged by itself.
+  claim every version: Name {
+    result.has(version) == any need in program.needed_versions { @fails_need(need, version) }
+  }
+
   program.needed_versions
     .filter(need => @before.soname is none or @before.soname?.bytes == need.library.bytes)
     .flat_map(need => need.versions.filter(version => @loses_version(version.bytes)))
+}
+
+spec fn Comparison.fails_need(self, need: Need, version: Name) -> Bool {
+  (@before.soname is none or @before.soname?.bytes == need.library.bytes)
+    and need.versions.has(version)
+    and @loses_version(version.bytes)
 }
 
 fn Comparison.loses_version(self, version: [u8]) -> Bool {
@@ -364,4 +385,65 @@ pub fn Comparison.impact_on(self, program: Binary) -> Impact {
     lost_versions: @versions_lost_by(program),
     loses_library: @is_needed_by(program) and (@changes_soname() or @changes_target()),
   }
+}
+
+// Returns true if `part` has all of the program that this comparison could affect, and no more than
+// the program has.
+pub spec fn Comparison.is_excerpt(self, part: Binary, program: Binary) -> Bool {
+  part.target == program.target
+    and (every symbol in part.symbols { program.symbols.has(symbol) })
+    and (every name in part.needed { program.needed.has(name) })
+    and (every need in part.needed_versions { program.needed_versions.has(need) })
+    and (every symbol in program.symbols {
+      if @is_at_risk(symbol.name.bytes) { part.symbols.has(symbol) }
+    })
+    and (every name in program.needed {
+      if @before.soname?.bytes == name.bytes { part.needed.has(name) }
+    })
+    and every need in program.needed_versions {
+      if @before.soname?.bytes == need.library.bytes
+          or (@before.soname is none and not @before.defined_versions.is_empty()) {
+        part.needed_versions.has(need)
+      }
+    }
+}
+
+// An excerpt loses just what the whole program does.
+pub proof fn excerpt_loses_the_same(changes: Comparison, part: Binary, program: Binary) {
+  require changes.is_excerpt(part, program)
+  claim changes.is_needed_by(part) == changes.is_needed_by(program)
+  claim if changes.impact_on(part) returns found and changes.impact_on(program) returns whole {
+    are_alike(found, whole) and found.is_affected() == whole.is_affected()
+  }
+
+  prove every symbol: Symbol {
+    changes.lost_by(part).has(symbol) == changes.lost_by(program).has(symbol)
+  }
+
+  prove every version: Name {
+    changes.versions_lost_by(part).has(version) == changes.versions_lost_by(program).has(version)
+  }
+
+  if changes.impact_on(part) returns found and changes.impact_on(program) returns whole {
+    prove are_alike(found, whole)
+    alike_are_affected_alike(found, whole)
+  }
+}
+
+pub spec fn are_alike(one: Impact, other: Impact) -> Bool {
+  one.loses_library == other.loses_library
+    and (every symbol: Symbol { one.lost.has(symbol) == other.lost.has(symbol) })
+    and every version: Name {
+      one.lost_versions.has(version) == other.lost_versions.has(version)
+    }
+}
+
+proof fn alike_are_affected_alike(one: Impact, other: Impact) {
+  require are_alike(one, other)
+  claim one.is_affected() == other.is_affected()
+
+  prove if one.lost.first() is some(symbol) { other.lost.has(symbol) }
+  prove if other.lost.first() is some(symbol) { one.lost.has(symbol) }
+  prove if one.lost_versions.first() is some(version) { other.lost_versions.has(version) }
+  prove if other.lost_versions.first() is some(version) { one.lost_versions.has(version) }
 }

@@ -5,11 +5,14 @@ import ./name_index { NameIndex }
 import ./upgrade { Pair }
 
 pub type Sorter { pub readonly pairs: [Pair], by_symbol: NameIndex, by_soname: NameIndex }
-  claim every name: [u8] {
-    every at in @by_symbol.find(name) { at < @pairs.size }
+  claim @by_symbol.count == @pairs.size and @by_soname.count == @pairs.size
+  claim every at, pair in @pairs {
+    every name: [u8] {
+      if pair.changes.is_at_risk(name) { @by_symbol.find(name).has(at) }
+    }
   }
-  claim every name: [u8] {
-    every at in @by_soname.find(name) { at < @pairs.size }
+  claim every at, pair in @pairs {
+    if pair.changes.before.soname is some(soname) { @by_soname.find(soname.bytes).has(at) }
   }
 
 pub fn Sorter.new(pairs: [Pair]) -> Sorter {
@@ -28,28 +31,21 @@ fn sonames(library: Binary) -> List<[u8]> {
 pub fn Sorter.excerpts(self, program: Binary) -> List<Binary> {
   from program
   claim result.size == @pairs.size
+  claim every at, pair in @pairs { pair.changes.is_excerpt(result[at], program) }
 
-  var parts =
-    List.filled(@pairs.size, Binary { target: program.target, is_dynamic: program.is_dynamic })
-  for symbol in program.symbols {
-    for at in @by_symbol.find(symbol.name.bytes) { parts[at].symbols.push(symbol) }
-  }
-
-  for name in program.needed {
-    for at in @by_soname.find(name.bytes) { parts[at].needed.push(name) }
-  }
-
-  for need in program.needed_versions {
-    for at in @by_soname.find(need.library.bytes) { parts[at].needed_versions.push(need) }
-  }
-
-  // The program may know a library that has no soname by any name.
-  for at, pair in @pairs {
-    library = pair.changes.before
-    if library.soname is none and not library.defined_versions.is_empty() {
-      parts[at].needed_versions = program.needed_versions
+  symbols = @by_symbol.deal(program.symbols, symbol => symbol.name.bytes)
+  needed = @by_soname.deal(program.needed, name => name.bytes)
+  needs = @by_soname.deal(program.needed_versions, need => need.library.bytes)
+  List.filled_by(@pairs.size, at => {
+    // The program may know a library that has no soname by any name.
+    library = @pairs[at].changes.before
+    takes_any_need = library.soname is none and not library.defined_versions.is_empty()
+    Binary {
+      target: program.target,
+      is_dynamic: program.is_dynamic,
+      symbols: symbols[at],
+      needed: needed[at],
+      needed_versions: if takes_any_need { program.needed_versions } else { needs[at] },
     }
-  }
-
-  parts
+  })
 }

@@ -58,6 +58,10 @@ pub fn identify(bytes: [u8]) -> Region {
 // Returns true if the bytes begin as a file that isn't ELF, an object file or a core file does. One
 // with a damaged header may be a program, so it isn't among them.
 pub fn is_another_kind(start: [u8]) -> Bool {
+  // Nothing that the reader could accept is taken for another kind, and nor is a header cut short.
+  claim if result { identify(start) fails _ }
+  claim if result and start.starts_with(magic) { start.size >= identity_size }
+
   layout = read_layout(start) catch damage { return damage is :not_elf }
   file_type = Region { bytes: start, layout, part: :header }.u16(16) catch _ { return false }
   file_type == codes.et_rel or file_type == codes.et_core

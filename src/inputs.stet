@@ -15,17 +15,44 @@ pub fn is_folder(file: cli.File) -> Bool {
   (io.stat(file.path()) catch _ { return false })?.kind == :folder
 }
 
+// Returns true if these files include the operand, or else all that was found under it.
+spec fn is_covered(operand: cli.File, files: [Input]) -> Bool {
+  files.has(named(operand)) or any under(folder) returned inside {
+    folder == operand and every file in inside { files.has(file) }
+  }
+}
+
 pub fn list(operands: [cli.File]) -> List<Input> {
+  claim every operand in operands { is_covered(operand, result) }
+
   var found = List<Input>()
-  for operand in operands {
+  for at, operand in operands {
+    invariant every done in operands[..at] { is_covered(done, found) }
+
     if is_folder(operand) { found.append(under(operand)) } else { found.push(named(operand)) }
   }
 
   found
 }
 
+spec fn is_accounted_for(entry: io.WalkEntry, files: [Input]) -> Bool {
+  entry.stat.kind is not :file
+    or is_skipped(entry.path) returned true
+    or any input in files { input.path == entry.path }
+}
+
 // Returns what's to be read or complained of in a folder, in byte order of the paths.
 pub fn under(folder: cli.File) -> List<Input> {
+  // It's the named folder that's walked, and it always yields something.
+  claim before io.walk(path, _, _) { path == folder.path() }
+  claim not result.is_empty()
+
+  // Each regular file is listed, unless its first bytes showed that it's of another kind.
+  claim (any input in result { input.problem is not none })
+    or any io.walk(_, _, _) returned entries {
+      every entry in entries { is_accounted_for(entry, result) }
+    }
+
   var found = List<Input>()
   entries = io.walk(folder.path(), _ => true, on_failure: (below, e) => {
     found.push(Input { ..within(folder, below, folder.path()), problem: "{e.reason}" })
@@ -33,7 +60,9 @@ pub fn under(folder: cli.File) -> List<Input> {
     return [Input { ..named(folder), problem: "{e.reason}" }]
   }
 
-  for entry in entries {
+  for at, entry in entries {
+    invariant every done in entries[..at] { is_accounted_for(done, found) }
+
     if entry.stat.kind is :file and not is_skipped(entry.path) {
       found.push(within(folder, entry.name, entry.path))
     }
@@ -53,6 +82,9 @@ fn within(folder: cli.File, below: Str, path: Path) -> Input {
 
 // A file that can't be read may be a program, so it stays, to be complained of in its turn.
 fn is_skipped(path: Path) -> Bool {
+  claim before io.reader(opened) { opened == path }
+  claim if result { image.is_another_kind returned true }
+
   {
     var input = io.reader(path)
     _ = input.fill(image.identity_size)

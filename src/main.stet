@@ -70,6 +70,9 @@ fn load(file: Input) -> List<u8> {
   claim before io.Reader.read_all(_, limit) { limit == system.no_limit }
   claim if succeeds { io.Reader.read_all returned result }
 
+  // What only stands for a complaint is never taken for a file.
+  claim if file.problem is not none { fails }
+
   if file.problem is some(reason) { fail trouble(file, reason) }
   {
     var input = io.reader(file.path)
@@ -193,7 +196,9 @@ fn compare(old_file: Input, new_file: Input, programs: [Input]) -> u8 {
   }
 
   claim before check_program(changes, _) {
-    was_read(old_file, changes.before) and was_read(new_file, changes.after)
+    was_read(old_file, changes.before)
+      and was_read(new_file, changes.after)
+      and changes.serving == changes.after.symbols
   }
 
   claim if succeeds and result == 0 { check_program never returned true }
@@ -326,16 +331,59 @@ fn parse_libraries(files: [Loaded]) -> List<Library> {
 fn check_against(sorter: Sorter, file: Input, edit findings: List<List<report.Finding>>) -> Bool {
   require findings.size == sorter.pairs.size
   claim findings.size == old findings.size
+  claim every at, earlier in old findings {
+    every finding in earlier { findings[at].has(finding) }
+  }
+
+  // Each pair that affects the program gets a finding that names it with all that it loses. If
+  // there's no such pair, the result is false.
+  claim if succeeds {
+    any Sorter.excerpts(_, program) returned _ {
+      was_read(file, program)
+        and (every at, pair in sorter.pairs {
+          if pair.changes.impact_on(program) returns impact and impact.is_affected() {
+            result and any finding in findings[at] {
+              finding.tells(system.raw_name_bytes(file.name), impact)
+            }
+          }
+        })
+        and if result {
+          any pair in sorter.pairs {
+            if pair.changes.impact_on(program) returns impact { impact.is_affected() }
+          }
+        }
+    }
+  }
 
   bytes = load(file)
   program = parse(file, bytes)
   name = system.raw_name_bytes(file.name)
   var is_affected = false
   for at, excerpt in sorter.excerpts(program) {
+    invariant findings.size == old findings.size
+    invariant every i, earlier in old findings {
+      every kept in earlier { findings[i].has(kept) }
+    }
+
+    invariant every i, pair in sorter.pairs[..at] {
+      if pair.changes.impact_on(program) returns impact and impact.is_affected() {
+        is_affected and any finding in findings[i] { finding.tells(name, impact) }
+      }
+    }
+
+    invariant if is_affected {
+      any pair in sorter.pairs {
+        if pair.changes.impact_on(program) returns impact { impact.is_affected() }
+      }
+    }
+
     changes = sorter.pairs[at].changes
+    proof comparison.excerpt_loses_the_same(changes, excerpt, program)
     impact = changes.impact_on(excerpt)
     if impact.is_affected() {
-      findings[at].push(report.Finding.new(changes, name, excerpt, impact))
+      finding = report.Finding.new(changes, name, excerpt, impact)
+      prove if changes.impact_on(program) returns whole { finding.tells(name, whole) }
+      findings[at].push(finding)
       is_affected = true
     }
   }

@@ -441,9 +441,4 @@ pub spec fn are_alike(one: Impact, other: Impact) -> Bool {
 proof fn alike_are_affected_alike(one: Impact, other: Impact) {
   require are_alike(one, other)
   claim one.is_affected() == other.is_affected()
-
-  prove if one.lost.first() is some(symbol) { other.lost.has(symbol) }
-  prove if other.lost.first() is some(symbol) { one.lost.has(symbol) }
-  prove if one.lost_versions.first() is some(version) { other.lost_versions.has(version) }
-  prove if other.lost_versions.first() is some(version) { one.lost_versions.has(version) }
 }

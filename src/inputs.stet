@@ -26,9 +26,7 @@ pub fn list(operands: [cli.File]) -> List<Input> {
   claim every operand in operands { is_covered(operand, result) }
 
   var found = List<Input>()
-  for at, operand in operands {
-    invariant every done in operands[..at] { is_covered(done, found) }
-
+  for operand in operands {
     if is_folder(operand) { found.append(under(operand)) } else { found.push(named(operand)) }
   }
 

@@ -32,8 +32,6 @@ pub fn find_partner(before: Library, candidates: [Library]) -> Size? {
 
   var ranked = List<(Int, Bool, Bool, Size)>()
   for at, after in candidates {
-    invariant every rank in ranked { rank.3 < candidates.size }
-
     rule = matching_rule(before, after) else continue
     ranked.push(
       (rule, after.binary.target != before.binary.target, after.inside != before.inside, at)

@@ -316,9 +316,7 @@ fn parse_libraries(files: [Loaded]) -> List<Library> {
   claim if succeeds { are_parsed_as(files, result) }
 
   var found = List<Library>()
-  for at, loaded in files {
-    invariant are_parsed_as(files[..at], found)
-
+  for loaded in files {
     file = loaded.file
     found.push(Library { name: file.name, inside: file.inside, binary: parse(file, loaded.bytes) })
   }
@@ -360,11 +358,8 @@ fn check_against(sorter: Sorter, file: Input, edit findings: List<List<report.Fi
   name = system.raw_name_bytes(file.name)
   var is_affected = false
   for at, excerpt in sorter.excerpts(program) {
-    invariant findings.size == old findings.size
-    invariant every i, earlier in old findings {
-      every kept in earlier { findings[i].has(kept) }
-    }
-
+    // The claim holds of the pairs so far. The lemma below carries it from an excerpt to the
+    // program.
     invariant every i, pair in sorter.pairs[..at] {
       if pair.changes.impact_on(program) returns impact and impact.is_affected() {
         is_affected and any finding in findings[i] { finding.tells(name, impact) }

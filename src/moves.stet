@@ -138,8 +138,6 @@ fn Keepers.needed_by(self, start: Size) -> List<Size> {
   var order = List<Size>(), is_seen = List.filled(@libraries.size, false)
   var current = start, followed = 0
   loop {
-    invariant is_trail(@libraries, start, order) and (current == start or order.has(current))
-
     for next in @needs[current] {
       invariant is_trail(@libraries, start, order) and (current == start or order.has(current))
 
@@ -182,10 +180,6 @@ pub fn Keepers.find_moves(self, before: [Symbol], partner: Size) -> List<Move> {
     }
 
     turns[at] = turn
-  }
-
-  prove every at, turn in turns {
-    if turn is not none { is_needed(@libraries, partner, at) }
   }
 
   strays.filter_map(symbol => @find_move(symbol, turns))

@@ -258,11 +258,7 @@ fn Finding.print(self) {
   claim @is_printed()
 
   print_all(@lines)
-  for at, start in @use_lines {
-    invariant every done in @use_lines[..at] { has_begun_a_line(done) }
-
-    Console.print(start + @caveat)
-  }
+  for start in @use_lines { Console.print(start + @caveat) }
 }
 
 pub fn impact(comparison: Comparison, file_name: [u8], program: Binary, found: Impact) {

@@ -23,6 +23,7 @@ spec fn is_covered(operand: cli.File, files: [Input]) -> Bool {
 }
 
 pub fn list(operands: [cli.File]) -> List<Input> {
+  claim never panics
   claim every operand in operands { is_covered(operand, result) }
 
   var found = List<Input>()

@@ -1,4 +1,4 @@
-// The command line, and all of the program's reading and writing of files' contents.
+// The command line, and all of the program's writing and loading of files.
 import cli
 import file_details
 import io

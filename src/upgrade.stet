@@ -31,7 +31,17 @@ pub fn Upgrade.new(before: [Library], after: [Library]) -> Upgrade {
 // An old library and its partner, by their files' names, and what has changed between them.
 pub data Pair { old_name: Str, new_name: Str?, changes: Comparison }
 
-pub fn Pair.is_breaking(self) -> Bool { @new_name is none or @changes.is_breaking() }
+pub fn Pair.is_breaking(self) -> Bool {
+  // A move isn't among the reasons.
+  claim result
+    == (@new_name is none
+      or not @changes.removed.is_empty()
+      or @changes.drops_version
+      or @changes.before.soname?.bytes != @changes.after.soname?.bytes
+      or @changes.before.target != @changes.after.target)
+
+  @new_name is none or @changes.is_breaking()
+}
 
 // Returns true if the pair compares this library with one of the new ones, whose needs really lead
 // to each moved export, or else with a build that has no exports.

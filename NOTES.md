@@ -1,9 +1,13 @@
 # Notes
 
 ## Open questions
-- **Is an ELF file of an unknown type skipped in a folder?** Taken as no. Only object and core files
-  are, so one whose header gives any other type counts as unreadable, and the exit code is 2. It may
-  be a program with a damaged header, which rule 11 doesn't let pass.
+- **Is a program that imports a removed marker affected?** Taken as yes, so it's named and the exit
+  code is 1. Comparing as if there were no markers would pass it, but rule 3 doesn't, and the loader
+  may refuse to run it. That's the program's failure, so it isn't taken to break rule 12. It's rare,
+  since a linker gives a program that refers to `_end` its own.
+- **Does a marker still keep an export that isn't one?** Taken as yes, by rule 13, though there'd be
+  nothing to keep it without markers. So a plain `V1` isn't removed if NEW has `V1@@V1`, and isn't
+  added if OLD had that.
 
 ## Rules that must always hold
 1. A removed export is always reported.
@@ -18,6 +22,8 @@
 9. Every export that a library in OLD loses is reported, as removed or as moved.
 10. An export has moved only if a library that its partner needs, directly or not, defines it.
 11. Every program in a folder is checked, or else the exit code is 2.
+12. No library fails the comparison for its markers alone.
+13. An export that isn't a marker is reported and counted just as if markers were ordinary exports.
 
 ## Other rules
 Reading
@@ -42,6 +48,8 @@ Reading
 Folders
 - A link that's named on the command line is followed, even to a folder.
 - Pipes, sockets and devices in a folder are skipped. Each hard link is a file of its own.
+- The only ELF files that are skipped are object and core files. One of an unknown type counts as
+  unreadable.
 - A subfolder that can't be listed counts as one unreadable file, and so does a named folder with
   nothing but skipped files. So an empty NEW exits with 2, but one with only programs doesn't.
 - A file whose whole path is longer than the system allows can't be read.
@@ -49,8 +57,7 @@ Folders
 
 Comparing
 - The `version` lines come between the search paths and `removed`: first each `-`, and then each
-  `+`, once and in its file's order. The summary doesn't count them, but it does count a marker
-  such as `V2@@V2`, which GNU's linker exports and LLVM's doesn't.
+  `+`, once and in its file's order. The summary doesn't count them.
 - The entry that's flagged as the base isn't a version, and neither is one that's only needed from
   another library. A version that's named after the library is one.
 - A symbol that lost its version is removed: `f@V1` is only kept by another `f@V1`.
@@ -73,14 +80,23 @@ Comparing
   to define each one that the program needs from it.
 - If the soname or the target changes, every program that needs the old soname is affected.
 - On a machine that src/machine.stet doesn't list, copies can't be recognized, so a program is also
-  named if it defines a removed symbol.
+  named if it defines a removed symbol, unless that's a marker of its own.
 - "doesn't list SONAME as needed" has the whole soname on each line, however long it is.
+
+Markers
+- A marker is an export named `_end`, `_edata` or `__bss_start`, or named as its own version is.
+- A lost marker's `removed` line ends with ` (marker)`. No other line has that ending, and a marker
+  is never added, retired, moved or counted.
+- A marker is lost by the same rule as any export, so `_end@@V1` is lost if NEW only has `_end`.
+- A marker only affects a program if it's removed and the program imports it. That's so even if a
+  library that the partner needs has one of the same name.
 
 Packages
 - Each unreadable file in OLD and NEW is complained of, and then no program is read.
 - A soname with no `.so` in it only matches the same soname.
 - A partner for another target is still a partner, and the target is only preferred within one of
   the three rules. A shared partner's `added` lines are printed and counted for each pair.
+- A pair that only loses markers is printed, and one that only gains them is left out.
 - A `moved` line names the keeper by its soname, and marks a weak export as `removed` does.
 - A program is judged as if the partner still had its keepers' exports of each moved name. So a
   plain `f` that moves and becomes `f@@V2` serves an import of `f`, but not one of `f@V1`.

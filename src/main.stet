@@ -163,7 +163,7 @@ fn compare(old_file: Input, new_file: Input, programs: [Input]) -> u8 {
     any Comparison.new(before, after) returned _ {
       was_read(old_file, before) and was_read(new_file, after) and every symbol in before.symbols {
         if symbol.is_export() and not provides(after.symbols, request_for(symbol)) {
-          report.is_listed("removed", symbol) and result != 0
+          report.is_listed_as_removed(symbol) and result != 0
         }
       }
     }
@@ -227,7 +227,7 @@ fn compare(old_file: Input, new_file: Input, programs: [Input]) -> u8 {
   prove was_read(old_file, before) and was_read(new_file, after)
   prove every symbol in before.symbols {
     if symbol.is_export() and not provides(after.symbols, request_for(symbol)) {
-      report.is_listed("removed", symbol) and changes.is_breaking()
+      report.is_listed_as_removed(symbol) and changes.is_breaking()
     }
   }
 

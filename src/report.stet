@@ -79,6 +79,20 @@ fn list_symbols(label: Str, table: [Symbol]) {
   for symbol in in_order(table) { Console.print(line(label, describe(symbol))) }
 }
 
+fn removed_line(symbol: Symbol) -> Text {
+  line("removed", if symbol.is_marker() { "{describe(symbol)} (marker)" } else { describe(symbol) })
+}
+
+pub spec fn is_listed_as_removed(symbol: Symbol) -> Bool {
+  Console.print(removed_line(symbol)) called
+}
+
+fn list_removed(table: [Symbol]) {
+  claim every symbol in table { is_listed_as_removed(symbol) }
+
+  for symbol in in_order(table) { Console.print(removed_line(symbol)) }
+}
+
 fn move_line(move: Move) -> Text {
   line("moved", "{describe(move.symbol)} -> {escape(move.keeper.bytes)}")
 }
@@ -112,7 +126,7 @@ pub fn show(file_name: [u8], binary: Binary) {
 }
 
 pub fn changes(comparison: Comparison) {
-  claim every symbol in comparison.removed { is_listed("removed", symbol) }
+  claim every symbol in comparison.removed { is_listed_as_removed(symbol) }
   claim every move in comparison.moved { is_listed_as_moved(move) }
   claim every entry in comparison.before.defined_versions {
     if not entry.is_base and not has_version(comparison.after, entry.name.bytes) {
@@ -121,7 +135,7 @@ pub fn changes(comparison: Comparison) {
   }
 
   print_all(dynamic_changes(comparison))
-  list_symbols("removed", comparison.removed)
+  list_removed(comparison.removed)
   list_moves(comparison.moved)
   list_symbols("retired", comparison.retired)
   list_symbols("added", comparison.added)
@@ -273,7 +287,7 @@ pub fn impact(comparison: Comparison, file_name: [u8], program: Binary, found: I
 pub spec fn lists_losses(comparison: Comparison) -> Bool {
   (every symbol in comparison.before.symbols {
     if symbol.is_export() and not provides(comparison.after.symbols, request_for(symbol)) {
-      is_listed("removed", symbol)
+      is_listed_as_removed(symbol)
         or any move in comparison.moved { move.symbol == symbol and is_listed_as_moved(move) }
     }
   })

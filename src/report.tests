@@ -147,3 +147,13 @@ test "moved exports come between the removed and the retired ones, in the same o
     "retired  r@@V1",
   ]
 }
+
+test "only a removed line says that a symbol is a marker, and at its very end" {
+  var before = file("f _end V1@@V1 V1@V2")
+  before.symbols[1].binding = :weak
+  expect printed_by(() => changes(Comparison.new(before, file(""))))
+    == ["removed  V1@@V1 (marker)", "removed  V1@V2", "removed  _end (weak) (marker)", "removed  f"]
+
+  expect printed_by(() => show("p", before))[3..]
+    == ["exports  V1@@V1", "exports  V1@V2", "exports  _end (weak)", "exports  f"]
+}

@@ -53,6 +53,16 @@ pub fn Symbol.is_import(self) -> Bool {
   @is_linkable() and @comes_from_elsewhere()
 }
 
+// Returns true if this export is the linker's bookkeeping, and no part of the file's interface.
+pub fn Symbol.is_marker(self) -> Bool {
+  (is_boundary_name(@name.bytes) or @version?.name.bytes == @name.bytes) and @is_export()
+}
+
+// Linkers give these names to the ends of a file's data.
+pub fn is_boundary_name(name: [u8]) -> Bool {
+  name == "_end".bytes or name == "_edata".bytes or name == "__bss_start".bytes
+}
+
 // An alias of a copied variable has no relocation of its own, but its version gives it away.
 fn Symbol.comes_from_elsewhere(self) -> Bool {
   @section == codes.shn_undef or @is_copied or @version?.role == :needed

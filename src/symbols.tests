@@ -55,3 +55,13 @@ test "a definition with another file's version is an alias of a copied variable"
   alias = Symbol { ..helpers.symbol("?environ@LIBC"), section: 7 }
   expect alias.is_import() and not alias.is_export()
 }
+
+test "a marker is an export with one of three exact names, or with its own version's" {
+  for text in "_end _edata __bss_start _end@@V1 _edata@V2 V1@@V1 V2@V2".words() {
+    expect helpers.symbol(text).is_marker()
+  }
+
+  for text in "end _END __end _end2 _init _etext V1 V1@@V2 V@@V1 f@@_end ?_end ?V1@V1".words() {
+    expect not helpers.symbol(text).is_marker()
+  }
+}

@@ -132,7 +132,7 @@ check_dropped_version() {
   diff - actual <<'END'
 version  -V1
 version  +V2
-removed  V1@@V1
+removed  V1@@V1 (marker)
 added    V2@@V2
 affects  current-caller: needs the version V1
 summary  1 export removed, 1 added, 1 of 2 programs affected

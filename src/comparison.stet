@@ -9,7 +9,7 @@ import ./versions { Need }
 pub type Comparison {
   pub readonly before: read Binary,
   pub readonly after: read Binary,
-  pub readonly removed: List<Symbol>,
+  pub readonly removed: List<Symbol>,  // the only one of these four lists that has markers
   pub readonly moved: List<Move>,
   pub readonly retired: List<Symbol>,
   pub readonly added: List<Symbol>,
@@ -132,7 +132,8 @@ pub fn Comparison.new(before: Binary, after: Binary, take moved: List<Move> = []
     if symbol.is_export() and not offers.has(request_for(symbol)) { unserved.has(symbol) }
   }
 
-  retired = exports.retired(before.symbols, offers)
+  retired = exports.retired(before.symbols, offers).filter(symbol => not symbol.is_marker())
+  gained = exports.missing(after.symbols, Offers.new(before.symbols))
   displaced = exports.displaced(before.symbols, serving, offers)
   plain_after = exports.plain_names(serving)
   Comparison {
@@ -141,7 +142,7 @@ pub fn Comparison.new(before: Binary, after: Binary, take moved: List<Move> = []
     removed,
     moved,
     retired,
-    added: exports.missing(after.symbols, Offers.new(before.symbols)),
+    added: gained.filter(symbol => not symbol.is_marker()),
     drops_version: has_version_beyond(before, after),
     serving,
     offers,
@@ -185,9 +186,12 @@ fn requests_of(table: [Symbol]) -> Set<Request> {
 pub fn Comparison.changes_soname(self) -> Bool { @before.soname?.bytes != @after.soname?.bytes }
 pub fn Comparison.changes_target(self) -> Bool { @before.target != @after.target }
 
+// Markers are listed, but they don't count.
+pub fn Comparison.removed_count(self) -> Size { @removed.count(symbol => not symbol.is_marker()) }
+
 // Returns true if some program that works with the old build may not work with the new one.
 pub fn Comparison.is_breaking(self) -> Bool {
-  not @removed.is_empty() or @drops_version or @changes_soname() or @changes_target()
+  @removed_count() > 0 or @drops_version or @changes_soname() or @changes_target()
 }
 
 // Returns the symbols that the program may have got from the old build, and can't get from the new.

@@ -47,6 +47,24 @@ test "a removal, a new soname or a new target is breaking" {
     .is_breaking()
 }
 
+test "a lost marker is removed, but isn't counted or breaking" {
+  (before, after) = each(("_end", ""), ("_end@@V1", "_end"), ("V1@@V1", "?V1@V1"))
+  expect removed(before, after) == before
+  expect not Comparison.new(file(before), file(after)).is_breaking()
+  expect Comparison.new(file("{before} f"), file(after)).removed_count() == 1
+}
+
+test "a marker is never added or retired" {
+  expect added("", "_end _edata@V1 V1@@V1 V1@V2 f") == "V1@V2 f"
+  expect retired("_end@@V1 V1@@V1 f@@V1", "_end@V1 V1@V1 f@V1") == "f@@V1"
+  expect removed("_end@@V1 V1@@V1 _edata", "_end@V1 V1@V1 _edata@@V1") == ""
+}
+
+test "an export that shares a marker's name is compared as any other is" {
+  expect removed("V1", "V1@@V1") == "" and added("V1@@V1", "V1") == ""
+  expect Comparison.new(file("V1 V1@V1"), file("V1@V1")).is_breaking()
+}
+
 test "a dropped version is breaking, but a new one or another base entry isn't" {
   (before, after, is_breaking) = each(
     ("*x V1 V2", "*x V1", true),

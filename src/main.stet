@@ -158,12 +158,12 @@ fn compare(old_file: Input, new_file: Input, programs: [Input]) -> u8 {
   claim never uses files except [files.read]
 
   // Each export of the old file that the new one doesn't provide is printed, and then the exit code
-  // isn't 0.
+  // isn't 0, unless it's a marker.
   claim if succeeds {
     any Comparison.new(before, after) returned _ {
       was_read(old_file, before) and was_read(new_file, after) and every symbol in before.symbols {
         if symbol.is_export() and not provides(after.symbols, request_for(symbol)) {
-          report.is_listed_as_removed(symbol) and result != 0
+          report.is_listed_as_removed(symbol) and (result != 0 or symbol.is_marker())
         }
       }
     }
@@ -209,7 +209,7 @@ fn compare(old_file: Input, new_file: Input, programs: [Input]) -> u8 {
     result == 1
       and (check_program returned true
         or any Comparison.new(before, after) returned changes {
-          not changes.removed.is_empty()
+          (any symbol in changes.removed { not symbol.is_marker() })
             or changes.drops_version
             or before.soname?.bytes != after.soname?.bytes
             or before.target != after.target
@@ -227,7 +227,7 @@ fn compare(old_file: Input, new_file: Input, programs: [Input]) -> u8 {
   prove was_read(old_file, before) and was_read(new_file, after)
   prove every symbol in before.symbols {
     if symbol.is_export() and not provides(after.symbols, request_for(symbol)) {
-      report.is_listed_as_removed(symbol) and changes.is_breaking()
+      report.is_listed_as_removed(symbol) and (changes.is_breaking() or symbol.is_marker())
     }
   }
 

@@ -344,13 +344,13 @@ fn file_text(name: Str?) -> Text {
 pub data Tally { affected: Size = 0, unaffected: Size = 0, unreadable: Size = 0 }
 
 pub fn summary(comparison: Comparison, tally: Tally) -> Text {
-  removed = comparison.removed.size.with_noun("export", "exports")
+  removed = comparison.removed_count().with_noun("export", "exports")
   summary_line("{removed} removed, {comparison.added.size.with_commas()} added", tally)
 }
 
 pub fn package_summary(pairs: [Pair], tally: Tally) -> Text {
   libraries = pairs.size.with_noun("library", "libraries")
-  removed = pairs.sum(one => one.changes.removed.size).with_noun("export", "exports")
+  removed = pairs.sum(one => one.changes.removed_count()).with_noun("export", "exports")
   moved = pairs.sum(one => one.changes.moved.size).with_commas()
   added = pairs.sum(one => one.changes.added.size).with_commas()
   summary_line("{libraries}, {removed} removed, {moved} moved, {added} added", tally)

@@ -32,10 +32,10 @@ pub fn Upgrade.new(before: [Library], after: [Library]) -> Upgrade {
 pub data Pair { old_name: Str, new_name: Str?, changes: Comparison }
 
 pub fn Pair.is_breaking(self) -> Bool {
-  // A move isn't among the reasons.
+  // Neither a move nor a marker is among the reasons.
   claim result
     == (@new_name is none
-      or not @changes.removed.is_empty()
+      or (any symbol in @changes.removed { not symbol.is_marker() })
       or @changes.drops_version
       or @changes.before.soname?.bytes != @changes.after.soname?.bytes
       or @changes.before.target != @changes.after.target)

@@ -114,9 +114,8 @@ check_first_version() {
   [ $code = 1 ]
   diff - actual <<'END'
 version  +V0
-added    V0@@V0
 affects  caller: uses dropped
-summary  0 exports removed, 1 added, 1 of 2 programs affected
+summary  0 exports removed, 0 added, 1 of 2 programs affected
 END
 }
 
@@ -133,9 +132,8 @@ check_dropped_version() {
 version  -V1
 version  +V2
 removed  V1@@V1 (marker)
-added    V2@@V2
 affects  current-caller: needs the version V1
-summary  1 export removed, 1 added, 1 of 2 programs affected
+summary  0 exports removed, 0 added, 1 of 2 programs affected
 END
 }
 

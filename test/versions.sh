@@ -60,6 +60,6 @@ for old in $linkers; do
   if [ $old = lld ]; then
     printf 'version  -V2\nsummary  0 exports removed, 0 added\n'
   else
-    printf 'version  -V2\nremoved  V2@@V2 (marker)\nsummary  1 export removed, 0 added\n'
+    printf 'version  -V2\nremoved  V2@@V2 (marker)\nsummary  0 exports removed, 0 added\n'
   fi | diff - report
 done

@@ -799,3 +799,25 @@ test "a library with no partner fails, though it has only a marker" with scenari
     expect run_command("compare old new") == CommandResult { exit_code: 1, stdout }
   })
 }
+
+test "a split library's marker is removed, though the other half has one too" with scenarios {
+  with_tool(() => {
+    put([
+      ("old/liba.so.1", elf("f g _end", "liba.so.1")),
+      ("new/liba.so.1", elf("f", "liba.so.1", needed: "libcore.so.1")),
+      ("new/libcore.so.1", elf("g _end", "libcore.so.1")),
+      ("bin/viewer", elf("?f ?g", needed: "liba.so.1")),
+    ])
+
+    stdout = """
+      library  old/liba.so.1 -> new/liba.so.1
+      needs    +libcore.so.1
+      removed  _end (marker)
+      moved    g -> libcore.so.1
+      library  (none) -> new/libcore.so.1
+      summary  1 library, 0 exports removed, 1 moved, 0 added, 0 of 1 program affected
+
+      """
+    expect run_command("compare old new bin") == CommandResult { stdout }
+  })
+}

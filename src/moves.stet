@@ -159,6 +159,9 @@ pub fn Keepers.find_moves(self, before: [Symbol], partner: Size) -> List<Move> {
   // An export has moved only if a library that the partner needs, directly or not, defines it.
   claim every move in result { is_real(move, @libraries, partner) }
 
+  // Each library's markers are its own.
+  claim every move in result { not move.symbol.is_marker() }
+
   // It was one of the old library's, and the partner has none of that name.
   claim every move in result {
     before.has(move.symbol)
@@ -168,8 +171,12 @@ pub fn Keepers.find_moves(self, before: [Symbol], partner: Size) -> List<Move> {
       }
   }
 
-  strays =
-    before.filter(symbol => symbol.is_export() and not @by_name[partner].has(symbol.name.bytes))
+  strays = before.filter(
+    symbol => symbol.is_export()
+      and not symbol.is_marker()
+      and not @by_name[partner].has(symbol.name.bytes)
+  )
+
   if strays.is_empty() { return [] }
 
   var turns = List.filled<Size?>(@libraries.size, none)

@@ -35,6 +35,11 @@ test "an export hasn't moved while the partner has one of its name" {
   expect moved("f@@V1", each("x: f@@V1 > a; a: f@@V1", "x: f@V2 > a; a: f@@V1")) == ""
 }
 
+test "a marker never moves" {
+  table = "_end _edata@@V1 V1@@V1 V1@V2 f"
+  expect moved(table, "x: > a; a: {table}") == "V1@V2>a f>a"
+}
+
 test "a keeper has to keep the version, and not retire it" {
   expect moved("f", "x: > a b; a: f@V1; b: f@@V1") == "f>b"
   expect moved("f@@V1", "x: > a b c d; a: f; b: f@@V2; c: f@V1; d: f@V1 f@@V2") == "f@@V1>d"

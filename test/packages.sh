@@ -58,11 +58,11 @@ check 1 old dropped bin <<END
 library  old/libx.so.1.0 -> dropped/libx.so.1.0
 needs    +libcore.so.1
 version  -V2
-moved    V2@@V2 -> libcore.so.1
+removed  V2@@V2 (marker)
 moved    g@@V2 -> libcore.so.1
 affects  bin/uses-g: needs the version V2
 library  (none) -> dropped/libcore.so.1.0
-summary  1 library, 0 exports removed, 2 moved, 0 added, 1 of 2 programs affected
+summary  1 library, 0 exports removed, 1 moved, 0 added, 1 of 2 programs affected
 END
 
 code=0

@@ -52,6 +52,7 @@ pub type Comparison {
   }
   claim every symbol in @before.symbols {
     if symbol.is_export()
+        and not symbol.is_marker()
         and symbol.version?.role == :preferred
         and not @offers.has(without_version(symbol)) {
       @lost_names.has(symbol.name.bytes)
@@ -194,13 +195,20 @@ pub fn Comparison.is_breaking(self) -> Bool {
   @removed_count() > 0 or @drops_version or @changes_soname() or @changes_target()
 }
 
+// Returns the old build's symbols that can affect a program. A marker only can once it's removed.
+spec fn Comparison.at_stake(self) -> [Symbol] {
+  @before.symbols.filter(
+    symbol => not (symbol.is_marker() and provides(@serving, request_for(symbol)))
+  )
+}
+
 // Returns the symbols that the program may have got from the old build, and can't get from the new.
 // It needn't list the library as needed, since a plugin can get it through its host.
 pub fn Comparison.lost_by(self, program: Binary) -> List<Symbol> {
   // An import that only the old build provides is listed.
   claim every wanted in program.symbols {
     if wanted.is_import()
-        and provides(@before.symbols, request_for(wanted))
+        and provides(@at_stake(), request_for(wanted))
         and not provides(@serving, request_for(wanted)) {
       result.has(wanted)
     }
@@ -236,7 +244,7 @@ pub fn Comparison.lost_by(self, program: Binary) -> List<Symbol> {
   // with the new one, or the import is listed. A plain export can be bound whatever the version.
   claim if @before.soname is none or @is_needed_by(program) {
     every wanted in program.symbols {
-      if wanted.is_import() and can_bind(@before.symbols, wanted) {
+      if wanted.is_import() and can_bind(@at_stake(), wanted) {
         can_bind(@serving, wanted) or result.has(wanted)
       }
     }
@@ -252,9 +260,11 @@ pub fn Comparison.lost_by(self, program: Binary) -> List<Symbol> {
   }
 
   // Whatever may be a use of a removed export is listed: an import of that name, in that version or
-  // in none, and on an unknown machine a definition too, since it may be a copy.
+  // in none, and on an unknown machine a definition too, since it may be a copy, unless it's the
+  // program's own marker.
   claim every wanted in program.symbols {
-    if (wanted.is_import() or (wanted.is_export() and program.target.machine() is none))
+    if (wanted.is_import()
+          or (wanted.is_export() and not wanted.is_marker() and program.target.machine() is none))
         and not provides(@serving, request_for(wanted)) {
       every gone in @before.symbols {
         if gone.is_export()
@@ -274,10 +284,12 @@ pub fn Comparison.lost_by(self, program: Binary) -> List<Symbol> {
 
   is_linked = @before.soname is none or @is_needed_by(program)
 
-  // On an unknown machine, a copy of a library's variable can't be told from an export.
+  // On an unknown machine, a copy of a library's variable can't be told from an export. But a
+  // program's markers are its own.
   may_hide_copies = program.target.machine() is none
   program.symbols.filter(
-    symbol => (symbol.is_import() or (may_hide_copies and symbol.is_export()))
+    symbol => (symbol.is_import()
+        or (may_hide_copies and symbol.is_export() and not symbol.is_marker()))
       and @loses(symbol, is_linked)
   )
 }
@@ -310,8 +322,14 @@ fn Comparison.loses(self, wanted: Symbol, is_linked: Bool) -> Bool {
 
   // The loader may give a request for a version an export that has none. But in a program that
   // doesn't link to this library, that version is another library's.
-  @removed_requests.has(request_for(wanted))
-    or (is_linked and @plain_before.has(name) and not @plain_after.has(name))
+  @removed_requests.has(request_for(wanted)) or (is_linked and @loses_plain(name))
+}
+
+// A plain marker that has only gained a version isn't lost.
+fn Comparison.loses_plain(self, name: [u8]) -> Bool {
+  @plain_before.has(name)
+    and not @plain_after.has(name)
+    and not (symbols.is_boundary_name(name) and @offers.has(Request { name, version: none }))
 }
 
 // Returns the versions that the program needs from the library, and that the new build fails it on.

@@ -117,6 +117,27 @@ test "on an unknown machine, a defined symbol may be a copy" {
   expect words(Comparison.new(file("counter"), file("")).lost_by(program)) == "counter"
 }
 
+test "a program that imports a removed marker loses it" {
+  needed = each("libx.so.1", "")
+  expect lost("_end _edata V1@@V1", "_edata", "?_end ?_edata ?V1@V1", needed) == "_end V1@V1"
+  expect lost("_end@@V1", "_end@@V2", "?_end ?_end@V1 ?_end@V2", needed) == "_end _end@V1"
+}
+
+test "a marker that's still there affects no program" {
+  expect lost("_end@@V1 V1@@V1", "_end@V1 V1@V1", "?_end ?V1") == ""
+  expect lost("_end", "_end@@V2", "?_end ?_end@V1") == ""
+
+  var reordered = file("V1@V1")
+  if edit reordered.symbols[0].version is some(version) { version.is_first = false }
+  expect Comparison.new(file("V1@V1"), reordered).lost_by(file("?V1")).is_empty()
+}
+
+test "a program's own markers aren't copies, even on an unknown machine" {
+  var program = file("_end V1@@V1 counter")
+  program.target.machine_code = 9999
+  expect words(Comparison.new(file("_end V1@@V1 counter"), file("")).lost_by(program)) == "counter"
+}
+
 test "an import that the old build never had isn't lost" {
   needed = each("libx.so.1", "")
   expect lost("a", "", "?malloc ?free@LIBC ?a", needed) == "a"
@@ -207,5 +228,24 @@ test "every pair of small builds is compared as the notes say" {
 
       expect lost(old_table, new_table, "?a ?a@V1 ?a@V2 ?b ?b@V1 a", needed) == expected.join(" ")
     }
+  }
+}
+
+test "every pair of builds of one marker is compared as the notes say" {
+  marker = each("_end", "_edata", "__bss_start")
+  for pair in 0..64 * 64 {
+    before = subset(pair / 64)
+    after = subset(pair % 64)
+    gone = dropped(before, after)
+    old_table = before.join(" ").replace("a", marker)
+    new_table = after.join(" ").replace("a", marker)
+    expect removed(old_table, new_table) == gone.join(" ").replace("a", marker)
+    expect retired(old_table, new_table) == "" and added(old_table, new_table) == ""
+    expect not Comparison.new(file(old_table), file(new_table)).is_breaking()
+
+    // A program loses what it would of any other export, but only by the forms that are removed.
+    uses = "?a ?a@V1 ?a@V2 a"
+    expect lost(old_table, new_table, uses.replace("a", marker))
+      == lost(gone.join(" "), after.join(" "), uses).replace("a", marker)
   }
 }

@@ -117,6 +117,7 @@ pub spec fn has_default(table: [Symbol], request: Request) -> Bool {
 
 // Returns the exports that a program that asks for no version may have got, and won't get any more.
 // A preferred version that gives way to a newer one is an ordinary upgrade, and isn't among them.
+// Nor is a marker that's still there.
 pub fn displaced(before: [Symbol], after: [Symbol], offers: Offers) -> List<Symbol> {
   proved require every request: Request { offers.has(request) == provides(after, request) }
   claim every symbol in before {
@@ -131,6 +132,7 @@ pub fn displaced(before: [Symbol], after: [Symbol], offers: Offers) -> List<Symb
   before.filter(
     symbol => is_default(symbol)
       and not defaults.has(request_for(symbol))
-      and (symbol.version?.is_first == true or not offers.has(request_for(symbol)))
+      and ((symbol.version?.is_first == true and not symbol.is_marker())
+        or not offers.has(request_for(symbol)))
   )
 }

@@ -821,3 +821,25 @@ test "a split library's marker is removed, though the other half has one too" wi
     expect run_command("compare old new bin") == CommandResult { stdout }
   })
 }
+
+test "a program that imports a removed marker is named, but not one that has its own"
+    with scenarios {
+  with_tool(() => {
+    put([
+      ("old/liba.so.1", elf("f _end", "liba.so.1")),
+      ("new/liba.so.1", elf("f", "liba.so.1")),
+      ("bin/owner", elf("?f _end", needed: "liba.so.1")),
+      ("bin/user", elf("?f ?_end", needed: "liba.so.1")),
+    ])
+
+    lines = "removed  _end (marker)\naffects  bin/user: uses _end"
+    expect run_command("compare old/liba.so.1 new/liba.so.1 bin") == CommandResult {
+      exit_code: 1,
+      stdout: "{lines}\nsummary  0 exports removed, 0 added, 1 of 2 programs affected\n",
+    }
+
+    folders = run_command("compare old new bin")
+    expect folders.exit_code == 1 and folders.stdout.lines()[1..3] == lines.lines()
+    expect run_command("compare old new bin/owner").exit_code == 0
+  })
+}

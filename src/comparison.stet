@@ -66,7 +66,8 @@ pub type Comparison {
   claim every name in @displaced_names { loses_a_default(@before.symbols, @serving, name) }
   claim every request in @removed_requests { provides(@before.symbols, request) }
   claim every request in @removed_requests { @lost_names.has(request.name) }
-  claim every name in @lost_names { has_export_named(@before.symbols, name) }
+  claim every name in @lost_names { can_affect(@before.symbols, @serving, name) }
+  claim every name in @displaced_names { can_affect(@before.symbols, @serving, name) }
 
 spec fn loses_a_default(before: [Symbol], after: [Symbol], name: [u8]) -> Bool {
   any gone in before {
@@ -78,6 +79,15 @@ spec fn loses_a_default(before: [Symbol], after: [Symbol], name: [u8]) -> Bool {
 
 spec fn has_export_named(table: [Symbol], name: [u8]) -> Bool {
   any symbol in table { symbol.is_export() and symbol.name.bytes == name }
+}
+
+// A marker can only affect a program once it's removed.
+spec fn is_at_stake(symbol: Symbol, after: [Symbol]) -> Bool {
+  symbol.is_export() and not (symbol.is_marker() and provides(after, request_for(symbol)))
+}
+
+spec fn can_affect(before: [Symbol], after: [Symbol], name: [u8]) -> Bool {
+  any symbol in before { is_at_stake(symbol, after) and symbol.name.bytes == name }
 }
 
 spec fn can_bind(table: [Symbol], wanted: Symbol) -> Bool {
@@ -114,6 +124,37 @@ pub fn Comparison.new(before: Binary, after: Binary, take moved: List<Move> = []
     }
   }
 
+  // Every export but a marker can be added or retired, and is judged against all the other build's.
+  claim every symbol: Symbol {
+    result.added.has(symbol)
+      == (after.symbols.has(symbol)
+        and symbol.is_export()
+        and not symbol.is_marker()
+        and not provides(before.symbols, request_for(symbol)))
+  }
+
+  claim every symbol: Symbol {
+    result.retired.has(symbol)
+      == (before.symbols.has(symbol)
+        and symbol.is_export()
+        and not symbol.is_marker()
+        and symbol.version?.role == :preferred
+        and provides(result.serving, request_for(symbol))
+        and not provides(result.serving, without_version(symbol)))
+  }
+
+  // No library fails for its markers alone.
+  claim if result.is_breaking() {
+    result.drops_version
+      or before.soname?.bytes != after.soname?.bytes
+      or before.target != after.target
+      or any symbol in before.symbols {
+        symbol.is_export()
+          and not symbol.is_marker()
+          and not provides(after.symbols, request_for(symbol))
+      }
+  }
+
   // A version is found to be dropped exactly when the new build doesn't define it.
   claim result.drops_version == any entry in before.defined_versions {
     not entry.is_base and not has_version(after, entry.name.bytes)
@@ -133,9 +174,15 @@ pub fn Comparison.new(before: Binary, after: Binary, take moved: List<Move> = []
     if symbol.is_export() and not offers.has(request_for(symbol)) { unserved.has(symbol) }
   }
 
-  retired = exports.retired(before.symbols, offers).filter(symbol => not symbol.is_marker())
+  retired = exports.retired(before.symbols, offers)
   gained = exports.missing(after.symbols, Offers.new(before.symbols))
   displaced = exports.displaced(before.symbols, serving, offers)
+  prove every symbol in unserved + retired {
+    before.symbols.has(symbol) and is_at_stake(symbol, serving)
+  }
+
+  prove every symbol in displaced { before.symbols.has(symbol) and is_at_stake(symbol, serving) }
+
   plain_after = exports.plain_names(serving)
   Comparison {
     before,
@@ -195,11 +242,8 @@ pub fn Comparison.is_breaking(self) -> Bool {
   @removed_count() > 0 or @drops_version or @changes_soname() or @changes_target()
 }
 
-// Returns the old build's symbols that can affect a program. A marker only can once it's removed.
 spec fn Comparison.at_stake(self) -> [Symbol] {
-  @before.symbols.filter(
-    symbol => not (symbol.is_marker() and provides(@serving, request_for(symbol)))
-  )
+  @before.symbols.filter(symbol => is_at_stake(symbol, @serving))
 }
 
 // Returns the symbols that the program may have got from the old build, and can't get from the new.
@@ -275,6 +319,11 @@ pub fn Comparison.lost_by(self, program: Binary) -> List<Symbol> {
         }
       }
     }
+  }
+
+  // No program is named for a marker that's still there, or for one of its own.
+  claim every wanted in result {
+    can_affect(@before.symbols, @serving, wanted.name.bytes) and not wanted.is_marker()
   }
 
   // On a known machine, a program's own definitions aren't.

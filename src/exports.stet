@@ -83,14 +83,16 @@ pub fn missing(table: [Symbol], other: Offers) -> List<Symbol> {
 }
 
 // Returns the exports that are still there for the programs that ask for their version, but that a
-// new link, or a program that asks for no version, won't find.
+// new link, or a program that asks for no version, won't find. A marker is never retired.
 pub fn retired(before: [Symbol], after: Offers) -> List<Symbol> {
-  claim every symbol in before {
-    if symbol.is_export()
+  claim every symbol: Symbol {
+    result.has(symbol)
+      == (before.has(symbol)
+        and symbol.is_export()
+        and not symbol.is_marker()
         and symbol.version?.role == :preferred
-        and not after.has(without_version(symbol)) {
-      result.has(symbol) or not after.has(request_for(symbol))
-    }
+        and after.has(request_for(symbol))
+        and not after.has(without_version(symbol)))
   }
 
   before.filter(
@@ -98,6 +100,7 @@ pub fn retired(before: [Symbol], after: Offers) -> List<Symbol> {
       and symbol.version?.role == :preferred
       and after.has(request_for(symbol))
       and not after.has(without_version(symbol))
+      and not symbol.is_marker()
   )
 }
 
@@ -127,6 +130,8 @@ pub fn displaced(before: [Symbol], after: [Symbol], offers: Offers) -> List<Symb
   claim every symbol in result {
     before.has(symbol) and is_default(symbol) and not has_default(after, request_for(symbol))
   }
+
+  claim every symbol in result { not (symbol.is_marker() and offers.has(request_for(symbol))) }
 
   defaults = Set.of(after.filter(is_default).map(request_for))
   before.filter(

@@ -55,6 +55,14 @@ pub fn Symbol.is_import(self) -> Bool {
 
 // Returns true if this export is the linker's bookkeeping, and no part of the file's interface.
 pub fn Symbol.is_marker(self) -> Bool {
+  // No other export is let off.
+  claim result
+    == (@is_export()
+      and (@name.bytes == "_end".bytes
+        or @name.bytes == "_edata".bytes
+        or @name.bytes == "__bss_start".bytes
+        or (@version is some(version) and version.name.bytes == @name.bytes)))
+
   (is_boundary_name(@name.bytes) or @version?.name.bytes == @name.bytes) and @is_export()
 }
 

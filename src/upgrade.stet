@@ -44,14 +44,14 @@ pub fn Pair.is_breaking(self) -> Bool {
 }
 
 // Returns true if the pair compares this library with one of the new ones, whose needs really lead
-// to each moved export, or else with a build that has no exports.
+// to each moved export, or else with a build that has no exports. No marker has moved.
 pub spec fn Pair.is_for(self, library: Library, after: [Library]) -> Bool {
   @old_name == library.name and @changes.before == library.binary and match @new_name {
     none => @changes.after.symbols.is_empty() and @changes.moved.is_empty()
     some(name) => any at, partner in after {
-      name == partner.name
-        and @changes.after == partner.binary
-        and every move in @changes.moved { moves.is_real(move, after, at) }
+      name == partner.name and @changes.after == partner.binary and every move in @changes.moved {
+        moves.is_real(move, after, at) and not move.symbol.is_marker()
+      }
     }
   }
 }

@@ -177,6 +177,8 @@ pub fn Comparison.new(before: Binary, after: Binary, take moved: List<Move> = []
   retired = exports.retired(before.symbols, offers)
   gained = exports.missing(after.symbols, Offers.new(before.symbols))
   displaced = exports.displaced(before.symbols, serving, offers)
+
+  // So no name is at risk for a marker that's still there.
   prove every symbol in unserved + retired {
     before.symbols.has(symbol) and is_at_stake(symbol, serving)
   }
@@ -321,14 +323,14 @@ pub fn Comparison.lost_by(self, program: Binary) -> List<Symbol> {
     }
   }
 
-  // No program is named for a marker that's still there, or for one of its own.
-  claim every wanted in result {
-    can_affect(@before.symbols, @serving, wanted.name.bytes) and not wanted.is_marker()
-  }
-
   // On a known machine, a program's own definitions aren't.
   claim if program.target.machine() is not none {
     every wanted in result { wanted.is_import() }
+  }
+
+  // No program is named for a marker that's still there, or for one of its own.
+  claim every wanted in result {
+    can_affect(@before.symbols, @serving, wanted.name.bytes) and not wanted.is_marker()
   }
 
   is_linked = @before.soname is none or @is_needed_by(program)

@@ -39,7 +39,8 @@ done
 check() {
   LD_LIBRARY_PATH=$2 ./caller-$1
   while read -r marker weak; do
-    cut -d ' ' -f 1 markers-$2 | grep -qxF $marker || echo "removed  $marker${weak:+ $weak} (marker)"
+    cut -d ' ' -f 1 markers-$2 | grep -qxF $marker ||
+      echo "removed  $marker${weak:+ $weak} (marker)"
   done < markers-$1 > lost
 
   "$PROGRAM" compare $1/libx.so $2/libx.so caller-$1 > report || { echo "$* failed"; exit 1; }

@@ -68,3 +68,16 @@ END
   "$PROGRAM" show both.$linker | sed -n 's/^exports  f/f/p' > report
   printf '%s\n' $written f@@V2 | diff - report
 done
+
+# No new link finds f@, and the loader never gives it to an import that has a version.
+for old in $linkers; do
+  for new in $linkers; do
+    [ $new != lld ] || continue
+    if LD_LIBRARY_PATH=legacy.$new ./late 2> /dev/null; then echo "it runs with f@"; exit 1; fi
+    check 1 plain.$old legacy.$new early late <<END
+retired  f
+affects  late: uses f@V2
+END
+    echo 'retired  f' | check 0 plain.$old legacy.$new early
+  done
+done

@@ -5,10 +5,16 @@ set -eu
 command -v gcc > /dev/null && getconf GNU_LIBC_VERSION > /dev/null 2>&1 ||
   { echo "this needs gcc and glibc" > "$SKIP_FILE"; exit 0; }
 
+# Rust's toolchain comes with a copy of LLVM's linker.
+for folder in "$(rustc --print sysroot 2> /dev/null)"/lib/rustlib/*/bin/gcc-ld; do
+  PATH=$PATH:$folder
+done
+
 # Each definition returns its own number, so a program's exit code says which one it got.
 define() {
   case $1 in
     f) echo 'int f(void) { return 10; }' ;;
+    f@) echo 'int own0(void) { return 10; } __asm__(".symver own0,f@");' ;;
     *V1) echo "int own1(void) { return 11; } __asm__(\".symver own1,$1\");" ;;
     *V2) echo "int own2(void) { return 12; } __asm__(\".symver own2,$1\");" ;;
   esac
@@ -19,36 +25,46 @@ build() {
   versions=$1
   shift
   case "$*" in "f "*@@* | *@@*@@*) return ;; esac
+  case "$versions:$*" in :f@) return ;; esac
+
+  # LLVM's linker is only needed for the plain f that it makes of an f@ beside an f@@V.
+  case "$linker $*" in
+    "lld f@ "*@@*) command -v ld.lld > /dev/null || return 0 ;;
+    lld*) return ;;
+  esac
+
   for version in V1 V2; do
     case "$*" in *$version*) case $versions in *$version*) ;; *) return ;; esac ;; esac
   done
 
-  folder=$(echo builds/has $versions with "$@" | tr ' ' -)
+  folder=$(echo builds/$linker $versions with "$@" | tr ' ' -)
   mkdir -p "$folder"
   echo 'int puts(const char *); int uses_libc(void) { return puts(""); }' > library.c
   for export in "$@"; do
     define "$export" >> library.c
-    touch "$folder/exports-$(echo "$export" | tr -s @)"
+    touch "$folder/exports-$(echo "$export" | tr -s @ | sed 's/@$//')"
   done
 
   for version in $versions; do echo "$version { local: own*; };"; done > script
-  gcc -shared -fPIC library.c -Wl,-soname,libx.so ${versions:+-Wl,--version-script=script} \
-    -o "$folder/libx.so"
+  gcc -shared -fPIC -fuse-ld=$linker library.c -Wl,-soname,libx.so \
+    ${versions:+-Wl,--version-script=script} -o "$folder/libx.so"
 }
 
 for order in "" V1 V2 "V1 V2" "V2 V1"; do
-  for plain in "" f; do
+  for plain in "" f f@; do
     for one in "" f@V1 f@@V1; do
-      for two in "" f@V2 f@@V2; do build "$order" $plain $one $two; done
+      for two in "" f@V2 f@@V2; do
+        for linker in bfd lld; do build "$order" $plain $one $two; done
+      done
     done
   done
 done
 
 # Each program is named for what it imports.
 echo 'int f(void); int main(void) { return f(); }' > program.c
-gcc program.c builds/has-with-f/libx.so -o f
-gcc program.c builds/has-V1-with-f@@V1/libx.so -o f@V1
-gcc program.c builds/has-V2-with-f@@V2/libx.so -o f@V2
+gcc program.c builds/bfd-with-f/libx.so -o f
+gcc program.c builds/bfd-V1-with-f@@V1/libx.so -o f@V1
+gcc program.c builds/bfd-V2-with-f@@V2/libx.so -o f@V2
 programs="f f@V1 f@V2"
 
 # A build's folder gets a file for each program that runs with it, which says what it got.
@@ -79,9 +95,11 @@ for old in builds/*; do
         broken=$((broken + 1))
         $is_named || complain "stops running, and isn't named"
       elif [ ! -f "$new/exports-$program" ]; then
-        # It runs on a stand-in. That's harmless if a plain f has only gained a version.
+        # It runs on a stand-in. That's harmless if a plain f has only gained a version, which it
+        # can't have if it was an f@.
         read -r got < "$old/$program"
-        if [ $got != f ] && [ ! -f "$new/exports-$got" ]; then
+        case "$got $old-" in "f "*-f-*) continue ;; esac
+        if [ ! -f "$new/exports-$got" ]; then
           $is_named || complain "used $got, which is removed, and isn't named"
         fi
       fi

@@ -1,16 +1,10 @@
 # Notes
 
 ## Open questions
-- **Is a program that imports a removed marker affected?** Taken as yes, so it's named and the exit
-  code is 1. Comparing as if there were no markers would pass it, but rule 3 doesn't, and the loader
-  may refuse to run it. That's the program's failure, so it isn't taken to break rule 12. It's rare,
-  since a linker gives a program that refers to `_end` its own.
-- **Does a marker still keep an export that isn't one?** Taken as yes, by rule 13, though there'd be
-  nothing to keep it without markers. So a plain `V1` isn't removed if NEW has `V1@@V1`, and isn't
-  added if OLD had that.
+None.
 
 ## Rules that must always hold
-1. A removed export is always reported.
+1. A removed export is always reported, `f@` included.
 2. An undefined symbol never counts as provided.
 3. Every supplied program that uses a removed symbol is named.
 4. A path edit never alters another name. If it would, it's refused, and nothing is written.
@@ -65,14 +59,17 @@ Comparing
   `f` serve `f@V1` while V1 is defined, and gives a plain import a retired first version.
 - A target is a word size, a byte order and a machine. ABI flags, such as ARM's hard float, aren't
   part of it.
-- An export that had no version is kept by `f` or `f@@V`, but not by `f@V` alone.
+- A plain `f` is kept by `f`, `f@` or `f@@V`, but not by `f@V` alone. An `f@`, or a plain `f` that
+  stood beside an `f@@V`, is only kept by `f` or `f@`.
+- An `f` or `f@` isn't listed as added if OLD had either, or an `f@@V`.
 - The loader lets a plain `f` serve a program that imports `f@V`. So if that program needs the
-  library, it's affected when NEW has neither `f@V` nor a plain `f`.
-- If `f@@V` becomes `f@V` and no other version takes its place, it's listed as `retired`. That
-  affects only the programs that import `f` with no version.
+  library, it's affected when NEW has neither `f@V` nor a plain `f`. An `f@` never serves it.
+- If `f@@V` becomes `f@V`, or `f` becomes `f@`, it's listed as `retired`, unless NEW has a plain `f`
+  or an `f@@V` for new links. A retired `f@@V` affects only the programs that import `f` with no
+  version.
 - A program that imports `f` with no version may get the library's first version of it, even a
   retired one, or the preferred one. It's affected if either is removed, even if another takes its
-  place, or if the first becomes a later, retired one. A plain `f` in NEW always serves it.
+  place, or if the first becomes a later, retired one. An `f` or `f@` in NEW always serves it.
 - A program that uses a removed symbol is named even if the use is weak, if it doesn't list the
   library as needed, or if it's built for another target. Its line says so.
 - A program is affected if it needs a version from the library that OLD defines and NEW doesn't,
@@ -89,7 +86,9 @@ Markers
   is never added, retired, moved or counted.
 - A marker is lost by the same rule as any export, so `_end@@V1` is lost if NEW only has `_end`.
 - A marker only affects a program if it's removed and the program imports it. That's so even if a
-  library that the partner needs has one of the same name.
+  library that the partner needs has one of the same name. Such a program makes the exit code 1.
+- A marker still keeps an export that isn't one. So a plain `V1` isn't removed if it becomes
+  `V1@@V1`, and isn't added if OLD had that.
 
 Packages
 - Each unreadable file in OLD and NEW is complained of, and then no program is read.

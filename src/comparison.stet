@@ -1,6 +1,9 @@
 // Compares two builds of a library, and finds what a program would lose by the new one.
 import ./binary { Binary, has_version }
-import ./exports { Offers, Request, has_plain, is_default, provides, request_for, without_version }
+import ./exports {
+  Offers, Request, has_plain, has_unversioned, is_default, is_lost, provides, request_for,
+  without_version,
+}
 import ./moves { Move }
 import ./region { Name }
 import ./symbols { Symbol }
@@ -20,14 +23,13 @@ pub type Comparison {
   lost_names: Set<[u8]>,  // of the removed and the retired exports
   removed_requests: Set<Request>,
   displaced_names: Set<[u8]>,
-  plain_before: Set<[u8]>,  // the names that each build exports with no version
-  plain_after: Set<[u8]>,
+  no_longer_plain: Set<[u8]>,  // the names that were plain exports, and aren't now
   versions_before: Set<[u8]>,  // what each build defines. The loader counts the base entry too.
   versions_after: Set<[u8]>,
 }
   // Each export that the new build loses is removed or has moved.
   claim every symbol in @before.symbols {
-    if symbol.is_export() and not provides(@after.symbols, request_for(symbol)) {
+    if is_lost(symbol, @before.symbols, @after.symbols) {
       @removed.has(symbol) or moves.has_moved(@moved, symbol)
     }
   }
@@ -39,14 +41,20 @@ pub type Comparison {
   claim every symbol in @serving {
     @after.symbols.has(symbol) or any move in @moved { move.namesakes.has(symbol) }
   }
-  claim every symbol in @removed { not provides(@serving, request_for(symbol)) }
+  claim every symbol in @removed { is_lost(symbol, @before.symbols, @serving) }
   claim every version: [u8] { @versions_before.has(version) == defines(@before, version) }
   claim every version: [u8] { @versions_after.has(version) == defines(@after, version) }
-  claim every name: [u8] { @plain_before.has(name) == has_plain(@before.symbols, name) }
-  claim every name: [u8] { @plain_after.has(name) == has_plain(@serving, name) }
-  claim every request: Request { @offers.has(request) == provides(@serving, request) }
+  claim every name: [u8] {
+    @no_longer_plain.has(name)
+      == (not has_plain(@serving, name) and any symbol in @before.symbols {
+        symbol.name.bytes == name
+          and exports.form_of(symbol) == :plain
+          and is_at_stake(symbol, @before.symbols, @serving)
+      })
+  }
+  claim @offers.is_index_of(@serving)
   claim every symbol in @before.symbols {
-    if symbol.is_export() and not @offers.has(request_for(symbol)) {
+    if is_lost(symbol, @before.symbols, @serving) {
       @removed_requests.has(request_for(symbol)) and @lost_names.has(symbol.name.bytes)
     }
   }
@@ -59,7 +67,7 @@ pub type Comparison {
     }
   }
   claim every symbol in @before.symbols {
-    if is_default(symbol) and not @offers.has(request_for(symbol)) {
+    if is_default(symbol) and is_lost(symbol, @before.symbols, @serving) {
       @displaced_names.has(symbol.name.bytes)
     }
   }
@@ -82,12 +90,14 @@ spec fn has_export_named(table: [Symbol], name: [u8]) -> Bool {
 }
 
 // A marker can only affect a program once it's removed.
-spec fn is_at_stake(symbol: Symbol, after: [Symbol]) -> Bool {
-  symbol.is_export() and not (symbol.is_marker() and provides(after, request_for(symbol)))
+spec fn is_at_stake(symbol: Symbol, before: [Symbol], after: [Symbol]) -> Bool {
+  symbol.is_export() and (not symbol.is_marker() or is_lost(symbol, before, after))
 }
 
 spec fn can_affect(before: [Symbol], after: [Symbol], name: [u8]) -> Bool {
-  any symbol in before { is_at_stake(symbol, after) and symbol.name.bytes == name }
+  any symbol in before {
+    is_at_stake(symbol, before, after) and symbol.name.bytes == name
+  }
 }
 
 spec fn can_bind(table: [Symbol], wanted: Symbol) -> Bool {
@@ -101,13 +111,11 @@ spec fn defines(library: Binary, version: [u8]) -> Bool {
 pub fn Comparison.new(before: Binary, after: Binary, take moved: List<Move> = []) -> Comparison {
   claim result.before == before and result.after == after and result.moved == moved
 
-  // An export is listed as removed exactly when the new build doesn't provide it, unless it has
-  // moved.
+  // An export is listed as removed exactly when the new build doesn't keep it, unless it has moved.
   claim every symbol: Symbol {
     result.removed.has(symbol)
       == (before.symbols.has(symbol)
-        and symbol.is_export()
-        and not provides(after.symbols, request_for(symbol))
+        and is_lost(symbol, before.symbols, after.symbols)
         and not moves.has_moved(moved, symbol))
   }
 
@@ -120,6 +128,20 @@ pub fn Comparison.new(before: Binary, after: Binary, take moved: List<Move> = []
         kept.name.bytes == symbol.name.bytes
           and kept.section != 0
           and (symbol.version is none or kept.version?.name.bytes == symbol.version?.name.bytes)
+      }
+    }
+  }
+
+  // Nor do two functions become one. If the old build has a name both with no version and in one
+  // that's preferred, then one of them is reported, or the new build has both too.
+  claim every early in before.symbols {
+    if early.is_export()
+        and early.version is none
+        and exports.has_form(before.symbols, early.name.bytes, :preferred)
+        and not result.removed.has(early)
+        and not moves.has_moved(moved, early) {
+      any kept in after.symbols {
+        kept.is_export() and kept.name.bytes == early.name.bytes and kept.version is none
       }
     }
   }
@@ -138,9 +160,9 @@ pub fn Comparison.new(before: Binary, after: Binary, take moved: List<Move> = []
       == (before.symbols.has(symbol)
         and symbol.is_export()
         and not symbol.is_marker()
-        and symbol.version?.role == :preferred
-        and provides(result.serving, request_for(symbol))
-        and not provides(result.serving, without_version(symbol)))
+        and exports.form_of(symbol) is some(:plain | :preferred)
+        and exports.is_kept(symbol, before.symbols, result.serving)
+        and not exports.is_linkable(result.serving, symbol.name.bytes))
   }
 
   // No library fails for its markers alone.
@@ -149,9 +171,7 @@ pub fn Comparison.new(before: Binary, after: Binary, take moved: List<Move> = []
       or before.soname?.bytes != after.soname?.bytes
       or before.target != after.target
       or any symbol in before.symbols {
-        symbol.is_export()
-          and not symbol.is_marker()
-          and not provides(after.symbols, request_for(symbol))
+        is_lost(symbol, before.symbols, after.symbols) and not symbol.is_marker()
       }
   }
 
@@ -160,32 +180,42 @@ pub fn Comparison.new(before: Binary, after: Binary, take moved: List<Move> = []
     not entry.is_base and not has_version(after, entry.name.bytes)
   }
 
-  var offers = Offers.new(after.symbols)
-  missing = exports.missing(before.symbols, offers)
+  old_offers = Offers.new(before.symbols)
+  new_offers = Offers.new(after.symbols)
+  missing = exports.lost(before.symbols, old_offers, new_offers)
   moved_symbols = Set.of(moved.map(move => move.symbol))
   removed = missing.filter(symbol => not moved_symbols.has(symbol))
 
-  stand_ins = moves.stand_ins(moved, removed)
+  stand_ins = moves.stand_ins(moved, removed, old_offers)
   serving = after.symbols + stand_ins
-  offers.add(stand_ins)
-  unserved = exports.missing(missing, offers)
-  prove every request: Request { offers.has(request) == provides(serving, request) }
-  prove every symbol in before.symbols {
-    if symbol.is_export() and not offers.has(request_for(symbol)) { unserved.has(symbol) }
+  offers = if stand_ins.is_empty() { new_offers } else { Offers.new(serving) }
+  unserved = exports.lost(missing, old_offers, offers)
+  prove offers.is_index_of(serving)
+  prove every symbol: Symbol {
+    unserved.has(symbol)
+      == (before.symbols.has(symbol) and is_lost(symbol, before.symbols, serving))
   }
 
-  retired = exports.retired(before.symbols, offers)
-  gained = exports.missing(after.symbols, Offers.new(before.symbols))
-  displaced = exports.displaced(before.symbols, serving, offers)
+  retired = exports.retired(before.symbols, old_offers, offers)
+  gained = exports.missing(after.symbols, old_offers)
+  displaced = exports.displaced(before.symbols, serving, unserved)
+
+  no_longer_plain = before.symbols.filter(
+    symbol => symbol.is_export()
+      and exports.form_of(symbol) == :plain
+      and not offers.has_plain(symbol.name.bytes)
+      and not (symbol.is_marker() and offers.keeps(symbol, old_offers))
+  )
 
   // So no name is at risk for a marker that's still there.
   prove every symbol in unserved + retired {
-    before.symbols.has(symbol) and is_at_stake(symbol, serving)
+    before.symbols.has(symbol) and is_at_stake(symbol, before.symbols, serving)
   }
 
-  prove every symbol in displaced { before.symbols.has(symbol) and is_at_stake(symbol, serving) }
+  prove every symbol in displaced {
+    before.symbols.has(symbol) and is_at_stake(symbol, before.symbols, serving)
+  }
 
-  plain_after = exports.plain_names(serving)
   Comparison {
     before,
     after,
@@ -199,8 +229,7 @@ pub fn Comparison.new(before: Binary, after: Binary, take moved: List<Move> = []
     lost_names: names_of(unserved + retired),
     removed_requests: requests_of(unserved),
     displaced_names: names_of(displaced),
-    plain_before: exports.plain_names(before.symbols),
-    plain_after,
+    no_longer_plain: names_of(no_longer_plain),
     versions_before: Set.of(before.defined_versions.map(entry => entry.name.bytes)),
     versions_after: Set.of(after.defined_versions.map(entry => entry.name.bytes)),
   }
@@ -245,7 +274,7 @@ pub fn Comparison.is_breaking(self) -> Bool {
 }
 
 spec fn Comparison.at_stake(self) -> [Symbol] {
-  @before.symbols.filter(symbol => is_at_stake(symbol, @serving))
+  @before.symbols.filter(symbol => is_at_stake(symbol, @before.symbols, @serving))
 }
 
 // Returns the symbols that the program may have got from the old build, and can't get from the new.
@@ -260,16 +289,18 @@ pub fn Comparison.lost_by(self, program: Binary) -> List<Symbol> {
     }
   }
 
-  // So is one with no version that may have got a removed export, unless there's now a plain one.
+  // So is one with no version that may have got a removed export, unless there's still one
+  // that has none.
   claim every wanted in program.symbols {
     if wanted.is_import()
         and wanted.version is none
-        and not has_plain(@serving, wanted.name.bytes) {
+        and not has_unversioned(@serving, wanted.name.bytes) {
       every gone in @before.symbols {
-        if gone.is_export()
-            and (gone.version?.role == :preferred or gone.version?.is_first == true)
-            and gone.name.bytes == wanted.name.bytes
-            and not provides(@serving, request_for(gone)) {
+        if is_lost(gone, @before.symbols, @serving)
+            and (gone.version is none
+              or gone.version?.role == :preferred
+              or gone.version?.is_first == true)
+            and gone.name.bytes == wanted.name.bytes {
           result.has(wanted)
         }
       }
@@ -281,13 +312,14 @@ pub fn Comparison.lost_by(self, program: Binary) -> List<Symbol> {
     program.symbols.has(wanted)
       and if provides(@serving, request_for(wanted)) {
         wanted.version is none
-          and not has_plain(@serving, wanted.name.bytes)
+          and not has_unversioned(@serving, wanted.name.bytes)
           and loses_a_default(@before.symbols, @serving, wanted.name.bytes)
       }
   }
 
   // If a program that may link to the library could bind an import with the old build, then it can
-  // with the new one, or the import is listed. A plain export can be bound whatever the version.
+  // with the new one, or the import is listed. A plain export can be bound whatever the version,
+  // but a legacy one can't.
   claim if @before.soname is none or @is_needed_by(program) {
     every wanted in program.symbols {
       if wanted.is_import() and can_bind(@at_stake(), wanted) {
@@ -313,8 +345,7 @@ pub fn Comparison.lost_by(self, program: Binary) -> List<Symbol> {
           or (wanted.is_export() and not wanted.is_marker() and program.target.machine() is none))
         and not provides(@serving, request_for(wanted)) {
       every gone in @before.symbols {
-        if gone.is_export()
-            and not provides(@serving, request_for(gone))
+        if is_lost(gone, @before.symbols, @serving)
             and gone.name.bytes == wanted.name.bytes
             and (wanted.version is none or wanted.version?.name.bytes == gone.version?.name.bytes) {
           result.has(wanted)
@@ -346,16 +377,14 @@ pub fn Comparison.lost_by(self, program: Binary) -> List<Symbol> {
 }
 
 pub spec fn Comparison.is_at_risk(self, name: [u8]) -> Bool {
-  @lost_names.has(name)
-    or @displaced_names.has(name)
-    or (@plain_before.has(name) and not @plain_after.has(name))
+  @lost_names.has(name) or @displaced_names.has(name) or @no_longer_plain.has(name)
 }
 
 // Returns each name that a program could lose a symbol of, once.
 pub fn Comparison.names_at_risk(self) -> List<[u8]> {
   claim every name: [u8] { result.has(name) == @is_at_risk(name) }
 
-  @lost_names.union(@displaced_names).union(@plain_before.difference(@plain_after)).keys()
+  @lost_names.union(@displaced_names).union(@no_longer_plain).keys()
 }
 
 fn Comparison.loses(self, wanted: Symbol, is_linked: Bool) -> Bool {
@@ -365,22 +394,15 @@ fn Comparison.loses(self, wanted: Symbol, is_linked: Bool) -> Bool {
   // A program that asks for no version still loads if another version takes the place of the one
   // that it got, but it runs different code.
   if wanted.version is none {
-    if @plain_after.has(name) { return false }
+    if @offers.has_unversioned(name) { return false }
     return @displaced_names.has(name) or (not is_offered and @lost_names.has(name))
   }
 
   if is_offered { return false }
 
-  // The loader may give a request for a version an export that has none. But in a program that
-  // doesn't link to this library, that version is another library's.
-  @removed_requests.has(request_for(wanted)) or (is_linked and @loses_plain(name))
-}
-
-// A plain marker that has only gained a version isn't lost.
-fn Comparison.loses_plain(self, name: [u8]) -> Bool {
-  @plain_before.has(name)
-    and not @plain_after.has(name)
-    and not (symbols.is_boundary_name(name) and @offers.has(Request { name, version: none }))
+  // The loader may give a request for a version a plain export. But in a program that doesn't
+  // link to this library, that version is another library's.
+  @removed_requests.has(request_for(wanted)) or (is_linked and @no_longer_plain.has(name))
 }
 
 // Returns the versions that the program needs from the library, and that the new build fails it on.

@@ -38,6 +38,24 @@ test "a symbol is retired when no version of it is preferred any more" {
   expect retired("a@@V1", "") == ""
 }
 
+test "a legacy export, or a plain one beside a preferred version, is only kept without a version" {
+  early = each("a@", "a")
+  expect removed("{early} a@@V2", each("a@@V2", "a@V2 a@@V3")) == early
+  expect removed("{early} a@@V2", each("a@ a@@V2", "a a@@V2")) == ""
+  expect lost("{early} a@@V2", "a@@V2", "?a ?a@V2", needed: each("libx.so.1", "")) == "a"
+  expect removed("a@", "a@@V2") == "a@"
+  expect removed("a a@V1", "a@V1 a@@V2") == ""
+}
+
+test "a legacy export serves only a plain import, and no new link" {
+  expect removed("a", "a@") == "" and added("a", "a@") == ""
+  expect retired("a", "a@") == "a" and retired("a", "a@ a@@V2") == ""
+  expect retired("a@@V1", "a@ a@V1") == "a@@V1"
+  expect not Comparison.new(file("a"), file("a@")).is_breaking()
+  expect lost("a", "a@", "?a ?a@V2") == "a@V2"
+  expect lost("a@", "", "?a ?a@V2") == "a"
+}
+
 test "a removal, a new soname or a new target is breaking" {
   expect not Comparison.new(file("a"), file("a b")).is_breaking()
   expect Comparison.new(file("a b"), file("a")).is_breaking()
@@ -179,7 +197,7 @@ test "a library that gains its first versions has to have those that are needed 
 }
 
 // What a build may have of one name: each way to export it, and a mere mention.
-const forms: List<Text> = ["a", "a@V1", "a@@V1", "a@V2", "a@@V2", "?a"]
+const forms: List<Text> = ["a", "a@", "a@V1", "a@@V1", "a@V2", "a@@V2", "?a"]
 
 fn subset(bits: Int) -> List<Text> {
   var chosen = List<Text>()
@@ -193,32 +211,45 @@ fn subset(bits: Int) -> List<Text> {
 // The rules in NOTES.md, on the notation alone. Returns true if the build has what a program asks
 // for, which is a, a@V1 or a@V2.
 fn serves(build: [Text], wanted: Str) -> Bool {
-  if wanted == "a" { return build.any(form => form == "a" or form.contains("@@")) }
+  if wanted == "a" { return has_bare(build) or has_preferred(build) }
   build.any(form => form.replace("@@", "@") == wanted)
 }
 
+fn has_bare(build: [Text]) -> Bool { build.has("a") or build.has("a@") }
+fn has_preferred(build: [Text]) -> Bool { build.any(form => form.contains("@@")) }
+
+fn unserved(from: [Text], to: [Text]) -> List<Text> {
+  from.filter(form => form != "?a" and not serves(to, form.replace("@@", "@").trim_suffix("@")))
+}
+
 fn dropped(from: [Text], to: [Text]) -> List<Text> {
-  from.filter(form => form != "?a" and not serves(to, form.replace("@@", "@")))
+  from.filter(form => if form == "a@" or (form == "a" and has_preferred(from)) {
+    not has_bare(to)
+  } else {
+    unserved(from, to).has(form)
+  })
 }
 
 test "every pair of small builds is compared as the notes say" {
-  for pair in 0..64 * 64 {
-    before = subset(pair / 64)
-    after = subset(pair % 64)
+  before = subset(each(0..128))
+  for bits in 0..128 {
+    after = subset(bits)
     gone = dropped(before, after)
-    put_away =
-      before.filter(form => form.contains("@@") and not gone.has(form) and not serves(after, "a"))
+    can_link = after.has("a") or has_preferred(after)
+    put_away = before.filter(
+      form => (form == "a" or form.contains("@@")) and not gone.has(form) and not can_link
+    )
 
     old_table = before.join(" ")
     new_table = after.join(" ")
     expect removed(old_table, new_table) == gone.join(" ")
     expect retired(old_table, new_table) == put_away.join(" ")
-    expect added(old_table, new_table) == dropped(after, before).join(" ")
+    expect added(old_table, new_table) == unserved(after, before).join(" ")
 
     for needed in ["libx.so.1", "libc.so.6"] {
       var expected = List<Text>()
       finds_none = not serves(after, "a") and gone.size + put_away.size > 0
-      gets_another = not after.has("a") and gone.any(form => form != "a@V2")
+      gets_another = not has_bare(after) and gone.any(form => form != "a@V2")
       if finds_none or gets_another { expected.push("a") }
       for wanted in ["a@V1", "a@V2"] {
         loses_fallback = needed == "libx.so.1" and before.has("a") and not after.has("a")
@@ -233,9 +264,9 @@ test "every pair of small builds is compared as the notes say" {
 
 test "every pair of builds of one marker is compared as the notes say" {
   marker = each("_end", "_edata", "__bss_start")
-  for pair in 0..64 * 64 {
-    before = subset(pair / 64)
-    after = subset(pair % 64)
+  before = subset(each(0..128))
+  for bits in 0..128 {
+    after = subset(bits)
     gone = dropped(before, after)
     old_table = before.join(" ").replace("a", marker)
     new_table = after.join(" ").replace("a", marker)
@@ -244,8 +275,11 @@ test "every pair of builds of one marker is compared as the notes say" {
     expect not Comparison.new(file(old_table), file(new_table)).is_breaking()
 
     // A program loses what it would of any other export, but only by the forms that are removed.
+    // A removed plain form that a preferred version could otherwise keep is lost as a legacy one
+    // is.
     uses = "?a ?a@V1 ?a@V2 a"
+    beside = if gone.has("a") and has_preferred(after) { " a@" } else { "" }
     expect lost(old_table, new_table, uses.replace("a", marker))
-      == lost(gone.join(" "), after.join(" "), uses).replace("a", marker)
+      == lost(gone.join(" ") + beside, after.join(" "), uses).replace("a", marker)
   }
 }

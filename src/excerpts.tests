@@ -5,6 +5,7 @@ import ./versions { Need }
 // There are few names to draw from, so that libraries and programs have some in common.
 table Form         | text: Str {
   plain            | "f"
+  legacy           | "f@"
   first            | "f@V1"
   first_preferred  | "f@@V1"
   second           | "f@V2"

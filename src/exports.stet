@@ -26,51 +26,111 @@ pub spec fn provides(table: [Symbol], request: Request) -> Bool {
   any symbol in table { answers(symbol, request) }
 }
 
-// Returns true if the library exports this name with no version.
-pub spec fn has_plain(table: [Symbol], name: [u8]) -> Bool {
+// How a library exports a name for those who ask for no version. A new link doesn't find a legacy
+// export, and only a plain one can also be given to a program that asks for a version.
+pub type Form = plain | legacy | preferred
+
+pub fn form_of(symbol: Symbol) -> Form? {
+  if symbol.version is some(version) {
+    return if version.role is :preferred { :preferred } else { none }
+  }
+
+  if symbol.is_legacy { :legacy } else { :plain }
+}
+
+pub spec fn has_form(table: [Symbol], name: [u8], form: Form) -> Bool {
   any symbol in table {
-    symbol.is_export() and symbol.name.bytes == name and symbol.version is none
+    symbol.is_export() and symbol.name.bytes == name and form_of(symbol) == form
   }
 }
 
-pub fn plain_names(table: [Symbol]) -> Set<[u8]> {
-  claim every name: [u8] { result.has(name) == has_plain(table, name) }
+pub spec fn has_plain(table: [Symbol], name: [u8]) -> Bool { has_form(table, name, :plain) }
 
-  var names = Set<[u8]>()
-  for symbol in table {
-    if symbol.is_export() and symbol.version is none { names.add(symbol.name.bytes) }
+pub spec fn has_unversioned(table: [Symbol], name: [u8]) -> Bool {
+  has_plain(table, name) or has_form(table, name, :legacy)
+}
+
+pub spec fn is_linkable(table: [Symbol], name: [u8]) -> Bool {
+  has_plain(table, name) or has_form(table, name, :preferred)
+}
+
+// Returns true if the new build still has this export of the old one. A plain export may gain a
+// version, but one that stood beside a preferred version is another function, as a legacy one is.
+pub spec fn is_kept(symbol: Symbol, before: [Symbol], after: [Symbol]) -> Bool {
+  if symbol.version is none
+      and (symbol.is_legacy or has_form(before, symbol.name.bytes, :preferred)) {
+    has_unversioned(after, symbol.name.bytes)
+  } else {
+    provides(after, request_for(symbol))
   }
+}
 
-  names
+pub spec fn is_lost(symbol: Symbol, before: [Symbol], after: [Symbol]) -> Bool {
+  symbol.is_export() and not is_kept(symbol, before, after)
 }
 
 // An index of the requests that a library answers.
-pub type Offers { requests: Set<Request> }
+pub type Offers {
+  versioned: Set<Request> = Set(),
+  plain: Set<[u8]> = Set(),
+  legacy: Set<[u8]> = Set(),
+  preferred: Set<[u8]> = Set(),
+}
+
+pub spec fn Offers.is_index_of(self, table: [Symbol]) -> Bool {
+  (every request: Request { @has(request) == provides(table, request) })
+    and (every name: [u8] { @plain.has(name) == has_plain(table, name) })
+    and (every name: [u8] { @legacy.has(name) == has_form(table, name, :legacy) })
+    and every name: [u8] { @preferred.has(name) == has_form(table, name, :preferred) }
+}
 
 pub fn Offers.new(table: [Symbol]) -> Offers {
-  claim every request: Request { result.has(request) == provides(table, request) }
+  claim result.is_index_of(table)
 
-  var offers = Offers { requests: Set() }
-  offers.add(table)
+  var offers = Offers {}
+  for symbol in table {
+    if not symbol.is_export() { continue }
+    if symbol.version is not none { offers.versioned.add(request_for(symbol)) }
+    match form_of(symbol) {
+      some(:plain) => offers.plain.add(symbol.name.bytes)
+      some(:legacy) => offers.legacy.add(symbol.name.bytes)
+      some(:preferred) => offers.preferred.add(symbol.name.bytes)
+      none => {}
+    }
+  }
+
   offers
 }
 
 // An export answers a request for its own version. Its preferred version also answers a request
 // that has none.
-pub fn Offers.add(edit self, table: [Symbol]) {
-  from table
-  claim every request: Request {
-    @has(request) == ((old self).has(request) or provides(table, request))
-  }
-
-  for symbol in table {
-    if not symbol.is_export() { continue }
-    @requests.add(request_for(symbol))
-    if symbol.version?.role == :preferred { @requests.add(without_version(symbol)) }
-  }
+pub fn Offers.has(self, request: Request) -> Bool {
+  if request.version is not none { return @versioned.has(request) }
+  @has_unversioned(request.name) or @preferred.has(request.name)
 }
 
-pub fn Offers.has(self, request: Request) -> Bool { @requests.has(request) }
+pub fn Offers.has_plain(self, name: [u8]) -> Bool { @plain.has(name) }
+pub fn Offers.has_unversioned(self, name: [u8]) -> Bool { @plain.has(name) or @legacy.has(name) }
+
+// Returns true if a preferred version in the next build would keep this export of this one.
+pub fn Offers.may_gain_version(self, symbol: Symbol) -> Bool {
+  form_of(symbol) == :plain and not @preferred.has(symbol.name.bytes)
+}
+
+// `before` is the index of the build that the export is from.
+pub fn Offers.keeps(self, symbol: Symbol, before: Offers) -> Bool {
+  if symbol.version is not none { return @versioned.has(request_for(symbol)) }
+  @has_unversioned(symbol.name.bytes)
+    or (@preferred.has(symbol.name.bytes) and before.may_gain_version(symbol))
+}
+
+// Returns true if a new link could get this export from its own build, and finds nothing of that
+// name in this one.
+pub fn Offers.hides(self, symbol: Symbol) -> Bool {
+  form_of(symbol) is some(:plain | :preferred)
+    and not @plain.has(symbol.name.bytes)
+    and not @preferred.has(symbol.name.bytes)
+}
 
 // Returns the exports of one build that the other doesn't offer.
 pub fn missing(table: [Symbol], other: Offers) -> List<Symbol> {
@@ -82,24 +142,32 @@ pub fn missing(table: [Symbol], other: Offers) -> List<Symbol> {
   table.filter(symbol => symbol.is_export() and not other.has(request_for(symbol)))
 }
 
-// Returns the exports that are still there for the programs that ask for their version, but that a
-// new link, or a program that asks for no version, won't find. A marker is never retired.
-pub fn retired(before: [Symbol], after: Offers) -> List<Symbol> {
+// Returns the exports in the table, which are the old build's, that the new one doesn't keep.
+pub fn lost(table: [Symbol], before: Offers, after: Offers) -> List<Symbol> {
   claim every symbol: Symbol {
     result.has(symbol)
-      == (before.has(symbol)
-        and symbol.is_export()
-        and not symbol.is_marker()
-        and symbol.version?.role == :preferred
-        and after.has(request_for(symbol))
-        and not after.has(without_version(symbol)))
+      == (table.has(symbol) and symbol.is_export() and not after.keeps(symbol, before))
   }
 
-  before.filter(
+  table.filter(symbol => symbol.is_export() and not after.keeps(symbol, before))
+}
+
+// Returns the exports that are still there for the programs that were linked earlier, but that a
+// new link won't find. A marker is never retired.
+pub fn retired(table: [Symbol], before: Offers, after: Offers) -> List<Symbol> {
+  claim every symbol: Symbol {
+    result.has(symbol)
+      == (table.has(symbol)
+        and symbol.is_export()
+        and not symbol.is_marker()
+        and after.keeps(symbol, before)
+        and after.hides(symbol))
+  }
+
+  table.filter(
     symbol => symbol.is_export()
-      and symbol.version?.role == :preferred
-      and after.has(request_for(symbol))
-      and not after.has(without_version(symbol))
+      and after.hides(symbol)
+      and after.keeps(symbol, before)
       and not symbol.is_marker()
   )
 }
@@ -120,24 +188,24 @@ pub spec fn has_default(table: [Symbol], request: Request) -> Bool {
 
 // Returns the exports that a program that asks for no version may have got, and won't get any more.
 // A preferred version that gives way to a newer one is an ordinary upgrade, and isn't among them.
-// Nor is a marker that's still there.
-pub fn displaced(before: [Symbol], after: [Symbol], offers: Offers) -> List<Symbol> {
-  proved require every request: Request { offers.has(request) == provides(after, request) }
-  claim every symbol in before {
-    if is_default(symbol) and not offers.has(request_for(symbol)) { result.has(symbol) }
+// Nor is a marker that's still there. `lost` has the old exports that `after` doesn't keep.
+pub fn displaced(before: [Symbol], after: [Symbol], lost: [Symbol]) -> List<Symbol> {
+  proved require every symbol in lost { before.has(symbol) and is_lost(symbol, before, after) }
+  claim every symbol in lost {
+    if is_default(symbol) { result.has(symbol) }
   }
 
   claim every symbol in result {
     before.has(symbol) and is_default(symbol) and not has_default(after, request_for(symbol))
   }
 
-  claim every symbol in result { not (symbol.is_marker() and offers.has(request_for(symbol))) }
+  claim every symbol in result { not symbol.is_marker() or lost.has(symbol) }
 
   defaults = Set.of(after.filter(is_default).map(request_for))
-  before.filter(
-    symbol => is_default(symbol)
+  lost.filter(is_default) + before.filter(
+    symbol => symbol.version?.is_first == true
+      and symbol.is_export()
+      and not symbol.is_marker()
       and not defaults.has(request_for(symbol))
-      and ((symbol.version?.is_first == true and not symbol.is_marker())
-        or not offers.has(request_for(symbol)))
   )
 }

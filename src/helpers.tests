@@ -8,12 +8,12 @@ import ./versions { Definition, Role, Version }
 
 pub fn name(text: Str) -> Name { Name { at: 0, bytes: text.bytes } }
 
-// Reads f, f@V or f@@V. A ? in front makes the symbol undefined. V1 is the first version.
+// Reads f, f@, f@V or f@@V. A ? in front makes the symbol undefined. V1 is the first version.
 pub fn symbol(text: Str) -> Symbol {
   is_undefined = text.starts_with("?")
   (bare, suffix) = text.trim_prefix("?").cut('@')
   var version: Version? = none
-  if suffix is some(rest) {
+  if suffix is some(rest) and rest != "" {
     role: Role = if is_undefined {
       :needed
     } else if rest.starts_with("@") {
@@ -30,6 +30,7 @@ pub fn symbol(text: Str) -> Symbol {
   Symbol {
     name: name(bare),
     version,
+    is_legacy: suffix == "",
     section,
     binding: :global,
     is_hidden: false,

@@ -6,7 +6,7 @@ import system
 import ./binary
 import ./comparison { Comparison }
 import ./excerpts { Sorter }
-import ./exports { provides, request_for }
+import ./exports { is_lost }
 import ./image
 import ./inputs { Input }
 import ./libraries { Library }
@@ -157,12 +157,12 @@ fn compare(old_file: Input, new_file: Input, programs: [Input]) -> u8 {
   claim never panics
   claim never uses files except [files.read]
 
-  // Each export of the old file that the new one doesn't provide is printed, and then the exit code
+  // Each export of the old file that the new one doesn't keep is printed, and then the exit code
   // isn't 0, unless it's a marker.
   claim if succeeds {
     any Comparison.new(before, after) returned _ {
       was_read(old_file, before) and was_read(new_file, after) and every symbol in before.symbols {
-        if symbol.is_export() and not provides(after.symbols, request_for(symbol)) {
+        if is_lost(symbol, before.symbols, after.symbols) {
           report.is_listed_as_removed(symbol) and (result != 0 or symbol.is_marker())
         }
       }
@@ -226,7 +226,7 @@ fn compare(old_file: Input, new_file: Input, programs: [Input]) -> u8 {
   // Stating these before the loop over the programs keeps the proof short.
   prove was_read(old_file, before) and was_read(new_file, after)
   prove every symbol in before.symbols {
-    if symbol.is_export() and not provides(after.symbols, request_for(symbol)) {
+    if is_lost(symbol, before.symbols, after.symbols) {
       report.is_listed_as_removed(symbol) and (changes.is_breaking() or symbol.is_marker())
     }
   }

@@ -1,6 +1,6 @@
 // Finds the exports that a library has handed over to another that it needs.
 import ./binary { Binary }
-import ./exports { Offers, Request, provides, request_for, without_version }
+import ./exports { Offers, provides, request_for }
 import ./image { Target }
 import ./libraries { Library }
 import ./name_index { NameIndex }
@@ -61,11 +61,7 @@ pub type Keepers {
 }
   claim @offers.size == @libraries.size and @by_name.size == @libraries.size
   claim are_needs_of(@libraries, @needs)
-  claim every at, library in @libraries {
-    every request: Request {
-      @offers[at].has(request) == provides(library.binary.symbols, request)
-    }
-  }
+  claim every at, library in @libraries { @offers[at].is_index_of(library.binary.symbols) }
   claim every at, library in @libraries { has_exports_of(library.binary.symbols, @by_name[at]) }
   claim every name: [u8] {
     every at in @exporters.find(name) { at < @libraries.size and @by_name[at].has(name) }
@@ -189,11 +185,13 @@ pub fn Keepers.find_moves(self, before: [Symbol], partner: Size) -> List<Move> {
     turns[at] = turn
   }
 
-  strays.filter_map(symbol => @find_move(symbol, turns))
+  old_offers = Offers.new(before)
+  strays.filter_map(symbol => @find_move(symbol, old_offers, turns))
 }
 
-// `turns` says when the search reaches each library, if it does.
-fn Keepers.find_move(self, symbol: Symbol, turns: [Size?]) -> Move? {
+// A keeper is a library in which the export would be neither removed nor retired. `turns` says when
+// the search reaches each library, if it does.
+fn Keepers.find_move(self, symbol: Symbol, old_offers: Offers, turns: [Size?]) -> Move? {
   from self, symbol
   proved require turns.size == @libraries.size
   proved require every at, turn in turns {
@@ -207,32 +205,39 @@ fn Keepers.find_move(self, symbol: Symbol, turns: [Size?]) -> Move? {
   }
 
   name = symbol.name.bytes
-  keepers = @exporters.find(name).filter(at => turns[at] is not none and keeps(@offers[at], symbol))
+  keepers = @exporters.find(name).filter(
+    at => turns[at] is not none
+      and @offers[at].keeps(symbol, old_offers)
+      and not @offers[at].hides(symbol)
+  )
   first = try keepers.min_by(at => turns[at] else panic("it was reached"))
   keeper = @libraries[first].binary.soname else panic("a need leads to a soname")
   namesakes = @by_name[first].get(name) else panic("it exports the name")
   Move { symbol, keeper, namesakes }
 }
 
-// Returns true if the export would be neither removed nor retired in a build with these offers.
-fn keeps(offers: Offers, symbol: Symbol) -> Bool {
-  offers.has(request_for(symbol))
-    and (symbol.version?.role != :preferred or offers.has(without_version(symbol)))
-}
-
 // Returns the keepers' exports that serve programs in place of the moved ones. None of them serves
 // a removed export's users, as a keeper that has only retired it could.
-pub fn stand_ins(moved: [Move], removed: [Symbol]) -> List<Symbol> {
+pub fn stand_ins(moved: [Move], removed: [Symbol], old_offers: Offers) -> List<Symbol> {
   claim every symbol in result {
     any move in moved { move.namesakes.has(symbol) }
   }
 
   claim if moved.is_empty() { result.is_empty() }
-  claim every symbol in removed { not provides(result, request_for(symbol)) }
+  claim every symbol in removed {
+    every stand_in in result {
+      request_for(stand_in) != request_for(symbol)
+        and not (old_offers.may_gain_version(symbol)
+          and exports.answers(stand_in, request_for(symbol)))
+    }
+  }
 
   if moved.is_empty() { return [] }
 
   gone = Set.of(removed.map(symbol => request_for(symbol)))
+  gone_plain = Set.of(
+    removed.filter(symbol => old_offers.may_gain_version(symbol)).map(symbol => symbol.name.bytes)
+  )
   var seen = Set<([u8], [u8])>(), found = List<Symbol>()
   for move in moved {
     if seen.add((move.keeper.bytes, move.symbol.name.bytes)) { found.extend(move.namesakes) }
@@ -240,6 +245,6 @@ pub fn stand_ins(moved: [Move], removed: [Symbol]) -> List<Symbol> {
 
   found.filter(
     symbol => not gone.has(request_for(symbol))
-      and not (symbol.version?.role == :preferred and gone.has(without_version(symbol)))
+      and not (symbol.version?.role == :preferred and gone_plain.has(symbol.name.bytes))
   )
 }

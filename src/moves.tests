@@ -46,6 +46,11 @@ test "a keeper has to keep the version, and not retire it" {
   expect moved("f@V1 f@@V2", "x: > a b; a: f@@V2; b: f@V1 f@@V2") == "f@V1>b f@@V2>a"
 }
 
+test "a legacy export only keeps a plain one beside a preferred version, and needs its like" {
+  expect moved("f", "x: > a b; a: f@; b: f@ f@@V2") == "f>b"
+  expect moved("f@ f@@V2", "x: > a b; a: f@@V2; b: f") == "f@>b f@@V2>a"
+}
+
 test "needs are followed breadth first, in their order, and through cycles" {
   expect moved("f g h", "x: > b a; deep: f g h > b x; a: f g; b: g > deep b") == "f>a g>b h>deep"
 }
@@ -78,9 +83,11 @@ test "a removed version's users are named, though another version has moved" {
   expect lost("f@V1 f@@V2", "x: > a; a: f@@V2", uses) == "f f@V1"
   expect lost("f@@V1 f@V2", "x: > a; a: f@@V1", uses) == "f@V2"
   expect lost("f@@V1 f@V2", "x: > a; a: f@V1 f@V2", uses) == "f f@V1"
+  expect lost("f@ f@@V2", "x: > a; a: f@@V2", uses) == "f"
+  expect lost("f f@V2", "x: > a; a: f@ f@V2", uses) == "f f@V1"
 }
 
-const forms: List<Text> = ["f", "f@V1", "f@@V1", "f@V2", "f@@V2", "?f"]
+const forms: List<Text> = ["f", "f@", "f@V1", "f@@V1", "f@V2", "f@@V2", "?f"]
 
 fn subset(bits: Int) -> Text {
   List
@@ -92,9 +99,9 @@ fn subset(bits: Int) -> Text {
 
 test "an export moves just if the keeper would keep it as the partner, and then serves as well" {
   uses = "?f ?f@V1 ?f@V2 ?g"
-  for pair in 0..64 * 64 {
-    before = subset(pair / 64)
-    table = subset(pair % 64)
+  before = subset(each(0..128))
+  for bits in 0..128 {
+    table = subset(bits)
     old_build = file(before, "x")
     keeper = file(table, "x")
     direct = Comparison.new(old_build, keeper)

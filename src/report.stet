@@ -2,7 +2,7 @@
 import system
 import ./binary { Binary, PathKind, has_version }
 import ./comparison { Comparison, Impact }
-import ./exports { provides, request_for }
+import ./exports { is_lost }
 import ./moves { Move }
 import ./patch
 import ./privileges
@@ -50,6 +50,8 @@ pub fn describe(symbol: Symbol) -> Text {
   if symbol.version is some(version) {
     text.add(if version.role is :preferred { "@@" } else { "@" })
     text.add(escape(version.name.bytes))
+  } else if symbol.is_legacy and symbol.is_export() {
+    text.add("@")
   }
 
   if symbol.binding is :weak { text.add(" (weak)") }
@@ -64,8 +66,8 @@ fn in_order(table: [Symbol]) -> List<Symbol> {
   table.sorted_by(symbol => sort_key(symbol))
 }
 
-fn sort_key(symbol: Symbol) -> ([u8], [u8]) {
-  (symbol.name.bytes, symbol.version?.name.bytes else [])
+fn sort_key(symbol: Symbol) -> ([u8], [u8], Bool) {
+  (symbol.name.bytes, symbol.version?.name.bytes else [], symbol.is_legacy)
 }
 
 // Returns true if the symbol has had a line with this label.
@@ -286,7 +288,7 @@ pub fn impact(comparison: Comparison, file_name: [u8], program: Binary, found: I
 // version.
 pub spec fn lists_losses(comparison: Comparison) -> Bool {
   (every symbol in comparison.before.symbols {
-    if symbol.is_export() and not provides(comparison.after.symbols, request_for(symbol)) {
+    if is_lost(symbol, comparison.before.symbols, comparison.after.symbols) {
       is_listed_as_removed(symbol)
         or any move in comparison.moved { move.symbol == symbol and is_listed_as_moved(move) }
     }

@@ -40,13 +40,16 @@ test "a program's lines say why it's affected, and why it might not be" {
 }
 
 test "symbols are listed by name and then by version, and a weak one says so" {
-  var library = file("b a@@V2 ?z a@V1 ?y@V3", soname: none)
+  var library = file("b a@@V2 ?z a@V1 ?y@V3 a@ a ?x@", soname: none)
   library.symbols[2].binding = :weak
   expect printed_by(() => show("lib\n", library)) == [
     `file     lib\x0a`,
     "target   64-bit little-endian x86-64",
+    "imports  x",
     "imports  y@V3",
     "imports  z (weak)",
+    "exports  a",
+    "exports  a@",
     "exports  a@V1",
     "exports  a@@V2",
     "exports  b",

@@ -12,9 +12,12 @@ pub type Binding = local | global | weak
 
 // `section` is the index of the section that defines the symbol, or 0 if it's undefined. A
 // program's copy of a library's variable looks defined, but is filled from the library at startup.
+// A legacy export, which is written f@, has no version, and is only kept for the programs that were
+// linked before the library had any.
 pub data Symbol {
   name: Name,
   version: Version?,
+  is_legacy: Bool,
   section: u16,
   binding: Binding,
   is_hidden: Bool,
@@ -121,7 +124,10 @@ pub fn read(dynamic: Dynamic, known_versions: Versions, edit budget: NameBudget)
 
     version = known_versions.of_symbol(index)
     if version is some(known) { budget.spend(known.name) }
-    found.push(read_symbol(record, dynamic.strings, version, copied.has(index), edit budget))
+    is_legacy = known_versions.is_legacy(index)
+    found.push(
+      read_symbol(record, dynamic.strings, version, is_legacy, copied.has(index), edit budget)
+    )
   }
 
   found
@@ -138,6 +144,7 @@ fn read_symbol(
   record: Region,
   strings: Region,
   version: Version?,
+  is_legacy: Bool,
   is_copied: Bool,
   edit budget: NameBudget,
 ) -> Symbol {
@@ -162,6 +169,7 @@ fn read_symbol(
   Symbol {
     name: strings.name(record.u32(0), edit budget),
     version,
+    is_legacy,
     section: record.u16(layout.pick(14, 6)),
     binding: match record.u8(layout.pick(12, 4)) >> 4 {
       codes.stb_local => :local

@@ -127,6 +127,12 @@ fn Versions.add_version(edit self, field: u16, version: Version) {
   @by_index[index] = version
 }
 
+// Returns true if the symbol has no version, but is marked as a retired version's symbols are.
+pub fn Versions.is_legacy(self, symbol_index: Size) -> Bool {
+  field = (@symbol_indexes else return false).u16(2 * symbol_index)
+  (field & codes.versym_index) <= codes.ver_ndx_global and (field & codes.versym_hidden) != 0
+}
+
 pub fn Versions.of_symbol(self, symbol_index: Size) -> Version? {
   claim if succeeds and result is some(version) { @names.has(version.name) }
 

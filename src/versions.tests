@@ -57,6 +57,14 @@ test "each symbol gets its version, and every name is collected" {
   expect versions.needs == [Need { library: versions.names[3], versions: [versions.names[4]] }]
 }
 
+test "a symbol is legacy if it's marked as retired, but has no version" {
+  bytes = halves([0, 1, 2, 0x8000, 0x8001, 0x8002])
+  versions = read_tables(bytes, [(codes.dt_versym, 0)])
+  expect List.filled_by(6, index => versions.is_legacy(index))
+    == [false, false, false, true, true, false]
+  expect not read_tables(bytes, []).is_legacy(4)
+}
+
 test "only its flag makes a definition the base entry" {
   (flags, is_base) = each((0, false), (1, true), (2, false), (3, true))
   bytes = halves([1, u16(flags), 1, 1, 0, 0, 0, 20, 0, 0, 0, 1, 0, 0])

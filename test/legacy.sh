@@ -70,14 +70,14 @@ END
 done
 
 # No new link finds f@, and the loader never gives it to an import that has a version.
-for old in $linkers; do
-  for new in $linkers; do
-    [ $new != lld ] || continue
-    if LD_LIBRARY_PATH=legacy.$new ./late 2> /dev/null; then echo "it runs with f@"; exit 1; fi
-    check 1 plain.$old legacy.$new early late <<END
+for linker in $linkers; do
+  for other in $linkers; do
+    [ $other != lld ] || continue
+    if LD_LIBRARY_PATH=legacy.$other ./late 2> /dev/null; then echo "it runs with f@"; exit 1; fi
+    check 1 plain.$linker legacy.$other early late <<END
 retired  f
 affects  late: uses f@V2
 END
-    echo 'retired  f' | check 0 plain.$old legacy.$new early
+    echo 'retired  f' | check 0 plain.$linker legacy.$other early
   done
 done

@@ -63,3 +63,22 @@ for old in $linkers; do
     printf 'version  -V2\nremoved  V2@@V2 (marker)\nsummary  0 exports removed, 0 added\n'
   fi | diff - report
 done
+
+# A library with no soname is known by its file's name. When it first gains versions, the loader
+# stops a program that needs another from it, which it only warned of before.
+linker=bfd
+mkdir first old new bin
+link first/libx "$v1" f.c
+link old/libx '{ global: f; local: *; };' f.c
+link new/libx 'V2 { g; };' f.c
+for build in first old new; do mv $build/libx.bfd $build/libx.so; done
+link bin/by-name '{ global: g; local: *; };' g.c -Lfirst -lx
+link bin/by-path '{ global: g; local: *; };' g.c first/libx.so
+cp needs-v1.bfd bin/other
+
+for file in /libx.so ""; do
+  check "old$file" "new$file bin" "1 +V2"
+  grep ^affects report > named
+  printf 'affects  bin/%s.bfd: needs the version V1\n' by-name by-path | diff - named
+  check "old$file" "first$file bin" "0 +V1"
+done

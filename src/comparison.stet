@@ -4,6 +4,7 @@ import ./exports {
   Offers, Request, has_plain, has_unversioned, is_default, is_lost, provides, request_for,
   without_version,
 }
+import ./libraries { file_name }
 import ./moves { Move }
 import ./region { Name }
 import ./symbols { Symbol }
@@ -12,6 +13,7 @@ import ./versions { Need }
 pub type Comparison {
   pub readonly before: read Binary,
   pub readonly after: read Binary,
+  pub readonly old_file_name: [u8],    // what programs know the old build by if it has no soname
   pub readonly removed: List<Symbol>,  // the only one of these four lists that has markers
   pub readonly moved: List<Move>,
   pub readonly retired: List<Symbol>,
@@ -108,8 +110,14 @@ spec fn defines(library: Binary, version: [u8]) -> Bool {
   any entry in library.defined_versions { entry.name.bytes == version }
 }
 
-pub fn Comparison.new(before: Binary, after: Binary, take moved: List<Move> = []) -> Comparison {
+pub fn Comparison.new(
+  before: Binary,
+  after: Binary,
+  take moved: List<Move> = [],
+  old_path: [u8] = [],
+) -> Comparison {
   claim result.before == before and result.after == after and result.moved == moved
+  claim result.old_file_name == file_name(old_path)
 
   // An export is listed as removed exactly when the new build doesn't keep it, unless it has moved.
   claim every symbol: Symbol {
@@ -219,6 +227,7 @@ pub fn Comparison.new(before: Binary, after: Binary, take moved: List<Move> = []
   Comparison {
     before,
     after,
+    old_file_name: file_name(old_path),
     removed,
     moved,
     retired,
@@ -420,6 +429,17 @@ pub fn Comparison.versions_lost_by(self, program: Binary) -> List<Name> {
 
   claim every version in result { not defines(@after, version.bytes) }
 
+  // Whatever the program needs from the library, if the loader would start it with the old build,
+  // then it will with the new one, or the version is listed. A new build with no versions at all
+  // only gets a warning.
+  claim every need in program.needed_versions {
+    every version in need.versions {
+      if @is_known_as(need.library.bytes) and passes_check(@before, version.bytes) {
+        passes_check(@after, version.bytes) or result.has(version)
+      }
+    }
+  }
+
   // Nor is another library's.
   claim every version in result {
     any need in program.needed_versions {
@@ -440,6 +460,19 @@ pub fn Comparison.versions_lost_by(self, program: Binary) -> List<Name> {
   program.needed_versions
     .filter(need => @before.soname is none or @before.soname?.bytes == need.library.bytes)
     .flat_map(need => need.versions.filter(version => @loses_version(version.bytes)))
+}
+
+// Returns true if a program that needs a library by this name or path means the old build.
+pub spec fn Comparison.is_known_as(self, library: [u8]) -> Bool {
+  if @before.soname is some(soname) {
+    library == soname.bytes
+  } else {
+    file_name(library) == @old_file_name
+  }
+}
+
+spec fn passes_check(library: Binary, version: [u8]) -> Bool {
+  library.defined_versions.is_empty() or defines(library, version)
 }
 
 spec fn Comparison.fails_need(self, need: Need, version: Name) -> Bool {

@@ -4,10 +4,16 @@ import ./binary { Binary }
 // `name` is what reports call the file, and `inside` is its path in the package's folder.
 pub data Library { name: Str, inside: [u8], binary: Binary }
 
+// Returns the last part of a path.
+pub fn file_name(path: [u8]) -> [u8] {
+  claim path.ends_with(result) and not result.has('/')
+  claim result.size == path.size or path[path.size - result.size - 1] == '/'
+
+  if path.find_last('/') is some(slash) { path[slash + 1..] } else { path }
+}
+
 pub fn is_library(inside: [u8], binary: Binary) -> Bool {
-  (whole, after_slash) = inside.cut_last('/')
-  file_name = after_slash else whole
-  binary.is_dynamic and (binary.soname is not none or file_name.contains(".so"))
+  binary.is_dynamic and (binary.soname is not none or file_name(inside).contains(".so"))
 }
 
 // Returns the soname through its first ".so", which stays when a library gets a new major version.

@@ -199,6 +199,7 @@ fn compare(old_file: Input, new_file: Input, programs: [Input]) -> u8 {
     was_read(old_file, changes.before)
       and was_read(new_file, changes.after)
       and changes.serving == changes.after.symbols
+      and changes.old_file_name == libraries.file_name(system.raw_name_bytes(old_file.name))
   }
 
   claim if succeeds and result == 0 { check_program never returned true }
@@ -220,7 +221,8 @@ fn compare(old_file: Input, new_file: Input, programs: [Input]) -> u8 {
   new_bytes = load(new_file)
   before = parse_library(old_file, old_bytes)
   after = parse_library(new_file, new_bytes)
-  changes = Comparison.new(before, after)
+  old_path = system.raw_name_bytes(old_file.name)
+  changes = Comparison.new(before, after, old_path: old_path)
   report.changes(changes)
 
   // Stating these before the loop over the programs keeps the proof short.

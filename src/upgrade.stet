@@ -46,14 +46,17 @@ pub fn Pair.is_breaking(self) -> Bool {
 // Returns true if the pair compares this library with one of the new ones, whose needs really lead
 // to each moved export, or else with a build that has no exports. No marker has moved.
 pub spec fn Pair.is_for(self, library: Library, after: [Library]) -> Bool {
-  @old_name == library.name and @changes.before == library.binary and match @new_name {
-    none => @changes.after.symbols.is_empty() and @changes.moved.is_empty()
-    some(name) => any at, partner in after {
-      name == partner.name and @changes.after == partner.binary and every move in @changes.moved {
-        moves.is_real(move, after, at) and not move.symbol.is_marker()
+  @old_name == library.name
+    and @changes.before == library.binary
+    and @changes.old_file_name == libraries.file_name(library.inside)
+    and match @new_name {
+      none => @changes.after.symbols.is_empty() and @changes.moved.is_empty()
+      some(name) => any at, partner in after {
+        name == partner.name and @changes.after == partner.binary and every move in @changes.moved {
+          moves.is_real(move, after, at) and not move.symbol.is_marker()
+        }
       }
     }
-  }
 }
 
 // Returns a pair for each old library, in order.
@@ -70,7 +73,7 @@ fn Upgrade.pair(self, at: Size) -> Pair {
 
   library = @before[at]
   partner = @partners[at] else {
-    changes = Comparison.new(library.binary, @empty_builds[at])
+    changes = Comparison.new(library.binary, @empty_builds[at], old_path: library.inside)
     return Pair { old_name: library.name, new_name: none, changes }
   }
 
@@ -78,7 +81,7 @@ fn Upgrade.pair(self, at: Size) -> Pair {
   Pair {
     old_name: library.name,
     new_name: @after[partner].name,
-    changes: Comparison.new(library.binary, @after[partner].binary, moved),
+    changes: Comparison.new(library.binary, @after[partner].binary, moved, library.inside),
   }
 }
 

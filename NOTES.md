@@ -74,7 +74,8 @@ Comparing
   library as needed, or if it's built for another target. Its line says so.
 - A program is affected if it needs a version from the library that OLD defines and NEW doesn't,
   even if it imports nothing in that version. If OLD has no versions and NEW has some, then NEW has
-  to define each one that the program needs from it.
+  to define each one that the program needs from it. For that alone, a library with no soname is
+  known by its file's name.
 - If the soname or the target changes, every program that needs the old soname is affected.
 - On a machine that src/machine.stet doesn't list, copies can't be recognized, so a program is also
   named if it defines a removed symbol, unless that's a marker of its own.

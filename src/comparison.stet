@@ -444,11 +444,8 @@ pub fn Comparison.versions_lost_by(self, program: Binary) -> List<Name> {
   claim every version in result {
     any need in program.needed_versions {
       need.versions.has(version)
-        and if @before.soname is some(soname) {
-          need.library.bytes == soname.bytes
-        } else {
-          defines(@before, version.bytes)
-        }
+        and (@is_known_as(need.library.bytes)
+          or (@before.soname is none and defines(@before, version.bytes)))
     }
   }
 
@@ -459,7 +456,9 @@ pub fn Comparison.versions_lost_by(self, program: Binary) -> List<Name> {
 
   program.needed_versions
     .filter(need => @before.soname is none or @before.soname?.bytes == need.library.bytes)
-    .flat_map(need => need.versions.filter(version => @loses_version(version.bytes)))
+    .flat_map(
+      need => need.versions.filter(version => @loses_version(need.library.bytes, version.bytes))
+    )
 }
 
 // Returns true if a program that needs a library by this name or path means the old build.
@@ -478,15 +477,16 @@ spec fn passes_check(library: Binary, version: [u8]) -> Bool {
 spec fn Comparison.fails_need(self, need: Need, version: Name) -> Bool {
   (@before.soname is none or @before.soname?.bytes == need.library.bytes)
     and need.versions.has(version)
-    and @loses_version(version.bytes)
+    and @loses_version(need.library.bytes, version.bytes)
 }
 
-fn Comparison.loses_version(self, version: [u8]) -> Bool {
+fn Comparison.loses_version(self, library: [u8], version: [u8]) -> Bool {
   if @versions_after.has(version) { return false }
 
   // The loader only warns of a missing version while a library has none at all.
   gains_versions = @before.defined_versions.is_empty() and not @after.defined_versions.is_empty()
-  @versions_before.has(version) or (gains_versions and @before.soname is not none)
+  @versions_before.has(version)
+    or (gains_versions and (@before.soname is not none or file_name(library) == @old_file_name))
 }
 
 // Returns true if the program lists the old build's soname as needed.
@@ -529,7 +529,7 @@ pub spec fn Comparison.is_excerpt(self, part: Binary, program: Binary) -> Bool {
       if @before.soname?.bytes == name.bytes { part.needed.has(name) }
     })
     and every need in program.needed_versions {
-      if @before.soname?.bytes == need.library.bytes
+      if @is_known_as(need.library.bytes)
           or (@before.soname is none and not @before.defined_versions.is_empty()) {
         part.needed_versions.has(need)
       }

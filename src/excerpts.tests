@@ -18,6 +18,13 @@ table Form         | text: Str {
 }
 
 type Soname = x | y
+
+table Needed | path: Str {
+  x          | "x"
+  y          | "y"
+  x_by_path  | "lib/x"
+}
+
 type VersionName = v1 | v2
 
 data Build { soname: Soname?, symbols: List<Form>, versions: List<VersionName> }
@@ -34,13 +41,13 @@ test "each pair affects its excerpt just as it does the whole program" (
   builds: List<(Build, Build)>,
   uses: List<Form>,
   needed: List<Soname>,
-  needs: List<(Soname, List<VersionName>)>,
+  needs: List<(Needed, List<VersionName>)>,
   is_machine_known: Bool,
 ) {
   var program = Build { soname: none, symbols: uses, versions: [] }.binary()
   program.needed = needed.map(soname => name(soname.name))
   program.needed_versions = needs.map(((library, versions)) => Need {
-    library: name(library.name),
+    library: name(library.path),
     versions: versions.map(version => name(version.name)),
   })
 
@@ -49,7 +56,7 @@ test "each pair affects its excerpt just as it does the whole program" (
   pairs = binaries.map(both => Pair {
     old_name: "a",
     new_name: "b",
-    changes: Comparison.new(both.0, both.1),
+    changes: Comparison.new(both.0, both.1, old_path: "old/x"),
   })
 
   parts = Sorter.new(pairs).excerpts(program)

@@ -118,3 +118,20 @@ test "an export moves just if the keeper would keep it as the partner, and then 
     }
   }
 }
+
+// Returns the label of each line that the export gets.
+fn labels(changes: Comparison, symbol: Symbol) -> List<Text> {
+  var found = List<Text>()
+  if changes.removed.has(symbol) { found.push("removed") }
+  if changes.moved.any(move => move.symbol == symbol) { found.push("moved") }
+  if changes.retired.has(symbol) { found.push("retired") }
+  found
+}
+
+test "an export that moves isn't retired by the loss of a marker of its name" {
+  old_build = file("V1@V1 V1@@V2", "x")
+  after = libraries_of("x: > a; a: V1@@V1 V1@V2")
+  keepers = Keepers.new(after)
+  changes = Comparison.new(old_build, after[0].binary, keepers.find_moves(old_build.symbols, 0))
+  expect old_build.symbols.map(symbol => labels(changes, symbol).join(" ")) == ["removed", "moved"]
+}

@@ -135,3 +135,18 @@ test "an export that moves isn't retired by the loss of a marker of its name" {
   changes = Comparison.new(old_build, after[0].binary, keepers.find_moves(old_build.symbols, 0))
   expect old_build.symbols.map(symbol => labels(changes, symbol).join(" ")) == ["removed", "moved"]
 }
+
+test "each export that the partner lacks gets just one line, even if a version has its name" {
+  name = each("f", "V1", "V2")
+  before = subset(each(0..128)).replace("f", name)
+  old_build = file(before, "x")
+  for bits in 0..128 {
+    package = "x: > a; a: {subset(bits).replace("f", name)}"
+    after = libraries_of(package)
+    keepers = Keepers.new(after)
+    changes = Comparison.new(old_build, after[0].binary, keepers.find_moves(old_build.symbols, 0))
+    for symbol in old_build.symbols {
+      expect labels(changes, symbol).size == if symbol.is_export() { 1 } else { 0 }
+    }
+  }
+}

@@ -170,7 +170,8 @@ pub fn Comparison.new(
         and not symbol.is_marker()
         and exports.form_of(symbol) is some(:plain | :preferred)
         and exports.is_kept(symbol, before.symbols, result.serving)
-        and not exports.is_linkable(result.serving, symbol.name.bytes))
+        and not exports.is_linkable(result.serving, symbol.name.bytes)
+        and not moves.has_moved(moved, symbol))
   }
 
   // No library fails for its markers alone.
@@ -204,7 +205,7 @@ pub fn Comparison.new(
       == (before.symbols.has(symbol) and is_lost(symbol, before.symbols, serving))
   }
 
-  retired = exports.retired(before.symbols, old_offers, offers)
+  unlinkable = exports.retired(before.symbols, old_offers, offers)
   gained = exports.missing(after.symbols, old_offers)
   displaced = exports.displaced(before.symbols, serving, unserved)
 
@@ -216,7 +217,7 @@ pub fn Comparison.new(
   )
 
   // So no name is at risk for a marker that's still there.
-  prove every symbol in unserved + retired {
+  prove every symbol in unserved + unlinkable {
     before.symbols.has(symbol) and is_at_stake(symbol, before.symbols, serving)
   }
 
@@ -230,12 +231,13 @@ pub fn Comparison.new(
     old_file_name: file_name(old_path),
     removed,
     moved,
-    retired,
+    // A moved export only looks retired if a stand-in was left out for a removed marker's sake.
+    retired: unlinkable.filter(symbol => not moved_symbols.has(symbol)),
     added: gained.filter(symbol => not symbol.is_marker()),
     drops_version: has_version_beyond(before, after),
     serving,
     offers,
-    lost_names: names_of(unserved + retired),
+    lost_names: names_of(unserved + unlinkable),
     removed_requests: requests_of(unserved),
     displaced_names: names_of(displaced),
     no_longer_plain: names_of(no_longer_plain),

@@ -12,6 +12,8 @@ pub fn file_name(path: [u8]) -> [u8] {
   if path.find_last('/') is some(slash) { path[slash + 1..] } else { path }
 }
 
+fn folder(path: [u8]) -> [u8] { path[..path.size - file_name(path).size] }
+
 pub fn is_library(inside: [u8], binary: Binary) -> Bool {
   binary.is_dynamic and (binary.soname is not none or file_name(inside).contains(".so"))
 }
@@ -20,6 +22,14 @@ pub fn is_library(inside: [u8], binary: Binary) -> Bool {
 fn Library.stem(self) -> [u8]? {
   soname = (try @binary.soname).bytes
   soname[..(try soname.find_bytes(".so")) + ".so".size]
+}
+
+// Returns true if the loader could take either library for the other.
+pub spec fn are_twins(one: Library, other: Library) -> Bool {
+  one.binary.soname is not none
+    and one.binary.soname?.bytes == other.binary.soname?.bytes
+    and one.binary.target == other.binary.target
+    and folder(one.inside) == folder(other.inside)
 }
 
 // Returns the number of the first rule by which the two may be partners.

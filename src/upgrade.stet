@@ -59,10 +59,23 @@ pub spec fn Pair.is_for(self, library: Library, after: [Library]) -> Bool {
     }
 }
 
+pub spec fn Pair.is_with(self, library: Library) -> Bool {
+  @new_name == library.name and @changes.after == library.binary
+}
+
 // Returns a pair for each old library, in order.
 pub fn Upgrade.pairs(self) -> List<Pair> {
   claim result.size == @before.size
   claim every at, pair in result { pair.is_for(@before[at], @after) }
+
+  // A library with a partner's folder, soname and target never goes uncompared.
+  claim every partner in @partners {
+    every other in @after {
+      if partner is some(at) and libraries.are_twins(@after[at], other) {
+        any pair in result { pair.is_with(other) }
+      }
+    }
+  }
 
   List.filled_by(@before.size, at => @pair(at))
 }

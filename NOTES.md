@@ -18,6 +18,7 @@ None.
 11. Every program in a folder is checked, or else the exit code is 2.
 12. No library fails the comparison for its markers alone.
 13. An export that isn't a marker is reported and counted just as if markers were ordinary exports.
+14. A library with a partner's folder, soname and target never goes uncompared.
 
 ## Other rules
 Reading
@@ -96,6 +97,10 @@ Packages
 - A soname with no `.so` in it only matches the same soname.
 - A partner for another target is still a partner, and the target is only preferred within one of
   the three rules. A shared partner's `added` lines are printed and counted for each pair.
+- A twin stands in the partner's place for moves and programs. Its lines are counted again, even if
+  the partner has the same, but the summary counts its old library once.
+- A chain of needs that comes back to the partner's own soname ends there, so nothing moves to a
+  leftover copy of the same library.
 - A pair that only loses markers is printed, and one that only gains them is left out.
 - A `moved` line names the keeper by its soname, and marks a weak export as `removed` does.
 - A program is judged as if the partner still had its keepers' exports of each moved name. So a

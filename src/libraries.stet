@@ -1,5 +1,6 @@
 // Which of a package's files are libraries, and which new one takes each old one's place.
 import ./binary { Binary }
+import ./image { Target }
 
 // `name` is what reports call the file, and `inside` is its path in the package's folder.
 pub data Library { name: Str, inside: [u8], binary: Binary }
@@ -22,6 +23,13 @@ pub fn is_library(inside: [u8], binary: Binary) -> Bool {
 fn Library.stem(self) -> [u8]? {
   soname = (try @binary.soname).bytes
   soname[..(try soname.find_bytes(".so")) + ".so".size]
+}
+
+// What the loader knows a library by.
+pub data Place { soname: [u8], target: Target, folder: [u8] }
+
+pub fn Library.place(self) -> Place? {
+  Place { soname: (try @binary.soname).bytes, target: @binary.target, folder: folder(@inside) }
 }
 
 // Returns true if the loader could take either library for the other.

@@ -407,9 +407,9 @@ fn compare_packages(old_folder: cli.File, new_folder: cli.File, programs: [Input
   // Each old library is in a pair, and each export or version that it loses is printed.
   claim after Upgrade.new(before, after) returned _ {
     any Upgrade.pairs(_) returned pairs {
-      pairs.size == before.size and every at, pair in pairs {
-        pair.is_for(before[at], after) and report.lists_losses(pair.changes)
-      }
+      (every library in before {
+        any pair in pairs { pair.is_for(library, after) }
+      }) and every pair in pairs { report.lists_losses(pair.changes) }
     }
   }
 

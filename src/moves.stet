@@ -126,20 +126,22 @@ fn resolve_needs(libraries: [Library]) -> List<List<Size>> {
   )
 }
 
-// Returns the libraries that this one needs, directly or not, breadth first.
+// Returns the libraries that this one needs, directly or not, breadth first. A need of its own
+// soname leads nowhere, since the loader never loads a second library with that.
 fn Keepers.needed_by(self, start: Size) -> List<Size> {
   require start < @libraries.size
   claim is_trail(@libraries, start, result)
 
   var order = List<Size>(), is_seen = List.filled(@libraries.size, false)
   var current = start, followed = 0
+  own_soname = @libraries[start].binary.soname?.bytes
   loop {
     for next in @needs[current] {
       invariant is_trail(@libraries, start, order) and (current == start or order.has(current))
 
       if not is_seen[next] {
         is_seen[next] = true
-        order.push(next)
+        if @libraries[next].binary.soname?.bytes != own_soname { order.push(next) }
       }
     }
 

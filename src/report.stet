@@ -300,7 +300,7 @@ pub spec fn lists_losses(comparison: Comparison) -> Bool {
     }
 }
 
-// `findings` has a list for each pair, and `newcomers` are the libraries that are nobody's partner.
+// `findings` has a list for each pair, and `newcomers` are the new libraries that are in none.
 pub fn package(pairs: [Pair], findings: [List<Finding>], newcomers: [Str]) {
   require findings.size == pairs.size
   claim every compared in pairs { lists_losses(compared.changes) }
@@ -321,11 +321,15 @@ pub fn package(pairs: [Pair], findings: [List<Finding>], newcomers: [Str]) {
 }
 
 // Prints what has changed in one of a package's libraries and whom it affects, if there's anything.
+// A twin is always printed, since it may be a leftover.
 fn pair(compared: Pair, findings: [Finding]) {
   claim lists_losses(compared.changes)
   claim every finding in findings { finding.is_printed() }
 
-  if compared.new_name is not none and not has_changes(compared.changes) and findings.is_empty() {
+  if compared.new_name is not none
+      and not compared.is_twin
+      and not has_changes(compared.changes)
+      and findings.is_empty() {
     return
   }
 
@@ -351,7 +355,7 @@ pub fn summary(comparison: Comparison, tally: Tally) -> Text {
 }
 
 pub fn package_summary(pairs: [Pair], tally: Tally) -> Text {
-  libraries = pairs.size.with_noun("library", "libraries")
+  libraries = pairs.count(one => not one.is_twin).with_noun("library", "libraries")
   removed = pairs.sum(one => one.changes.removed_count()).with_noun("export", "exports")
   moved = pairs.sum(one => one.changes.moved.size).with_commas()
   added = pairs.sum(one => one.changes.added.size).with_commas()

@@ -81,6 +81,28 @@ library  (none) -> renamed/libcore.so.1.0
 summary  1 library, 1 export removed, 0 moved, 0 added, 1 of 2 programs affected
 END
 
+# The next release undoes the move. The loader also gave the program a keeper's plain g.
+library undone core 'V2 { g; };' g
+library undone x 'V1 { f; }; V2 { };' f
+library plain core '{ g; };' g
+library plain x 'V1 { f; }; V2 { };' f plain/libcore.so
+if LD_LIBRARY_PATH=undone bin/uses-g 2> /dev/null; then echo "it runs without libcore"; exit 1; fi
+check 1 split undone bin <<END
+library  split/libx.so.1.0 -> undone/libx.so.1.0
+needs    -libcore.so.1
+affects  bin/uses-g: uses g@V2
+summary  2 libraries, 0 exports removed, 0 moved, 0 added, 1 of 2 programs affected
+END
+
+LD_LIBRARY_PATH=plain bin/uses-g
+cp plain/libcore.so.1.0 undone
+check 1 plain undone bin <<END
+library  plain/libx.so.1.0 -> undone/libx.so.1.0
+needs    -libcore.so.1
+affects  bin/uses-g: uses g@V2
+summary  2 libraries, 0 exports removed, 0 moved, 0 added, 1 of 2 programs affected
+END
+
 # Names are sorted by their bytes, even those that aren't UTF-8.
 mkdir odd
 for name in '\377' '\360\237\230\200' '\200' 'a\nb'; do cp bin/uses-f "odd/$(printf "$name")"; done

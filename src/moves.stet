@@ -1,9 +1,9 @@
 // Finds the exports that a library has handed over to another that it needs.
 import ./binary { Binary }
 import ./exports { Offers, provides, request_for }
-import ./image { Target }
 import ./libraries { Library }
 import ./name_index { NameIndex }
+import ./needs { Needs, is_needed }
 import ./region { Name }
 import ./symbols { Symbol }
 
@@ -13,27 +13,6 @@ pub data Move { symbol: Symbol, keeper: Name, namesakes: [Symbol] }
 
 pub spec fn has_moved(moved: [Move], symbol: Symbol) -> Bool {
   any move in moved { move.symbol == symbol }
-}
-
-spec fn needs_directly(user: Binary, used: Binary) -> Bool {
-  used.target == user.target and any name in user.needed { used.soname?.bytes == name.bytes }
-}
-
-// Returns true if each of these libraries is needed by the one at `start`, or by an earlier one.
-spec fn is_trail(libraries: [Library], start: Size, trail: [Size]) -> Bool {
-  start < libraries.size
-    and (every at in trail { at < libraries.size })
-    and every turn, at in trail {
-      needs_directly(libraries[start].binary, libraries[at].binary)
-        or any earlier in trail[..turn] {
-          needs_directly(libraries[earlier].binary, libraries[at].binary)
-        }
-    }
-}
-
-// Returns true if the library at `start` needs the one at `at`, directly or not.
-spec fn is_needed(libraries: [Library], start: Size, at: Size) -> Bool {
-  any trail: List<Size> { is_trail(libraries, start, trail) and trail.has(at) }
 }
 
 // Returns true if the move names this library, which defines the export and has its namesakes.
@@ -54,26 +33,18 @@ pub spec fn is_real(move: Move, libraries: [Library], partner: Size) -> Bool {
 // The libraries of a new build, each of which may have taken over exports from another.
 pub type Keepers {
   pub readonly libraries: [Library],
-  needs: List<List<Size>>,  // the positions of the libraries that each one needs directly
+  pub readonly needs: Needs,
   offers: List<Offers>,
   by_name: List<Map<[u8], List<Symbol>>>,  // each one's exports
   exporters: NameIndex,
 }
   claim @offers.size == @libraries.size and @by_name.size == @libraries.size
-  claim are_needs_of(@libraries, @needs)
+  claim @needs.libraries == @libraries
   claim every at, library in @libraries { @offers[at].is_index_of(library.binary.symbols) }
   claim every at, library in @libraries { has_exports_of(library.binary.symbols, @by_name[at]) }
   claim every name: [u8] {
     every at in @exporters.find(name) { at < @libraries.size and @by_name[at].has(name) }
   }
-
-spec fn are_needs_of(libraries: [Library], needs: [List<Size>]) -> Bool {
-  needs.size == libraries.size and every user, library in libraries {
-    every at in needs[user] {
-      at < libraries.size and needs_directly(library.binary, libraries[at].binary)
-    }
-  }
-}
 
 spec fn has_exports_of(table: [Symbol], by_name: Map<[u8], List<Symbol>>) -> Bool {
   (every symbol in table {
@@ -89,7 +60,7 @@ pub fn Keepers.new(libraries: [Library]) -> Keepers {
   exporters = NameIndex.new(by_name.map(table => table.keys()))
   Keepers {
     libraries,
-    needs: resolve_needs(libraries),
+    needs: Needs.new(libraries),
     offers: libraries.map(library => Offers.new(library.binary.symbols)),
     by_name,
     exporters,
@@ -100,54 +71,6 @@ fn exports_by_name(table: [Symbol]) -> Map<[u8], List<Symbol>> {
   claim has_exports_of(table, result)
 
   table.filter(symbol => symbol.is_export()).group_by(symbol => symbol.name.bytes)
-}
-
-// A need leads to the first library with that soname and the same target, wherever it's installed.
-fn resolve_needs(libraries: [Library]) -> List<List<Size>> {
-  claim are_needs_of(libraries, result)
-
-  var first = Map<([u8], Target), Size>()
-  for at, library in libraries {
-    invariant every key, found in first {
-      found < libraries.size
-        and libraries[found].binary.soname?.bytes == key.0
-        and libraries[found].binary.target == key.1
-    }
-
-    if library.binary.soname is some(soname) {
-      _ = first.get_or_insert((soname.bytes, library.binary.target), at)
-    }
-  }
-
-  libraries.map(
-    library => library.binary.needed.filter_map(
-      name => first.get((name.bytes, library.binary.target))
-    )
-  )
-}
-
-// Returns the libraries that this one needs, directly or not, breadth first. A need of its own
-// soname leads nowhere, since the loader never loads a second library with that.
-fn Keepers.needed_by(self, start: Size) -> List<Size> {
-  require start < @libraries.size
-  claim is_trail(@libraries, start, result)
-
-  var order = List<Size>(), is_seen = List.filled(@libraries.size, false)
-  var current = start, followed = 0
-  own_soname = @libraries[start].binary.soname?.bytes
-  loop {
-    for next in @needs[current] {
-      invariant is_trail(@libraries, start, order) and (current == start or order.has(current))
-
-      if not is_seen[next] {
-        is_seen[next] = true
-        if @libraries[next].binary.soname?.bytes != own_soname { order.push(next) }
-      }
-    }
-
-    current = order.get(followed) else return order
-    followed += 1
-  }
 }
 
 // Returns the exports of an old library that have moved out of its partner.
@@ -178,7 +101,7 @@ pub fn Keepers.find_moves(self, before: [Symbol], partner: Size) -> List<Move> {
   if strays.is_empty() { return [] }
 
   var turns = List.filled<Size?>(@libraries.size, none)
-  trail = @needed_by(partner)
+  trail = @needs.of_library(partner)
   for turn, at in trail {
     invariant every reached, found in turns {
       if found is not none { trail.has(reached) }

@@ -1,7 +1,12 @@
 # Notes
 
 ## Open questions
-None.
+- **Should a need reach a library that has no soname?** Taken as no, since needs are "followed as
+  for moves", and a file's name only counts when a library first gains versions. So rule 15 doesn't
+  cover a program that loses a function when such a library drops a need, or is dropped.
+- **Should several twins be taken together?** Taken as no: only the pair's new library stands in for
+  its old one, and every other need leads to the first with its soname, which may be a leftover. So
+  rule 15 doesn't cover a program whose two libraries both drop a need that their leftovers keep.
 
 ## Rules that must always hold
 1. A removed export is always reported, `f@` included.
@@ -19,6 +24,8 @@ None.
 12. No library fails the comparison for its markers alone.
 13. An export that isn't a marker is reported and counted just as if markers were ordinary exports.
 14. A library with a partner's folder, soname and target never goes uncompared.
+15. A supplied program that loses a function or variable to a dropped need within the package is
+    named.
 
 ## Other rules
 Reading
@@ -108,6 +115,15 @@ Packages
 - If one version of a name moves and another is removed, a program that uses the removed one is
   named, even if the keeper has it as a retired version.
 - A program that needs a dropped version is affected, even if all that it imports has moved.
+
+Dropped needs
+- A program is named under each library that it lists and that drops the need, however far down.
+- A need counts as dropped if it no longer leads to a library with that soname and target, even if
+  it's still listed. A library with no partner drops all of its needs.
+- An import also came from a dropped library if the loader fell back on it: on its first version for
+  a plain `f`, or on its plain `f` for an `f@V` whose version is needed from a library in OLD. A
+  fallback in NEW makes up for that, but not for an export of just that version.
+- Weak imports and copied variables count, and on an unknown machine so do a program's definitions.
 
 Editing
 - "In place" means the same file: the path's bytes are overwritten, so its links and owner stay.

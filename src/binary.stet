@@ -46,6 +46,13 @@ pub fn Binary.paths(self, kind: PathKind) -> List<Name> {
   @search_paths.filter(path => path.kind == kind).map(path => path.name)
 }
 
+// On an unknown machine, a copy of a library's variable can't be told from an export. But a
+// program's markers are its own.
+pub fn Binary.may_import(self, symbol: Symbol) -> Bool {
+  symbol.is_import()
+    or (symbol.is_export() and not symbol.is_marker() and @target.machine() is none)
+}
+
 pub spec fn has_version(library: Binary, version: [u8]) -> Bool {
   opaque
   any entry in library.defined_versions { not entry.is_base and entry.name.bytes == version }

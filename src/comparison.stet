@@ -376,15 +376,7 @@ pub fn Comparison.lost_by(self, program: Binary) -> List<Symbol> {
   }
 
   is_linked = @before.soname is none or @is_needed_by(program)
-
-  // On an unknown machine, a copy of a library's variable can't be told from an export. But a
-  // program's markers are its own.
-  may_hide_copies = program.target.machine() is none
-  program.symbols.filter(
-    symbol => (symbol.is_import()
-        or (may_hide_copies and symbol.is_export() and not symbol.is_marker()))
-      and @loses(symbol, is_linked)
-  )
+  program.symbols.filter(symbol => program.may_import(symbol) and @loses(symbol, is_linked))
 }
 
 pub spec fn Comparison.is_at_risk(self, name: [u8]) -> Bool {
@@ -501,6 +493,21 @@ pub data Impact { lost: List<Symbol>, lost_versions: List<Name>, loses_library: 
 
 pub fn Impact.is_affected(self) -> Bool {
   @loses_library or not @lost.is_empty() or not @lost_versions.is_empty()
+}
+
+// Returns the impact with these symbols lost too, unless they are already.
+pub fn Impact.also_losing(take self, symbols: [Symbol]) -> Impact {
+  claim result.loses_library == @loses_library and result.lost_versions == @lost_versions
+  claim every symbol: Symbol {
+    result.lost.has(symbol) == (@lost.has(symbol) or symbols.has(symbol))
+  }
+
+  claim result.is_affected() == (@is_affected() or not symbols.is_empty())
+
+  if symbols.is_empty() { return self }
+
+  known = Set.of(@lost)
+  Impact { ..self, lost: @lost + symbols.filter(symbol => not known.has(symbol)) }
 }
 
 pub fn Comparison.impact_on(self, program: Binary) -> Impact {

@@ -5,6 +5,7 @@ import io
 import system
 import ./binary
 import ./comparison { Comparison }
+import ./dropped_needs { DroppedNeeds }
 import ./excerpts { Sorter }
 import ./exports { is_lost }
 import ./image
@@ -328,15 +329,20 @@ fn parse_libraries(files: [Loaded]) -> List<Library> {
 
 // Adds to the findings of each pair that affects the program, and returns true if there is one.
 // Only those are kept, so that the programs needn't all fit in memory.
-fn check_against(sorter: Sorter, file: Input, edit findings: List<List<report.Finding>>) -> Bool {
-  require findings.size == sorter.pairs.size
+fn check_against(
+  sorter: Sorter,
+  file: Input,
+  dropped: DroppedNeeds,
+  edit findings: List<List<report.Finding>>,
+) -> Bool {
+  require findings.size == sorter.pairs.size and dropped.pair_count == sorter.pairs.size
   claim findings.size == old findings.size
   claim every at, earlier in old findings {
     every finding in earlier { findings[at].has(finding) }
   }
 
-  // Each pair that affects the program gets a finding that names it with all that it loses. If
-  // there's no such pair, the result is false.
+  // Each pair that affects the program gets a finding that names it with all that it loses, to
+  // the library or to its dropped needs. If there's no such pair, the result is false.
   claim if succeeds {
     any Sorter.excerpts(_, program) returned _ {
       was_read(file, program)
@@ -347,10 +353,22 @@ fn check_against(sorter: Sorter, file: Input, edit findings: List<List<report.Fi
             }
           }
         })
-        and if result {
-          any pair in sorter.pairs {
-            if pair.changes.impact_on(program) returns impact { impact.is_affected() }
-          }
+        and any DroppedNeeds.lost_by(asked, checked) returned stranded {
+          identical(asked, dropped)
+            and checked == program
+            and stranded.size == sorter.pairs.size
+            and (every at, lost in stranded {
+              if not lost.is_empty() {
+                result and any finding in findings[at] {
+                  finding.tells_uses(system.raw_name_bytes(file.name), lost)
+                }
+              }
+            })
+            and if result {
+              (any lost in stranded { not lost.is_empty() }) or any pair in sorter.pairs {
+                if pair.changes.impact_on(program) returns impact { impact.is_affected() }
+              }
+            }
         }
     }
   }
@@ -358,6 +376,7 @@ fn check_against(sorter: Sorter, file: Input, edit findings: List<List<report.Fi
   bytes = load(file)
   program = parse(file, bytes)
   name = system.raw_name_bytes(file.name)
+  stranded = dropped.lost_by(program)
   var is_affected = false
   for at, excerpt in sorter.excerpts(program) {
     // The claim holds of the pairs so far. The lemma below carries it from an excerpt to the
@@ -368,15 +387,21 @@ fn check_against(sorter: Sorter, file: Input, edit findings: List<List<report.Fi
       }
     }
 
+    invariant every i, lost in stranded[..at] {
+      if not lost.is_empty() {
+        is_affected and any finding in findings[i] { finding.tells_uses(name, lost) }
+      }
+    }
+
     invariant if is_affected {
-      any pair in sorter.pairs {
+      (any lost in stranded { not lost.is_empty() }) or any pair in sorter.pairs {
         if pair.changes.impact_on(program) returns impact { impact.is_affected() }
       }
     }
 
     changes = sorter.pairs[at].changes
     proof comparison.excerpt_loses_the_same(changes, excerpt, program)
-    impact = changes.impact_on(excerpt)
+    impact = changes.impact_on(excerpt).also_losing(stranded[at])
     if impact.is_affected() {
       finding = report.Finding.new(changes, name, excerpt, impact)
       prove if changes.impact_on(program) returns whole { finding.tells(name, whole) }
@@ -415,12 +440,12 @@ fn compare_packages(old_folder: cli.File, new_folder: cli.File, programs: [Input
 
   // Every program is checked against all the pairs. The exit code is 2 if one couldn't be read, and
   // otherwise it's 1 just if one is affected or a pair fails.
-  claim before check_against(sorter, _, _) {
+  claim before check_against(sorter, _, _, _) {
     every Upgrade.pairs(_) returned pairs { identical(sorter.pairs, pairs[..]) }
   }
 
   claim if succeeds and result != 2 {
-    every program in programs { check_against(_, program, _) returned _ }
+    every program in programs { check_against(_, program, _, _) returned _ }
   }
 
   claim if succeeds {
@@ -447,19 +472,20 @@ fn compare_packages(old_folder: cli.File, new_folder: cli.File, programs: [Input
   package = Upgrade.new(before, after)
   pairs = package.pairs()
   sorter = Sorter.new(pairs)
+  dropped = DroppedNeeds.new(package)
 
   var findings = List.filled(pairs.size, List<report.Finding>()), tally = report.Tally {}
   for at, program in programs {
     invariant findings.size == pairs.size
     invariant tally.affected + tally.unaffected + tally.unreadable == at
     invariant if tally.unreadable == 0 {
-      every done in programs[..at] { check_against(_, done, _) returned _ }
+      every done in programs[..at] { check_against(_, done, _, _) returned _ }
     }
 
     invariant (tally.affected > 0) == (check_against returned true)
     invariant (tally.unreadable > 0) == (check_against failed _)
 
-    is_affected = check_against(sorter, program, edit findings) catch e {
+    is_affected = check_against(sorter, program, dropped, edit findings) catch e {
       _ = complain(exit_trouble, e.message)
       tally.unreadable += 1
       continue

@@ -1166,3 +1166,16 @@ test "a program is named for just what it loses to dropped needs" (
     expect result.exit_code == if expected.is_empty() { 0 } else { 1 }
   })
 }
+
+test "a use that's both removed and lost to dropped needs has one line" with scenarios {
+  with_tool(() => {
+    put([("old/a", elf("f", "a", needed: "b c")), ("new/a", elf("", "a"))])
+    put([("old/b", elf("f", "b")), ("old/c", elf("f", "c")), ("viewer", elf("?f", needed: "a"))])
+    put([("new/b", elf("f", "b")), ("new/c", elf("f", "c"))])
+    expect run_command("compare old new viewer").stdout.lines()[3..] == [
+      "removed  f",
+      "affects  viewer: uses f",
+      "summary  3 libraries, 1 export removed, 0 moved, 0 added, 1 of 1 program affected",
+    ]
+  })
+}

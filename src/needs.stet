@@ -1,4 +1,5 @@
 // Follows the needs among a package's libraries.
+import bitset { BitSet }
 import ./binary { Binary }
 import ./image { Target }
 import ./libraries { Library }
@@ -32,7 +33,9 @@ pub type Needs {
 }
   claim is_index_of(@libraries, @first)
   claim @direct.size == @libraries.size
-  claim every user, library in @libraries { are_needs_of(library.binary, @libraries, @direct[user]) }
+  claim every user, library in @libraries {
+    are_needs_of(library.binary, @libraries, @direct[user])
+  }
 
 spec fn is_index_of(libraries: [Library], first: Map<([u8], Target), Size>) -> Bool {
   every key, at in first {
@@ -43,7 +46,9 @@ spec fn is_index_of(libraries: [Library], first: Map<([u8], Target), Size>) -> B
 }
 
 spec fn are_needs_of(user: Binary, libraries: [Library], positions: [Size]) -> Bool {
-  every at in positions { at < libraries.size and needs_directly(user, libraries[at].binary) }
+  every at in positions {
+    at < libraries.size and needs_directly(user, libraries[at].binary)
+  }
 }
 
 pub fn Needs.new(libraries: [Library]) -> Needs {
@@ -95,5 +100,41 @@ pub fn Needs.of_library(self, start: Size) -> List<Size> {
 
     current = order.get(followed) else return order
     followed += 1
+  }
+}
+
+pub fn Needs.has(self, soname: [u8], target: Target) -> Bool { @first.has((soname, target)) }
+
+// Follows a program's needs in many searches at once, and returns those that reach each library.
+// No search enters a library that it's `barred` from.
+pub fn Needs.of_program(self, program: Binary, searches: BitSet, barred: [BitSet]) -> List<BitSet> {
+  proved require barred.size == @libraries.size
+  claim result.size == @libraries.size
+
+  var reached = List.filled(@libraries.size, BitSet.new())
+  var is_listed = List.filled(@libraries.size, false)
+  var pending = BitSet.new()
+  for at in resolve(program, @first) {
+    reached[at] = searches
+    reached[at].remove_all(barred[at])
+    is_listed[at] = true
+    pending.add(at)
+  }
+
+  // This goes round the libraries until none has a search to pass on.
+  var current = 0
+  loop {
+    current = pending.first_from(current) else pending.first_from(0) else return reached
+    pending.remove(current)
+    for next in @direct[current] {
+      if is_listed[next] or reached[next].has_all(reached[current]) { continue }
+
+      var passed = copy reached[current]
+      passed.remove_all(barred[next])
+      if not reached[next].has_all(passed) {
+        reached[next].add_all(passed)
+        pending.add(next)
+      }
+    }
   }
 }

@@ -232,8 +232,12 @@ pub type Finding { lines: List<Text>, use_lines: List<Text>, caveat: Text }
 
 // Returns true if the finding has a line for each symbol and version that the program loses.
 pub spec fn Finding.tells(self, file_name: [u8], found: Impact) -> Bool {
-  (every symbol in found.lost { @use_lines.has(use_line(file_name, symbol)) })
+  @tells_uses(file_name, found.lost)
     and every version in found.lost_versions { @lines.has(need_line(file_name, version)) }
+}
+
+pub spec fn Finding.tells_uses(self, file_name: [u8], lost: [Symbol]) -> Bool {
+  every symbol in lost { @use_lines.has(use_line(file_name, symbol)) }
 }
 
 pub spec fn Finding.is_printed(self) -> Bool {

@@ -8,7 +8,7 @@ import ./image { Target }
 import ./needs { Needs }
 import ./providers { Providers, Way }
 import ./symbols { Symbol }
-import ./upgrade { Match, Upgrade }
+import ./upgrade { Upgrade }
 
 // The sets only have the pairs whose new library has stopped needing some of OLD's.
 pub type DroppedNeeds {
@@ -19,12 +19,20 @@ pub type DroppedNeeds {
   dropping: List<BitSet>,  // for each old library, the pairs that drop it
   loading: List<BitSet>,  // for each new one, those whose new library is it or needs it
   replacing: List<BitSet>,  // and those whose new library is another with its soname
+  all_replacing: BitSet,
   old_providers: Providers,  // of the dropped libraries' exports, apart from markers
   new_providers: Providers,  // of the exports that have those names
 }
   claim @dropping.size == @old_providers.count
+  claim every pairs in @dropping { are_below(pairs, @pair_count) }
   claim @loading.size == @new_providers.count and @loading.size == @after.libraries.size
   claim @replacing.size == @after.libraries.size
+
+spec fn are_below(pairs: BitSet, count: Size) -> Bool {
+  every pair: Size {
+    if pairs.has(pair) { pair < count }
+  }
+}
 
 pub fn DroppedNeeds.new(package: Upgrade) -> DroppedNeeds {
   claim result.pair_count == package.matches.size
@@ -76,6 +84,7 @@ pub fn DroppedNeeds.new(package: Upgrade) -> DroppedNeeds {
     by_soname,
     dropping,
     loading,
+    all_replacing: BitSet.of(replacing.flat_map(pairs => pairs.list())),
     replacing,
     old_providers: Providers.new(at_stake),
     new_providers: Providers.new(namesakes),
@@ -92,10 +101,15 @@ pub fn DroppedNeeds.lost_by(self, program: Binary) -> List<List<Symbol>> {
     if @by_soname.get((name.bytes, program.target)) is some(pairs) { linked.add_all(pairs) }
   }
 
-  if linked.is_empty() { return lost }
+  // No library's needs lead to a replacement, so its drops would go unseen by the libraries that
+  // the program lists. They're judged here, against one more search, in which nothing is replaced.
+  var searches = copy linked
+  searches.add_all(@all_replacing)
+  if searches.is_empty() { return lost }
+  searches.add(@pair_count)
 
-  // The pairs with whose new library the program would load each one.
-  var loading = @after.of_program(program, linked, @replacing)
+  // The searches in which the program would load each new library.
+  var loading = @after.of_program(program, searches, @replacing)
   for at, edit pairs in loading { pairs.add_all(@loading[at]) }
 
   own_versions = @versions_needed_by(program)
@@ -105,12 +119,12 @@ pub fn DroppedNeeds.lost_by(self, program: Binary) -> List<List<Symbol>> {
     // As between two files, only what provides an import makes up for what did, but a fallback
     // makes up for another.
     provided = Way.provided(request_for(symbol))
-    unprovided = @without(linked, provided, loading)
+    unprovided = @without(searches, provided, loading)
     if unprovided.is_empty() { continue }
 
-    var losing = @dropping_any(unprovided, provided)
+    var losing = @dropping_any(unprovided, provided, linked)
     if fallback(symbol, own_versions) is some(way) {
-      losing.add_all(@dropping_any(@without(unprovided, way, loading), way))
+      losing.add_all(@dropping_any(@without(unprovided, way, loading), way, linked))
     }
 
     for pair in losing.iter() { lost[pair].push(symbol) }
@@ -138,29 +152,27 @@ fn fallback(wanted: Symbol, own_versions: Set<[u8]>) -> Way? {
   if own_versions.has(version.name.bytes) { :plain(wanted.name.bytes) } else { none }
 }
 
-// Returns those of the pairs with which no library that's loaded serves an import in this way.
-fn DroppedNeeds.without(self, take pairs: BitSet, way: Way, loading: [BitSet]) -> BitSet {
+// Returns those of the searches that load no library which serves an import in this way.
+fn DroppedNeeds.without(self, take searches: BitSet, way: Way, loading: [BitSet]) -> BitSet {
   proved require loading.size == @new_providers.count
-  claim every pair: Size {
-    if result.has(pair) { (old pairs).has(pair) }
-  }
 
   for at in @new_providers.find(way) {
-    pairs.remove_all(loading[at])
-    if pairs.is_empty() { break }
+    searches.remove_all(loading[at])
+    if searches.is_empty() { break }
   }
 
-  pairs
+  searches
 }
 
-// Returns those of the pairs that drop a library which served an import in this way.
-fn DroppedNeeds.dropping_any(self, pairs: BitSet, way: Way) -> BitSet {
-  claim every pair: Size {
-    if result.has(pair) { pairs.has(pair) }
-  }
+// Returns the pairs whose search failed, and that drop a library which served an import in this
+// way. If it also failed with nothing replaced, only the libraries that the program lists are
+// blamed.
+fn DroppedNeeds.dropping_any(self, failed: BitSet, way: Way, linked: BitSet) -> BitSet {
+  claim are_below(result, @pair_count)
 
   var found = BitSet.new()
   for at in @old_providers.find(way) { found.add_all(@dropping[at]) }
-  found.retain_all(pairs)
+  found.retain_all(failed)
+  if failed.has(@pair_count) { found.retain_all(linked) }
   found
 }

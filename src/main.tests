@@ -1109,19 +1109,31 @@ fn loaded_with(package: [Built], roots: [Member]) -> Set<Member> {
   found
 }
 
-// The rule in README.md, for the pair of one library. `after` has that pair's new library in its
-// place.
-fn dropped_uses(before: [Built], after: [Built], member: Member, program: Built) -> List<Text> {
+fn Built.finds(self, function: Function, package: [Built]) -> Bool {
+  loaded_with(package, @needs).any(one => package[Int(one)].symbols.has(function))
+}
+
+// The rule in README.md, for one library's pair. `firsts` are the libraries that needs lead to in
+// NEW, and `after` has the pair's new library in its place among them.
+fn dropped_uses(
+  before: [Built],
+  firsts: [Built],
+  after: [Built],
+  member: Member,
+  program: Built,
+) -> List<Text> {
+  is_listed = program.needs.has(member)
+  caveat = if is_listed { "" } else { ", but doesn't list {member.name} as needed" }
   dropped = loaded_with(before, [member]).difference(loaded_with(after, [member]))
   Function.all
     .filter(
       function => function != :marker
         and program.symbols.has(function)
-        and program.needs.has(member)
+        and (is_listed or program.finds(function, firsts))
         and dropped.any(one => before[Int(one)].symbols.has(function))
-        and not loaded_with(after, program.needs).any(one => after[Int(one)].symbols.has(function))
+        and not program.finds(function, after)
     )
-    .map(function => "affects  program: uses {function.text}")
+    .map(function => "affects  program: uses {function.text}{caveat}")
 }
 
 test "a program is named for just what it loses to dropped needs" (
@@ -1137,10 +1149,10 @@ test "a program is named for just what it loses to dropped needs" (
   var expected = List<Text>()
   for member in Member.all {
     pair = "library  old/{member.name} -> new/{member.name}"
-    expected.append(dropped_uses(before, after, member, program).map(use => "{pair}: {use}"))
+    expected.append(dropped_uses(before, after, after, member, program).map(use => "{pair}: {use}"))
     if member == twin.0 {
       expected.append(
-        dropped_uses(before, with_twin, member, program).map(use => "{pair}.1: {use}")
+        dropped_uses(before, after, with_twin, member, program).map(use => "{pair}.1: {use}")
       )
     }
   }
@@ -1164,6 +1176,38 @@ test "a program is named for just what it loses to dropped needs" (
 
     expect found == expected
     expect result.exit_code == if expected.is_empty() { 0 } else { 1 }
+
+    // Whatever the rule, a program that would stop with the first libraries is named.
+    for function in program.symbols {
+      if function != :marker and program.finds(function, before) {
+        expect program.finds(function, after) or result.stdout.contains("uses {function.text}")
+      }
+    }
+  })
+}
+
+test "a need that only a twin further down drops is told under the twin" with scenarios {
+  with_tool(() => {
+    for build in ["old", "new"] {
+      put([
+        ("{build}/liba.so.1", elf("a", "liba.so.1", needed: "libmid.so.1")),
+        ("{build}/libmid.so.1.0", elf("m", "libmid.so.1", needed: "libcore.so.1")),
+        ("{build}/libcore.so.1", elf("f", "libcore.so.1")),
+      ])
+    }
+
+    put([
+      ("new/libmid.so.1.1", elf("m", "libmid.so.1")),
+      ("viewer", elf("?f", needed: "liba.so.1")),
+    ])
+    stdout = """
+      library  old/libmid.so.1.0 -> new/libmid.so.1.1
+      needs    -libcore.so.1
+      affects  viewer: uses f, but doesn't list libmid.so.1 as needed
+      summary  3 libraries, 0 exports removed, 0 moved, 0 added, 1 of 1 program affected
+
+      """
+    expect run_command("compare old new viewer") == CommandResult { exit_code: 1, stdout }
   })
 }
 

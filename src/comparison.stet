@@ -47,12 +47,7 @@ pub type Comparison {
   claim every version: [u8] { @versions_before.has(version) == defines(@before, version) }
   claim every version: [u8] { @versions_after.has(version) == defines(@after, version) }
   claim every name: [u8] {
-    @no_longer_plain.has(name)
-      == (not has_plain(@serving, name) and any symbol in @before.symbols {
-        symbol.name.bytes == name
-          and exports.form_of(symbol) == :plain
-          and is_at_stake(symbol, @before.symbols, @serving)
-      })
+    @no_longer_plain.has(name) == loses_plain(@before.symbols, @serving, name)
   }
   claim @offers.is_index_of(@serving)
   claim every symbol in @before.symbols {
@@ -99,6 +94,15 @@ spec fn is_at_stake(symbol: Symbol, before: [Symbol], after: [Symbol]) -> Bool {
 spec fn can_affect(before: [Symbol], after: [Symbol], name: [u8]) -> Bool {
   any symbol in before {
     is_at_stake(symbol, before, after) and symbol.name.bytes == name
+  }
+}
+
+spec fn loses_plain(before: [Symbol], after: [Symbol], name: [u8]) -> Bool {
+  opaque
+  not has_plain(after, name) and any symbol in before {
+    symbol.name.bytes == name
+      and exports.form_of(symbol) == :plain
+      and is_at_stake(symbol, before, after)
   }
 }
 
@@ -166,11 +170,7 @@ pub fn Comparison.new(
   claim every symbol: Symbol {
     result.retired.has(symbol)
       == (before.symbols.has(symbol)
-        and symbol.is_export()
-        and not symbol.is_marker()
-        and exports.form_of(symbol) is some(:plain | :preferred)
-        and exports.is_kept(symbol, before.symbols, result.serving)
-        and not exports.is_linkable(result.serving, symbol.name.bytes)
+        and exports.is_retired(symbol, before.symbols, result.serving)
         and not moves.has_moved(moved, symbol))
   }
 
@@ -192,7 +192,14 @@ pub fn Comparison.new(
   old_offers = Offers.new(before.symbols)
   new_offers = Offers.new(after.symbols)
   missing = exports.lost(before.symbols, old_offers, new_offers)
+  proof exports.indexes_tell(before.symbols, old_offers, after.symbols, new_offers)
+  prove every symbol: Symbol {
+    missing.has(symbol)
+      == (before.symbols.has(symbol) and is_lost(symbol, before.symbols, after.symbols))
+  }
+
   moved_symbols = Set.of(moved.map(move => move.symbol))
+  prove every symbol: Symbol { moved_symbols.has(symbol) == moves.has_moved(moved, symbol) }
   removed = missing.filter(symbol => not moved_symbols.has(symbol))
 
   stand_ins = moves.stand_ins(moved, removed, old_offers)
@@ -200,21 +207,26 @@ pub fn Comparison.new(
   offers = if stand_ins.is_empty() { new_offers } else { Offers.new(serving) }
   unserved = exports.lost(missing, old_offers, offers)
   prove offers.is_index_of(serving)
+  proof exports.indexes_tell(before.symbols, old_offers, serving, offers)
+  prove every symbol: Symbol {
+    if is_lost(symbol, before.symbols, serving) { is_lost(symbol, before.symbols, after.symbols) }
+  }
+
+  prove every symbol in removed { is_lost(symbol, before.symbols, serving) }
   prove every symbol: Symbol {
     unserved.has(symbol)
       == (before.symbols.has(symbol) and is_lost(symbol, before.symbols, serving))
   }
 
   unlinkable = exports.retired(before.symbols, old_offers, offers)
+  prove every symbol: Symbol {
+    unlinkable.has(symbol)
+      == (before.symbols.has(symbol) and exports.is_retired(symbol, before.symbols, serving))
+  }
+
   gained = exports.missing(after.symbols, old_offers)
   displaced = exports.displaced(before.symbols, serving, unserved)
-
-  no_longer_plain = before.symbols.filter(
-    symbol => symbol.is_export()
-      and exports.form_of(symbol) == :plain
-      and not offers.has_plain(symbol.name.bytes)
-      and not (symbol.is_marker() and offers.keeps(symbol, old_offers))
-  )
+  no_longer_plain = plain_names_lost(before.symbols, old_offers, serving, offers)
 
   // So no name is at risk for a marker that's still there.
   prove every symbol in unserved + unlinkable {
@@ -240,10 +252,32 @@ pub fn Comparison.new(
     lost_names: names_of(unserved + unlinkable),
     removed_requests: requests_of(unserved),
     displaced_names: names_of(displaced),
-    no_longer_plain: names_of(no_longer_plain),
+    no_longer_plain,
     versions_before: Set.of(before.defined_versions.map(entry => entry.name.bytes)),
     versions_after: Set.of(after.defined_versions.map(entry => entry.name.bytes)),
   }
+}
+
+// A plain marker is only lost if it's removed, and not if it gains a version or becomes legacy.
+fn plain_names_lost(
+  before: [Symbol],
+  old_offers: Offers,
+  after: [Symbol],
+  offers: Offers,
+) -> Set<[u8]> {
+  from before
+  proved require old_offers.is_index_of(before) and offers.is_index_of(after)
+  claim every name: [u8] { result.has(name) == loses_plain(before, after, name) }
+
+  proof exports.indexes_tell(before, old_offers, after, offers)
+  names_of(
+    before.filter(
+      symbol => symbol.is_export()
+        and exports.form_of(symbol) == :plain
+        and not offers.has_plain(symbol.name.bytes)
+        and not (symbol.is_marker() and offers.keeps(symbol, old_offers))
+    )
+  )
 }
 
 fn has_version_beyond(library: Binary, other: Binary) -> Bool {

@@ -5,7 +5,7 @@ import bitset { BitSet }
 import ./binary { Binary }
 import ./exports { request_for }
 import ./image { Target }
-import ./needs { Needs }
+import ./needs { Needs, are_below }
 import ./providers { Providers, Way }
 import ./symbols { Symbol }
 import ./upgrade { Upgrade }
@@ -27,12 +27,6 @@ pub type DroppedNeeds {
   claim every pairs in @dropping { are_below(pairs, @pair_count) }
   claim @loading.size == @new_providers.count and @loading.size == @after.libraries.size
   claim @replacing.size == @after.libraries.size
-
-spec fn are_below(pairs: BitSet, count: Size) -> Bool {
-  every pair: Size {
-    if pairs.has(pair) { pair < count }
-  }
-}
 
 pub fn DroppedNeeds.new(package: Upgrade) -> DroppedNeeds {
   claim result.pair_count == package.matches.size

@@ -50,13 +50,13 @@ pub spec fn has_unversioned(table: [Symbol], name: [u8]) -> Bool {
   has_plain(table, name) or has_form(table, name, :legacy)
 }
 
-pub spec fn is_linkable(table: [Symbol], name: [u8]) -> Bool {
+spec fn is_linkable(table: [Symbol], name: [u8]) -> Bool {
   has_plain(table, name) or has_form(table, name, :preferred)
 }
 
 // Returns true if the new build still has this export of the old one. A plain export may gain a
 // version, but one that stood beside a preferred version is another function, as a legacy one is.
-pub spec fn is_kept(symbol: Symbol, before: [Symbol], after: [Symbol]) -> Bool {
+spec fn is_kept(symbol: Symbol, before: [Symbol], after: [Symbol]) -> Bool {
   if symbol.version is none
       and (symbol.is_legacy or has_form(before, symbol.name.bytes, :preferred)) {
     has_unversioned(after, symbol.name.bytes)
@@ -66,7 +66,19 @@ pub spec fn is_kept(symbol: Symbol, before: [Symbol], after: [Symbol]) -> Bool {
 }
 
 pub spec fn is_lost(symbol: Symbol, before: [Symbol], after: [Symbol]) -> Bool {
+  opaque
   symbol.is_export() and not is_kept(symbol, before, after)
+}
+
+// Returns true if the new build keeps the export, but a new link no longer finds its name. A marker
+// is never retired.
+pub spec fn is_retired(symbol: Symbol, before: [Symbol], after: [Symbol]) -> Bool {
+  opaque
+  symbol.is_export()
+    and not symbol.is_marker()
+    and form_of(symbol) is some(:plain | :preferred)
+    and is_kept(symbol, before, after)
+    and not is_linkable(after, symbol.name.bytes)
 }
 
 // An index of the requests that a library answers.
@@ -78,6 +90,7 @@ pub type Offers {
 }
 
 pub spec fn Offers.is_index_of(self, table: [Symbol]) -> Bool {
+  opaque
   (every request: Request { @has(request) == provides(table, request) })
     and (every name: [u8] { @plain.has(name) == has_plain(table, name) })
     and (every name: [u8] { @legacy.has(name) == has_form(table, name, :legacy) })
@@ -122,6 +135,22 @@ pub fn Offers.keeps(self, symbol: Symbol, before: Offers) -> Bool {
   if symbol.version is not none { return @versioned.has(request_for(symbol)) }
   @has_unversioned(symbol.name.bytes)
     or (@preferred.has(symbol.name.bytes) and before.may_gain_version(symbol))
+}
+
+// The indexes of two builds tell which exports are lost, and which are retired.
+pub proof fn indexes_tell(before: [Symbol], old_offers: Offers, after: [Symbol], offers: Offers) {
+  require old_offers.is_index_of(before) and offers.is_index_of(after)
+  claim every symbol: Symbol {
+    (symbol.is_export()
+        and not symbol.is_marker()
+        and offers.keeps(symbol, old_offers)
+        and offers.hides(symbol))
+      == is_retired(symbol, before, after)
+  }
+
+  claim every symbol: Symbol {
+    (symbol.is_export() and not offers.keeps(symbol, old_offers)) == is_lost(symbol, before, after)
+  }
 }
 
 // Returns true if a new link could get this export from its own build, and finds nothing of that

@@ -430,18 +430,24 @@ fn compare_packages(old_folder: cli.File, new_folder: cli.File, programs: [Input
   }
 
   // Each old library is in a pair, and each export or version that it loses is printed.
-  claim after Upgrade.new(before, after) returned _ {
+  claim after Upgrade.new(_, _) returned _ {
     any Upgrade.pairs(_) returned pairs {
-      (every library in before {
-        any pair in pairs { pair.is_for(library, after) }
-      }) and every pair in pairs { report.lists_losses(pair.changes) }
+      every pair in pairs { report.lists_losses(pair.changes) }
     }
+  }
+
+  claim every Upgrade.new(before, after) returned _ {
+    every Upgrade.pairs(_) returned pairs { upgrade.are_all_paired(before, after, pairs) }
   }
 
   // Every program is checked against all the pairs. The exit code is 2 if one couldn't be read, and
   // otherwise it's 1 just if one is affected or a pair fails.
   claim before check_against(sorter, _, _, _) {
     every Upgrade.pairs(_) returned pairs { identical(sorter.pairs, pairs[..]) }
+  }
+
+  claim before check_against(_, _, dropped, _) {
+    any DroppedNeeds.new(_) returned found { identical(found, dropped) }
   }
 
   claim if succeeds and result != 2 {
@@ -471,6 +477,7 @@ fn compare_packages(old_folder: cli.File, new_folder: cli.File, programs: [Input
   after = parse_libraries(new_files)
   package = Upgrade.new(before, after)
   pairs = package.pairs()
+  prove upgrade.are_all_paired(before, after, pairs)
   sorter = Sorter.new(pairs)
   dropped = DroppedNeeds.new(package)
 
@@ -496,6 +503,7 @@ fn compare_packages(old_folder: cli.File, new_folder: cli.File, programs: [Input
 
   report.package(pairs, findings, package.newcomers())
   Console.print(report.package_summary(pairs, tally))
+  prove every pair in pairs { report.lists_losses(pair.changes) }
   verdict(pairs.any(pair => pair.is_breaking()), tally)
 }
 

@@ -105,6 +105,12 @@ pub fn Needs.of_library(self, start: Size) -> List<Size> {
 
 pub fn Needs.has(self, soname: [u8], target: Target) -> Bool { @first.has((soname, target)) }
 
+pub spec fn are_below(numbers: BitSet, count: Size) -> Bool {
+  every number: Size {
+    if numbers.has(number) { number < count }
+  }
+}
+
 // Follows a program's needs in many searches at once, and returns those that reach each library.
 // No search enters a library that it's `barred` from.
 pub fn Needs.of_program(self, program: Binary, searches: BitSet, barred: [BitSet]) -> List<BitSet> {
@@ -115,6 +121,8 @@ pub fn Needs.of_program(self, program: Binary, searches: BitSet, barred: [BitSet
   var is_listed = List.filled(@libraries.size, false)
   var pending = BitSet.new()
   for at in resolve(program, @first) {
+    invariant are_below(pending, @libraries.size)
+
     reached[at] = searches
     reached[at].remove_all(barred[at])
     is_listed[at] = true
@@ -124,9 +132,13 @@ pub fn Needs.of_program(self, program: Binary, searches: BitSet, barred: [BitSet
   // This goes round the libraries until none has a search to pass on.
   var current = 0
   loop {
+    invariant are_below(pending, @libraries.size)
+
     current = pending.first_from(current) else pending.first_from(0) else return reached
     pending.remove(current)
     for next in @direct[current] {
+      invariant are_below(pending, @libraries.size)
+
       if is_listed[next] or reached[next].has_all(reached[current]) { continue }
 
       var passed = copy reached[current]

@@ -26,6 +26,15 @@ pub type Upgrade {
 
 // Returns true if each old library is matched with its partner and each twin, and with no other.
 spec fn are_matches(matches: [Match], partners: [Size?], after: [Library]) -> Bool {
+  are_matches_before(partners.size, matches, partners, after)
+}
+
+spec fn are_matches_before(
+  end: Size,
+  matches: [Match],
+  partners: [Size?],
+  after: [Library],
+) -> Bool {
   (every found in matches {
     found.old_at < partners.size
       and if found.is_twin {
@@ -35,9 +44,11 @@ spec fn are_matches(matches: [Match], partners: [Size?], after: [Library]) -> Bo
       }
   })
     and every old_at, partner in partners {
-      matches.has(Match { old_at, new_at: partner, is_twin: false }) and every at, _ in after {
-        if is_twin(after, partners, old_at, at) {
-          matches.has(Match { old_at, new_at: at, is_twin: true })
+      if old_at < end {
+        matches.has(Match { old_at, new_at: partner, is_twin: false }) and every at, _ in after {
+          if is_twin(after, partners, old_at, at) {
+            matches.has(Match { old_at, new_at: at, is_twin: true })
+          }
         }
       }
     }
@@ -53,6 +64,8 @@ spec fn is_twin(after: [Library], partners: [Size?], old_at: Size, at: Size) -> 
 }
 
 pub fn Upgrade.new(before: [Library], after: [Library]) -> Upgrade {
+  claim result.before == before and result.after == after
+
   partners = before.map(library => libraries.find_partner(library, after))
   Upgrade {
     before,
@@ -75,11 +88,18 @@ fn find_matches(partners: [Size?], after: [Library]) -> List<Match> {
   spare = List
     .filled_by(after.size, at => at)
     .filter(at => places[at] is not none and not partners.has(at))
+  prove every at, _ in after {
+    spare.has(at) == (places[at] is not none and not partners.has(at))
+  }
+
   var matches = List<Match>()
   for old_at, partner in partners {
+    invariant are_matches_before(old_at, matches, partners, after)
+
     matches.push(Match { old_at, new_at: partner, is_twin: false })
     new_at = partner else continue
     twins = spare.filter(at => places[at] == places[new_at])
+    prove every at: Size { twins.has(at) == is_twin(after, partners, old_at, at) }
     matches.append(twins.map(at => Match { old_at, new_at: at, is_twin: true }))
   }
 
@@ -121,6 +141,13 @@ pub spec fn Pair.is_with(self, library: Library) -> Bool {
   @new_name == library.name and @changes.after == library.binary
 }
 
+pub spec fn are_all_paired(before: [Library], after: [Library], pairs: [Pair]) -> Bool {
+  opaque
+  every library in before {
+    any pair in pairs { pair.is_for(library, after) }
+  }
+}
+
 // Returns a pair for each match, in order.
 pub fn Upgrade.pairs(self) -> List<Pair> {
   claim result.size == @matches.size
@@ -130,15 +157,23 @@ pub fn Upgrade.pairs(self) -> List<Pair> {
   }
 
   // Each old library is in a pair.
-  claim every library in @before {
-    any pair in result { pair.is_for(library, @after) }
-  }
+  claim are_all_paired(@before, @after, result)
 
   // A library with a partner's folder, soname and target never goes uncompared.
   claim every partner in @partners {
     every other in @after {
       if partner is some(at) and are_twins(@after[at], other) {
         any pair in result { pair.is_with(other) }
+      }
+    }
+  }
+
+  // Such a library is a twin, or else some old library's partner.
+  prove every old_at, partner in @partners {
+    every other, library in @after {
+      if partner is some(at) and are_twins(@after[at], library) {
+        (is_twin(@after, @partners, old_at, other) or @partners.has(other))
+          and any found in @matches { found.new_at == other }
       }
     }
   }

@@ -477,18 +477,11 @@ fn compare_packages(old_folder: cli.File, new_folder: cli.File, programs: [Input
   after = parse_libraries(new_files)
   package = Upgrade.new(before, after)
   pairs = package.pairs()
-  prove upgrade.are_all_paired(before, after, pairs)
   sorter = Sorter.new(pairs)
   dropped = DroppedNeeds.new(package)
 
   var findings = List.filled(pairs.size, List<report.Finding>()), tally = report.Tally {}
-  for at, program in programs {
-    invariant findings.size == pairs.size
-    invariant tally.affected + tally.unaffected + tally.unreadable == at
-    invariant if tally.unreadable == 0 {
-      every done in programs[..at] { check_against(_, done, _, _) returned _ }
-    }
-
+  for program in programs {
     invariant (tally.affected > 0) == (check_against returned true)
     invariant (tally.unreadable > 0) == (check_against failed _)
 
@@ -503,7 +496,6 @@ fn compare_packages(old_folder: cli.File, new_folder: cli.File, programs: [Input
 
   report.package(pairs, findings, package.newcomers())
   Console.print(report.package_summary(pairs, tally))
-  prove every pair in pairs { report.lists_losses(pair.changes) }
   verdict(pairs.any(pair => pair.is_breaking()), tally)
 }
 

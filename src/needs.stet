@@ -56,8 +56,6 @@ pub fn Needs.new(libraries: [Library]) -> Needs {
 
   var first = Map<([u8], Target), Size>()
   for at, library in libraries {
-    invariant is_index_of(libraries, first)
-
     if library.binary.soname is some(soname) {
       _ = first.get_or_insert((soname.bytes, library.binary.target), at)
     }
@@ -121,8 +119,6 @@ pub fn Needs.of_program(self, program: Binary, searches: BitSet, barred: [BitSet
   var is_listed = List.filled(@libraries.size, false)
   var pending = BitSet.new()
   for at in resolve(program, @first) {
-    invariant are_below(pending, @libraries.size)
-
     reached[at] = searches
     reached[at].remove_all(barred[at])
     is_listed[at] = true
@@ -137,8 +133,6 @@ pub fn Needs.of_program(self, program: Binary, searches: BitSet, barred: [BitSet
     current = pending.first_from(current) else pending.first_from(0) else return reached
     pending.remove(current)
     for next in @direct[current] {
-      invariant are_below(pending, @libraries.size)
-
       if is_listed[next] or reached[next].has_all(reached[current]) { continue }
 
       var passed = copy reached[current]

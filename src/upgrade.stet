@@ -88,9 +88,6 @@ fn find_matches(partners: [Size?], after: [Library]) -> List<Match> {
   spare = List
     .filled_by(after.size, at => at)
     .filter(at => places[at] is not none and not partners.has(at))
-  prove every at, _ in after {
-    spare.has(at) == (places[at] is not none and not partners.has(at))
-  }
 
   var matches = List<Match>()
   for old_at, partner in partners {

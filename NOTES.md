@@ -118,8 +118,9 @@ Packages
 
 Dropped needs
 - A program is named under each library that it lists and that drops the need, however far down.
-- Needs only lead to the first library with a soname. So if a later one drops a need, a program that
-  only loads it indirectly is named under that pair, unless it would lose the import anyway.
+- Needs only lead to the first library with a soname. So if a later one in the same folder drops a
+  need, a program that only loads it indirectly is named under that pair, unless it would lose the
+  import anyway.
 - A need counts as dropped if it no longer leads to a library with that soname and target, even if
   it's still listed. A library with no partner drops all of its needs.
 - An import also came from a dropped library if the loader fell back on it: on its first version for

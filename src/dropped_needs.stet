@@ -19,7 +19,7 @@ pub type DroppedNeeds {
   dropping: List<BitSet>,  // for each old library, the pairs that drop it
   loading: List<BitSet>,  // for each new one, those whose new library is it or needs it
   replacing: List<BitSet>,  // and those whose new library is another with its soname
-  all_replacing: BitSet,
+  beside_leftovers: BitSet,  // the pairs that replace a library in their own folder
   old_providers: Providers,  // of the dropped libraries' exports, apart from markers
   new_providers: Providers,  // of the exports that have those names
 }
@@ -37,6 +37,7 @@ pub fn DroppedNeeds.new(package: Upgrade) -> DroppedNeeds {
   var by_soname = Map<([u8], Target), BitSet>()
   var dropping = List.filled(package.before.size, BitSet.new())
   var loading = List.filled(package.after.size, BitSet.new()), replacing = copy loading
+  var beside_leftovers = BitSet.new()
   for pair, found in package.matches {
     library = package.before[found.old_at].binary
     soname = library.soname else continue
@@ -53,6 +54,7 @@ pub fn DroppedNeeds.new(package: Upgrade) -> DroppedNeeds {
         and after.first_like(package.after[at].binary) is some(first)
         and first != at {
       replacing[first].add(pair)
+      if package.after[first].place() == package.after[at].place() { beside_leftovers.add(pair) }
     }
   }
 
@@ -78,8 +80,8 @@ pub fn DroppedNeeds.new(package: Upgrade) -> DroppedNeeds {
     by_soname,
     dropping,
     loading,
-    all_replacing: BitSet.of(replacing.flat_map(pairs => pairs.list())),
     replacing,
+    beside_leftovers,
     old_providers: Providers.new(at_stake),
     new_providers: Providers.new(namesakes),
   }
@@ -95,10 +97,10 @@ pub fn DroppedNeeds.lost_by(self, program: Binary) -> List<List<Symbol>> {
     if @by_soname.get((name.bytes, program.target)) is some(pairs) { linked.add_all(pairs) }
   }
 
-  // No library's needs lead to a replacement, so its drops would go unseen by the libraries that
-  // the program lists. They're judged here, against one more search, in which nothing is replaced.
+  // Needs lead to a leftover, so the libraries that the program lists don't see what the one beside
+  // it drops. That's judged here, against one more search, in which nothing is replaced.
   var searches = copy linked
-  searches.add_all(@all_replacing)
+  searches.add_all(@beside_leftovers)
   if searches.is_empty() { return lost }
   searches.add(@pair_count)
 

@@ -83,6 +83,16 @@ test "the pair's new library stands in for the old, whatever its soname, or else
   expect lost(before, "core.so.1: f", program("?f", needed: "x.so.1 core.so.1")) == ""
 }
 
+test "a library that's only loaded indirectly counts if it's beside the one that needs lead to" {
+  (path, expected) = each(("mid.1", 1), ("opt/mid", 0))
+  before = libraries_of("mid: > core; x.so.1: > mid; core: f")
+  var after = libraries_of("mid: > core; x.so.1: > mid; core: f; mid:")
+  after[3].inside = path.bytes
+  old_libraries = before + [Library { ..before[0], inside: path.bytes }]
+  package = Upgrade.new(old_libraries, after)
+  expect DroppedNeeds.new(package).lost_by(program("?f"))[3].size == expected
+}
+
 test "a need that leads nowhere in NEW counts as dropped" {
   expect lost("x.so.1: > core; core: f", "x.so.1: > core", program("?f")) == "f"
 }

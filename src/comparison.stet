@@ -145,7 +145,7 @@ pub fn Comparison.new(
   }
 
   // Nor do two functions become one. If the old build has a name both with no version and in one
-  // that's preferred, then one of them is reported, or the new build has both too.
+  // that's preferred, then the first is reported, unless the new build has it with no version too.
   claim every early in before.symbols {
     if early.is_export()
         and early.version is none
@@ -189,6 +189,7 @@ pub fn Comparison.new(
     not entry.is_base and not has_version(after, entry.name.bytes)
   }
 
+  // The steps restate each list by the rules, so that the claims needn't look into the indexes.
   old_offers = Offers.new(before.symbols)
   new_offers = Offers.new(after.symbols)
   missing = exports.lost(before.symbols, old_offers, new_offers)

@@ -137,6 +137,14 @@ pub fn Offers.keeps(self, symbol: Symbol, before: Offers) -> Bool {
     or (@preferred.has(symbol.name.bytes) and before.may_gain_version(symbol))
 }
 
+// Returns true if a new link could get this export from its own build, and finds nothing of that
+// name in this one.
+pub fn Offers.hides(self, symbol: Symbol) -> Bool {
+  form_of(symbol) is some(:plain | :preferred)
+    and not @plain.has(symbol.name.bytes)
+    and not @preferred.has(symbol.name.bytes)
+}
+
 // The indexes of two builds tell which exports are lost, and which are retired.
 pub proof fn indexes_tell(before: [Symbol], old_offers: Offers, after: [Symbol], offers: Offers) {
   require old_offers.is_index_of(before) and offers.is_index_of(after)
@@ -151,14 +159,6 @@ pub proof fn indexes_tell(before: [Symbol], old_offers: Offers, after: [Symbol],
   claim every symbol: Symbol {
     (symbol.is_export() and not offers.keeps(symbol, old_offers)) == is_lost(symbol, before, after)
   }
-}
-
-// Returns true if a new link could get this export from its own build, and finds nothing of that
-// name in this one.
-pub fn Offers.hides(self, symbol: Symbol) -> Bool {
-  form_of(symbol) is some(:plain | :preferred)
-    and not @plain.has(symbol.name.bytes)
-    and not @preferred.has(symbol.name.bytes)
 }
 
 // Returns the exports of one build that the other doesn't offer.

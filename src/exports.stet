@@ -31,6 +31,11 @@ pub spec fn provides(table: [Symbol], request: Request) -> Bool {
 pub type Form = plain | legacy | preferred
 
 pub fn form_of(symbol: Symbol) -> Form? {
+  // The rules below share this with the code, so it's pinned down here.
+  claim (result == :preferred) == (symbol.version?.role == :preferred)
+  claim (result == :plain) == (symbol.version is none and not symbol.is_legacy)
+  claim (result == :legacy) == (symbol.version is none and symbol.is_legacy)
+
   if symbol.version is some(version) {
     return if version.role is :preferred { :preferred } else { none }
   }

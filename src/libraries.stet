@@ -13,7 +13,11 @@ pub fn file_name(path: [u8]) -> [u8] {
   if path.find_last('/') is some(slash) { path[slash + 1..] } else { path }
 }
 
-fn folder(path: [u8]) -> [u8] { path[..path.size - file_name(path).size] }
+fn folder(path: [u8]) -> [u8] {
+  claim result + file_name(path) == path
+
+  path[..path.size - file_name(path).size]
+}
 
 pub fn is_library(inside: [u8], binary: Binary) -> Bool {
   binary.is_dynamic and (binary.soname is not none or file_name(inside).contains(".so"))

@@ -496,6 +496,9 @@ fn compare_packages(old_folder: cli.File, new_folder: cli.File, programs: [Input
 
   report.package(pairs, findings, package.newcomers())
   Console.print(report.package_summary(pairs, tally))
+
+  // Stating this after the last print keeps the proof short.
+  prove every pair in pairs { report.lists_losses(pair.changes) }
   verdict(pairs.any(pair => pair.is_breaking()), tally)
 }
 

@@ -1,31 +1,22 @@
 # Notes
 
-## Open questions
-- **Should a need reach a library that has no soname?** Taken as no, since needs are "followed as
-  for moves", and a file's name only counts when a library first gains versions. So rule 15 doesn't
-  cover a program that loses a function when such a library drops a need, or is dropped.
-- **Should several twins be taken together?** Taken as no: only the pair's new library stands in for
-  its old one, and every other need leads to the first with its soname, which may be a leftover. So
-  rule 15 doesn't cover a program whose two libraries both drop a need that their leftovers keep.
-
 ## Rules that must always hold
-1. A removed export is always reported, `f@` included.
+1. Every export that an old library loses is reported, `f@` included. It's reported as removed, or
+   as moved if a library that the partner needs, directly or not, defines it.
 2. An undefined symbol never counts as provided.
-3. Every supplied program that uses a removed symbol is named.
-4. A path edit never alters another name. If it would, it's refused, and nothing is written.
-5. A successful edit leaves the file's length, and every byte outside the path, unchanged.
-6. A file whose tables don't make sense is reported as damaged. It never crashes the command.
-7. `shorten` never changes a file's mode or capabilities.
-8. A version that the new build drops is always reported, and fails the comparison, whichever linker
+3. A supplied program is named if it uses a removed symbol, or loses a function or variable to a
+   dropped need within the package. Needs are followed with two limits. They only lead from and to
+   libraries that have a soname. And twins are tried one at a time, so a program isn't named while
+   another library's leftover still leads it to the symbol.
+4. A version that the new build drops is always reported, and fails the comparison, whichever linker
    made the files.
-9. Every export that a library in OLD loses is reported, as removed or as moved.
-10. An export has moved only if a library that its partner needs, directly or not, defines it.
-11. Every program in a folder is checked, or else the exit code is 2.
-12. No library fails the comparison for its markers alone.
-13. An export that isn't a marker is reported and counted just as if markers were ordinary exports.
-14. A library with a partner's folder, soname and target never goes uncompared.
-15. A supplied program that loses a function or variable to a dropped need within the package is
-    named.
+5. No library fails the comparison for its markers alone, and any other export is reported and
+   counted just as if markers were ordinary exports.
+6. A library with a partner's folder, soname and target never goes uncompared.
+7. Every program in a folder is checked, or else the exit code is 2.
+8. A path edit changes only the path's bytes, and never the file's length, mode or capabilities. If
+   it would alter another name, it's refused, and nothing is written.
+9. A file whose tables don't make sense is reported as damaged. It never crashes the command.
 
 ## Other rules
 Reading

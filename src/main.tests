@@ -93,6 +93,33 @@ test "compare shows a change of target or soname" with scenarios {
   })
 }
 
+test "a new target affects the programs that need the old one, and others only by their uses"
+    with scenarios {
+  (f, g) = (builder.PlannedSymbol { name: "f" }, builder.PlannedSymbol { name: "g" })
+  before = builder.Blueprint { soname: "libx.so.1", rpath: "/build", symbols: [f, g] }
+  after = builder.Blueprint { soname: "libx.so.1", runpath: "/build", symbols: [f] }
+  with_tool(() => {
+    put([
+      ("old.so", builder.build(samples.SampleTarget.le32.target(), before)),
+      ("new.so", builder.build(trees.arm, after)),
+      ("viewer", elf("?f", needed: "libx.so.1")),
+      ("arm", elf("?g", target: trees.arm)),
+    ])
+
+    stdout = """
+      target   32-bit little-endian i386 -> 32-bit little-endian ARM
+      rpath    -/build
+      runpath  +/build
+      removed  g
+      affects  viewer: needs the old libx.so.1
+      affects  arm: uses g, but is built for another target
+      summary  1 export removed, 0 added, 2 of 2 programs affected
+
+      """
+    expect run_command("compare old.so new.so viewer arm") == CommandResult { exit_code: 1, stdout }
+  })
+}
+
 test "a new soname fails the comparison, though no export is removed" with scenarios {
   target = samples.SampleTarget.le64.target()
   with_tool(() => {
@@ -255,6 +282,55 @@ test "a file with two paths needs --only, and then keeps the other" with scenari
 
     expect run_command("shorten both /opt --only {kind}") == CommandResult {}
     expect contents("both") == before.replace(chosen, "/opt\0\0\0\0")
+  })
+}
+
+test "after one of two paths is shortened, the file shows the same names" with scenarios {
+  before = builder.build(samples.SampleTarget.le32.target(), builder.Blueprint {
+    soname: "libx.so.1",
+    rpath: "/build/a",
+    runpath: "/build/b",
+    symbols: [builder.PlannedSymbol { name: "f" }, builder.PlannedSymbol { name: "a\\b\nc" }],
+  })
+
+  with_tool(() => {
+    write_file("both.so", before)
+    refused = run_command("shorten both.so /opt")
+    expect refused.exit_code == 1 and refused.stdout == "" and refused.stderr.contains("--only")
+    expect contents("both.so") == before
+
+    expect run_command("shorten both.so /opt --only runpath") == CommandResult {}
+    expect contents("both.so") == before.replace("/build/b", "/opt\0\0\0\0")
+    stdout = """
+      file     both.so
+      target   32-bit little-endian i386
+      soname   libx.so.1
+      rpath    /build/a
+      runpath  /opt
+      exports  a\\x5cb\\x0ac
+      exports  f
+
+      """
+    expect run_command("show both.so") == CommandResult { stdout }
+  })
+}
+
+test "a new path is refused if it or its terminator would alter a name" with scenarios {
+  before = builder.build(samples.SampleTarget.le32.target(), builder.Blueprint {
+    soname: "libx.so.1",
+    runpath: "/build/plugins",
+    symbols: [builder.PlannedSymbol { name: "plugins" }],
+  })
+
+  new_path = each("/usr/lib", "/opt/ab")
+  with_tool(() => {
+    write_file("tail.so", before)
+    expect run_command("shorten tail.so {new_path}") == CommandResult {
+      exit_code: 1,
+      stderr: "elfreq: tail.so: not changed: that would alter the name plugins, which shares the path's bytes\n",
+    }
+
+    expect contents("tail.so") == before
   })
 }
 
@@ -943,6 +1019,20 @@ test "an export can move out of a twin, but not back to the leftover library" wi
 
       """
     expect run_command("compare old new") == CommandResult { exit_code: 1, stdout }
+
+    write_file("viewer", elf("?f ?g", needed: "libx.so.1"))
+    with_viewer = """
+      library  old/libx.so.1.0 -> new/libx.so.1.1
+      needs    +libcore.so.1
+      removed  f
+      moved    g -> libcore.so.1
+      affects  viewer: uses f
+      library  (none) -> new/libcore.so.1
+      summary  1 library, 1 export removed, 1 moved, 0 added, 1 of 1 program affected
+
+      """
+    expect run_command("compare old new viewer")
+      == CommandResult { exit_code: 1, stdout: with_viewer }
   })
 }
 
@@ -1221,5 +1311,31 @@ test "a use that's both removed and lost to dropped needs has one line" with sce
       "affects  viewer: uses f",
       "summary  3 libraries, 1 export removed, 0 moved, 0 added, 1 of 1 program affected",
     ]
+  })
+}
+
+test "a library with no partner drops all of its needs" with scenarios {
+  with_tool(() => {
+    put([
+      ("old/liba.so.1", elf("a", "liba.so.1", needed: "libcore.so.1")),
+      ("old/libcore.so.1", elf("f", "libcore.so.1")),
+      ("new/libcore.so.1", elf("f", "libcore.so.1")),
+      ("viewer", elf("?a ?f", needed: "liba.so.1")),
+      ("direct", elf("?f", needed: "liba.so.1 libcore.so.1")),
+    ])
+
+    stdout = """
+      library  old/liba.so.1 -> (none)
+      soname   liba.so.1 -> (none)
+      needs    -libcore.so.1
+      removed  a
+      affects  viewer: needs the old liba.so.1
+      affects  viewer: uses a
+      affects  viewer: uses f
+      affects  direct: needs the old liba.so.1
+      summary  2 libraries, 1 export removed, 0 moved, 0 added, 2 of 2 programs affected
+
+      """
+    expect run_command("compare old new viewer direct") == CommandResult { exit_code: 1, stdout }
   })
 }

@@ -11,6 +11,8 @@ import ./exports { is_lost }
 import ./image
 import ./inputs { Input }
 import ./libraries { Library }
+import ./loading { check_start, load, parse, was_read }
+import ./outcome { Trouble, complain, exit_breaking, exit_ok, exit_refused, exit_trouble, trouble }
 import ./patch
 import ./privileges
 import ./report
@@ -20,11 +22,6 @@ import ./upgrade { Upgrade }
 
 // Only `shorten` and `samples` write, and `samples` only makes new files.
 claim never uses files except [files.read, rewrite_path, io.make_folders, io.save_new]
-
-const exit_ok: u8 = 0
-const exit_breaking: u8 = 1
-const exit_refused: u8 = 1
-const exit_trouble: u8 = 2
 
 // Tells what a shared library needs, provides and has dropped since its last build.
 type Command =
@@ -50,52 +47,6 @@ data SampleOptions {
 SampleOptions is cli.Cli { target as "--target" }
 
 type Files = List<cli.File> where it.size > 0
-
-// A file that couldn't be read or written, or that isn't what the command needs.
-type Trouble { message: Text }
-
-fn trouble(file: Input, reason: Str) -> Trouble { Trouble { message: "{file.name}: {reason}" } }
-
-fn complain(exit_code: u8, message: Str) -> u8 {
-  io.report(exit_code, "elfreq: {system.unquoted_line(message)}")
-}
-
-// Another kind of file may be huge or endless, so it's refused before the rest of it is read.
-fn check_start(file: Input, start: [u8]) {
-  _ = image.identify(start) catch damage { fail trouble(file, damage.message()) }
-}
-
-fn load(file: Input) -> List<u8> {
-  // It's the named file that's read, all of it, and with no limit on its size.
-  claim before io.reader(path) { path == file.path }
-  claim before io.Reader.read_all(_, limit) { limit == system.no_limit }
-  claim if succeeds { io.Reader.read_all returned result }
-
-  // What only stands for a complaint is never taken for a file.
-  claim if file.problem is not none { fails }
-
-  if file.problem is some(reason) { fail trouble(file, reason) }
-  {
-    var input = io.reader(file.path)
-    _ = input.fill(image.identity_size)
-    check_start(file, input.buffered())
-    input.read_all()
-  } catch io.Error(e) {
-    if not file.inside.is_empty() { fail trouble(file, "{e.reason}") }
-    fail Trouble { message: e.unquoted() }
-  }
-}
-
-// Returns true if the file has been loaded, and this is what the reader makes of its bytes.
-spec fn was_read(file: Input, found: binary.Binary) -> Bool {
-  any load(loaded) returned bytes {
-    loaded == file and binary.read(bytes) returns parsed and parsed == found
-  }
-}
-
-fn parse(file: Input, bytes: [u8]) -> binary.Binary {
-  binary.read(bytes) catch damage { fail trouble(file, damage.message()) }
-}
 
 fn show_file(file: Input) {
   claim if succeeds {

@@ -4,6 +4,8 @@ import file_details
 import io
 import system
 import ./binary
+import ./commands/show { show }
+import ./commands/write_samples { write_samples }
 import ./comparison { Comparison }
 import ./dropped_needs { DroppedNeeds }
 import ./excerpts { Sorter }
@@ -47,29 +49,6 @@ data SampleOptions {
 SampleOptions is cli.Cli { target as "--target" }
 
 type Files = List<cli.File> where it.size > 0
-
-fn show_file(file: Input) {
-  claim if succeeds {
-    any report.show(_, found) returned _ { was_read(file, found) }
-  }
-
-  bytes = load(file)
-  report.show(system.raw_name_bytes(file.name), parse(file, bytes))
-}
-
-// One bad file doesn't hide the others.
-fn show(files: [Input]) -> u8 {
-  claim never panics
-  claim never uses files except [files.read]
-  claim every file in files { show_file(file) called }
-
-  var exit_code = exit_ok
-  for file in files {
-    show_file(file) catch e { exit_code = complain(exit_trouble, e.message) }
-  }
-
-  exit_code
-}
 
 // A static program has no exports, so comparing it would wrongly show that nothing was removed.
 fn parse_library(file: Input, bytes: [u8]) -> binary.Binary {
@@ -580,22 +559,6 @@ fn shorten_file(file: cli.File, only: binary.PathKind?, new_path: Str) -> u8 {
     }
 
     return complain(exit_refused, "{file.text()}: not changed: {reason}")
-  }
-
-  exit_ok
-}
-
-// A file that's already there is never replaced, since it may be a real library.
-fn write_samples(folder: Path, target: samples.SampleTarget) -> u8 {
-  {
-    io.make_folders(folder)
-    for (name, bytes) in samples.files(target) {
-      path: Path = "{folder}/{name}"
-      io.save_new(path, bytes)
-      Console.print(report.escape(system.raw_name_bytes(path.display())))
-    }
-  } catch e {
-    return complain(exit_trouble, e.unquoted())
   }
 
   exit_ok

@@ -48,3 +48,7 @@ pub fn set_mode(path: Path, mode: Int) {
     file_details.chmod(path, mode) catch _ { panic("no such file") }
   })
 }
+
+pub fn contents(name: Str) -> List<u8> {
+  scenarios.read_file_bytes(name) else panic("no such file")
+}

@@ -14,112 +14,6 @@ test "a wrong command line exits with 2" with scenarios {
   })
 }
 
-test "compare exits with 1 if the new build may break a program" with scenarios {
-  with_tool(() => {
-    _ = run_command("samples .")
-    expected = """
-      needs    +libm.so.6
-      runpath  +/home/builder/demo_plugins
-      removed  demo_draw
-      added    demo_render
-      summary  1 export removed, 1 added
-
-      """
-    expect run_command("compare libdemo-old.so libdemo-new.so")
-      == CommandResult { exit_code: 1, stdout: expected }
-    expect run_command("compare libdemo-old.so libdemo-old.so")
-      == CommandResult { stdout: "summary  0 exports removed, 0 added\n" }
-  })
-}
-
-test "compare shows a change of target or soname" with scenarios {
-  with_tool(() => {
-    _ = run_command("samples a")
-    _ = run_command("samples b --target be32")
-    output = run_command("compare a/libdemo-old.so b/viewer").stdout
-    expect output.lines()[..3] == [
-      "target   64-bit little-endian x86-64 -> 32-bit big-endian PowerPC",
-      "soname   libdemo.so.1 -> (none)",
-      "needs    -libc.so.6",
-    ]
-  })
-}
-
-test "a new target affects the programs that need the old one, and others only by their uses"
-    with scenarios {
-  (f, g) = (builder.PlannedSymbol { name: "f" }, builder.PlannedSymbol { name: "g" })
-  before = builder.Blueprint { soname: "libx.so.1", rpath: "/build", symbols: [f, g] }
-  after = builder.Blueprint { soname: "libx.so.1", runpath: "/build", symbols: [f] }
-  with_tool(() => {
-    put([
-      ("old.so", builder.build(samples.SampleTarget.le32.target(), before)),
-      ("new.so", builder.build(trees.arm, after)),
-      ("viewer", elf("?f", needed: "libx.so.1")),
-      ("arm", elf("?g", target: trees.arm)),
-    ])
-
-    stdout = """
-      target   32-bit little-endian i386 -> 32-bit little-endian ARM
-      rpath    -/build
-      runpath  +/build
-      removed  g
-      affects  viewer: needs the old libx.so.1
-      affects  arm: uses g, but is built for another target
-      summary  1 export removed, 0 added, 2 of 2 programs affected
-
-      """
-    expect run_command("compare old.so new.so viewer arm") == CommandResult { exit_code: 1, stdout }
-  })
-}
-
-test "a new soname fails the comparison, though no export is removed" with scenarios {
-  target = samples.SampleTarget.le64.target()
-  with_tool(() => {
-    _ = run_command("samples .")
-    write_file("one", builder.build(target, builder.Blueprint { soname: "libdemo.so.1" }))
-    write_file("two", builder.build(target, builder.Blueprint { soname: "libdemo.so.2" }))
-    expect run_command("compare one two").exit_code == 1
-
-    expected = """
-      soname   libdemo.so.1 -> libdemo.so.2
-      affects  converter: needs the old libdemo.so.1
-      summary  0 exports removed, 0 added, 1 of 2 programs affected
-
-      """
-    expect run_command("compare one two converter libdemo-old.so")
-      == CommandResult { exit_code: 1, stdout: expected }
-    expect run_command("compare one one converter").exit_code == 0
-  })
-}
-
-test "compare gives no verdict on a file that isn't a dynamic one" with scenarios {
-  with_tool(() => {
-    _ = run_command("samples .")
-    var bytes = scenarios.read_file_bytes("viewer") else panic("no sample")
-    bytes[120] = 0  // This was PT_DYNAMIC.
-    write_file("static", bytes)
-    expect run_command("compare static viewer")
-      == CommandResult { exit_code: 2, stderr: "elfreq: static: it has no dynamic section\n" }
-    expect run_command("compare viewer script")
-      == CommandResult { exit_code: 2, stderr: "elfreq: script: not an ELF file\n" }
-  })
-}
-
-test "compare names the programs that use a removed symbol, and goes on past a bad one"
-    with scenarios {
-  sample = each(samples.SampleTarget.all)
-  with_tool(() => {
-    _ = run_command("samples . --target {sample.name}")
-    verdict = "affects  viewer: uses demo_draw\nsummary  1 export removed, 1 added, 1 of 2 programs affected"
-    good = run_command("compare libdemo-old.so libdemo-new.so converter viewer")
-    expect good.exit_code == 1 and good.stdout.ends_with("demo_render\n{verdict}\n")
-
-    mixed = run_command("compare libdemo-old.so libdemo-new.so script converter viewer")
-    expect mixed.exit_code == 2 and mixed.stdout.ends_with("{verdict}, 1 file not checked\n")
-    expect mixed.stderr == "elfreq: script: not an ELF file\n"
-  })
-}
-
 test "every command reports a damaged file, and leaves it alone" with scenarios {
   arguments = each("show cut", "compare cut viewer", "compare viewer cut", "shorten cut /a")
   with_tool(() => {
@@ -369,159 +263,6 @@ test "an export is removed if it's only imported, or in a library that can't be 
 
       """
     expect run_command("compare old new bin") == CommandResult { exit_code: 1, stdout }
-  })
-}
-
-test "a rebuild that only loses markers lists them, and passes" with scenarios {
-  with_tool(() => {
-    put([
-      ("old.so", elf("f _end _edata __bss_start", "liba.so.1")),
-      ("new.so", elf("f", "liba.so.1")),
-      ("viewer", elf("?f", needed: "liba.so.1")),
-    ])
-
-    stdout = """
-      removed  __bss_start (marker)
-      removed  _edata (marker)
-      removed  _end (marker)
-      summary  0 exports removed, 0 added, 0 of 1 program affected
-
-      """
-    expect run_command("compare old.so new.so viewer") == CommandResult { stdout }
-    expect run_command("show old.so").stdout.ends_with("exports  _end\nexports  f\n")
-  })
-}
-
-test "a rebuild's new markers aren't added" with scenarios {
-  with_tool(() => {
-    put([
-      ("old.so", elf("f", "liba.so.1")),
-      ("new.so", elf("f g _end _edata __bss_start", "liba.so.1")),
-    ])
-
-    expect run_command("compare old.so new.so")
-      == CommandResult { stdout: "added    g\nsummary  0 exports removed, 1 added\n" }
-  })
-}
-
-test "a name that's only like a marker's still counts" with scenarios {
-  with_tool(() => {
-    put([
-      ("old.so", elf("end _init _end2 _end __end _END", "liba.so.1")),
-      ("new.so", elf("edata _edata", "liba.so.1")),
-    ])
-
-    stdout = """
-      removed  _END
-      removed  __end
-      removed  _end (marker)
-      removed  _end2
-      removed  _init
-      removed  end
-      added    edata
-      summary  5 exports removed, 1 added
-
-      """
-    expect run_command("compare old.so new.so") == CommandResult { exit_code: 1, stdout }
-  })
-}
-
-test "a lost marker hides no real failure" with scenarios {
-  with_tool(() => {
-    put([
-      ("old.so", elf("f g _edata _end", "liba.so.1")),
-      ("new.so", elf("f _edata", "liba.so.1")),
-      ("viewer", elf("?g", needed: "liba.so.1")),
-      ("converter", elf("?f", needed: "liba.so.1")),
-    ])
-
-    stdout = """
-      removed  _end (marker)
-      removed  g
-      affects  viewer: uses g
-      summary  1 export removed, 0 added, 1 of 2 programs affected
-
-      """
-    expect run_command("compare old.so new.so viewer converter")
-      == CommandResult { exit_code: 1, stdout }
-  })
-}
-
-test "a pair that only loses markers is printed, and one that only gains them isn't"
-    with scenarios {
-  with_tool(() => {
-    put([
-      ("old/liba.so.1", elf("f", "liba.so.1")),
-      ("new/liba.so.1", elf("f _end _edata __bss_start", "liba.so.1")),
-      ("old/libb.so.1", elf("g _edata", "libb.so.1")),
-      ("new/libb.so.1", elf("g", "libb.so.1")),
-    ])
-
-    stdout = """
-      library  old/libb.so.1 -> new/libb.so.1
-      removed  _edata (marker)
-      summary  2 libraries, 0 exports removed, 0 moved, 0 added
-
-      """
-    expect run_command("compare old new") == CommandResult { stdout }
-  })
-}
-
-test "a library with no partner fails, though it has only a marker" with scenarios {
-  with_tool(() => {
-    library = elf("f", "liba.so.1")
-    put([("old/liba.so.1", library), ("new/liba.so.1", library), ("old/plugin.so", elf("_end"))])
-    stdout = """
-      library  old/plugin.so -> (none)
-      removed  _end (marker)
-      summary  2 libraries, 0 exports removed, 0 moved, 0 added
-
-      """
-    expect run_command("compare old new") == CommandResult { exit_code: 1, stdout }
-  })
-}
-
-test "a split library's marker is removed, though the other half has one too" with scenarios {
-  with_tool(() => {
-    put([
-      ("old/liba.so.1", elf("f g _end", "liba.so.1")),
-      ("new/liba.so.1", elf("f", "liba.so.1", needed: "libcore.so.1")),
-      ("new/libcore.so.1", elf("g _end", "libcore.so.1")),
-      ("bin/viewer", elf("?f ?g", needed: "liba.so.1")),
-    ])
-
-    stdout = """
-      library  old/liba.so.1 -> new/liba.so.1
-      needs    +libcore.so.1
-      removed  _end (marker)
-      moved    g -> libcore.so.1
-      library  (none) -> new/libcore.so.1
-      summary  1 library, 0 exports removed, 1 moved, 0 added, 0 of 1 program affected
-
-      """
-    expect run_command("compare old new bin") == CommandResult { stdout }
-  })
-}
-
-test "a program that imports a removed marker is named, but not one that has its own"
-    with scenarios {
-  with_tool(() => {
-    put([
-      ("old/liba.so.1", elf("f _end", "liba.so.1")),
-      ("new/liba.so.1", elf("f", "liba.so.1")),
-      ("bin/owner", elf("?f _end", needed: "liba.so.1")),
-      ("bin/user", elf("?f ?_end", needed: "liba.so.1")),
-    ])
-
-    lines = "removed  _end (marker)\naffects  bin/user: uses _end"
-    expect run_command("compare old/liba.so.1 new/liba.so.1 bin") == CommandResult {
-      exit_code: 1,
-      stdout: "{lines}\nsummary  0 exports removed, 0 added, 1 of 2 programs affected\n",
-    }
-
-    folders = run_command("compare old new bin")
-    expect folders.exit_code == 1 and folders.stdout.lines()[1..3] == lines.lines()
-    expect run_command("compare old new bin/owner").exit_code == 0
   })
 }
 

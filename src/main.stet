@@ -3,7 +3,7 @@ import cli
 import io
 import system
 import ./binary
-import ./commands/compare_files { compare_files }
+import ./commands/compare/two_files { compare_files }
 import ./commands/shorten_file { rewrite_path, shorten_file }
 import ./commands/show { show }
 import ./commands/write_samples { write_samples }
@@ -305,7 +305,10 @@ fn compare_operands(old_build: cli.File, new_build: cli.File, programs: [cli.Fil
   }
 
   claim succeeds == (compare_files returned _ or compare_packages returned _)
-  claim if succeeds { compare_files returned result or compare_packages returned result }
+  claim if succeeds {
+    compare_files returned result or compare_packages returned result
+  }
+
   claim compare_files.calls.size + compare_packages.calls.size <= 1
 
   match (inputs.is_folder(old_build), inputs.is_folder(new_build)) {

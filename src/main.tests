@@ -1,6 +1,5 @@
 // These tests run the real main on a simulated machine.
 import server/scenarios { CommandResult, run_command, write_file }
-import ./builder
 import ./crafted { Crafted, CraftedSymbol }
 import ./trees { contents, elf, put, script }
 

@@ -1,8 +1,8 @@
 import server/scenarios { CommandResult, run_command, write_file }
-import ../builder { Blueprint, PlannedSymbol }
-import ../main { with_tool }
-import ../samples { SampleTarget }
-import ../trees { elf, put }
+import /src/builder { Blueprint, PlannedSymbol }
+import /src/main { with_tool }
+import /src/samples { SampleTarget }
+import /src/trees { elf, put }
 
 test "compare exits with 1 if the new build may break a program" with scenarios {
   with_tool(() => {

@@ -1,7 +1,7 @@
 // What `compare` makes of markers, between files and between packages.
 import server/scenarios { CommandResult, run_command }
-import ../main { with_tool }
-import ../trees { elf, put }
+import /src/main { with_tool }
+import /src/trees { elf, put }
 
 test "a rebuild that only loses markers lists them, and passes" with scenarios {
   with_tool(() => {

@@ -1,13 +1,13 @@
 // The command `compare`, for two builds of one library.
 import system
-import ../binary { Binary }
-import ../comparison { Comparison }
-import ../exports { is_lost }
-import ../inputs { Input }
-import ../libraries
-import ../loading { load, parse, was_read }
-import ../outcome { complain, exit_trouble, trouble, verdict }
-import ../report
+import /src/binary { Binary }
+import /src/comparison { Comparison }
+import /src/exports { is_lost }
+import /src/inputs { Input }
+import /src/libraries
+import /src/loading { load, parse, was_read }
+import /src/outcome { complain, exit_trouble, trouble, verdict }
+import /src/report
 
 pub fn compare_files(old_file: Input, new_file: Input, programs: [Input]) -> u8 {
   claim never panics

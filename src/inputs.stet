@@ -34,6 +34,11 @@ pub fn list(operands: [cli.File]) -> List<Input> {
   found
 }
 
+// Returns true if the operands have been listed, and these are the files that they stand for.
+pub spec fn was_listed(operands: [cli.File], files: [Input]) -> Bool {
+  any list(given) returned listed { given == operands and listed == files }
+}
+
 spec fn is_accounted_for(entry: io.WalkEntry, files: [Input]) -> Bool {
   entry.stat.kind is not :file
     or is_skipped(entry.path) returned true

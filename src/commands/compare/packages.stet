@@ -8,9 +8,10 @@ import /src/excerpts { Sorter }
 import /src/inputs { Input }
 import /src/libraries { Library }
 import /src/loading { load, parse, was_read }
-import /src/outcome { complain, exit_trouble, trouble, verdict }
+import /src/outcome { complain, exit_trouble, trouble }
 import /src/report
 import /src/upgrade { Upgrade }
+import ./verdict { tally_programs, verdict }
 
 pub fn compare_packages(old_folder: cli.File, new_folder: cli.File, programs: [Input]) -> u8 {
   // The summary's sums only count symbols that are in memory, but the prover can't see that they
@@ -37,24 +38,24 @@ pub fn compare_packages(old_folder: cli.File, new_folder: cli.File, programs: [I
 
   // Every program is checked against all the pairs. The exit code is 2 if one couldn't be read, and
   // otherwise it's 1 just if one is affected or a pair fails.
-  claim before check_against(sorter, _, _, _) {
+  claim before collect_findings(sorter, _, _, _) {
     every Upgrade.pairs(_) returned pairs { identical(sorter.pairs, pairs[..]) }
   }
 
-  claim before check_against(_, _, dropped, _) {
+  claim before collect_findings(_, _, dropped, _) {
     any DroppedNeeds.new(_) returned found { identical(found, dropped) }
   }
 
   claim if succeeds and result != 2 {
-    every program in programs { check_against(_, program, _, _) returned _ }
+    every program in programs { collect_findings(_, program, _, _) returned _ }
   }
 
   claim if succeeds {
     every Upgrade.pairs(_) returned pairs {
       result
-        == if check_against failed _ {
+        == if collect_findings failed _ {
           2
-        } else if check_against returned true or any pair in pairs { pair.is_breaking() } {
+        } else if collect_findings returned true or any pair in pairs { pair.is_breaking() } {
           1
         } else {
           0
@@ -75,19 +76,13 @@ pub fn compare_packages(old_folder: cli.File, new_folder: cli.File, programs: [I
   sorter = Sorter.new(pairs)
   dropped = DroppedNeeds.new(package)
 
-  var findings = List.filled(pairs.size, List<report.Finding>()), tally = report.Tally {}
-  for program in programs {
-    invariant (tally.affected > 0) == (check_against returned true)
-    invariant (tally.unreadable > 0) == (check_against failed _)
+  var findings = List.filled(pairs.size, List<report.Finding>())
+  tally =
+    tally_programs(programs, program => collect_findings(sorter, program, dropped, edit findings))
 
-    is_affected = check_against(sorter, program, dropped, edit findings) catch e {
-      _ = complain(exit_trouble, e.message)
-      tally.unreadable += 1
-      continue
-    }
-
-    if is_affected { tally.affected += 1 } else { tally.unaffected += 1 }
-  }
+  // The last claim is about these calls, and the verdict only sees the tally.
+  prove (tally.affected > 0) == (collect_findings returned true)
+  prove (tally.unreadable > 0) == (collect_findings failed _)
 
   report.package(pairs, findings, package.newcomers())
   Console.print(report.package_summary(pairs, tally))
@@ -103,7 +98,7 @@ spec fn has_libraries_of(folder: cli.File, found: [Library]) -> Bool {
 
 // Adds to the findings of each pair that affects the program, and returns true if there is one.
 // Only those are kept, so that the programs needn't all fit in memory.
-fn check_against(
+fn collect_findings(
   sorter: Sorter,
   file: Input,
   dropped: DroppedNeeds,

@@ -6,8 +6,9 @@ import /src/exports { is_lost }
 import /src/inputs { Input }
 import /src/libraries
 import /src/loading { load, parse, was_read }
-import /src/outcome { complain, exit_trouble, trouble, verdict }
+import /src/outcome { trouble }
 import /src/report
+import ./verdict { tally_programs, verdict }
 
 pub fn compare_files(old_file: Input, new_file: Input, programs: [Input]) -> u8 {
   claim never panics
@@ -48,23 +49,23 @@ pub fn compare_files(old_file: Input, new_file: Input, programs: [Input]) -> u8 
   // Every supplied program is checked against those two builds. The exit code is only 0 if none is
   // affected, and is 2 if one couldn't be read.
   claim if succeeds {
-    every program in programs { check_program(_, program) called }
+    every program in programs { print_impact(_, program) called }
   }
 
-  claim before check_program(changes, _) {
+  claim before print_impact(changes, _) {
     was_read(old_file, changes.before)
       and was_read(new_file, changes.after)
       and changes.serving == changes.after.symbols
       and changes.old_file_name == libraries.file_name(system.raw_name_bytes(old_file.name))
   }
 
-  claim if succeeds and result == 0 { check_program never returned true }
-  claim if succeeds { (result == 2) == (check_program failed _) }
+  claim if succeeds and result == 0 { print_impact never returned true }
+  claim if succeeds { (result == 2) == (print_impact failed _) }
 
   // It's only 1 for one of those reasons.
   claim if succeeds and result != 0 and result != 2 {
     result == 1
-      and (check_program returned true
+      and (print_impact returned true
         or any Comparison.new(before, after) returned changes {
           (any symbol in changes.removed { not symbol.is_marker() })
             or changes.drops_version
@@ -95,21 +96,7 @@ pub fn compare_files(old_file: Input, new_file: Input, programs: [Input]) -> u8 
     }
   }
 
-  var tally = report.Tally {}
-  for at, program in programs {
-    invariant every done in programs[..at] { check_program(_, done) called }
-    invariant (tally.affected > 0) == (check_program returned true)
-    invariant (tally.unreadable > 0) == (check_program failed _)
-
-    is_affected = check_program(changes, program) catch e {
-      _ = complain(exit_trouble, e.message)
-      tally.unreadable += 1
-      continue
-    }
-
-    if is_affected { tally.affected += 1 } else { tally.unaffected += 1 }
-  }
-
+  tally = tally_programs(programs, program => print_impact(changes, program))
   Console.print(report.summary(changes, tally))
   verdict(changes.is_breaking(), tally)
 }
@@ -121,8 +108,8 @@ fn parse_library(file: Input, bytes: [u8]) -> Binary {
   library
 }
 
-// Returns true if the program is affected.
-fn check_program(changes: Comparison, file: Input) -> Bool {
+// Prints what the new build takes from the program, and returns true if it's affected.
+fn print_impact(changes: Comparison, file: Input) -> Bool {
   // The file is named with each symbol and version that it loses. It's affected just if there's
   // one, or if it loses the whole library.
   claim if succeeds {

@@ -558,59 +558,3 @@ pub fn Comparison.impact_on(self, program: Binary) -> Impact {
     loses_library: @is_needed_by(program) and (@changes_soname() or @changes_target()),
   }
 }
-
-// Returns true if `part` has all of the program that this comparison could affect, and no more than
-// the program has.
-pub spec fn Comparison.is_excerpt(self, part: Binary, program: Binary) -> Bool {
-  part.target == program.target
-    and (every symbol in part.symbols { program.symbols.has(symbol) })
-    and (every name in part.needed { program.needed.has(name) })
-    and (every need in part.needed_versions { program.needed_versions.has(need) })
-    and (every symbol in program.symbols {
-      if @is_at_risk(symbol.name.bytes) { part.symbols.has(symbol) }
-    })
-    and (every name in program.needed {
-      if @before.soname?.bytes == name.bytes { part.needed.has(name) }
-    })
-    and every need in program.needed_versions {
-      if @is_known_as(need.library.bytes)
-          or (@before.soname is none and not @before.defined_versions.is_empty()) {
-        part.needed_versions.has(need)
-      }
-    }
-}
-
-// An excerpt loses just what the whole program does.
-pub proof fn excerpt_loses_the_same(changes: Comparison, part: Binary, program: Binary) {
-  require changes.is_excerpt(part, program)
-  claim changes.is_needed_by(part) == changes.is_needed_by(program)
-  claim if changes.impact_on(part) returns found and changes.impact_on(program) returns whole {
-    are_alike(found, whole) and found.is_affected() == whole.is_affected()
-  }
-
-  prove every symbol: Symbol {
-    changes.lost_by(part).has(symbol) == changes.lost_by(program).has(symbol)
-  }
-
-  prove every version: Name {
-    changes.versions_lost_by(part).has(version) == changes.versions_lost_by(program).has(version)
-  }
-
-  if changes.impact_on(part) returns found and changes.impact_on(program) returns whole {
-    prove are_alike(found, whole)
-    alike_are_affected_alike(found, whole)
-  }
-}
-
-pub spec fn are_alike(one: Impact, other: Impact) -> Bool {
-  one.loses_library == other.loses_library
-    and (every symbol: Symbol { one.lost.has(symbol) == other.lost.has(symbol) })
-    and every version: Name {
-      one.lost_versions.has(version) == other.lost_versions.has(version)
-    }
-}
-
-proof fn alike_are_affected_alike(one: Impact, other: Impact) {
-  require are_alike(one, other)
-  claim one.is_affected() == other.is_affected()
-}

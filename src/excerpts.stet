@@ -1,12 +1,14 @@
 // Cuts a program down to what each pair of libraries could take from it. Checking the whole program
 // against each pair would take minutes for a thousand of each.
 import ./binary { Binary }
-import ./comparison { Comparison }
+import ./comparison { Comparison, Impact }
 import ./libraries { file_name }
 import ./name_index { NameIndex }
+import ./region { Name }
+import ./symbols { Symbol }
 import ./upgrade { Pair }
 
-pub type Sorter {
+pub type Excerpter {
   pub readonly pairs: [Pair],
   by_symbol: NameIndex,
   by_soname: NameIndex,
@@ -26,8 +28,8 @@ pub type Sorter {
     if pair.changes.before.soname is none { @by_file_name.find(pair.changes.old_file_name).has(at) }
   }
 
-pub fn Sorter.new(pairs: [Pair]) -> Sorter {
-  Sorter {
+pub fn Excerpter.new(pairs: [Pair]) -> Excerpter {
+  Excerpter {
     pairs,
     by_symbol: NameIndex.new(pairs.map(pair => pair.changes.names_at_risk())),
     by_soname: NameIndex.new(pairs.map(pair => sonames(pair.changes.before))),
@@ -47,10 +49,10 @@ fn file_names(changes: Comparison) -> List<[u8]> {
 }
 
 // Returns an excerpt for each pair, which that pair affects just as it does the whole program.
-pub fn Sorter.excerpts(self, program: Binary) -> List<Binary> {
+pub fn Excerpter.excerpts(self, program: Binary) -> List<Binary> {
   from program
   claim result.size == @pairs.size
-  claim every at, pair in @pairs { pair.changes.is_excerpt(result[at], program) }
+  claim every at, pair in @pairs { is_excerpt(pair.changes, result[at], program) }
 
   symbols = @by_symbol.deal(program.symbols, symbol => symbol.name.bytes)
   needed = @by_soname.deal(program.needed, name => name.bytes)
@@ -73,4 +75,60 @@ pub fn Sorter.excerpts(self, program: Binary) -> List<Binary> {
       },
     }
   })
+}
+
+// Returns true if `part` has all of the program that the comparison could affect, and no more than
+// the program has.
+pub spec fn is_excerpt(changes: Comparison, part: Binary, program: Binary) -> Bool {
+  part.target == program.target
+    and (every symbol in part.symbols { program.symbols.has(symbol) })
+    and (every name in part.needed { program.needed.has(name) })
+    and (every need in part.needed_versions { program.needed_versions.has(need) })
+    and (every symbol in program.symbols {
+      if changes.is_at_risk(symbol.name.bytes) { part.symbols.has(symbol) }
+    })
+    and (every name in program.needed {
+      if changes.before.soname?.bytes == name.bytes { part.needed.has(name) }
+    })
+    and every need in program.needed_versions {
+      if changes.is_known_as(need.library.bytes)
+          or (changes.before.soname is none and not changes.before.defined_versions.is_empty()) {
+        part.needed_versions.has(need)
+      }
+    }
+}
+
+// An excerpt loses just what the whole program does.
+pub proof fn excerpt_loses_the_same(changes: Comparison, part: Binary, program: Binary) {
+  require is_excerpt(changes, part, program)
+  claim changes.is_needed_by(part) == changes.is_needed_by(program)
+  claim if changes.impact_on(part) returns found and changes.impact_on(program) returns whole {
+    are_alike(found, whole) and found.is_affected() == whole.is_affected()
+  }
+
+  prove every symbol: Symbol {
+    changes.lost_by(part).has(symbol) == changes.lost_by(program).has(symbol)
+  }
+
+  prove every version: Name {
+    changes.versions_lost_by(part).has(version) == changes.versions_lost_by(program).has(version)
+  }
+
+  if changes.impact_on(part) returns found and changes.impact_on(program) returns whole {
+    prove are_alike(found, whole)
+    alike_are_affected_alike(found, whole)
+  }
+}
+
+pub spec fn are_alike(one: Impact, other: Impact) -> Bool {
+  one.loses_library == other.loses_library
+    and (every symbol: Symbol { one.lost.has(symbol) == other.lost.has(symbol) })
+    and every version: Name {
+      one.lost_versions.has(version) == other.lost_versions.has(version)
+    }
+}
+
+proof fn alike_are_affected_alike(one: Impact, other: Impact) {
+  require are_alike(one, other)
+  claim one.is_affected() == other.is_affected()
 }

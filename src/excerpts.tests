@@ -1,4 +1,3 @@
-import ./comparison { Comparison }
 import ./helpers { defining, file, name }
 import ./versions { Need }
 
@@ -59,7 +58,7 @@ test "each pair affects its excerpt just as it does the whole program" (
     changes: Comparison.new(both.0, both.1, old_path: "old/x"),
   })
 
-  parts = Sorter.new(pairs).excerpts(program)
+  parts = Excerpter.new(pairs).excerpts(program)
   for at, pair in pairs {
     expect pair.changes.impact_on(parts[at]) == pair.changes.impact_on(program)
     expect pair.changes.is_needed_by(parts[at]) == pair.changes.is_needed_by(program)

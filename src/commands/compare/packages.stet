@@ -2,9 +2,8 @@
 import cli
 import system
 import /src/binary
-import /src/comparison
 import /src/dropped_needs { DroppedNeeds }
-import /src/excerpts { Sorter }
+import /src/excerpts { Excerpter }
 import /src/inputs { Input }
 import /src/libraries { Library }
 import /src/loading { load, parse, was_read }
@@ -38,8 +37,8 @@ pub fn compare_packages(old_folder: cli.File, new_folder: cli.File, programs: [I
 
   // Every program is checked against all the pairs. The exit code is 2 if one couldn't be read, and
   // otherwise it's 1 just if one is affected or a pair fails.
-  claim before collect_findings(sorter, _, _, _) {
-    every Upgrade.pairs(_) returned pairs { identical(sorter.pairs, pairs[..]) }
+  claim before collect_findings(excerpter, _, _, _) {
+    every Upgrade.pairs(_) returned pairs { identical(excerpter.pairs, pairs[..]) }
   }
 
   claim before collect_findings(_, _, dropped, _) {
@@ -73,12 +72,14 @@ pub fn compare_packages(old_folder: cli.File, new_folder: cli.File, programs: [I
   after = parse_libraries(new_files)
   package = Upgrade.new(before, after)
   pairs = package.pairs()
-  sorter = Sorter.new(pairs)
+  excerpter = Excerpter.new(pairs)
   dropped = DroppedNeeds.new(package)
 
   var findings = List.filled(pairs.size, List<report.Finding>())
-  tally =
-    tally_programs(programs, program => collect_findings(sorter, program, dropped, edit findings))
+  tally = tally_programs(
+    programs,
+    program => collect_findings(excerpter, program, dropped, edit findings),
+  )
 
   // The last claim is about these calls, and the verdict only sees the tally.
   prove (tally.affected > 0) == (collect_findings returned true)
@@ -99,12 +100,12 @@ spec fn has_libraries_of(folder: cli.File, found: [Library]) -> Bool {
 // Adds to the findings of each pair that affects the program, and returns true if there is one.
 // Only those are kept, so that the programs needn't all fit in memory.
 fn collect_findings(
-  sorter: Sorter,
+  excerpter: Excerpter,
   file: Input,
   dropped: DroppedNeeds,
   edit findings: List<List<report.Finding>>,
 ) -> Bool {
-  require findings.size == sorter.pairs.size and dropped.pair_count == sorter.pairs.size
+  require findings.size == excerpter.pairs.size and dropped.pair_count == excerpter.pairs.size
   claim findings.size == old findings.size
   claim every at, earlier in old findings {
     every finding in earlier { findings[at].has(finding) }
@@ -113,9 +114,9 @@ fn collect_findings(
   // Each pair that affects the program gets a finding that names it with all that it loses, to
   // the library or to its dropped needs. If there's no such pair, the result is false.
   claim if succeeds {
-    any Sorter.excerpts(_, program) returned _ {
+    any Excerpter.excerpts(_, program) returned _ {
       was_read(file, program)
-        and (every at, pair in sorter.pairs {
+        and (every at, pair in excerpter.pairs {
           if pair.changes.impact_on(program) returns impact and impact.is_affected() {
             result and any finding in findings[at] {
               finding.tells(system.raw_name_bytes(file.name), impact)
@@ -125,7 +126,7 @@ fn collect_findings(
         and any DroppedNeeds.lost_by(asked, checked) returned stranded {
           identical(asked, dropped)
             and checked == program
-            and stranded.size == sorter.pairs.size
+            and stranded.size == excerpter.pairs.size
             and (every at, lost in stranded {
               if not lost.is_empty() {
                 result and any finding in findings[at] {
@@ -134,7 +135,7 @@ fn collect_findings(
               }
             })
             and if result {
-              (any lost in stranded { not lost.is_empty() }) or any pair in sorter.pairs {
+              (any lost in stranded { not lost.is_empty() }) or any pair in excerpter.pairs {
                 if pair.changes.impact_on(program) returns impact { impact.is_affected() }
               }
             }
@@ -147,10 +148,10 @@ fn collect_findings(
   name = system.raw_name_bytes(file.name)
   stranded = dropped.lost_by(program)
   var is_affected = false
-  for at, excerpt in sorter.excerpts(program) {
+  for at, excerpt in excerpter.excerpts(program) {
     // The claim holds of the pairs so far. The lemma below carries it from an excerpt to the
     // program.
-    invariant every i, pair in sorter.pairs[..at] {
+    invariant every i, pair in excerpter.pairs[..at] {
       if pair.changes.impact_on(program) returns impact and impact.is_affected() {
         is_affected and any finding in findings[i] { finding.tells(name, impact) }
       }
@@ -163,13 +164,13 @@ fn collect_findings(
     }
 
     invariant if is_affected {
-      (any lost in stranded { not lost.is_empty() }) or any pair in sorter.pairs {
+      (any lost in stranded { not lost.is_empty() }) or any pair in excerpter.pairs {
         if pair.changes.impact_on(program) returns impact { impact.is_affected() }
       }
     }
 
-    changes = sorter.pairs[at].changes
-    proof comparison.excerpt_loses_the_same(changes, excerpt, program)
+    changes = excerpter.pairs[at].changes
+    proof excerpts.excerpt_loses_the_same(changes, excerpt, program)
     impact = changes.impact_on(excerpt).also_losing(stranded[at])
     if impact.is_affected() {
       finding = report.Finding.new(changes, name, excerpt, impact)

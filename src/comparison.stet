@@ -8,12 +8,11 @@ import ./libraries { file_name }
 import ./moves { Move }
 import ./region { Name }
 import ./symbols { Symbol }
-import ./versions { Need }
+import ./version_risks { VersionRisks }
 
 pub type Comparison {
   pub readonly before: read Binary,
   pub readonly after: read Binary,
-  pub readonly old_file_name: [u8],    // what programs know the old build by if it has no soname
   pub readonly removed: List<Symbol>,  // the only one of these four lists that has markers
   pub readonly moved: List<Move>,
   pub readonly retired: List<Symbol>,
@@ -26,8 +25,7 @@ pub type Comparison {
   removed_requests: Set<Request>,
   displaced_names: Set<[u8]>,
   no_longer_plain: Set<[u8]>,  // the names that were plain exports, and aren't now
-  versions_before: Set<[u8]>,  // what each build defines. The loader counts the base entry too.
-  versions_after: Set<[u8]>,
+  pub readonly version_risks: VersionRisks,
 }
   // Each export that the new build loses is removed or has moved.
   claim every symbol in @before.symbols {
@@ -44,8 +42,7 @@ pub type Comparison {
     @after.symbols.has(symbol) or any move in @moved { move.namesakes.has(symbol) }
   }
   claim every symbol in @removed { is_lost(symbol, @before.symbols, @serving) }
-  claim every version: [u8] { @versions_before.has(version) == defines(@before, version) }
-  claim every version: [u8] { @versions_after.has(version) == defines(@after, version) }
+  claim @version_risks.before == @before and @version_risks.after == @after
   claim every name: [u8] {
     @no_longer_plain.has(name) == loses_plain(@before.symbols, @serving, name)
   }
@@ -110,10 +107,6 @@ spec fn can_bind(table: [Symbol], wanted: Symbol) -> Bool {
   provides(table, request_for(wanted)) or has_plain(table, wanted.name.bytes)
 }
 
-spec fn defines(library: Binary, version: [u8]) -> Bool {
-  any entry in library.defined_versions { entry.name.bytes == version }
-}
-
 pub fn Comparison.new(
   before: Binary,
   after: Binary,
@@ -121,7 +114,7 @@ pub fn Comparison.new(
   old_path: [u8] = [],
 ) -> Comparison {
   claim result.before == before and result.after == after and result.moved == moved
-  claim result.old_file_name == file_name(old_path)
+  claim result.version_risks.old_file_name == file_name(old_path)
 
   // An export is listed as removed exactly when the new build doesn't keep it, unless it has moved.
   claim every symbol: Symbol {
@@ -241,7 +234,6 @@ pub fn Comparison.new(
   Comparison {
     before,
     after,
-    old_file_name: file_name(old_path),
     removed,
     moved,
     // A moved export only looks retired if a stand-in was left out for a removed marker's sake.
@@ -254,8 +246,7 @@ pub fn Comparison.new(
     removed_requests: requests_of(unserved),
     displaced_names: names_of(displaced),
     no_longer_plain,
-    versions_before: Set.of(before.defined_versions.map(entry => entry.name.bytes)),
-    versions_after: Set.of(after.defined_versions.map(entry => entry.name.bytes)),
+    version_risks: VersionRisks.new(before, after, old_path),
   }
 }
 
@@ -443,81 +434,6 @@ fn Comparison.loses(self, wanted: Symbol, is_linked: Bool) -> Bool {
   @removed_requests.has(request_for(wanted)) or (is_linked and @no_longer_plain.has(name))
 }
 
-// Returns the versions that the program needs from the library, and that the new build fails it on.
-pub fn Comparison.versions_lost_by(self, program: Binary) -> List<Name> {
-  // A version that only the old build defines is listed, and one that the new build defines isn't.
-  claim every need in program.needed_versions {
-    every version in need.versions {
-      if (@before.soname is none or @before.soname?.bytes == need.library.bytes)
-          and defines(@before, version.bytes)
-          and not defines(@after, version.bytes) {
-        result.has(version)
-      }
-    }
-  }
-
-  claim every version in result { not defines(@after, version.bytes) }
-
-  // Whatever the program needs from the library, if the loader would start it with the old build,
-  // then it will with the new one, or the version is listed. A new build with no versions at all
-  // only gets a warning.
-  claim every need in program.needed_versions {
-    every version in need.versions {
-      if @is_known_as(need.library.bytes) and passes_check(@before, version.bytes) {
-        passes_check(@after, version.bytes) or result.has(version)
-      }
-    }
-  }
-
-  // Nor is another library's.
-  claim every version in result {
-    any need in program.needed_versions {
-      need.versions.has(version)
-        and (@is_known_as(need.library.bytes)
-          or (@before.soname is none and defines(@before, version.bytes)))
-    }
-  }
-
-  // Each need is judged by itself.
-  claim every version: Name {
-    result.has(version) == any need in program.needed_versions { @fails_need(need, version) }
-  }
-
-  program.needed_versions
-    .filter(need => @before.soname is none or @before.soname?.bytes == need.library.bytes)
-    .flat_map(
-      need => need.versions.filter(version => @loses_version(need.library.bytes, version.bytes))
-    )
-}
-
-// Returns true if a program that needs a library by this name or path means the old build.
-pub spec fn Comparison.is_known_as(self, library: [u8]) -> Bool {
-  if @before.soname is some(soname) {
-    library == soname.bytes
-  } else {
-    file_name(library) == @old_file_name
-  }
-}
-
-spec fn passes_check(library: Binary, version: [u8]) -> Bool {
-  library.defined_versions.is_empty() or defines(library, version)
-}
-
-spec fn Comparison.fails_need(self, need: Need, version: Name) -> Bool {
-  (@before.soname is none or @before.soname?.bytes == need.library.bytes)
-    and need.versions.has(version)
-    and @loses_version(need.library.bytes, version.bytes)
-}
-
-fn Comparison.loses_version(self, library: [u8], version: [u8]) -> Bool {
-  if @versions_after.has(version) { return false }
-
-  // The loader only warns of a missing version while a library has none at all.
-  gains_versions = @before.defined_versions.is_empty() and not @after.defined_versions.is_empty()
-  @versions_before.has(version)
-    or (gains_versions and (@before.soname is not none or file_name(library) == @old_file_name))
-}
-
 // Returns true if the program lists the old build's soname as needed.
 pub fn Comparison.is_needed_by(self, program: Binary) -> Bool {
   @before.soname is some(soname) and program.needed.any(name => name.bytes == soname.bytes)
@@ -554,7 +470,7 @@ pub fn Comparison.impact_on(self, program: Binary) -> Impact {
 
   Impact {
     lost: @lost_by(program),
-    lost_versions: @versions_lost_by(program),
+    lost_versions: @version_risks.lost_by(program),
     loses_library: @is_needed_by(program) and (@changes_soname() or @changes_target()),
   }
 }

@@ -25,7 +25,9 @@ pub type Excerpter {
     if pair.changes.before.soname is some(soname) { @by_soname.find(soname.bytes).has(at) }
   }
   claim every at, pair in @pairs {
-    if pair.changes.before.soname is none { @by_file_name.find(pair.changes.old_file_name).has(at) }
+    if pair.changes.version_risks.needed_as() is :file_name(name) {
+      @by_file_name.find(name).has(at)
+    }
   }
 
 pub fn Excerpter.new(pairs: [Pair]) -> Excerpter {
@@ -41,11 +43,10 @@ fn sonames(library: Binary) -> List<[u8]> {
   if library.soname is some(soname) { [soname.bytes] } else { [] }
 }
 
-// Only a library that has no soname is looked up by its file's name.
 fn file_names(changes: Comparison) -> List<[u8]> {
   from changes
 
-  if changes.before.soname is none { [changes.old_file_name] } else { [] }
+  if changes.version_risks.needed_as() is :file_name(name) { [name] } else { [] }
 }
 
 // Returns an excerpt for each pair, which that pair affects just as it does the whole program.
@@ -56,24 +57,18 @@ pub fn Excerpter.excerpts(self, program: Binary) -> List<Binary> {
 
   symbols = @by_symbol.deal(program.symbols, symbol => symbol.name.bytes)
   needed = @by_soname.deal(program.needed, name => name.bytes)
-  needs = @by_soname.deal(program.needed_versions, need => need.library.bytes)
+  soname_needs = @by_soname.deal(program.needed_versions, need => need.library.bytes)
   file_needs = @by_file_name.deal(program.needed_versions, need => file_name(need.library.bytes))
-  List.filled_by(@pairs.size, at => {
-    // The program may need the versions of a library that has no soname under any name.
-    library = @pairs[at].changes.before
-    Binary {
-      target: program.target,
-      is_dynamic: program.is_dynamic,
-      symbols: symbols[at],
-      needed: needed[at],
-      needed_versions: if library.soname is not none {
-        needs[at]
-      } else if library.defined_versions.is_empty() {
-        file_needs[at]
-      } else {
-        program.needed_versions
-      },
-    }
+  List.filled_by(@pairs.size, at => Binary {
+    target: program.target,
+    is_dynamic: program.is_dynamic,
+    symbols: symbols[at],
+    needed: needed[at],
+    needed_versions: match @pairs[at].changes.version_risks.needed_as() {
+      :soname(_) => soname_needs[at]
+      :file_name(_) => file_needs[at]
+      :any_name => program.needed_versions
+    },
   })
 }
 
@@ -91,7 +86,7 @@ pub spec fn is_excerpt(changes: Comparison, part: Binary, program: Binary) -> Bo
       if changes.before.soname?.bytes == name.bytes { part.needed.has(name) }
     })
     and every need in program.needed_versions {
-      if changes.is_known_as(need.library.bytes)
+      if changes.version_risks.is_known_as(need.library.bytes)
           or (changes.before.soname is none and not changes.before.defined_versions.is_empty()) {
         part.needed_versions.has(need)
       }
@@ -111,7 +106,8 @@ pub proof fn excerpt_loses_the_same(changes: Comparison, part: Binary, program: 
   }
 
   prove every version: Name {
-    changes.versions_lost_by(part).has(version) == changes.versions_lost_by(program).has(version)
+    changes.version_risks.lost_by(part).has(version)
+      == changes.version_risks.lost_by(program).has(version)
   }
 
   if changes.impact_on(part) returns found and changes.impact_on(program) returns whole {

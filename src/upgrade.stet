@@ -123,7 +123,7 @@ pub fn Pair.is_breaking(self) -> Bool {
 pub spec fn Pair.is_for(self, library: Library, after: [Library]) -> Bool {
   @old_name == library.name
     and @changes.before == library.binary
-    and @changes.old_file_name == libraries.file_name(library.inside)
+    and @changes.version_risks.old_file_name == libraries.file_name(library.inside)
     and match @new_name {
       none => @changes.after.symbols.is_empty() and @changes.moved.is_empty()
       some(name) => any at, partner in after {

@@ -56,7 +56,8 @@ pub fn compare_files(old_file: Input, new_file: Input, programs: [Input]) -> u8 
     was_read(old_file, changes.before)
       and was_read(new_file, changes.after)
       and changes.serving == changes.after.symbols
-      and changes.old_file_name == libraries.file_name(system.raw_name_bytes(old_file.name))
+      and changes.version_risks.old_file_name
+        == libraries.file_name(system.raw_name_bytes(old_file.name))
   }
 
   claim if succeeds and result == 0 { print_impact never returned true }
@@ -117,9 +118,9 @@ fn print_impact(changes: Comparison, file: Input) -> Bool {
       was_read(file, program)
         and result
           == (not changes.lost_by(program).is_empty()
-            or not changes.versions_lost_by(program).is_empty()
+            or not changes.version_risks.lost_by(program).is_empty()
             or changes.impact_on(program).loses_library)
-        and (every version in changes.versions_lost_by(program) {
+        and (every version in changes.version_risks.lost_by(program) {
           report.is_named_for(system.raw_name_bytes(file.name), version)
         })
         and every symbol in changes.lost_by(program) {

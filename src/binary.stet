@@ -53,6 +53,11 @@ pub fn Binary.may_import(self, symbol: Symbol) -> Bool {
     or (symbol.is_export() and not symbol.is_marker() and @target.machine() is none)
 }
 
+// Returns true if the program lists this library's soname as needed.
+pub fn Binary.is_needed_by(self, program: Binary) -> Bool {
+  @soname is some(soname) and program.needed.any(name => name.bytes == soname.bytes)
+}
+
 pub spec fn has_version(library: Binary, version: [u8]) -> Bool {
   opaque
   any entry in library.defined_versions { not entry.is_base and entry.name.bytes == version }

@@ -97,7 +97,10 @@ test "a dropped version is breaking, but a new one or another base entry isn't" 
 }
 
 fn lost(before: Str, after: Str, program: Str, needed: Str = "libx.so.1") -> Text {
-  words(Comparison.new(file(before), file(after)).lost_by(file(program, soname: none, needed)))
+  words(
+    Comparison.new(file(before), file(after)).symbol_risks
+      .lost_by(file(program, soname: none, needed))
+  )
 }
 
 test "a program loses the removed symbols that it imports, even without linking to the library" {
@@ -131,7 +134,7 @@ test "an import of one version is lost if the plain export that served it gains 
 test "on an unknown machine, a defined symbol may be a copy" {
   var program = file("counter other")
   program.target.machine_code = 9999
-  expect words(Comparison.new(file("counter"), file("")).lost_by(program)) == "counter"
+  expect words(Comparison.new(file("counter"), file("")).symbol_risks.lost_by(program)) == "counter"
 }
 
 test "a program that imports a removed marker loses it" {
@@ -146,13 +149,14 @@ test "a marker that's still there affects no program" {
 
   var reordered = file("V1@V1")
   if edit reordered.symbols[0].version is some(version) { version.is_first = false }
-  expect Comparison.new(file("V1@V1"), reordered).lost_by(file("?V1")).is_empty()
+  expect Comparison.new(file("V1@V1"), reordered).symbol_risks.lost_by(file("?V1")).is_empty()
 }
 
 test "a program's own markers aren't copies, even on an unknown machine" {
   var program = file("_end V1@@V1 counter")
   program.target.machine_code = 9999
-  expect words(Comparison.new(file("_end V1@@V1 counter"), file("")).lost_by(program)) == "counter"
+  expect words(Comparison.new(file("_end V1@@V1 counter"), file("")).symbol_risks.lost_by(program))
+    == "counter"
 }
 
 test "an import that the old build never had isn't lost" {
@@ -164,7 +168,7 @@ test "an import that the old build never had isn't lost" {
 test "a library with no soname may be the one that any program links to" {
   before = file("a", soname: none)
   after = file("", soname: none)
-  expect words(Comparison.new(before, after).lost_by(file("?a@V1"))) == "a@V1"
+  expect words(Comparison.new(before, after).symbol_risks.lost_by(file("?a@V1"))) == "a@V1"
 }
 
 // What a build may have of one name: each way to export it, and a mere mention.

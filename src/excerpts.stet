@@ -1,7 +1,8 @@
 // Cuts a program down to what each pair of libraries could take from it. Checking the whole program
 // against each pair would take minutes for a thousand of each.
 import ./binary { Binary }
-import ./comparison { Comparison, Impact }
+import ./comparison { Comparison }
+import ./impact { Impact }
 import ./libraries { file_name }
 import ./name_index { NameIndex }
 import ./region { Name }
@@ -18,7 +19,7 @@ pub type Excerpter {
   claim @by_file_name.count == @pairs.size
   claim every at, pair in @pairs {
     every name: [u8] {
-      if pair.changes.is_at_risk(name) { @by_symbol.find(name).has(at) }
+      if pair.changes.symbol_risks.is_at_risk(name) { @by_symbol.find(name).has(at) }
     }
   }
   claim every at, pair in @pairs {
@@ -33,7 +34,7 @@ pub type Excerpter {
 pub fn Excerpter.new(pairs: [Pair]) -> Excerpter {
   Excerpter {
     pairs,
-    by_symbol: NameIndex.new(pairs.map(pair => pair.changes.names_at_risk())),
+    by_symbol: NameIndex.new(pairs.map(pair => pair.changes.symbol_risks.names_at_risk())),
     by_soname: NameIndex.new(pairs.map(pair => sonames(pair.changes.before))),
     by_file_name: NameIndex.new(pairs.map(pair => file_names(pair.changes))),
   }
@@ -80,7 +81,7 @@ pub spec fn is_excerpt(changes: Comparison, part: Binary, program: Binary) -> Bo
     and (every name in part.needed { program.needed.has(name) })
     and (every need in part.needed_versions { program.needed_versions.has(need) })
     and (every symbol in program.symbols {
-      if changes.is_at_risk(symbol.name.bytes) { part.symbols.has(symbol) }
+      if changes.symbol_risks.is_at_risk(symbol.name.bytes) { part.symbols.has(symbol) }
     })
     and (every name in program.needed {
       if changes.before.soname?.bytes == name.bytes { part.needed.has(name) }
@@ -96,13 +97,14 @@ pub spec fn is_excerpt(changes: Comparison, part: Binary, program: Binary) -> Bo
 // An excerpt loses just what the whole program does.
 pub proof fn excerpt_loses_the_same(changes: Comparison, part: Binary, program: Binary) {
   require is_excerpt(changes, part, program)
-  claim changes.is_needed_by(part) == changes.is_needed_by(program)
-  claim if changes.impact_on(part) returns found and changes.impact_on(program) returns whole {
+  claim changes.before.is_needed_by(part) == changes.before.is_needed_by(program)
+  claim if Impact.new(changes, part) returns found and Impact.new(changes, program) returns whole {
     are_alike(found, whole) and found.is_affected() == whole.is_affected()
   }
 
   prove every symbol: Symbol {
-    changes.lost_by(part).has(symbol) == changes.lost_by(program).has(symbol)
+    changes.symbol_risks.lost_by(part).has(symbol)
+      == changes.symbol_risks.lost_by(program).has(symbol)
   }
 
   prove every version: Name {
@@ -110,7 +112,7 @@ pub proof fn excerpt_loses_the_same(changes: Comparison, part: Binary, program: 
       == changes.version_risks.lost_by(program).has(version)
   }
 
-  if changes.impact_on(part) returns found and changes.impact_on(program) returns whole {
+  if Impact.new(changes, part) returns found and Impact.new(changes, program) returns whole {
     prove are_alike(found, whole)
     alike_are_affected_alike(found, whole)
   }

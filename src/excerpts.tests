@@ -60,8 +60,8 @@ test "each pair affects its excerpt just as it does the whole program" (
 
   parts = Excerpter.new(pairs).excerpts(program)
   for at, pair in pairs {
-    expect pair.changes.impact_on(parts[at]) == pair.changes.impact_on(program)
-    expect pair.changes.is_needed_by(parts[at]) == pair.changes.is_needed_by(program)
+    expect Impact.new(pair.changes, parts[at]) == Impact.new(pair.changes, program)
+    expect pair.changes.before.is_needed_by(parts[at]) == pair.changes.before.is_needed_by(program)
     expect parts[at].target == program.target
   }
 }

@@ -178,6 +178,7 @@ pub fn missing(table: [Symbol], other: Offers) -> List<Symbol> {
 
 // Returns the exports in the table, which are the old build's, that the new one doesn't keep.
 pub fn lost(table: [Symbol], before: Offers, after: Offers) -> List<Symbol> {
+  from table
   claim every symbol: Symbol {
     result.has(symbol)
       == (table.has(symbol) and symbol.is_export() and not after.keeps(symbol, before))
@@ -189,6 +190,7 @@ pub fn lost(table: [Symbol], before: Offers, after: Offers) -> List<Symbol> {
 // Returns the exports that are still there for the programs that were linked earlier, but that a
 // new link won't find. A marker is never retired.
 pub fn retired(table: [Symbol], before: Offers, after: Offers) -> List<Symbol> {
+  from table
   claim every symbol: Symbol {
     result.has(symbol)
       == (table.has(symbol)

@@ -3,6 +3,7 @@ import ./builder { Blueprint, PlannedSymbol }
 import ./comparison { Comparison }
 import ./helpers { file }
 import ./image { Target }
+import ./impact { Impact }
 import ./region { Layout, WordSize }
 
 // Each machine's EM_* and R_*_COPY, as glibc's elf.h has them, with a word size that it comes in.
@@ -72,7 +73,7 @@ fn program_with(code: u16, word_size: WordSize, place: RelocationTable, kind: u3
 }
 
 fn loses_counter(program: [u8]) -> Bool {
-  Comparison.new(file("counter"), file("")).impact_on(binary.read(program)).is_affected()
+  Impact.new(Comparison.new(file("counter"), file("")), binary.read(program)).is_affected()
 }
 
 test "on every machine, a program that copies a removed variable is affected" {

@@ -65,7 +65,7 @@ fn lost(before: Str, package: Str, program: Str) -> Text {
   old_build = file(before, "x")
   after = libraries_of(package)
   keepers = Keepers.new(after)
-  Comparison.new(old_build, after[0].binary, keepers.find_moves(old_build.symbols, 0))
+  Comparison.new(old_build, after[0].binary, keepers.find_moves(old_build.symbols, 0)).symbol_risks
     .lost_by(file(program, soname: none, needed: "x"))
     .map(symbol => report.describe(symbol))
     .join(" ")

@@ -1,8 +1,9 @@
 // Words the results. Each line begins with a label, so that scripts can pick lines out.
 import system
 import ./binary { Binary, PathKind, has_version }
-import ./comparison { Comparison, Impact }
+import ./comparison { Comparison }
 import ./exports { is_lost }
+import ./impact { Impact }
 import ./moves { Move }
 import ./patch
 import ./privileges
@@ -256,7 +257,7 @@ pub fn Finding.new(
   soname = soname_text(comparison.before)
   caveat = if program.target != comparison.before.target {
     ", but is built for another target"
-  } else if comparison.before.soname is not none and not comparison.is_needed_by(program) {
+  } else if comparison.before.soname is not none and not comparison.before.is_needed_by(program) {
     ", but doesn't list {soname} as needed"
   } else {
     ""

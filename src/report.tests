@@ -17,7 +17,7 @@ fn printed_by(work: fn()) -> List<Text> {
 }
 
 fn impact_lines(comparison: Comparison, program: Binary) -> List<Text> {
-  found = comparison.impact_on(program)
+  found = Impact.new(comparison, program)
   lines = printed_by(() => impact(comparison, "p", program, found))
   expect found.is_affected() == (lines.size > 0)
   lines
@@ -101,7 +101,7 @@ test "no name from a file can forge a line" {
     show("f\n", before)
     changes(comparison)
     impact(comparison, "p\n", program, Impact {
-      ..comparison.impact_on(program),
+      ..Impact.new(comparison, program),
       lost_versions: [helpers.name("V\n")],
       loses_library: true,
     })
@@ -114,7 +114,7 @@ test "no name from a file can forge a line" {
 
 fn pair_lines(before: Binary, after: Binary, program: Binary) -> List<Text> {
   comparison = Comparison.new(before, after)
-  found = comparison.impact_on(program)
+  found = Impact.new(comparison, program)
   var findings = List<Finding>()
   if found.is_affected() { findings.push(Finding.new(comparison, "p", program, found)) }
   printed_by(() => pair(Pair { old_name: "a\n", new_name: "b\n", changes: comparison }, findings))

@@ -4,6 +4,7 @@ import system
 import /src/binary
 import /src/dropped_needs { DroppedNeeds }
 import /src/excerpts { Excerpter }
+import /src/impact { Impact }
 import /src/inputs { Input }
 import /src/libraries { Library }
 import /src/loading { load, parse, was_read }
@@ -117,7 +118,7 @@ fn collect_findings(
     any Excerpter.excerpts(_, program) returned _ {
       was_read(file, program)
         and (every at, pair in excerpter.pairs {
-          if pair.changes.impact_on(program) returns impact and impact.is_affected() {
+          if Impact.new(pair.changes, program) returns impact and impact.is_affected() {
             result and any finding in findings[at] {
               finding.tells(system.raw_name_bytes(file.name), impact)
             }
@@ -136,7 +137,7 @@ fn collect_findings(
             })
             and if result {
               (any lost in stranded { not lost.is_empty() }) or any pair in excerpter.pairs {
-                if pair.changes.impact_on(program) returns impact { impact.is_affected() }
+                if Impact.new(pair.changes, program) returns impact { impact.is_affected() }
               }
             }
         }
@@ -152,7 +153,7 @@ fn collect_findings(
     // The claim holds of the pairs so far. The lemma below carries it from an excerpt to the
     // program.
     invariant every i, pair in excerpter.pairs[..at] {
-      if pair.changes.impact_on(program) returns impact and impact.is_affected() {
+      if Impact.new(pair.changes, program) returns impact and impact.is_affected() {
         is_affected and any finding in findings[i] { finding.tells(name, impact) }
       }
     }
@@ -165,16 +166,16 @@ fn collect_findings(
 
     invariant if is_affected {
       (any lost in stranded { not lost.is_empty() }) or any pair in excerpter.pairs {
-        if pair.changes.impact_on(program) returns impact { impact.is_affected() }
+        if Impact.new(pair.changes, program) returns impact { impact.is_affected() }
       }
     }
 
     changes = excerpter.pairs[at].changes
     proof excerpts.excerpt_loses_the_same(changes, excerpt, program)
-    impact = changes.impact_on(excerpt).also_losing(stranded[at])
+    impact = Impact.new(changes, excerpt).also_losing(stranded[at])
     if impact.is_affected() {
       finding = report.Finding.new(changes, name, excerpt, impact)
-      prove if changes.impact_on(program) returns whole { finding.tells(name, whole) }
+      prove if Impact.new(changes, program) returns whole { finding.tells(name, whole) }
       findings[at].push(finding)
       is_affected = true
     }

@@ -3,6 +3,7 @@ import system
 import /src/binary { Binary }
 import /src/comparison { Comparison }
 import /src/exports { is_lost }
+import /src/impact { Impact }
 import /src/inputs { Input }
 import /src/libraries
 import /src/loading { load, parse, was_read }
@@ -55,7 +56,7 @@ pub fn compare_files(old_file: Input, new_file: Input, programs: [Input]) -> u8 
   claim before print_impact(changes, _) {
     was_read(old_file, changes.before)
       and was_read(new_file, changes.after)
-      and changes.serving == changes.after.symbols
+      and changes.symbol_risks.serving == changes.after.symbols
       and changes.version_risks.old_file_name
         == libraries.file_name(system.raw_name_bytes(old_file.name))
   }
@@ -114,16 +115,16 @@ fn print_impact(changes: Comparison, file: Input) -> Bool {
   // The file is named with each symbol and version that it loses. It's affected just if there's
   // one, or if it loses the whole library.
   claim if succeeds {
-    any Comparison.impact_on(_, program) returned _ {
+    any Impact.new(_, program) returned _ {
       was_read(file, program)
         and result
-          == (not changes.lost_by(program).is_empty()
+          == (not changes.symbol_risks.lost_by(program).is_empty()
             or not changes.version_risks.lost_by(program).is_empty()
-            or changes.impact_on(program).loses_library)
+            or Impact.new(changes, program).loses_library)
         and (every version in changes.version_risks.lost_by(program) {
           report.is_named_for(system.raw_name_bytes(file.name), version)
         })
-        and every symbol in changes.lost_by(program) {
+        and every symbol in changes.symbol_risks.lost_by(program) {
           report.is_named(system.raw_name_bytes(file.name), symbol)
         }
     }
@@ -131,7 +132,7 @@ fn print_impact(changes: Comparison, file: Input) -> Bool {
 
   bytes = load(file)
   program = parse(file, bytes)
-  impact = changes.impact_on(program)
+  impact = Impact.new(changes, program)
   report.impact(changes, system.raw_name_bytes(file.name), program, impact)
   impact.is_affected()
 }

@@ -131,7 +131,7 @@ pub fn Offers.has_plain(self, name: [u8]) -> Bool { @plain.has(name) }
 pub fn Offers.has_unversioned(self, name: [u8]) -> Bool { @plain.has(name) or @legacy.has(name) }
 
 // Returns true if a preferred version in the next build would keep this export of this one.
-pub fn Offers.may_gain_version(self, symbol: Symbol) -> Bool {
+fn Offers.may_gain_version(self, symbol: Symbol) -> Bool {
   form_of(symbol) == :plain and not @preferred.has(symbol.name.bytes)
 }
 
@@ -166,14 +166,21 @@ pub proof fn indexes_tell(before: [Symbol], old_offers: Offers, after: [Symbol],
   }
 }
 
-// Returns the exports of one build that the other doesn't offer.
-pub fn missing(table: [Symbol], other: Offers) -> List<Symbol> {
+// Returns the exports in the table, which are the new build's, that the old one didn't offer. A
+// marker is never added.
+pub fn added(table: [Symbol], before: Offers) -> List<Symbol> {
+  from table
   claim every symbol: Symbol {
     result.has(symbol)
-      == (table.has(symbol) and symbol.is_export() and not other.has(request_for(symbol)))
+      == (table.has(symbol)
+        and symbol.is_export()
+        and not symbol.is_marker()
+        and not before.has(request_for(symbol)))
   }
 
-  table.filter(symbol => symbol.is_export() and not other.has(request_for(symbol)))
+  table.filter(
+    symbol => symbol.is_export() and not before.has(request_for(symbol)) and not symbol.is_marker()
+  )
 }
 
 // Returns the exports in the table, which are the old build's, that the new one doesn't keep.
@@ -205,6 +212,37 @@ pub fn retired(table: [Symbol], before: Offers, after: Offers) -> List<Symbol> {
       and after.hides(symbol)
       and after.keeps(symbol, before)
       and not symbol.is_marker()
+  )
+}
+
+// Returns the candidates that wouldn't keep any of the removed exports. As in `Offers.keeps`, an
+// export is kept by one with its name and version, and a plain one may be kept by a preferred
+// version.
+pub fn keeping_none(
+  take candidates: List<Symbol>,
+  removed: [Symbol],
+  before: Offers,
+) -> List<Symbol> {
+  from candidates
+  claim every candidate in result { (old candidates).has(candidate) }
+  claim if (old candidates).is_empty() { result.is_empty() }
+  claim every symbol in removed {
+    every candidate in result {
+      request_for(candidate) != request_for(symbol)
+        and not (before.may_gain_version(symbol) and answers(candidate, request_for(symbol)))
+    }
+  }
+
+  if candidates.is_empty() { return [] }
+
+  requests = Set.of(removed.map(symbol => request_for(symbol)))
+  names_open_to_versions = Set.of(
+    removed.filter(symbol => before.may_gain_version(symbol)).map(symbol => symbol.name.bytes)
+  )
+
+  candidates.filter(
+    symbol => not requests.has(request_for(symbol))
+      and not (symbol.version?.role == :preferred and names_open_to_versions.has(symbol.name.bytes))
   )
 }
 

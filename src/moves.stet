@@ -141,35 +141,29 @@ fn Keepers.find_move(self, symbol: Symbol, old_offers: Offers, turns: [Size?]) -
   Move { symbol, keeper, namesakes }
 }
 
-// Returns the keepers' exports that serve programs in place of the moved ones. None of them serves
-// a removed export's users, as a keeper that has only retired it could.
-pub fn stand_ins(moved: [Move], removed: [Symbol], old_offers: Offers) -> List<Symbol> {
+// Returns those of the lost exports that haven't moved.
+pub fn unmoved(lost: [Symbol], moved: [Move]) -> List<Symbol> {
+  from lost
+  claim every symbol: Symbol {
+    result.has(symbol) == (lost.has(symbol) and not has_moved(moved, symbol))
+  }
+
+  moved_symbols = Set.of(moved.map(move => move.symbol))
+  lost.filter(symbol => not moved_symbols.has(symbol))
+}
+
+// Returns what the keepers export under the moved names.
+pub fn namesakes(moved: [Move]) -> List<Symbol> {
   claim every symbol in result {
     any move in moved { move.namesakes.has(symbol) }
   }
 
   claim if moved.is_empty() { result.is_empty() }
-  claim every symbol in removed {
-    every stand_in in result {
-      request_for(stand_in) != request_for(symbol)
-        and not (old_offers.may_gain_version(symbol)
-          and exports.answers(stand_in, request_for(symbol)))
-    }
-  }
 
-  if moved.is_empty() { return [] }
-
-  gone = Set.of(removed.map(symbol => request_for(symbol)))
-  gone_plain = Set.of(
-    removed.filter(symbol => old_offers.may_gain_version(symbol)).map(symbol => symbol.name.bytes)
-  )
   var seen = Set<([u8], [u8])>(), found = List<Symbol>()
   for move in moved {
     if seen.add((move.keeper.bytes, move.symbol.name.bytes)) { found.extend(move.namesakes) }
   }
 
-  found.filter(
-    symbol => not gone.has(request_for(symbol))
-      and not (symbol.version?.role == :preferred and gone_plain.has(symbol.name.bytes))
-  )
+  found
 }

@@ -229,8 +229,18 @@ pub fn SymbolRisks.lost_by(self, program: Binary) -> List<Symbol> {
     can_affect(@before.symbols, @serving, wanted.name.bytes) and not wanted.is_marker()
   }
 
+  // Each symbol is judged by itself, and only if its name is at risk.
+  claim every wanted: Symbol { result.has(wanted) == @takes(wanted, program) }
+  claim every wanted in result { @is_at_risk(wanted.name.bytes) }
+
   is_linked = @before.soname is none or @before.is_needed_by(program)
   program.symbols.filter(symbol => program.may_import(symbol) and @loses(symbol, is_linked))
+}
+
+spec fn SymbolRisks.takes(self, wanted: Symbol, program: Binary) -> Bool {
+  program.symbols.has(wanted)
+    and program.may_import(wanted)
+    and @loses(wanted, @before.soname is none or @before.is_needed_by(program))
 }
 
 fn SymbolRisks.loses(self, wanted: Symbol, is_linked: Bool) -> Bool {

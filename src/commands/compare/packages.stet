@@ -89,8 +89,12 @@ pub fn compare_packages(old_folder: cli.File, new_folder: cli.File, programs: [I
   report.package(pairs, findings, package.newcomers())
   Console.print(report.package_summary(pairs, tally))
 
-  // Stating this after the last print keeps the proof short.
+  // Stating these after the last print keeps the proof short.
   prove every pair in pairs { report.lists_losses(pair.changes) }
+  prove every Upgrade.pairs(_) returned made {
+    every pair in made { report.lists_losses(pair.changes) }
+  }
+
   verdict(pairs.any(pair => pair.is_breaking()), tally)
 }
 

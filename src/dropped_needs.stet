@@ -5,8 +5,9 @@ import bitset { BitSet }
 import ./binary { Binary }
 import ./exports { request_for }
 import ./image { Target }
+import ./library_index { LibraryIndex }
 import ./needs { Needs, are_below }
-import ./providers { Providers, Way }
+import ./providers { Way }
 import ./symbols { Symbol }
 import ./upgrade { Upgrade }
 
@@ -20,8 +21,8 @@ pub type DroppedNeeds {
   loading: List<BitSet>,  // for each new one, those whose new library is it or needs it
   replacing: List<BitSet>,  // and those whose new library is another with its soname
   beside_leftovers: BitSet,  // the pairs that replace a library in their own folder
-  old_providers: Providers,  // of the dropped libraries' exports, apart from markers
-  new_providers: Providers,  // of the exports that have those names
+  old_providers: LibraryIndex<Way>,  // of the dropped libraries' exports, apart from markers
+  new_providers: LibraryIndex<Way>,  // of the exports that have those names
 }
   claim @dropping.size == @old_providers.count
   claim every pairs in @dropping { are_below(pairs, @pair_count) }
@@ -82,8 +83,8 @@ pub fn DroppedNeeds.new(package: Upgrade) -> DroppedNeeds {
     loading,
     replacing,
     beside_leftovers,
-    old_providers: Providers.new(at_stake),
-    new_providers: Providers.new(namesakes),
+    old_providers: providers.index(at_stake),
+    new_providers: providers.index(namesakes),
   }
 }
 

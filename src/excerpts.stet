@@ -4,16 +4,16 @@ import ./binary { Binary }
 import ./comparison { Comparison }
 import ./impact { Impact }
 import ./libraries { file_name }
-import ./name_index { NameIndex }
+import ./library_index { LibraryIndex }
 import ./region { Name }
 import ./symbols { Symbol }
 import ./upgrade { Pair }
 
 pub type Excerpter {
   pub readonly pairs: [Pair],
-  by_symbol: NameIndex,
-  by_soname: NameIndex,
-  by_file_name: NameIndex,
+  by_symbol: LibraryIndex<[u8]>,
+  by_soname: LibraryIndex<[u8]>,
+  by_file_name: LibraryIndex<[u8]>,
 }
   claim @by_symbol.count == @pairs.size and @by_soname.count == @pairs.size
   claim @by_file_name.count == @pairs.size
@@ -34,9 +34,9 @@ pub type Excerpter {
 pub fn Excerpter.new(pairs: [Pair]) -> Excerpter {
   Excerpter {
     pairs,
-    by_symbol: NameIndex.new(pairs.map(pair => pair.changes.symbol_risks.names_at_risk())),
-    by_soname: NameIndex.new(pairs.map(pair => sonames(pair.changes.before))),
-    by_file_name: NameIndex.new(pairs.map(pair => file_names(pair.changes))),
+    by_symbol: LibraryIndex.new(pairs.map(pair => pair.changes.symbol_risks.names_at_risk())),
+    by_soname: LibraryIndex.new(pairs.map(pair => sonames(pair.changes.before))),
+    by_file_name: LibraryIndex.new(pairs.map(pair => file_names(pair.changes))),
   }
 }
 

@@ -2,7 +2,7 @@
 import ./binary { Binary }
 import ./exports { Offers, provides, request_for }
 import ./libraries { Library }
-import ./name_index { NameIndex }
+import ./library_index { LibraryIndex }
 import ./needs { Needs, is_needed }
 import ./region { Name }
 import ./symbols { Symbol }
@@ -36,7 +36,7 @@ pub type Keepers {
   pub readonly needs: Needs,
   offers: List<Offers>,
   by_name: List<Map<[u8], List<Symbol>>>,  // each one's exports
-  exporters: NameIndex,
+  exporters: LibraryIndex<[u8]>,
 }
   claim @offers.size == @libraries.size and @by_name.size == @libraries.size
   claim @needs.libraries == @libraries
@@ -57,7 +57,7 @@ spec fn has_exports_of(table: [Symbol], by_name: Map<[u8], List<Symbol>>) -> Boo
 
 pub fn Keepers.new(libraries: [Library]) -> Keepers {
   by_name = libraries.map(library => exports_by_name(library.binary.symbols))
-  exporters = NameIndex.new(by_name.map(table => table.keys()))
+  exporters = LibraryIndex.new(by_name.map(table => table.keys()))
   Keepers {
     libraries,
     needs: Needs.new(libraries),

@@ -33,7 +33,7 @@ pub spec fn is_real(move: Move, libraries: [Library], partner: Size) -> Bool {
 // The libraries of a new build, each of which may have taken over exports from another.
 pub type Keepers {
   pub readonly libraries: [Library],
-  pub readonly needs: Needs,
+  needs: Needs,
   offers: List<Offers>,
   by_name: List<Map<[u8], List<Symbol>>>,  // each one's exports
   exporters: LibraryIndex<[u8]>,

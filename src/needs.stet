@@ -109,9 +109,9 @@ pub spec fn are_below(numbers: BitSet, count: Size) -> Bool {
   }
 }
 
-// Follows a program's needs in many searches at once, and returns those that reach each library.
-// No search enters a library that it's `barred` from.
-pub fn Needs.of_program(self, program: Binary, searches: BitSet, barred: [BitSet]) -> List<BitSet> {
+// Follows a program's needs in many numbered trials at once, and returns those that reach each
+// library. `barred` has, for each library, the trials that mustn't enter it.
+pub fn Needs.of_program(self, program: Binary, trials: BitSet, barred: [BitSet]) -> List<BitSet> {
   proved require barred.size == @libraries.size
   claim result.size == @libraries.size
 
@@ -119,13 +119,13 @@ pub fn Needs.of_program(self, program: Binary, searches: BitSet, barred: [BitSet
   var is_listed = List.filled(@libraries.size, false)
   var pending = BitSet.new()
   for at in resolve(program, @first) {
-    reached[at] = searches
+    reached[at] = trials
     reached[at].remove_all(barred[at])
     is_listed[at] = true
     pending.add(at)
   }
 
-  // This goes round the libraries until none has a search to pass on.
+  // This goes round the libraries until none has a trial to pass on.
   var current = 0
   loop {
     invariant are_below(pending, @libraries.size)

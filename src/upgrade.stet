@@ -14,7 +14,7 @@ pub type Upgrade {
   partners: List<Size?>,       // for each old library
   empty_builds: List<Binary>,  // what each is compared with if it has no partner
   pub readonly matches: List<Match>,
-  pub readonly keepers: Keepers,
+  keepers: Keepers,
 }
   claim @partners.size == @before.size and @empty_builds.size == @before.size
   claim every partner in @partners {

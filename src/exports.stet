@@ -55,7 +55,7 @@ pub spec fn has_unversioned(table: [Symbol], name: [u8]) -> Bool {
   has_plain(table, name) or has_form(table, name, :legacy)
 }
 
-spec fn is_linkable(table: [Symbol], name: [u8]) -> Bool {
+spec fn new_link_finds(table: [Symbol], name: [u8]) -> Bool {
   has_plain(table, name) or has_form(table, name, :preferred)
 }
 
@@ -83,7 +83,7 @@ pub spec fn is_retired(symbol: Symbol, before: [Symbol], after: [Symbol]) -> Boo
     and not symbol.is_marker()
     and form_of(symbol) is some(:plain | :preferred)
     and is_kept(symbol, before, after)
-    and not is_linkable(after, symbol.name.bytes)
+    and not new_link_finds(after, symbol.name.bytes)
 }
 
 // An index of the requests that a library answers.

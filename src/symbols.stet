@@ -41,7 +41,7 @@ pub fn Symbol.is_export(self) -> Bool {
   // Nor does a definition that the loader won't hand out, or that's only a copy.
   claim if @binding is :local or @is_hidden or @is_copied { not result }
 
-  @is_linkable() and not @comes_from_elsewhere() and not @is_hidden
+  @has_nonlocal_name() and not @comes_from_elsewhere() and not @is_hidden
 }
 
 // Returns true if this file has to get this symbol from another.
@@ -53,7 +53,7 @@ pub fn Symbol.is_import(self) -> Bool {
 
   claim if @is_export() { not result }
 
-  @is_linkable() and @comes_from_elsewhere()
+  @has_nonlocal_name() and @comes_from_elsewhere()
 }
 
 // Returns true if this export is the linker's bookkeeping, and no part of the file's interface.
@@ -70,7 +70,7 @@ pub fn Symbol.is_marker(self) -> Bool {
 }
 
 // Linkers give these names to the ends of a file's data.
-pub fn is_boundary_name(name: [u8]) -> Bool {
+fn is_boundary_name(name: [u8]) -> Bool {
   name == "_end".bytes or name == "_edata".bytes or name == "__bss_start".bytes
 }
 
@@ -79,7 +79,7 @@ fn Symbol.comes_from_elsewhere(self) -> Bool {
   @section == codes.shn_undef or @is_copied or @version?.role == :needed
 }
 
-fn Symbol.is_linkable(self) -> Bool { @binding is not :local and not @name.bytes.is_empty() }
+fn Symbol.has_nonlocal_name(self) -> Bool { @binding is not :local and not @name.bytes.is_empty() }
 
 pub spec fn total_name_size(table: [Symbol]) -> Int {
   table.sum(symbol => symbol.name.bytes.size + (symbol.version?.name.bytes.size else 0))

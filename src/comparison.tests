@@ -1,18 +1,17 @@
-import ./helpers { defining, file }
-import ./report
+import ./helpers { defining, described, file, subset, subset_count }
 import ./samples { SampleTarget }
 
-fn words(table: [Symbol]) -> Text { table.map(symbol => report.describe(symbol)).join(" ") }
-
 fn removed(before: Str, after: Str) -> Text {
-  words(Comparison.new(file(before), file(after)).removed)
+  described(Comparison.new(file(before), file(after)).removed)
 }
 
 fn retired(before: Str, after: Str) -> Text {
-  words(Comparison.new(file(before), file(after)).retired)
+  described(Comparison.new(file(before), file(after)).retired)
 }
 
-fn added(before: Str, after: Str) -> Text { words(Comparison.new(file(before), file(after)).added) }
+fn added(before: Str, after: Str) -> Text {
+  described(Comparison.new(file(before), file(after)).added)
+}
 
 test "an export that's gone, or only undefined, is removed" {
   expect removed("a b c", "c ?b") == "a b"
@@ -97,7 +96,7 @@ test "a dropped version is breaking, but a new one or another base entry isn't" 
 }
 
 fn lost(before: Str, after: Str, program: Str, needed: Str = "libx.so.1") -> Text {
-  words(
+  described(
     Comparison.new(file(before), file(after)).symbol_risks
       .lost_by(file(program, soname: none, needed))
   )
@@ -134,7 +133,8 @@ test "an import of one version is lost if the plain export that served it gains 
 test "on an unknown machine, a defined symbol may be a copy" {
   var program = file("counter other")
   program.target.machine_code = 9999
-  expect words(Comparison.new(file("counter"), file("")).symbol_risks.lost_by(program)) == "counter"
+  expect described(Comparison.new(file("counter"), file("")).symbol_risks.lost_by(program))
+    == "counter"
 }
 
 test "a program that imports a removed marker loses it" {
@@ -155,8 +155,9 @@ test "a marker that's still there affects no program" {
 test "a program's own markers aren't copies, even on an unknown machine" {
   var program = file("_end V1@@V1 counter")
   program.target.machine_code = 9999
-  expect words(Comparison.new(file("_end V1@@V1 counter"), file("")).symbol_risks.lost_by(program))
-    == "counter"
+  expect described(
+    Comparison.new(file("_end V1@@V1 counter"), file("")).symbol_risks.lost_by(program)
+  ) == "counter"
 }
 
 test "an import that the old build never had isn't lost" {
@@ -168,19 +169,7 @@ test "an import that the old build never had isn't lost" {
 test "a library with no soname may be the one that any program links to" {
   before = file("a", soname: none)
   after = file("", soname: none)
-  expect words(Comparison.new(before, after).symbol_risks.lost_by(file("?a@V1"))) == "a@V1"
-}
-
-// What a build may have of one name: each way to export it, and a mere mention.
-const forms: List<Text> = ["a", "a@", "a@V1", "a@@V1", "a@V2", "a@@V2", "?a"]
-
-fn subset(bits: Int) -> List<Text> {
-  var chosen = List<Text>()
-  for index, form in forms {
-    if ((bits >> index) & 1) == 1 { chosen.push(form) }
-  }
-
-  chosen
+  expect described(Comparison.new(before, after).symbol_risks.lost_by(file("?a@V1"))) == "a@V1"
 }
 
 // The rules in NOTES.md, on the notation alone. Returns true if the build has what a program asks
@@ -206,9 +195,9 @@ fn dropped(from: [Text], to: [Text]) -> List<Text> {
 }
 
 test "every pair of small builds is compared as the notes say" {
-  before = subset(each(0..128))
-  for bits in 0..128 {
-    after = subset(bits)
+  before = subset(each(0..subset_count), of: "a")
+  for bits in 0..subset_count {
+    after = subset(bits, of: "a")
     gone = dropped(before, after)
     can_link = after.has("a") or has_preferred(after)
     put_away = before.filter(
@@ -239,9 +228,9 @@ test "every pair of small builds is compared as the notes say" {
 
 test "every pair of builds of one marker is compared as the notes say" {
   marker = each("_end", "_edata", "__bss_start")
-  before = subset(each(0..128))
-  for bits in 0..128 {
-    after = subset(bits)
+  before = subset(each(0..subset_count), of: "a")
+  for bits in 0..subset_count {
+    after = subset(bits, of: "a")
     gone = dropped(before, after)
     old_table = before.join(" ").replace("a", marker)
     new_table = after.join(" ").replace("a", marker)

@@ -1,17 +1,7 @@
-import ./helpers { file, name }
+import ./helpers { described, file, libraries_of, name }
 import ./libraries { Library }
-import ./report
 import ./samples { SampleTarget }
 import ./versions { Need }
-
-// Reads libraries such as "SONAME: SYMBOLS > NEEDS", with semicolons between them.
-fn libraries_of(package: Str) -> List<Library> {
-  package.split(';').map(text => {
-    (soname, some(rest)) = text.trim().cut(':') else panic("no soname")
-    (table, needed) = rest.cut('>')
-    Library { name: soname, inside: soname.bytes, binary: file(table, soname, needed else "") }
-  })
-}
 
 // The program needs V1 and V2 from x.so.1, and C1 from libc.
 fn program(table: Str, needed: Str = "x.so.1") -> Binary {
@@ -28,7 +18,7 @@ fn lost(before: Str, after: Str, user: Binary) -> Text {
   old_libraries = libraries_of(before)
   new_libraries = libraries_of(after)
   package = Upgrade.new(old_libraries, new_libraries)
-  DroppedNeeds.new(package).lost_by(user)[0].map(symbol => report.describe(symbol)).join(" ")
+  described(DroppedNeeds.new(package).lost_by(user)[0])
 }
 
 // The library stops needing one with the `dropped` exports, and has the `own` ones itself.

@@ -1,7 +1,9 @@
 // Builds symbols and files from a short notation, for the other tests.
 import ./binary { Binary }
 import ./image
+import ./libraries { Library }
 import ./region { Name }
+import ./report
 import ./samples { SampleTarget }
 import ./symbols { Symbol }
 import ./versions { Definition, Role, Version }
@@ -55,6 +57,42 @@ pub fn defining(library: Binary, versions: Str) -> Binary {
     .map(word => Definition { name: name(word.trim_prefix("*")), is_base: word.starts_with("*") })
 
   Binary { ..library, defined_versions }
+}
+
+// Reads "SONAME: SYMBOLS > NEEDS", which may stop after any part. The library's path is its soname,
+// unless "PATH=" comes first, and then the soname may be left out. A ! in front gives it another
+// target.
+pub fn library(text: Str) -> Library {
+  (names, contents) = text.trim_prefix("!").cut(':')
+  (path, stated) = names.cut('=')
+  soname = stated else path
+  (table, needed) = (contents else "").cut('>')
+  var binary = file(table, if soname.is_empty() { none } else { soname }, needed else "")
+  if text.starts_with("!") { binary.target = SampleTarget.be32.target() }
+  Library { name: path, inside: path.bytes, binary }
+}
+
+// `package` has semicolons between its libraries.
+pub fn libraries_of(package: Str) -> List<Library> {
+  package.split(';').map(text => library(text.trim()))
+}
+
+// Returns the symbols as a report writes them, with spaces between them.
+pub fn described(table: [Symbol]) -> Text { table.map(one => report.describe(one)).join(" ") }
+
+// What a build may have of a name: each way to export it, and a mere mention.
+const forms: List<Text> = ["NAME", "NAME@", "NAME@V1", "NAME@@V1", "NAME@V2", "NAME@@V2", "?NAME"]
+
+pub const subset_count = 1 << forms.size
+
+// Returns the forms of the name that the bits pick.
+pub fn subset(bits: Int, of: Str) -> List<Text> {
+  var chosen = List<Text>()
+  for index, form in forms {
+    if ((bits >> index) & 1) == 1 { chosen.push(form.replace("NAME", of)) }
+  }
+
+  chosen
 }
 
 // Replaces an entry of a file's dynamic section with this tag and value.

@@ -1,5 +1,4 @@
-import ./helpers { file }
-import ./samples { SampleTarget }
+import ./helpers { file, library }
 
 test "a library has a dynamic section, and a soname or .so in its own name" {
   nameless = file("", soname: none)
@@ -7,14 +6,6 @@ test "a library has a dynamic section, and a soname or .so in its own name" {
   expect is_library(each("a.so", "lib/a.so.1", "lib/.so", "a.sock"), nameless)
   expect not is_library(each("tool", "a.so/tool", "lib/also"), nameless)
   expect not is_library("a.so.debug", Binary { ..nameless, is_dynamic: false })
-}
-
-// Reads a path, and then any soname after a =. A ! in front gives it another target.
-fn library(text: Str) -> Library {
-  (path, soname) = text.trim_prefix("!").cut('=')
-  var binary = file("", soname)
-  if text.starts_with("!") { binary.target = SampleTarget.be32.target() }
-  Library { name: path, inside: path.bytes, binary }
 }
 
 fn partner(before: Str, candidates: Str) -> Size? {
@@ -36,9 +27,9 @@ test "a stem ends at the first .so, and a soname without one has none" {
 }
 
 test "a missing soname matches nothing" {
-  expect partner("a/x.so", "b/x.so c=x.so") is none
-  expect partner("p=x.so", "x.so") is none
-  expect partner("a/x.so", "b/x.so a/x.so=y.so") == 1
+  expect partner("a/x.so=", "b/x.so= c=x.so") is none
+  expect partner("p=x.so", "x.so=") is none
+  expect partner("a/x.so=", "b/x.so= a/x.so=y.so") == 1
 }
 
 test "among several, the same target wins, then the same path, then the first" {

@@ -1,28 +1,23 @@
 import ./comparison { Comparison }
-import ./helpers { file }
+import ./helpers { described, file, libraries_of, subset, subset_count }
 import ./report
-import ./samples { SampleTarget }
 
-// Reads "SONAME: SYMBOLS" or "SONAME: SYMBOLS > NEEDS". A ! in front gives it another target.
-fn library(text: Str) -> Library {
-  (soname, some(rest)) = text.trim_prefix("!").cut(':') else panic("no soname")
-  (table, needed) = rest.cut('>')
-  var binary = file(table, soname, needed else "")
-  if text.starts_with("!") { binary.target = SampleTarget.be32.target() }
-  Library { name: soname, inside: soname.bytes, binary }
-}
-
-// `package` has semicolons between its libraries, and the first is the partner.
-fn libraries_of(package: Str) -> List<Library> {
-  package.split(';').map(text => library(text.trim()))
+// Compares the old build of x with its partner, which is the package's first library.
+fn with_comparison<T: Owned>(before: Str, package: Str, ask: fn(Comparison) -> T) -> T {
+  old_build = file(before, "x")
+  after = libraries_of(package)
+  keepers = Keepers.new(after)
+  ask(Comparison.new(old_build, after[0].binary, keepers.find_moves(old_build.symbols, 0)))
 }
 
 fn moved(before: Str, package: Str) -> Text {
-  after = libraries_of(package)
-  Keepers.new(after)
-    .find_moves(file(before).symbols, 0)
-    .map(move => "{report.describe(move.symbol)}>{move.keeper.bytes.utf8_lossy()}")
-    .join(" ")
+  with_comparison(
+    before,
+    package,
+    changes => changes.moved
+      .map(move => "{report.describe(move.symbol)}>{move.keeper.bytes.utf8_lossy()}")
+      .join(" "),
+  )
 }
 
 test "an export only moves to a library that's needed, and that defines it" {
@@ -61,14 +56,9 @@ test "a need leads to the first library with that soname and the partner's targe
   expect moved("f", "x: > a; !a: > b; b: f") == ""
 }
 
-fn lost(before: Str, package: Str, program: Str) -> Text {
-  old_build = file(before, "x")
-  after = libraries_of(package)
-  keepers = Keepers.new(after)
-  Comparison.new(old_build, after[0].binary, keepers.find_moves(old_build.symbols, 0)).symbol_risks
-    .lost_by(file(program, soname: none, needed: "x"))
-    .map(symbol => report.describe(symbol))
-    .join(" ")
+fn lost(before: Str, package: Str, uses: Str) -> Text {
+  program = file(uses, soname: none, needed: "x")
+  with_comparison(before, package, changes => described(changes.symbol_risks.lost_by(program)))
 }
 
 test "a move only affects the uses that the keeper doesn't serve" {
@@ -87,21 +77,11 @@ test "a removed version's users are named, though another version has moved" {
   expect lost("f f@V2", "x: > a; a: f@ f@V2", uses) == "f f@V1"
 }
 
-const forms: List<Text> = ["f", "f@", "f@V1", "f@@V1", "f@V2", "f@@V2", "?f"]
-
-fn subset(bits: Int) -> Text {
-  List
-    .filled_by(forms.size, at => at)
-    .filter(at => ((bits >> at) & 1) == 1)
-    .map(at => forms[at])
-    .join(" ")
-}
-
 test "an export moves just if the keeper would keep it as the partner, and then serves as well" {
   uses = "?f ?f@V1 ?f@V2 ?g"
-  before = subset(each(0..128))
-  for bits in 0..128 {
-    table = subset(bits)
+  before = subset(each(0..subset_count), of: "f").join(" ")
+  for bits in 0..subset_count {
+    table = subset(bits, of: "f").join(" ")
     old_build = file(before, "x")
     keeper = file(table, "x")
     direct = Comparison.new(old_build, keeper)
@@ -129,24 +109,20 @@ fn labels(changes: Comparison, symbol: Symbol) -> List<Text> {
 }
 
 test "an export that moves isn't retired by the loss of a marker of its name" {
-  old_build = file("V1@V1 V1@@V2", "x")
-  after = libraries_of("x: > a; a: V1@@V1 V1@V2")
-  keepers = Keepers.new(after)
-  changes = Comparison.new(old_build, after[0].binary, keepers.find_moves(old_build.symbols, 0))
-  expect old_build.symbols.map(symbol => labels(changes, symbol).join(" ")) == ["removed", "moved"]
+  with_comparison("V1@V1 V1@@V2", "x: > a; a: V1@@V1 V1@V2", changes => {
+    expect changes.before.symbols.map(symbol => labels(changes, symbol).join(" "))
+      == ["removed", "moved"]
+  })
 }
 
 test "each export that the partner lacks gets just one line, even if a version has its name" {
   name = each("f", "V1", "V2")
-  before = subset(each(0..128)).replace("f", name)
-  old_build = file(before, "x")
-  for bits in 0..128 {
-    package = "x: > a; a: {subset(bits).replace("f", name)}"
-    after = libraries_of(package)
-    keepers = Keepers.new(after)
-    changes = Comparison.new(old_build, after[0].binary, keepers.find_moves(old_build.symbols, 0))
-    for symbol in old_build.symbols {
-      expect labels(changes, symbol).size == if symbol.is_export() { 1 } else { 0 }
-    }
+  before = subset(each(0..subset_count), of: name).join(" ")
+  for bits in 0..subset_count {
+    with_comparison(before, "x: > a; a: {subset(bits, of: name).join(" ")}", changes => {
+      for symbol in changes.before.symbols {
+        expect labels(changes, symbol).size == if symbol.is_export() { 1 } else { 0 }
+      }
+    })
   }
 }

@@ -1,8 +1,9 @@
 // Builds symbols and files from a short notation, for the other tests.
 import ./binary { Binary }
-import ./image
+import ./dynamic { Dynamic, Entry }
+import ./image { Image, Segment }
 import ./libraries { Library }
-import ./region { Name }
+import ./region { Name, Region }
 import ./report
 import ./samples { SampleTarget }
 import ./symbols { Symbol }
@@ -93,6 +94,29 @@ pub fn subset(bits: Int, of: Str) -> List<Text> {
   }
 
   chosen
+}
+
+// Returns the dynamic section of a file whose only segment has `bytes` at address 0.
+pub fn dynamic_section(
+  sample: SampleTarget,
+  bytes: [u8],
+  tags: [(u64, u64)],
+  strings: [u8],
+) -> Dynamic {
+  from bytes, strings
+
+  target = sample.target()
+  contents = Region { bytes, layout: target.layout, part: :segment }
+  Dynamic {
+    image: Image {
+      target,
+      segments: [Segment { address: 0, contents }],
+      dynamic: none,
+      sections: [],
+    },
+    entries: tags.map(((tag, value)) => Entry { tag, value }),
+    strings: Region { bytes: strings, layout: target.layout, part: :strings },
+  }
 }
 
 // Replaces an entry of a file's dynamic section with this tag and value.

@@ -1,22 +1,12 @@
 import ./dynamic { Entry }
-import ./image { Image, Segment }
+import ./helpers { dynamic_section }
 import ./machine { Machine }
-import ./region { Region }
 import ./samples { SampleTarget }
 import ./sections { Section }
 
 // Returns a big-endian file that has `table` at address 0.
 fn file_with(tag: u64, table: [u8], sample: SampleTarget = :be64) -> Dynamic {
-  target = sample.target()
-  contents = Region { bytes: table, layout: target.layout, part: :segment }
-  image = Image {
-    target,
-    segments: [Segment { address: 0, contents }],
-    dynamic: none,
-    sections: [],
-  }
-
-  Dynamic { image, entries: [Entry { tag, value: 0 }], strings: contents }
+  dynamic_section(sample, table, [(tag, 0)], strings: table)
 }
 
 fn words(numbers: [u32]) -> List<u8> { numbers.flat_map(number => copy number.be_bytes()[..]) }

@@ -1,6 +1,4 @@
-import ./dynamic { Entry }
-import ./image { Image, Segment }
-import ./samples { SampleTarget }
+import ./helpers { dynamic_section }
 
 fn halves(numbers: [u16]) -> List<u8> { numbers.flat_map(number => copy number.be_bytes()[..]) }
 
@@ -17,22 +15,8 @@ fn tables(needed_index: u16 = 4) -> List<u8> {
 }
 
 fn read_tables(bytes: [u8], tags: [(u64, u64)] = all_tags) -> Versions {
-  target = SampleTarget.be32.target()
-  contents = Region { bytes, layout: target.layout, part: :segment }
   var budget = NameBudget.new(bytes.size)
-  read(
-    Dynamic {
-      image: Image {
-        target,
-        segments: [Segment { address: 0, contents }],
-        dynamic: none,
-        sections: [],
-      },
-      entries: tags.map(((tag, value)) => Entry { tag, value }),
-      strings: Region { bytes: strings, layout: target.layout, part: :strings },
-    },
-    edit budget,
-  )
+  read(dynamic_section(:be32, bytes, tags, strings), edit budget)
 }
 
 const all_tags: List<(u64, u64)> = [

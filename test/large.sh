@@ -1,8 +1,8 @@
 #!/bin/sh
 # Runs each command on a library with 200,000 exports, which is several times as many as LLVM has.
 set -eu
-command -v gcc > /dev/null && [ "$(uname -s)" = Linux ] ||
-  { echo "this needs gcc on Linux" > "$SKIP_FILE"; exit 0; }
+. "$(dirname "$0")/common.sh"
+need_gcc_on_linux
 
 link() { gcc -shared -nostdlib -x assembler - -Wl,-z,noexecstack "$@"; }
 define() { awk 'BEGIN { print ".data" } { print ".globl s" $1 "\ns" $1 ": .byte 0" }'; }

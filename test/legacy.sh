@@ -2,17 +2,10 @@
 # `.symver f1,f@` keeps an old f for the programs that were linked before the library had versions.
 # GNU's linkers mark that export, and LLVM's makes it a plain f.
 set -eu
-command -v gcc > /dev/null && getconf GNU_LIBC_VERSION > /dev/null 2>&1 ||
-  { echo "this needs gcc and glibc" > "$SKIP_FILE"; exit 0; }
+. "$(dirname "$0")/common.sh"
+need_gcc_and_glibc
+find_linkers
 
-# Rust's toolchain comes with a copy of LLVM's linker.
-for folder in "$(rustc --print sysroot 2> /dev/null)"/lib/rustlib/*/bin/gcc-ld; do
-  PATH=$PATH:$folder
-done
-
-linkers=$(for linker in lld bfd gold; do
-  if command -v ld.$linker > /dev/null; then echo $linker; fi
-done)
 echo 'V1 { local: own*; _*; }; V2 { };' > versions
 echo 'int f(void) { return 1; }' > plain.c
 echo 'int own1(void) { return 1; } __asm__(".symver own1,f@");' > legacy.c

@@ -2,8 +2,8 @@
 # Tries the program on files from a real linker, in both word sizes, with each kind of hash table,
 # and with and without section headers.
 set -eu
-command -v gcc > /dev/null && [ "$(uname -sm)" = "Linux x86_64" ] ||
-  { echo "this needs gcc on x86-64 Linux" > "$SKIP_FILE"; exit 0; }
+. "$(dirname "$0")/common.sh"
+need_gcc_on_x86_64
 
 cat > old.c <<'END'
 int counter = 1;

@@ -2,13 +2,9 @@
 # Has the system's own loader judge `compare`, on every pair of builds that one function and two
 # versions can make.
 set -eu
-command -v gcc > /dev/null && getconf GNU_LIBC_VERSION > /dev/null 2>&1 ||
-  { echo "this needs gcc and glibc" > "$SKIP_FILE"; exit 0; }
-
-# Rust's toolchain comes with a copy of LLVM's linker.
-for folder in "$(rustc --print sysroot 2> /dev/null)"/lib/rustlib/*/bin/gcc-ld; do
-  PATH=$PATH:$folder
-done
+. "$(dirname "$0")/common.sh"
+need_gcc_and_glibc
+find_linkers
 
 # Each definition returns its own number, so a program's exit code says which one it got.
 define() {
@@ -29,7 +25,7 @@ build() {
 
   # LLVM's linker is only needed for the plain f that it makes of an f@ beside an f@@V.
   case "$linker $*" in
-    "lld f@ "*@@*) command -v ld.lld > /dev/null || return 0 ;;
+    "lld f@ "*@@*) has ld.lld || return 0 ;;
     lld*) return ;;
   esac
 

@@ -1,13 +1,9 @@
 #!/bin/sh
 # Tries the program on files that LLVM's linker makes for other machines, in both byte orders.
 set -eu
-
-# Rust's toolchain comes with a copy of the linker.
-lld=$(command -v ld.lld ||
-  ls "$(rustc --print sysroot 2> /dev/null)"/lib/rustlib/*/bin/gcc-ld/ld.lld 2> /dev/null |
-  head -n 1)
-command -v llvm-mc > /dev/null && [ -n "$lld" ] ||
-  { echo "this needs llvm-mc and ld.lld" > "$SKIP_FILE"; exit 0; }
+. "$(dirname "$0")/common.sh"
+find_linkers
+has llvm-mc && has ld.lld || skip "this needs llvm-mc and ld.lld"
 
 cat > old.s <<'END'
 .data
@@ -19,7 +15,7 @@ END
 printf '.data\n.globl kept\nkept: .long 1\n' > new.s
 echo 'V1 { global: kept; };' > versions
 
-link() { "$lld" --hash-style=$hash "$@"; }
+link() { ld.lld --hash-style=$hash "$@"; }
 link_library() { link -shared -soname libx.so.1 --version-script versions "$@"; }
 
 # An address in read-only data makes the linker give the program a copy of the variable.

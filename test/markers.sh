@@ -2,17 +2,10 @@
 # A change of linker mustn't fail the comparison. Gold exports `_end` and the like, and both of
 # GNU's linkers export a marker such as V1@@V1 for each version.
 set -eu
-command -v gcc > /dev/null && getconf GNU_LIBC_VERSION > /dev/null 2>&1 ||
-  { echo "this needs gcc and glibc" > "$SKIP_FILE"; exit 0; }
+. "$(dirname "$0")/common.sh"
+need_gcc_and_glibc
+find_linkers
 
-# Rust's toolchain comes with a copy of LLVM's linker.
-for folder in "$(rustc --print sysroot 2> /dev/null)"/lib/rustlib/*/bin/gcc-ld; do
-  PATH=$PATH:$folder
-done
-
-linkers=$(for linker in lld bfd gold; do
-  if command -v ld.$linker > /dev/null; then echo $linker; fi
-done)
 echo 'int f(void) { return 0; }' > f.c
 echo '__attribute__((weak)) char _end[1] = {1};' > weak.c
 echo 'int f(void); int main(void) { return f(); }' > caller.c

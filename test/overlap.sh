@@ -2,9 +2,9 @@
 # Each file here has about 2 MB, and 40,000 names that are all endings of one string of a million
 # bytes. It has to be refused at once, whichever table refers to them.
 set -eu
-command -v as > /dev/null && command -v objcopy > /dev/null &&
-  [ "$(uname -sm)" = "Linux x86_64" ] ||
-  { echo "this needs binutils on x86-64 Linux" > "$SKIP_FILE"; exit 0; }
+. "$(dirname "$0")/common.sh"
+has as && has objcopy && [ "$(uname -sm)" = "Linux x86_64" ] ||
+  skip "this needs binutils on x86-64 Linux"
 
 count=40000 length=1000000
 

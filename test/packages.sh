@@ -1,8 +1,8 @@
 #!/bin/sh
 # Splits a real library that has versions, in folders that have links and other kinds of files.
 set -eu
-command -v gcc > /dev/null && getconf GNU_LIBC_VERSION > /dev/null 2>&1 ||
-  { echo "this needs gcc and glibc" > "$SKIP_FILE"; exit 0; }
+. "$(dirname "$0")/common.sh"
+need_gcc_and_glibc
 
 # Takes a folder, a name, a version script and the functions, and then more for the linker.
 library() {

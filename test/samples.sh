@@ -1,7 +1,8 @@
 #!/bin/sh
 # Has readelf read the sample files, so that the writer and the reader can't share a mistake.
 set -eu
-command -v readelf > /dev/null || { echo "there's no readelf" > "$SKIP_FILE"; exit 0; }
+. "$(dirname "$0")/common.sh"
+has readelf || skip "there's no readelf"
 export LC_ALL=C
 
 for target in le32 le64 be32 be64; do

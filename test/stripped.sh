@@ -2,13 +2,9 @@
 # Section headers say outright how many symbols there are. So whatever a linker writes, `show` has
 # to list the same things without them. `shorten` protects the symbols that the same reader finds.
 set -eu
-command -v gcc > /dev/null && [ "$(uname -sm)" = "Linux x86_64" ] ||
-  { echo "this needs gcc on x86-64 Linux" > "$SKIP_FILE"; exit 0; }
-
-# Rust's toolchain comes with a copy of LLVM's linker.
-for folder in "$(rustc --print sysroot 2> /dev/null)"/lib/rustlib/*/bin/gcc-ld; do
-  PATH=$PATH:$folder
-done
+. "$(dirname "$0")/common.sh"
+need_gcc_on_x86_64
+find_linkers
 
 echo 'int used(void) { return 0; } int a, b, c, d;' > library.c
 echo 'int main(void) { return 0; }' > idle.c
@@ -28,8 +24,7 @@ check() {
 
 for bits in 32 64; do
   gcc -m$bits -c -fPIC library.c idle.c caller.c
-  for linker in bfd gold lld; do
-    command -v ld.$linker > /dev/null || continue
+  for linker in $linkers; do
     for hash in gnu sysv; do
       link="gcc -m$bits -nostdlib -fuse-ld=$linker -Wl,--hash-style=$hash,--no-as-needed,-e,0"
       $link -shared library.o -o library.so

@@ -2,8 +2,8 @@
 # Compares a thousand changed libraries against a thousand programs that each use them all. Each
 # library keeps 100 exports, loses 100, and moves 100 to the far end of a chain of needs.
 set -eu
-command -v gcc > /dev/null && [ "$(uname -s)" = Linux ] ||
-  { echo "this needs gcc on Linux" > "$SKIP_FILE"; exit 0; }
+. "$(dirname "$0")/common.sh"
+need_gcc_on_linux
 export LC_ALL=C
 
 link() { gcc -shared -nostdlib -Wl,-z,noexecstack,--no-as-needed -x assembler - -x none "$@"; }

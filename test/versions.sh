@@ -2,17 +2,10 @@
 # A dropped version has to fail the comparison, whichever linker made each file. GNU's linkers also
 # export a marker such as V2@@V2 for each version, and LLVM's doesn't.
 set -eu
-command -v gcc > /dev/null && [ "$(uname -s)" = Linux ] ||
-  { echo "this needs gcc on Linux" > "$SKIP_FILE"; exit 0; }
+. "$(dirname "$0")/common.sh"
+need_gcc_on_linux
+find_linkers
 
-# Rust's toolchain comes with a copy of LLVM's linker.
-for folder in "$(rustc --print sysroot 2> /dev/null)"/lib/rustlib/*/bin/gcc-ld; do
-  PATH=$PATH:$folder
-done
-
-linkers=$(for linker in lld bfd gold; do
-  if command -v ld.$linker > /dev/null; then echo $linker; fi
-done)
 echo 'int f(void) { return 1; }' > f.c
 echo 'int f(void); int g(void) { return f(); }' > g.c
 

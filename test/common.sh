@@ -26,3 +26,15 @@ find_linkers() {
     if has ld.$linker; then echo $linker; fi
   done)
 }
+
+# A caller may redirect a command's errors, so failures are told on this copy of the script's own.
+exec 3>&2
+
+# Takes an exit code and a command, and ends the script unless the command exits with that code.
+expect_exit() {
+  expected_exit=$1 actual_exit=0
+  shift
+  "$@" 3>&- || actual_exit=$?
+  [ $actual_exit = $expected_exit ] ||
+    { echo "$* exited with $actual_exit, and not $expected_exit" >&3; exit 1; }
+}

@@ -13,9 +13,7 @@ seq 2 2 200000 | awk 'BEGIN { print ".data" } { print ".dc.a s" $1 }' | link -o 
 
 [ "$("$PROGRAM" show old.so | grep -c '^exports')" = 200000 ]
 
-code=0
-"$PROGRAM" compare old.so new.so plugin.so > report || code=$?
-[ $code = 1 ]
+expect_exit 1 "$PROGRAM" compare old.so new.so plugin.so > report
 [ "$(grep -c '^removed' report)" = 100000 ]
 [ "$(grep -c '^affects' report)" = 50000 ]
 
@@ -30,9 +28,7 @@ truncate -s 1T disk.img core
 for huge in disk.img core; do
   for arguments in "show $huge" "compare $huge new.so" "compare new.so $huge" \
     "compare new.so new.so $huge" "shorten $huge /usr/lib"; do
-    code=0
-    timeout 5 "$PROGRAM" $arguments > /dev/null 2> error || code=$?
-    [ $code = 2 ] || { echo "$arguments exited with $code"; exit 1; }
+    expect_exit 2 timeout 5 "$PROGRAM" $arguments > /dev/null 2> error
     case $huge in
       disk.img) grep -q 'not an ELF file' error ;;
       core) grep -q 'not a program or a shared library' error ;;

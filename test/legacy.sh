@@ -37,10 +37,9 @@ check() {
   shift 3
   cat > lines
   for file in /libx.so ""; do
-    code=0
-    "$PROGRAM" compare $old$file $new$file "$@" > report || code=$?
-    sed '/^library/d; /^summary/d; /(marker)$/d' report | diff lines - && [ $code = $expected ] ||
-      { echo "$old$file -> $new$file exited with $code"; exit 1; }
+    expect_exit $expected "$PROGRAM" compare $old$file $new$file "$@" > report
+    sed '/^library/d; /^summary/d; /(marker)$/d' report | diff lines - ||
+      { echo "for $old$file -> $new$file"; exit 1; }
   done
 }
 

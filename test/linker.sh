@@ -77,9 +77,7 @@ END
 }
 
 check_compare() {
-  code=0
-  "$PROGRAM" compare old.so new.so caller reader > actual || code=$?
-  [ $code = 1 ]
+  expect_exit 1 "$PROGRAM" compare old.so new.so caller reader > actual
   diff - actual <<'END'
 removed  counter
 removed  dropped
@@ -95,9 +93,7 @@ check_retired_symbol() {
   link_library retired.c -Wl,--version-script=one-version -o retired.so
   link_program caller.c current.so -o current-caller
   "$PROGRAM" compare current.so retired.so current-caller > actual
-  code=0
-  "$PROGRAM" compare current.so retired.so current-caller caller > actual || code=$?
-  [ $code = 1 ]
+  expect_exit 1 "$PROGRAM" compare current.so retired.so current-caller caller > actual
   diff - actual <<'END'
 retired  dropped@@V1
 affects  caller: uses dropped
@@ -109,9 +105,7 @@ END
 check_first_version() {
   echo 'V0 { }; V1 { global: dropped; local: *; };' > earlier-version
   link_library retired.c -Wl,--version-script=earlier-version -o later.so
-  code=0
-  "$PROGRAM" compare retired.so later.so current-caller caller > actual || code=$?
-  [ $code = 1 ]
+  expect_exit 1 "$PROGRAM" compare retired.so later.so current-caller caller > actual
   diff - actual <<'END'
 version  +V0
 affects  caller: uses dropped
@@ -125,9 +119,7 @@ check_dropped_version() {
   echo 'V2 { };' > only-v2
   link_library current.c -Wl,--version-script=only-v1 -o with-v1.so
   link_library current.c -Wl,--version-script=only-v2 -o with-v2.so
-  code=0
-  "$PROGRAM" compare with-v1.so with-v2.so current-caller caller > actual || code=$?
-  [ $code = 1 ]
+  expect_exit 1 "$PROGRAM" compare with-v1.so with-v2.so current-caller caller > actual
   diff - actual <<'END'
 version  -V1
 version  +V2
@@ -140,9 +132,7 @@ END
 check_every_kind_of_export() {
   link_library kinds.s -Wl,-z,noexecstack -o kinds.so
   link_library -x c /dev/null -o empty.so
-  code=0
-  "$PROGRAM" compare kinds.so empty.so > actual || code=$?
-  [ $code = 1 ]
+  expect_exit 1 "$PROGRAM" compare kinds.so empty.so > actual
   diff - actual <<'END'
 removed  indirect
 removed  protected
@@ -157,13 +147,13 @@ END
 check_shared_version_name() {
   link_library versioned.c -Wl,--version-script=versions,-rpath,/build/V2 -o shared.so
   cp shared.so untouched.so
-  if "$PROGRAM" shorten shared.so /usr/lib 2> error; then exit 1; fi
+  expect_exit 1 "$PROGRAM" shorten shared.so /usr/lib 2> error
   grep -q 'would alter the name V2' error
   cmp shared.so untouched.so
 
   # A program has no symbol of that name, so only its version table refers to it.
   link_program caller.c shared.so -Wl,-rpath,/build/V2 -o shared-caller
-  if "$PROGRAM" shorten shared-caller /usr/lib 2> error; then exit 1; fi
+  expect_exit 1 "$PROGRAM" shorten shared-caller /usr/lib 2> error
   grep -q 'would alter the name V2' error
 }
 
@@ -173,7 +163,7 @@ check_unused_import() {
   link_program idle.c -Wl,--no-as-needed old.so -Wl,-u,kept,-rpath,/build/kept -o unused
   drop_section_headers unused
   cp unused untouched
-  if "$PROGRAM" shorten unused /usr/lib 2> error; then echo "kept was overwritten"; exit 1; fi
+  expect_exit 1 "$PROGRAM" shorten unused /usr/lib 2> error
   grep -q 'would alter the name kept' error
   cmp unused untouched
 }
@@ -189,9 +179,7 @@ check_edited_program_runs() {
   grep -q 'libx.so.1' error
 
   "$PROGRAM" shorten program '$ORIGIN/lib'
-  code=0
-  ./alias || code=$?
-  [ $code = 2 ]  # This is what dropped() returns.
+  expect_exit 2 ./alias  # This is what dropped() returns.
   [ "$(wc -c < program)" = "$(wc -c < original)" ]
   [ "$(cmp -l program original | wc -l)" = 22 ]  # Every byte of the old path differs.
   if grep -q leftover program; then exit 1; fi

@@ -36,11 +36,11 @@ check() {
       echo "removed  $marker${weak:+ $weak} (marker)"
   done < markers-$1 > lost
 
-  "$PROGRAM" compare $1/libx.so $2/libx.so caller-$1 > report || { echo "$* failed"; exit 1; }
+  expect_exit 0 "$PROGRAM" compare $1/libx.so $2/libx.so caller-$1 > report
   { cat lost; echo 'summary  0 exports removed, 0 added, 0 of 1 program affected'; } | diff - report
   cat report >> reports
 
-  "$PROGRAM" compare $1 $2 caller-$1 > report || { echo "$* failed as folders"; exit 1; }
+  expect_exit 0 "$PROGRAM" compare $1 $2 caller-$1 > report
   {
     if [ -s lost ]; then echo "library  $1/libx.so -> $2/libx.so"; fi
     cat lost
@@ -71,8 +71,6 @@ case $linkers in lld*bfd*)
   gcc -fPIE -pie -fuse-ld=lld user.c versioned.bfd/libx.so -o user
   LD_LIBRARY_PATH=versioned.bfd ./user
   if LD_LIBRARY_PATH=versioned.lld ./user 2> /dev/null; then echo "it runs without V1"; exit 1; fi
-  code=0
-  "$PROGRAM" compare versioned.bfd versioned.lld user > report || code=$?
-  [ $code = 1 ]
+  expect_exit 1 "$PROGRAM" compare versioned.bfd versioned.lld user > report
   grep -qxF 'affects  user: uses V1@V1' report
 esac

@@ -58,9 +58,7 @@ craft versioned "$(many ".long $length, 0, 0, 0x70012")" "$(many '.short 2')" \
 for file in *.so; do
   for arguments in "compare $file $file" "compare demo/viewer $file" "show $file" \
     "compare demo/viewer demo/viewer $file" "shorten $file /usr/lib"; do
-    code=0
-    timeout 2 "$PROGRAM" $arguments > /dev/null 2> error || code=$?
-    [ $code = 2 ] || { echo "$arguments exited with $code"; exit 1; }
+    expect_exit 2 timeout 2 "$PROGRAM" $arguments > /dev/null 2> error
     grep -q "$file: damaged: its names overlap too much" error || { cat error; exit 1; }
   done
 done

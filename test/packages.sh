@@ -19,11 +19,10 @@ library() {
 
 # Takes the exit code and the operands, and compares the report with standard input.
 check() {
-  expected=$1 code=0
+  expected=$1
   shift
-  timeout 20 "$PROGRAM" compare "$@" > report || code=$?
+  expect_exit $expected timeout 20 "$PROGRAM" compare "$@" > report
   diff - report
-  [ $code = $expected ] || { echo "compare $* exited with $code"; exit 1; }
 }
 
 library old x 'V1 { f; }; V2 { g; };' 'f g'
@@ -65,9 +64,7 @@ library  (none) -> dropped/libcore.so.1.0
 summary  1 library, 0 exports removed, 1 moved, 0 added, 1 of 2 programs affected
 END
 
-code=0
-"$PROGRAM" compare old dropped > /dev/null || code=$?
-[ $code = 1 ] || { echo "a dropped version alone exited with $code"; exit 1; }
+expect_exit 1 "$PROGRAM" compare old dropped > /dev/null
 
 library renamed core 'V3 { g; };' g
 library renamed x 'V1 { f; }; V2 { };' f renamed/libcore.so

@@ -1,14 +1,14 @@
 #!/bin/sh
 # Tries `shorten` on a real file system, where a write can strip a file's privileges.
 set -eu
+. "$(dirname "$0")/common.sh"
 
 "$PROGRAM" samples . > /dev/null
 fresh_copy() { rm -f program; cp viewer program; chmod "$1" program; }
 
 expect_refusal() {
-  before=$(ls -l program) code=0
-  "$PROGRAM" shorten program /usr/lib 2> error || code=$?
-  [ $code = 1 ] || { echo "a file with $1 exited with $code"; exit 1; }
+  before=$(ls -l program)
+  expect_exit 1 "$PROGRAM" shorten program /usr/lib 2> error
   grep -q "it has $1, " error
   cmp program viewer
   [ "$(ls -l program)" = "$before" ]

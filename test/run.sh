@@ -1,6 +1,7 @@
 #!/bin/sh
 # Runs the built program, $PROGRAM, in an empty folder.
 set -eu
+. "$(dirname "$0")/common.sh"
 
 "$PROGRAM" --help | grep -q usage
 "$PROGRAM" show "$PROGRAM" | grep -q '^target .*-endian'
@@ -10,9 +11,7 @@ set -eu
 cat viewer | "$PROGRAM" show /dev/stdin | grep -q '^imports  demo_draw$'
 "$PROGRAM" show /dev/zero 2>&1 | grep -q 'not an ELF file'
 mkfifo pipe
-code=0
-timeout 20 "$PROGRAM" shorten pipe /usr/lib 2> error || code=$?
-[ $code = 2 ]
+expect_exit 2 timeout 20 "$PROGRAM" shorten pipe /usr/lib 2> error
 grep -q "it's a pipe" error
 "$PROGRAM" shorten /dev/null /usr/lib 2>&1 | grep -q 'or a device'
 
@@ -20,9 +19,7 @@ grep -q "it's a pipe" error
 if [ -c /dev/full ]; then
   for arguments in "compare libdemo-old.so libdemo-new.so" "compare viewer viewer" "show viewer" \
     "samples more"; do
-    code=0
-    "$PROGRAM" $arguments > /dev/full 2> error || code=$?
-    [ $code = 2 ] || { echo "$arguments exited with $code on a full disk"; exit 1; }
+    expect_exit 2 "$PROGRAM" $arguments > /dev/full 2> error
     grep -q '^elfreq: standard output: ' error
   done
 fi

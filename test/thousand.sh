@@ -31,9 +31,7 @@ for n in $(seq 500); do
   ln broken bin/broken$n
 done
 
-code=0
-timeout 20 "$PROGRAM" compare old new bin > report || code=$?
-[ $code = 1 ] || { echo "compare exited with $code"; exit 1; }
+expect_exit 1 timeout 20 "$PROGRAM" compare old new bin > report
 [ "$(grep -c '^affects  bin/broken' report)" = 500000 ]
 tail -n 1 report | grep -qx \
   'summary  1,000 libraries, 100,000 exports removed, 100,000 moved, 0 added, 500 of 1,000 programs affected'
@@ -45,9 +43,7 @@ ln new/* over
 hundred kept | define | link -o alone.so -Wl,-soname,libTHIS.so.1
 for n in $(seq 1000 1999); do sed "s/THIS/$n/g" alone.so > over/lib$n.so.1.1; done
 
-code=0
-timeout 20 "$PROGRAM" compare new over bin > report || code=$?
-[ $code = 1 ] || { echo "compare exited with $code"; exit 1; }
+expect_exit 1 timeout 20 "$PROGRAM" compare new over bin > report
 [ "$(grep -c '^library' report)" = 1000 ]
 [ "$(sed '1,/lib1999.so.1.1$/d' report | grep -c '^affects  bin/calm')" = 500000 ]
 [ "$(grep -c '^affects' report)" = 500000 ]

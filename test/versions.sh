@@ -30,26 +30,25 @@ for linker in $linkers; do
   link named "$v1" f.c -Wl,-soname,libx
 done
 
-# Takes OLD, NEW, and then the exit code followed by the value of each `version` line.
+# Takes OLD, NEW, the exit code and the values of the `version` lines.
 check() {
-  code=0
-  "$PROGRAM" compare $1 $2 > report || code=$?
-  actual=$(echo $code $(sed -n 's/^version  //p' report))
-  [ "$actual" = "$3" ] || { echo "$1 -> $2 gave $actual, and not $3"; exit 1; }
+  expect_exit $3 "$PROGRAM" compare $1 $2 > report
+  actual=$(echo $(sed -n 's/^version  //p' report))
+  [ "$actual" = "$4" ] || { echo "$1 -> $2 gave $actual, and not $4"; exit 1; }
 }
 
 for old in $linkers; do
   for new in $linkers; do
-    check two.$old one.$new "1 -V2"
-    check before.$old after.$new "1 -Z -V2 +Y +V3"
-    check one.$old none.$new "1 -V1"
-    check none.$old one.$new "0 +V1"
-    check needs-v1.$old needs-none.$new 0
-    check namesake.$old named.$new "1 -libx"
+    check two.$old one.$new 1 "-V2"
+    check before.$old after.$new 1 "-Z -V2 +Y +V3"
+    check one.$old none.$new 1 "-V1"
+    check none.$old one.$new 0 "+V1"
+    check needs-v1.$old needs-none.$new 0 ""
+    check namesake.$old named.$new 1 "-libx"
   done
 
-  check one.$old two.$old "0 +V2"
-  check two.$old one.$old "1 -V2"
+  check one.$old two.$old 0 "+V2"
+  check two.$old one.$old 1 "-V2"
   if [ $old = lld ]; then
     printf 'version  -V2\nsummary  0 exports removed, 0 added\n'
   else
@@ -70,8 +69,8 @@ link bin/by-path '{ global: g; local: *; };' g.c first/libx.so
 cp needs-v1.bfd bin/other
 
 for file in /libx.so ""; do
-  check "old$file" "new$file bin" "1 +V2"
+  check "old$file" "new$file bin" 1 "+V2"
   grep ^affects report > named
   printf 'affects  bin/%s.bfd: needs the version V1\n' by-name by-path | diff - named
-  check "old$file" "first$file bin" "0 +V1"
+  check "old$file" "first$file bin" 0 "+V1"
 done

@@ -275,7 +275,15 @@ pub fn displaced(before: [Symbol], after: [Symbol], lost: [Symbol]) -> List<Symb
 
   claim every symbol in result { not symbol.is_marker() or lost.has(symbol) }
 
-  defaults = Set.of(after.filter(is_default).map(request_for))
+  // Only exports that have a version are looked up here.
+  defaults = Set.of(
+    after.filter_map(symbol => if symbol.version is not none and is_default(symbol) {
+      request_for(symbol)
+    } else {
+      none
+    })
+  )
+
   lost.filter(is_default) + before.filter(
     symbol => symbol.version?.is_first == true
       and symbol.is_export()

@@ -148,6 +148,8 @@ pub fn unmoved(lost: [Symbol], moved: [Move]) -> List<Symbol> {
     result.has(symbol) == (lost.has(symbol) and not has_moved(moved, symbol))
   }
 
+  if moved.is_empty() { return copy lost }
+
   moved_symbols = Set.of(moved.map(move => move.symbol))
   lost.filter(symbol => not moved_symbols.has(symbol))
 }

@@ -96,8 +96,8 @@ test "a dropped version is breaking, but a new one or another base entry isn't" 
     == is_breaking
 }
 
-// The rules in NOTES.md, on the notation alone. Returns true if the build has what a program asks
-// for, which is a, a@V1 or a@V2.
+// The rules in README.md and NOTES.md, on the notation alone. Returns true if the build has what a
+// program asks for, which is a, a@V1 or a@V2.
 fn serves(build: [Text], wanted: Str) -> Bool {
   if wanted == "a" { return has_bare(build) or has_preferred(build) }
   build.any(form => form.replace("@@", "@") == wanted)

@@ -95,6 +95,10 @@ pub fn compare_packages(old_folder: cli.File, new_folder: cli.File, programs: [I
     every pair in made { report.lists_losses(pair.changes) }
   }
 
+  prove any Upgrade.pairs(_) returned made {
+    every pair in made { report.lists_losses(pair.changes) }
+  }
+
   verdict(pairs.any(pair => pair.is_breaking()), tally)
 }
 

@@ -113,7 +113,6 @@ pub proof fn excerpt_loses_the_same(changes: Comparison, part: Binary, program: 
   }
 
   if Impact.new(changes, part) returns found and Impact.new(changes, program) returns whole {
-    prove are_alike(found, whole)
     alike_are_affected_alike(found, whole)
   }
 }

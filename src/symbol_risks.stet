@@ -66,7 +66,7 @@ pub fn SymbolRisks.new(
 
   claim result.before == before and result.serving == serving
 
-  // The steps restate each list by the rules, so that the claims needn't look into the indexes.
+  // The steps restate the lists by the rules, so that the claims needn't look into the indexes.
   proof exports.indexes_tell(before.symbols, old_offers, serving, offers)
   lost = exports.lost(doubtful, old_offers, offers)
   prove every symbol: Symbol {
@@ -74,11 +74,6 @@ pub fn SymbolRisks.new(
   }
 
   retired = exports.retired(doubtful, old_offers, offers)
-  prove every symbol: Symbol {
-    retired.has(symbol)
-      == (before.symbols.has(symbol) and exports.is_retired(symbol, before.symbols, serving))
-  }
-
   displaced = exports.displaced(before.symbols, serving, lost)
   no_longer_plain = plain_names_lost(before.symbols, old_offers, serving, offers)
 

@@ -71,7 +71,19 @@ pub fn compare_packages(old_folder: cli.File, new_folder: cli.File, programs: [I
 
   before = parse_libraries(old_files)
   after = parse_libraries(new_files)
-  package = Upgrade.new(before, after)
+  report_upgrade(Upgrade.new(before, after), programs)
+}
+
+// Prints what each pair has changed and whom that affects, and returns the exit code.
+fn report_upgrade(package: Upgrade, programs: [Input]) -> u8 {
+  claim any Upgrade.pairs(_) returned pairs {
+    every pair in pairs { report.lists_losses(pair.changes) }
+  }
+
+  claim every Upgrade.pairs(_) returned pairs {
+    upgrade.are_all_paired(package.before, package.after, pairs)
+  }
+
   pairs = package.pairs()
   excerpter = Excerpter.new(pairs)
   dropped = DroppedNeeds.new(package)
@@ -89,16 +101,8 @@ pub fn compare_packages(old_folder: cli.File, new_folder: cli.File, programs: [I
   report.package(pairs, findings, package.newcomers())
   Console.print(report.package_summary(pairs, tally))
 
-  // Stating these after the last print keeps the proof short.
+  // Stating this after the last print keeps the proof short.
   prove every pair in pairs { report.lists_losses(pair.changes) }
-  prove every Upgrade.pairs(_) returned made {
-    every pair in made { report.lists_losses(pair.changes) }
-  }
-
-  prove any Upgrade.pairs(_) returned made {
-    every pair in made { report.lists_losses(pair.changes) }
-  }
-
   verdict(pairs.any(pair => pair.is_breaking()), tally)
 }
 

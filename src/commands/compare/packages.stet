@@ -94,7 +94,7 @@ fn report_upgrade(package: Upgrade, programs: [Input]) -> u8 {
     program => collect_findings(excerpter, program, dropped, edit findings),
   )
 
-  // The last claim is about these calls, and the verdict only sees the tally.
+  // The claim on the exit code is about these calls, and the verdict only sees the tally.
   prove (tally.affected > 0) == (collect_findings returned true)
   prove (tally.unreadable > 0) == (collect_findings failed _)
 
